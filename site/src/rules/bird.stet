@@ -1,0 +1,38 @@
+// A pigeon: what it was born with, what it has learned, and where it is.
+import json { Json }
+import ./calendar { Season }
+import ./county { Host, Landmark }
+import ./geometry { Point }
+import ./trust { ByCue, Trust }
+
+pub type Sex = hen | cock
+pub type Plumage = blue_bar | chequer | red | mealy | white | black
+
+// How sharply a bird reads a cue. It's inherited, and no training changes it.
+pub type Keenness = Int where 1 <= it <= 5
+
+pub type Whereabouts = home | flying(Point) | boarding(Host)
+
+pub data Bird {
+  key id: Int,
+  name: Text,
+  sex: Sex,
+  plumage: Plumage,
+  first_season: Season,
+  parents: List<Text> = [],
+  keenness: ByCue<Keenness>,
+  // The declination when it hatched. Its compass takes that for north all its life.
+  imprint: Int,
+  trust: Trust,
+  known: List<Landmark> = [],
+  whereabouts: Whereabouts = :home,
+  points: Int = 0,
+}
+
+pub Bird is Json
+
+// How far to the right of home its compass points, now that the field has moved. It's from -180 to
+// 179.
+pub fn Bird.compass_error(self, declination: Int) -> Int {
+  (declination - @imprint + 180).floor_mod(360) - 180
+}
