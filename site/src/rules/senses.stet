@@ -3,7 +3,7 @@ import math { tau }
 import random { Rng }
 import ./bird { Bird, Keenness }
 import ./county { Landmark, is_over_ironstone, loft }
-import ./geometry { Point }
+import ./geometry { Point, turn_between }
 import ./sky { Sky }
 import ./trust { ByCue, Cue, Trust }
 
@@ -104,19 +104,23 @@ fn beyond(landmark: Landmark) -> Point {
   place.toward(loft, min(aim_ahead / place.distance_to(loft), 1.0))
 }
 
-// How hard a bird's present heading pulls, against cues whose trust adds up to 100. So a bird that
-// has only a cue that it doubts flies nearly straight on.
-const momentum = 170.0
+// The share of the way that a bird turns in a minute, for each point of trust that's pulling it. So
+// a bird that has only a cue that it doubts flies nearly straight on.
+const turn_per_trust = 0.005
+
+// A cue that says to turn further than this is heeded no faster.
+const sharpest_turn = 80.0
 
 // The bird's next heading. This isn't told where the bird is or where home is, so the advice is all
 // that it has to go by.
 pub fn steer(heading: F64, trust: Trust, advice: Advice) -> F64 {
   origin = Point(0.0, 0.0)
-  var pull = origin.moved(heading, momentum)
-  if advice.sun is some(bearing) { pull = pull.moved(bearing, F64(trust.sun)) }
-  if advice.landmarks is some(bearing) { pull = pull.moved(bearing, F64(trust.landmarks)) }
-  if advice.compass is some(bearing) { pull = pull.moved(bearing, F64(trust.compass)) }
-  origin.bearing_to(pull)
+  var blend = origin
+  if advice.sun is some(bearing) { blend = blend.moved(bearing, F64(trust.sun)) }
+  if advice.landmarks is some(bearing) { blend = blend.moved(bearing, F64(trust.landmarks)) }
+  if advice.compass is some(bearing) { blend = blend.moved(bearing, F64(trust.compass)) }
+  turn = turn_between(heading, origin.bearing_to(blend)).clamp(-sharpest_turn, sharpest_turn)
+  heading + turn * origin.distance_to(blend) * turn_per_trust
 }
 
 // However much a bird trusts a cue, that makes no difference where the cue is silent.

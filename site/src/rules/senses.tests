@@ -33,11 +33,16 @@ test "between two landmarks, a bird goes by the one nearer home" {
 
 test "a bird turns toward the cue that it trusts more, and holds its course with none" {
   torn: Advice = ByCue { sun: 90.0, landmarks: none, compass: -90.0 }
-  expect whole(steer(0.0, ByCue { sun: 70, landmarks: 10, compass: 20 }, torn)) == 16
-  expect whole(steer(0.0, ByCue { sun: 20, landmarks: 10, compass: 70 }, torn)) == -16
+  expect whole(steer(0.0, ByCue { sun: 70, landmarks: 10, compass: 20 }, torn)) == 20
+  expect whole(steer(0.0, ByCue { sun: 20, landmarks: 10, compass: 70 }, torn)) == -20
 
   silence: Advice = ByCue { sun: none, landmarks: none, compass: none }
   expect whole(steer(123.0, plain_bird(1).trust, silence)) == 123
+}
+
+test "a bird that's flying straight away from home turns round at once" {
+  behind: Advice = ByCue { sun: none, landmarks: none, compass: 180.0 }
+  expect whole(steer(0.0, ByCue { sun: 15, landmarks: 15, compass: 70 }, behind).abs()) == 28
 }
 
 test "the leading cue is the most trusted one that's speaking" {

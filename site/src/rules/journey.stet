@@ -1,0 +1,130 @@
+// One bird's day in the air, minute by minute, and what it learns from it.
+import random
+import ./bird { Bird, Whereabouts }
+import ./county { Host, Landmark, loft }
+import ./geometry { Point, turn_between, whole }
+import ./senses { Conditions, Reading, draw_wobbles, is_faithful, sense, steer }
+import ./trust { ByCue, Cue, Degrees, Errors, learn }
+
+// A pigeon flies a kilometer a minute, and has three hours until dusk.
+pub const speed = 1.0
+pub const dusk = 180
+
+const homing_range = 4.0
+
+// After two hours, a bird will drop in at any loft that it happens to pass.
+const tired_after = 120
+const boarding_range = 8.0
+
+// A bird has flown past a landmark if it came this close.
+pub const passing_range = 8.0
+
+// Where a bird was at the start of a minute, what it sensed there, and which way it then flew.
+pub data Step { place: Point, reading: Reading, heading: F64 }
+
+// `bird` is as it was when it set off. There's a step for each minute that it was in the air.
+pub data Journey { bird: Bird, steps: List<Step>, end: Point, outcome: Whereabouts }
+
+pub fn fly(bird: Bird, start: Point, conditions: Conditions, seed: Int) -> Journey {
+  claim identical(result.bird, bird)
+
+  // At every step, the bird senses just the cues that are available there.
+  claim every minute, step in result.steps {
+    is_faithful(step.reading, bird, conditions.sky, step.place, minute)
+  }
+
+  claim if conditions.sky.weather == :overcast {
+    every step in result.steps { step.reading.advice.sun is none }
+  }
+
+  // Nothing but those cues turns it, and it goes where it's heading.
+  claim every minute in 1..result.steps.size {
+    follows(result.steps[minute], result.steps[minute - 1], bird)
+  }
+
+  // Each bird has its own random numbers, so its flight doesn't depend on who else is flying.
+  var rng = random.stream(seed, bird.id)
+  wobbles = draw_wobbles(bird, edit rng)
+  var heading = rng.float() * 360.0, place = start, steps = List<Step>()
+  for minute in 0..dusk {
+    invariant steps.size == minute
+    invariant if minute > 0 {
+      identical(heading, steps[minute - 1].heading)
+        and identical(place, steps[minute - 1].place.moved(heading, speed))
+    }
+
+    if landing(place, minute) is some(outcome) {
+      return Journey { bird, steps, end: place, outcome }
+    }
+
+    reading = sense(bird, wobbles, conditions, place, minute)
+    heading = steer(heading, bird.trust, reading.advice)
+    steps.push(Step { place, reading, heading })
+    place = place.moved(heading, speed)
+  }
+
+  Journey { bird, steps, end: place, outcome: landing(place, dusk) else :flying(place) }
+}
+
+spec fn follows(step: Step, previous: Step, bird: Bird) -> Bool {
+  identical(step.place, previous.place.moved(previous.heading, speed))
+    and identical(step.heading, steer(previous.heading, bird.trust, step.reading.advice))
+}
+
+fn landing(place: Point, minute: Int) -> Whereabouts? {
+  if place.distance_to(loft) <= homing_range { return :home }
+  if minute < tired_after { return none }
+  :boarding(try Host.all.first_where(host => place.distance_to(host.place()) <= boarding_range))
+}
+
+pub fn Journey.minutes(self) -> Size { @steps.size }
+
+pub fn Journey.whereabouts_at(self, minute: Size) -> Whereabouts {
+  if minute < @steps.size { :flying(@steps[minute].place) } else { @outcome }
+}
+
+// How far to the right of home a cue pointed, in degrees, if it was speaking.
+pub fn Step.error(self, cue: Cue) -> F64? {
+  turn_between(@place.bearing_to(loft), try @reading.advice.of(cue))
+}
+
+fn Journey.mean_error(self, cue: Cue) -> Degrees? {
+  errors = @steps.filter_map(step => step.error(cue))
+  if errors.is_empty() { return none }
+  Degrees.of(whole(errors.sum(error => error.abs()) / F64(errors.size)))
+}
+
+pub fn Journey.errors(self) -> Errors {
+  ByCue {
+    sun: @mean_error(:sun),
+    landmarks: @mean_error(:landmarks),
+    compass: @mean_error(:compass),
+  }
+}
+
+// A landmark is of use only to a bird that found out how to get home from it.
+pub fn Journey.new_landmarks(self) -> List<Landmark> {
+  if @outcome != :home { return [] }
+  Landmark.all.filter(landmark => {
+    not @bird.known.has(landmark)
+      and @steps.any(step => step.place.distance_to(landmark.place()) <= passing_range)
+  })
+}
+
+// The bird as it is at the end of the day.
+pub fn Journey.bird_after(self) -> Bird {
+  // It learns a landmark only by flying past it, and it never forgets one.
+  claim every landmark: Landmark {
+    flew_past = @steps.any(step => step.place.distance_to(landmark.place()) <= 8.0)
+    result.known.has(landmark) == (@bird.known.has(landmark) or (flew_past and @outcome == :home))
+  }
+
+  claim result.trust == learn(@bird.trust, @errors())
+
+  Bird {
+    ..@bird,
+    trust: learn(@bird.trust, @errors()),
+    known: @bird.known + @new_landmarks(),
+    whereabouts: @outcome,
+  }
+}

@@ -1,0 +1,70 @@
+import ./bird { plain_bird }
+import ./sky { Sky, Weather }
+
+const saltby = Point(40.0, 122.0)
+
+fn day(weather: Weather, declination: Int = 0) -> Conditions {
+  Conditions { sky: Sky(weather, 1), declination }
+}
+
+// A bird that lives by its compass.
+fn needle() -> Bird {
+  Bird {
+    ..plain_bird(1),
+    keenness: ByCue { sun: 3, landmarks: 3, compass: 5 },
+    trust: ByCue { sun: 15, landmarks: 15, compass: 70 },
+  }
+}
+
+test "while the pole is still, a compass bird flies straight home under cloud" (seed: u32) {
+  journey = fly(needle(), saltby, day(:overcast), seed)
+
+  // Saltby is 81 km out, and the bird may set off the wrong way.
+  expect journey.outcome == :home and 77 <= journey.minutes() <= 100
+  expect journey.bird_after().trust.compass > 70
+}
+
+test "once the field has swung, the same bird is lost, and doubts its compass" (seed: u32) {
+  journey = fly(needle(), saltby, day(:overcast, declination: 105), seed)
+  expect journey.outcome != :home
+  expect 95 <= (journey.errors().compass else 0) <= 115
+  expect journey.bird_after().trust == ByCue { sun: 22, landmarks: 22, compass: 56 }
+  expect journey.bird_after().known.is_empty()
+}
+
+test "a bird that has learned the road gets home in spite of its compass" (seed: u32) {
+  pilot = Bird {
+    ..needle(),
+    keenness: ByCue { sun: 3, landmarks: 4, compass: 5 },
+    trust: ByCue { sun: 26, landmarks: 70, compass: 4 },
+    known: [:saltby_keep, :long_viaduct, :white_mill, :st_columba],
+  }
+
+  expect fly(pilot, Point(56.0, 109.0), day(:overcast, declination: 105), seed).outcome == :home
+}
+
+test "a bird learns the landmarks on its way, and no others" {
+  journey = fly(needle(), saltby, day(:overcast), 1)
+  expect journey.bird_after().known == [:white_mill, :long_viaduct, :saltby_keep]
+
+  // It didn't know them yet as it passed them.
+  expect journey.errors().landmarks is none
+}
+
+test "a cue's error is averaged over the minutes when it spoke, whichever side it erred on" {
+  south = Point(104.0, 100.0)
+  steps = [some(30.0), none, some(350.0)].map(sun => {
+    advice = ByCue { sun, landmarks: none, compass: some(-90.0) }
+    Step { place: south, reading: Reading { advice, landmark: none }, heading: 0.0 }
+  })
+
+  journey = Journey { bird: needle(), steps, end: south, outcome: :flying(south) }
+  expect journey.errors() == ByCue { sun: 20, landmarks: none, compass: 90 }
+}
+
+test "only a tired bird drops in at another loft" {
+  expect landing(Host.marsh.place(), 119) is none
+  expect landing(Host.marsh.place(), 120) == :boarding(:marsh)
+  expect landing(Point(107.0, 72.0), 0) == :home
+  expect landing(saltby, 180) is none
+}
