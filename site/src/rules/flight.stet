@@ -1,0 +1,91 @@
+// A day's flight of several birds, and the roll call that accounts for every one of them.
+import json { Json }
+import ./bird { Bird, Whereabouts }
+import ./calendar { Date }
+import ./geometry { Point }
+import ./journey { Journey, fly }
+import ./senses { Conditions }
+import ./sky { Sky, Weather }
+
+// All that decides a flight. This is what's saved, and the flight is flown again from it.
+//
+// `birds` are as they were that morning. Those that were at home go by basket to `origin`, and the
+// strays of earlier flights carry on from wherever they spent the night.
+pub data Launch {
+  date: Date,
+  origin: Point,
+  weather: Weather,
+  declination: Int,
+  seed: Int,
+  birds: List<Bird>,
+}
+
+pub Launch is Json
+
+pub fn Launch.conditions(self) -> Conditions {
+  claim result.sky.weather == @weather
+
+  Conditions { sky: Sky(@weather, @seed), declination: @declination }
+}
+
+fn Launch.start_of(self, bird: Bird) -> Point {
+  match bird.whereabouts {
+    :home => @origin
+    :flying(place) => place
+    :boarding(host) => host.place()
+  }
+}
+
+pub data Flight { launch: Launch, journeys: List<Journey> }
+
+pub fn Launch.fly(self) -> Flight {
+  claim result.journeys.size == @birds.size
+  claim every i, journey in result.journeys { identical(journey.bird, @birds[i]) }
+
+  conditions = @conditions()
+  journeys = @birds.map(bird => fly(bird, @start_of(bird), conditions, @seed))
+  Flight { launch: self, journeys }
+}
+
+// The flight lasts until the last bird is down, or until dusk.
+pub fn Flight.minutes(self) -> Size { @journeys.map(journey => journey.minutes()).max() else 0 }
+
+pub fn Flight.journey_of(self, id: Int) -> read Journey? {
+  @journeys.first_where(journey => journey.bird.id == id)
+}
+
+// A line of the roll call. `minutes` is how long the bird has been in the air.
+pub data Entry { key id: Int, minutes: Int, whereabouts: Whereabouts }
+
+pub data RollCall { home: List<Entry>, flying: List<Entry>, boarding: List<Entry> }
+
+spec fn times_listed(roll: RollCall, id: Int) -> Int {
+  roll.home.count(entry => entry.id == id)
+    + roll.flying.count(entry => entry.id == id)
+    + roll.boarding.count(entry => entry.id == id)
+}
+
+// Where each bird is at a minute of the flight. Those that are home are in the order they came in.
+pub fn Flight.roll_call(self, minute: Size) -> RollCall {
+  claim every id: Int {
+    times_listed(result, id) == @journeys.count(journey => journey.bird.id == id)
+  }
+
+  claim every entry in result.home { entry.whereabouts is :home }
+  claim every entry in result.flying { entry.whereabouts is :flying(_) }
+  claim every entry in result.boarding { entry.whereabouts is :boarding(_) }
+
+  var home = List<Entry>(), flying = List<Entry>(), boarding = List<Entry>()
+  for journey in @journeys {
+    whereabouts = journey.whereabouts_at(minute)
+    entry = Entry { id: journey.bird.id, minutes: min(minute, journey.minutes()), whereabouts }
+    match whereabouts {
+      :home => home.push(entry)
+      :flying(_) => flying.push(entry)
+      :boarding(_) => boarding.push(entry)
+    }
+  }
+
+  home.sort_by(entry => entry.minutes)
+  RollCall { home, flying, boarding }
+}
