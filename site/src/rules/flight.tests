@@ -27,7 +27,7 @@ test "a bird flies the same way whoever else is in the basket" {
 }
 
 // A journey that lasts for `minutes`, and ends as it's told to.
-fn scripted(id: Int, minutes: Size, outcome: Whereabouts) -> Journey {
+pub fn scripted(id: Int, minutes: Size, outcome: Whereabouts) -> Journey {
   real = launch_of([plain_bird(id)]).fly().journeys[0]
   Journey { ..real, steps: List.filled(minutes, real.steps[0]), outcome }
 }
