@@ -4,6 +4,7 @@ import ./bird { Bird, Whereabouts }
 import ./calendar { Date }
 import ./geometry { Point }
 import ./journey { Journey, fly }
+import ./races { Medal, race_of }
 import ./senses { Conditions }
 import ./sky { Sky, Weather }
 
@@ -54,12 +55,16 @@ pub fn Flight.journey_of(self, id: Int) -> read Journey? {
   @journeys.first_where(journey => journey.bird.id == id)
 }
 
+pub fn Flight.medal_for(self, journey: Journey) -> Medal? {
+  if @launch.date.is_race_day() { race_of(@launch.date.season).medal_for(journey) } else { none }
+}
+
 // A line of the roll call. `minutes` is how long the bird has been in the air.
 pub data Entry { key id: Int, minutes: Int, whereabouts: Whereabouts }
 
 pub data RollCall { home: List<Entry>, flying: List<Entry>, boarding: List<Entry> }
 
-spec fn times_listed(roll: RollCall, id: Int) -> Int {
+pub spec fn times_listed(roll: RollCall, id: Int) -> Int {
   roll.home.count(entry => entry.id == id)
     + roll.flying.count(entry => entry.id == id)
     + roll.boarding.count(entry => entry.id == id)

@@ -1,0 +1,178 @@
+// A whole game: the loft, the calendar, and the moves that a fancier can make. A move that isn't
+// allowed at the present stage does nothing.
+import json { Json }
+import ./bird { Bird }
+import ./breeding { Egg, founders, hatch }
+import ./calendar { Date, Drift, season_count }
+import ./flight { Flight, Launch, times_listed }
+import ./geometry { Point }
+import ./races { Medal, race_of }
+import ./sky { Weather }
+
+pub const perches = 8
+pub const eggs_per_winter = 3
+
+pub type Stage = planning | flying | landed | winter | finished
+
+// The fancier's choices for a flight. `basket` has the ids of the birds to release.
+pub data Plan { origin: Point, weather: Weather, basket: List<Int> }
+
+// `medals` has one for each bird that came home.
+pub data RaceResult { entered: Int, medals: List<Medal> }
+
+pub fn RaceResult.points(self) -> Int { @medals.sum(medal => Int(medal.points)) }
+
+pub type Game {
+  seed: u32,
+  pub readonly drift: Drift,
+  pub readonly date: Date,
+  pub readonly stage: Stage,
+  pub readonly birds: List<Bird>,
+  next_id: Int,
+  pub readonly last_launch: Launch?,
+  pub readonly results: List<RaceResult>,
+}
+  // No two birds share a ring number.
+  claim every later in 0..@birds.size {
+    every earlier in 0..later { @birds[earlier].id < @birds[later].id }
+  }
+  claim every bird in @birds { bird.id < @next_id }
+
+pub Game is Json
+
+pub fn Game.new(seed: u32) -> Game {
+  Game {
+    seed,
+    drift: if seed % 2 == 0 { :east } else { :west },
+    date: Date {},
+    stage: :planning,
+    birds: founders(),
+    next_id: 7,
+    last_launch: none,
+    results: [],
+  }
+}
+
+pub fn Game.declination(self) -> Int { @drift.declination(@date) }
+
+pub fn Game.points(self) -> Int { @results.sum(result => result.points()) }
+
+pub fn Game.bird(self, id: Int) -> read Bird? { @birds.first_where(bird => bird.id == id) }
+
+// Today's flight, if it were flown to this plan. On race day the club picks the place and weather.
+pub fn Game.launch(self, plan: Plan) -> Launch {
+  race = race_of(@date.season)
+  Launch {
+    date: @date,
+    origin: if @date.is_race_day() { race.place() } else { plan.origin },
+    weather: if @date.is_race_day() { race.weather } else { plan.weather },
+    declination: @declination(),
+    seed: Int(@seed) * 100 + @date.season * 10 + @date.day,
+    birds: @birds.filter(bird => bird.whereabouts != :home or plan.basket.has(bird.id)),
+  }
+}
+
+// At every minute, the roll call lists each bird that was released today, or is still out from an
+// earlier day, exactly once. It lists no bird that stayed at home.
+pub proof fn listed_exactly_once(game: Game, plan: Plan, minute: Size, bird: Bird) {
+  require game.birds.has(bird)
+  claim times_listed(game.launch(plan).fly().roll_call(minute), bird.id)
+    == (if plan.basket.has(bird.id) or bird.whereabouts != :home { 1 } else { 0 })
+}
+
+pub fn Game.release(edit self, plan: Plan) {
+  claim identical(self, old self) or identical(@last_launch, some(old @launch(plan)))
+
+  launch = @launch(plan)
+  if @stage != :planning or launch.birds.is_empty() { return }
+  @last_launch = launch
+  @stage = :flying
+}
+
+// Ends the flight that's in the air. Its birds learn from it, and a race is scored.
+pub fn Game.land(edit self) {
+  claim @birds.size == old @birds.size
+  claim if old @stage != :flying { identical(self, old self) }
+
+  if @stage != :flying { return }
+  flight = (@last_launch else return).fly()
+  @birds = @birds.map(bird => after_flight(bird, flight))
+  if @date.is_race_day() { @results.push(race_result(flight)) }
+  @stage = :landed
+}
+
+fn after_flight(bird: Bird, flight: Flight) -> Bird {
+  claim result.id == bird.id
+
+  journey = flight.journey_of(bird.id) else return bird
+  Bird { ..journey.bird_after(), points: bird.points + (flight.medal_for(journey)?.points else 0) }
+}
+
+fn race_result(flight: Flight) -> RaceResult {
+  RaceResult {
+    entered: flight.launch.birds.count(bird => bird.whereabouts == :home),
+    medals: flight.journeys.filter_map(journey => flight.medal_for(journey)),
+  }
+}
+
+// Goes on from a flight that has landed to the next day, or to the winter after a race.
+pub fn Game.move_on(edit self) {
+  if @stage != :landed { return }
+  if not @date.is_race_day() {
+    @date.day += 1
+    @stage = :planning
+  } else if @date.season == season_count {
+    @stage = :finished
+  } else {
+    // Over the winter, whoever finds a stray reads its ring and sends it back.
+    @birds = @birds.map(bird => Bird { ..bird, whereabouts: :home })
+    @date = Date { season: @date.season + 1 }
+    @stage = :winter
+  }
+}
+
+// In winter the date is already the first day of the season that's coming.
+pub fn Game.is_chick(self, bird: Bird) -> Bool {
+  @stage == :winter and bird.first_season == @date.season
+}
+
+pub fn Game.eggs_left(self) -> Int { eggs_per_winter - @birds.count(bird => @is_chick(bird)) }
+
+pub fn Game.can_hatch(self) -> Bool {
+  @stage == :winter and @eggs_left() > 0 and @birds.size < perches
+}
+
+pub fn Game.breed(edit self, hen_id: Int, cock_id: Int) {
+  hen = @bird(hen_id) else return
+  cock = @bird(cock_id) else return
+  is_pair = hen.sex == :hen and cock.sex == :cock and not @is_chick(hen) and not @is_chick(cock)
+  if not (is_pair and @can_hatch()) { return }
+
+  // The chick is of whichever sex the loft is shorter of.
+  hens = @birds.count(bird => bird.sex == :hen)
+  egg = Egg {
+    id: @next_id,
+    sex: if hens * 2 <= @birds.size { :hen } else { :cock },
+    first_season: @date.season,
+    declination: @declination(),
+    seed: @seed,
+  }
+
+  @birds.push(hatch(egg, hen, cock))
+  @next_id += 1
+}
+
+// The loft always keeps a grown hen and a grown cock, so that it can go on breeding.
+pub fn Game.can_retire(self, bird: Bird) -> Bool {
+  @stage == :winter
+    and not @is_chick(bird)
+    and @birds.any(other => other.id != bird.id and other.sex == bird.sex and not @is_chick(other))
+}
+
+pub fn Game.retire(edit self, id: Int) {
+  if @can_retire(@bird(id) else return) { @birds.retain(bird => bird.id != id) }
+}
+
+pub fn Game.open_season(edit self) {
+  if @stage == :winter { @stage = :planning }
+}

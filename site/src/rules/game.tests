@@ -1,0 +1,140 @@
+import json
+
+pub fn everyone(game: Game) -> List<Int> { game.birds.map(bird => bird.id) }
+
+fn Game.fly_day(edit self, origin: Point, weather: Weather) {
+  @release(Plan { origin, weather, basket: everyone(self) })
+  @land()
+  @move_on()
+}
+
+// Plays on, with easy tosses and no breeding, until the given day is being planned.
+pub fn game_on(season: Int, day: Int) -> Game {
+  var game = Game(2)
+  while (game.date.season, game.date.day) != (season, day) {
+    game.fly_day(Point(104.0, 100.0), :clear)
+    game.open_season()
+  }
+
+  game
+}
+
+pub fn first_winter() -> Game {
+  var game = game_on(1, 5)
+  game.fly_day(Point(0.0, 0.0), :clear)
+  game
+}
+
+const south = Point(108.0, 120.0)
+
+test "only the birds in the basket fly and learn, and they learn just once" {
+  var game = Game(2)
+  game.release(Plan { origin: south, weather: :clear, basket: [1, 1, 99] })
+  expect game.stage == :flying and game.birds == founders()
+  game.land()
+  expect game.birds[0].known == [:pedlars_oak, :harrow_mill] and game.birds[1..] == founders()[1..]
+
+  landed = game
+  game.land()
+  expect game == landed
+}
+
+test "an empty basket isn't a flight" {
+  var game = Game(2)
+  game.release(Plan { origin: south, weather: :clear, basket: [] })
+  expect game == Game(2)
+}
+
+test "a stray flies on the next day without being basketed" {
+  var game = game_on(5, 1)
+  game.release(Plan { origin: Point(10.0, 130.0), weather: :overcast, basket: [1] })
+  game.land()
+  game.move_on()
+  expect game.birds[0].whereabouts != :home
+  expect game.launch(Plan { origin: south, weather: :clear, basket: [] }).birds == [game.birds[0]]
+}
+
+test "a race is flown from the club's place in the club's weather, and it alone scores" {
+  var game = game_on(2, 5)
+  before = game.points()
+  expect game.results.size == 1
+  game.release(Plan { origin: south, weather: :clear, basket: [1, 2] })
+  expect game.last_launch?.origin == Point(180.0, 84.0) and game.last_launch?.weather == :overcast
+  game.land()
+  expect game.results[1].entered == 2 and game.points() > before
+  expect game.points() == game.birds.sum(bird => bird.points)
+}
+
+test "a winter has three eggs, and each needs a perch and a grown pair" {
+  var game = first_winter()
+  game.breed(2, 1)
+  game.breed(1, 3)
+  expect game.birds.size == 6
+  game.breed(1, 2)
+  game.breed(7, 2)
+  expect game.birds.size == 7
+  game.breed(1, 2)
+  game.breed(1, 2)
+  expect everyone(game) == [1, 2, 3, 4, 5, 6, 7, 8]
+  game.retire(3)
+  game.retire(4)
+  game.breed(1, 2)
+  game.breed(1, 2)
+  expect everyone(game) == [1, 2, 5, 6, 7, 8, 9]
+  expect game.birds[4..].map(bird => bird.sex) == [:hen, :cock, :hen]
+}
+
+test "the last grown hen can't be retired, and nor can anyone during a season" {
+  var game = first_winter()
+  game.breed(1, 2)
+  for id in [1, 3, 5, 7] { game.retire(id) }
+  expect everyone(game) == [2, 4, 5, 6, 7]
+  game.open_season()
+  game.retire(2)
+  expect game.birds.size == 5
+}
+
+type Move =
+  | toss(x: u8, y: u8, weather: Weather, basket: u8)
+  | land
+  | move_on
+  | breed(u8, u8)
+  | retire(u8)
+  | open_season
+
+fn Game.play(edit self, move: Move) {
+  ids = everyone(self)
+  match move {
+    :toss(x, y, weather, bits) => {
+      basket = ids.filter(id => (bits >> (id % 8)) & 1 == 1)
+      @release(Plan { origin: Point(F64(x), F64(y)), weather, basket })
+    }
+    :land => @land()
+    :move_on => @move_on()
+    :breed(hen, cock) => @breed(ids[hen % ids.size], ids[cock % ids.size])
+    :retire(index) => @retire(ids[index % ids.size])
+    :open_season => @open_season()
+  }
+}
+
+const late_starts = [game_on(1, 1), first_winter(), game_on(4, 3), game_on(6, 4)]
+
+test "whatever is played, the loft agrees with the roll call, and can be saved" (
+  start: u8,
+  moves: List<Move>,
+) {
+  var game = late_starts[start % 4]
+  for move in moves {
+    game.play(move)
+    expect 2 <= game.birds.size <= perches
+    if game.stage == :winter { expect game.birds.all(bird => bird.whereabouts == :home) }
+    if game.stage != :landed { continue }
+    roll = (game.last_launch else panic("nothing was released")).fly().roll_call(180)
+    for bird in game.birds {
+      lines = (roll.home + roll.flying + roll.boarding).filter(entry => entry.id == bird.id)
+      expect lines.size <= 1 and bird.whereabouts == (lines.first()?.whereabouts else :home)
+    }
+  }
+
+  expect json.try_decode<Game>(json.encode(game)) == game
+}
