@@ -29,6 +29,9 @@ pub fn Launch.conditions(self) -> Conditions {
   Conditions { sky: Sky(@weather, @seed), declination: @declination }
 }
 
+// How many birds went in the basket.
+pub fn Launch.entered(self) -> Size { @birds.count(bird => bird.whereabouts == :home) }
+
 fn Launch.start_of(self, bird: Bird) -> Point {
   match bird.whereabouts {
     :home => @origin

@@ -3,14 +3,20 @@
 import json { Json }
 import ./bird { Bird }
 import ./breeding { Egg, founders, hatch }
-import ./calendar { Date, Drift, season_count }
+import ./calendar { Date, Drift, season_count, tosses_per_season }
+import ./county { loft }
 import ./flight { Flight, Launch, times_listed }
-import ./geometry { Point }
+import ./geometry { Point, whole }
 import ./races { Medal, race_of }
 import ./sky { Weather }
 
 pub const perches = 8
 pub const eggs_per_winter = 3
+
+// The van's petrol is counted in kilometers out from the loft. There isn't enough to fly the whole
+// course at every toss.
+pub const petrol_per_season = 200
+pub const shortest_toss = 20
 
 pub type Stage = planning | flying | landed | winter | finished
 
@@ -29,6 +35,7 @@ pub type Game {
   pub readonly stage: Stage,
   pub readonly birds: List<Bird>,
   next_id: Int,
+  pub readonly petrol: Int,
   pub readonly last_launch: Launch?,
   pub readonly results: List<RaceResult>,
 }
@@ -48,6 +55,7 @@ pub fn Game.new(seed: u32) -> Game {
     stage: :planning,
     birds: founders(),
     next_id: 7,
+    petrol: petrol_per_season,
     last_launch: none,
     results: [],
   }
@@ -59,12 +67,24 @@ pub fn Game.points(self) -> Int { @results.sum(result => result.points()) }
 
 pub fn Game.bird(self, id: Int) -> read Bird? { @birds.first_where(bird => bird.id == id) }
 
+// How far the van can go today, and still have enough for the season's other tosses.
+pub fn Game.reach(self) -> Int {
+  max(@petrol - shortest_toss * (tosses_per_season - @date.day), shortest_toss)
+}
+
+// The nearest place to `wanted` where a toss can start today.
+pub fn Game.within_reach(self, wanted: Point) -> Point {
+  distance = wanted.distance_to(loft)
+  allowed = distance.clamp(F64(shortest_toss), F64(@reach()))
+  if allowed == distance { wanted } else { loft.moved(loft.bearing_to(wanted), allowed) }
+}
+
 // Today's flight, if it were flown to this plan. On race day the club picks the place and weather.
 pub fn Game.launch(self, plan: Plan) -> Launch {
   race = race_of(@date.season)
   Launch {
     date: @date,
-    origin: if @date.is_race_day() { race.place() } else { plan.origin },
+    origin: if @date.is_race_day() { race.place() } else { @within_reach(plan.origin) },
     weather: if @date.is_race_day() { race.weather } else { plan.weather },
     declination: @declination(),
     seed: Int(@seed) * 100 + @date.season * 10 + @date.day,
@@ -85,6 +105,10 @@ pub fn Game.release(edit self, plan: Plan) {
 
   launch = @launch(plan)
   if @stage != :planning or launch.birds.is_empty() { return }
+  if launch.entered() > 0 and not @date.is_race_day() {
+    @petrol -= whole(launch.origin.distance_to(loft))
+  }
+
   @last_launch = launch
   @stage = :flying
 }
@@ -110,7 +134,7 @@ fn after_flight(bird: Bird, flight: Flight) -> Bird {
 
 fn race_result(flight: Flight) -> RaceResult {
   RaceResult {
-    entered: flight.launch.birds.count(bird => bird.whereabouts == :home),
+    entered: flight.launch.entered(),
     medals: flight.journeys.filter_map(journey => flight.medal_for(journey)),
   }
 }
@@ -127,6 +151,7 @@ pub fn Game.move_on(edit self) {
     // Over the winter, whoever finds a stray reads its ring and sends it back.
     @birds = @birds.map(bird => Bird { ..bird, whereabouts: :home })
     @date = Date { season: @date.season + 1 }
+    @petrol = petrol_per_season
     @stage = :winter
   }
 }

@@ -45,6 +45,23 @@ test "an empty basket isn't a flight" {
   expect game == Game(2)
 }
 
+test "the van keeps enough petrol for the season's last tosses, and is filled in winter" {
+  var game = Game(2)
+  far = Point(4.0, 72.0)
+  expect game.reach() == 140 and game.within_reach(far) == far
+  game.fly_day(far, :clear)
+  expect (game.petrol, game.reach()) == (100, 60)
+  expect game.within_reach(far).distance_to(Point(44.0, 72.0)) < 1e-9
+  for _ in 0..3 { game.fly_day(far, :clear) }
+  expect game.petrol == 0
+  game.fly_day(far, :clear)
+  expect game.stage == :winter and game.petrol == 200
+}
+
+test "a toss can't start on the loft's own roof" {
+  expect Game(2).within_reach(loft).distance_to(loft).is_near(20.0, 1e-9)
+}
+
 test "a stray flies on the next day without being basketed" {
   var game = game_on(5, 1)
   game.release(Plan { origin: Point(10.0, 130.0), weather: :overcast, basket: [1] })
@@ -126,7 +143,7 @@ test "whatever is played, the loft agrees with the roll call, and can be saved" 
   var game = late_starts[start % 4]
   for move in moves {
     game.play(move)
-    expect 2 <= game.birds.size <= perches
+    expect 2 <= game.birds.size <= perches and game.petrol >= 0
     if game.stage == :winter { expect game.birds.all(bird => bird.whereabouts == :home) }
     if game.stage != :landed { continue }
     roll = (game.last_launch else panic("nothing was released")).fly().roll_call(180)
@@ -137,4 +154,43 @@ test "whatever is played, the loft agrees with the roll call, and can be saved" 
   }
 
   expect json.try_decode<Game>(json.encode(game)) == game
+}
+
+// Retires the poorest map-readers to make room, and breeds from the best.
+fn Game.breed_for_landmarks(edit self) {
+  for _ in 0..eggs_per_winter {
+    ranked = @birds.sorted_by(bird => bird.keenness.landmarks + bird.first_season)
+    if not @can_hatch() {
+      @retire(ranked.first_where(bird => @can_retire(bird))?.id else 0)
+    }
+
+    grown = @birds.filter(bird => not @is_chick(bird)).sorted_by(bird => bird.keenness.landmarks)
+    hen = grown.last_where(bird => bird.sex == :hen)?.id else 0
+    @breed(hen, grown.last_where(bird => bird.sex == :cock)?.id else 0)
+  }
+}
+
+fn play_through(seed: u32, teaches_course: Bool, breeds: Bool) -> Game {
+  var game = Game(seed)
+  while game.stage != :finished {
+    game.fly_day(if teaches_course { race_of(game.date.season).place() } else { south }, :clear)
+    if breeds and game.stage == :winter { game.breed_for_landmarks() }
+    game.open_season()
+  }
+
+  game
+}
+
+// Any one game is partly luck, so this compares the averages of ten.
+test "the pole ruins a neglected loft, and training and breeding each help" {
+  set_time_limit(120s)
+  seeds = List.filled_by(10, i => u32(i))
+  neglected = seeds.map(seed => play_through(seed, false, false))
+  expect neglected.all(game => game.results[0].medals.size == 6)
+  expect neglected.all(game => game.results[5].medals.size <= 1)
+
+  trained = seeds.sum(seed => play_through(seed, true, false).points()) / 10
+  bred = seeds.sum(seed => play_through(seed, true, true).points()) / 10
+  expect neglected.sum(game => game.points()) / 10 + 10 <= trained
+  expect trained + 25 <= bred
 }

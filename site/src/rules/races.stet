@@ -27,9 +27,9 @@ pub table Medal | label: Str | points: Size {
 }
 
 // A bird that flew dead straight would take about a minute for each kilometer.
-pub fn Race.gold_minutes(self) -> Int { @kilometers() * 108 / 100 }
+pub fn Race.gold_minutes(self) -> Int { @kilometers() + 2 }
 
-pub fn Race.silver_minutes(self) -> Int { @kilometers() * 135 / 100 }
+pub fn Race.silver_minutes(self) -> Int { @kilometers() * 125 / 100 }
 
 // A stray that comes in during a race wasn't entered for it, and wins nothing.
 pub fn Race.medal_for(self, journey: Journey) -> Medal? {

@@ -3,8 +3,8 @@ import ./flight { scripted }
 test "medals go by the clock, and a bird that's on the mark gets the better one" {
   // Eastmere is 76 km east of the loft, and 12 km south.
   race = race_of(2)
-  expect (race.kilometers(), race.gold_minutes(), race.silver_minutes()) == (77, 83, 103)
-  medals = [83, 84, 103, 104, 180].map(minutes => race.medal_for(scripted(1, minutes, :home)))
+  expect (race.kilometers(), race.gold_minutes(), race.silver_minutes()) == (77, 79, 96)
+  medals = [79, 80, 96, 97, 180].map(minutes => race.medal_for(scripted(1, minutes, :home)))
   expect medals == [:gold, :silver, :silver, :bronze, :bronze]
 }
 
