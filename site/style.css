@@ -10,6 +10,9 @@
   --cream: #fbf6e8;
   --rule: #e2d8bf;
   --ink: #3a3028;
+  --sun: #dd8a00;
+  --landmarks: #1b8757;
+  --compass: #7442c8;
 
   /* The map is as large as the window's height allows. */
   --map-width: max(34rem, (100dvh - 140px) * 10 / 7);
@@ -38,7 +41,37 @@ html, body { background: var(--night) }
 .sheet { position: relative; width: 100% }
 .sheet canvas { display: block; width: 100% }
 
+.sheet #overlay { position: absolute; inset: 0 }
+.sheet.choosing #overlay { cursor: crosshair }
+
+/* The panel is as tall as the map beside it, and scrolls if it has more to say. */
+.panel {
+  display: flex;
+  flex-direction: column;
+  contain: size;
+  overflow: hidden;
+  border-radius: 10px;
+  background: var(--cream);
+  color: var(--ink);
+}
+.panel-body { display: flex; flex: 1; flex-direction: column; gap: 10px; padding: 14px 16px; overflow-y: auto }
+.panel-body > * { flex: none; margin: 0 }
+.panel h2 { font-family: var(--font-heading); font-size: 23px; line-height: 1.15 }
+
+.cue-sun { --cue: var(--sun) }
+.cue-landmarks { --cue: var(--landmarks) }
+.cue-compass { --cue: var(--compass) }
+
+.portrait { flex: none; width: 38px; height: 35px }
+.trust-bar { display: flex; gap: 1px; height: 7px; overflow: hidden; border-radius: 4px }
+.trust-bar span { background: var(--cue) }
+.compass-error { display: inline-flex; align-items: center; gap: 3px; white-space: nowrap }
+.compass-error svg { width: 14px; height: 14px }
+.compass-error circle { fill: #fff; stroke: #b3a381 }
+.compass-error path { fill: var(--compass) }
+
 @media (max-width: 860px) {
+  .panel { contain: none }
   .game { padding-inline: 8px }
   .game > main { grid-template-columns: minmax(0, 1fr) }
 }

@@ -40,6 +40,7 @@ pub type Game {
   pub readonly results: List<RaceResult>,
 }
   // No two birds share a ring number.
+  // allow(slow-guard): A loft has only eight perches.
   claim every later in 0..@birds.size {
     every earlier in 0..later { @birds[earlier].id < @birds[later].id }
   }

@@ -1,8 +1,17 @@
+// The map is two canvases. The county is painted once, and all that changes goes on the overlay.
 import browser
 import extra/zoomable { Zoomable }
+import ../paint/air { paint_air }
 import ../paint/buildings { paint_buildings }
-import ../paint/drawing { fresh_pen }
+import ../paint/drawing { Pen, fresh_pen }
+import ../paint/planning { paint_known_country, paint_race_flag, paint_reach, paint_release_point }
 import ../paint/terrain { paint_terrain }
+import ../rules/county
+import ../rules/geometry { Point }
+import ../state/planner
+import ../state/session
+
+live is_choosing_place = session.game.stage == :planning and not session.game.date.is_race_day()
 
 fn paint_county(canvas: HTMLCanvasElement) {
   pen = fresh_pen(canvas) else return
@@ -10,15 +19,43 @@ fn paint_county(canvas: HTMLCanvasElement) {
   paint_buildings(pen)
 }
 
+fn paint_plan(pen: Pen) {
+  launch = planner.launch
+  paint_air(pen, launch.conditions(), 0.0)
+  paint_known_country(pen, launch.birds)
+  if @is_choosing_place { paint_reach(pen, session.game.reach()) }
+  paint_race_flag(pen, planner.race)
+  paint_release_point(pen, launch.origin)
+}
+
+fn click_map(event: PointerEvent) {
+  place = Point(event.x / event.width * county.width, event.y / event.height * county.height)
+  if @is_choosing_place { planner.move_pin(place) }
+}
+
 pub view CountyMap() {
+  task repaint {
+    restart on planner.launch, session.game.stage
+
+    await next_draw()
+    paint_plan(fresh_pen(document.element("canvas#overlay")) else return)
+  }
+
   <Zoomable label="Map of the county" most={4.0}>
-    <div class="sheet">
+    <div class="sheet" class.choosing={@is_choosing_place}>
       <canvas
         id="county"
         width="2000"
         height="1400"
         aria-hidden="true"
         on.mount={paint_county(element)}
+      ></canvas>
+      <canvas
+        id="overlay"
+        width="2000"
+        height="1400"
+        role="presentation"
+        on.click={click_map(event)}
       ></canvas>
     </div>
   </Zoomable>

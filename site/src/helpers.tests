@@ -1,0 +1,37 @@
+import json
+import test_tabs { BrowserTab, TestColor, css, open_blank_tab }
+import ./rules/game { Game }
+import ./rules/geometry { Point }
+
+// Opens the page on a saved game. Few frames are drawn, since each takes real time.
+pub fn open_game(game: Game) -> BrowserTab {
+  tab = open_blank_tab()
+  tab.resize(1366, 768)
+  tab.set_frame_rate(2)
+  tab.visit("/")
+  tab.store(:local, "game", json.encode(game))
+  tab.reload()
+  tab
+}
+
+pub fn text_of(tab: BrowserTab, selector: Str) -> Text { tab.texts(css(selector)).join(" | ") }
+
+pub fn point_at_map(tab: BrowserTab, place: Point) {
+  box = tab.bounding_box(css("#overlay"))
+  tab.point_at(css("#overlay"), place.x / 200.0 * box.width, place.y / 140.0 * box.height)
+}
+
+pub fn click_map(tab: BrowserTab, place: Point) {
+  point_at_map(tab, place)
+  tab.pointer_down()
+  tab.pointer_up()
+}
+
+// The color of what's drawn over the county at a place.
+pub fn overlay_at(tab: BrowserTab, place: Point) -> TestColor {
+  box = tab.bounding_box(css("#overlay"))
+  tab.color_at(css("#overlay"), place.x / 200.0 * box.width, place.y / 140.0 * box.height)
+}
+
+pub const crimson = TestColor { r: 184, g: 56, b: 44, a: 255 }
+pub const violet = TestColor { r: 116, g: 66, b: 200, a: 255 }

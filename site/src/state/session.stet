@@ -1,0 +1,10 @@
+// The game in progress. It's saved after every move, and is the same in every tab.
+import storage
+import ../rules/game { Game, Plan }
+
+fn random_seed() -> u32 { u32(Random.below(1_000_000)) }
+
+var first_seed = random_seed()
+live saved = storage.slot("game", Game(@first_seed))
+
+pub live game: Game = @saved.value

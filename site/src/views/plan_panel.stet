@@ -1,0 +1,108 @@
+// The panel where the next flight is planned.
+import icons { Icon }
+import ../rules/bird { Bird }
+import ../rules/county { Landmark }
+import ../rules/game { petrol_per_season }
+import ../rules/geometry { Point }
+import ../rules/races { Race }
+import ../rules/sky { Weather }
+import ../state/planner
+import ../state/session
+import ./bird_parts { CompassError, Portrait, TrustBar }
+import ./words { day_words, place_words, whereabouts_words }
+
+pub view PlanPanel() {
+  game = session.game
+
+  <div class="panel-body">
+    <h2>{day_words(game.date)}</h2>
+    <RaceNotice race={planner.race}/>
+    if not game.date.is_race_day() {
+      <PlacePicker/>
+      <WeatherPicker/>
+    }
+    <fieldset class="basket">
+      <legend>"In the basket"</legend>
+      for bird in game.birds { <BasketCard bird={bird}/> }
+    </fieldset>
+  </div>
+}
+
+pub view RaceNotice(race: Race) {
+  <p class="race-notice">
+    <Icon name={icons.flag}/>
+    <span>
+      <strong>"Race from {race.label}"</strong>
+      " {place_words(race.place())}, {race.weather.label.lower_ascii()}. "
+      "Gold within {race.gold_minutes()} min, silver within {race.silver_minutes()}."
+    </span>
+  </p>
+}
+
+data NamedPlace { key name: Text, place: Point }
+
+// A list of the places within reach, for those who'd rather not point at the map.
+view PlacePicker() {
+  live landmarks = Landmark.all.map(it => NamedPlace { name: it.label, place: it.place() })
+  live start = NamedPlace { name: planner.race.label, place: planner.race.place() }
+  live places = ([@start] + @landmarks.sorted_by(it => it.name)).filter(
+    it => session.game.within_reach(it.place) == it.place
+  )
+  live chosen: Text = @places.first_where(it => it.place == planner.launch.origin)?.name else ""
+
+  fn choose(name: Str) {
+    planner.move_pin(@places.first_where(it => it.name == name)?.place else return)
+  }
+
+  <div class="place-picker">
+    <label for="place">"Release from"</label>
+    <select id="place" value={@chosen} on.change={choose(value)}>
+      <option value="" disabled>"The pin (click the map)"</option>
+      for it in @places { <option value={it.name}>{it.name}</option> }
+    </select>
+    <output id="distance">{place_words(planner.launch.origin)}</output>
+    <label for="petrol">"Petrol"</label>
+    <meter id="petrol" max={petrol_per_season} value={session.game.petrol}></meter>
+    <span id="petrol-left">"{session.game.petrol} km left"</span>
+  </div>
+}
+
+view WeatherPicker() {
+  <div class="segmented weather" role="group" aria-label="Weather">
+    for weather in Weather.all {
+      <button
+        aria-pressed={weather == planner.plan.weather}
+        on.click={planner.choose_weather(weather)}
+      >
+        match weather {
+          :clear => <Icon name={icons.sun}/>
+          :broken => <Icon name={icons.cloud_sun}/>
+          :overcast => <Icon name={icons.cloudy}/>
+        }
+        {weather.label}
+      </button>
+    }
+  </div>
+}
+
+view BasketCard(bird: Bird) {
+  is_home = bird.whereabouts == :home
+
+  <label class="bird-card" class.away={not is_home}>
+    <input
+      type="checkbox"
+      aria-label="Basket {bird.name}"
+      disabled={not is_home}
+      checked={planner.plan.basket.has(bird.id)}
+      on.change={planner.set_basketed(bird.id, checked)}
+    />
+    <Portrait plumage={bird.plumage}/>
+    <strong>{bird.name}</strong>
+    if is_home {
+      <TrustBar trust={bird.trust}/>
+      <CompassError degrees={bird.compass_error(session.game.declination())}/>
+    } else {
+      <small>{whereabouts_words(bird.whereabouts)}</small>
+    }
+  </label>
+}

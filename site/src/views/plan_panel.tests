@@ -1,0 +1,64 @@
+import test_tabs { css, wait }
+import ../helpers { click_map, crimson, open_game, overlay_at, point_at_map, text_of, violet }
+import ../rules/game { Game, game_on }
+
+with test_tabs
+
+test "a click on the map moves the pin, and the panel says where it is" {
+  tab = open_game(Game(2))
+  click_map(tab, Point(74.0, 112.0))
+  expect text_of(tab, "#distance") == "50 km south-west"
+  expect overlay_at(tab, Point(74.0, 110.0)) == crimson
+
+  // That's too near for a toss.
+  click_map(tab, Point(110.0, 72.0))
+  expect text_of(tab, "#distance") == "20 km east"
+  expect overlay_at(tab, Point(74.0, 110.0)) != crimson
+}
+
+test "a click lands in the right place on a zoomed map, and a drag leaves the pin alone" {
+  tab = open_game(Game(2))
+  tab.click("Zoom in")
+  wait(1s)
+  click_map(tab, Point(134.0, 72.0))
+  expect text_of(tab, "#distance") == "30 km east"
+
+  point_at_map(tab, Point(80.0, 50.0))
+  tab.pointer_down()
+  point_at_map(tab, Point(95.0, 60.0))
+  tab.pointer_up()
+  expect text_of(tab, "#distance") == "30 km east"
+}
+
+test "a place can be picked by name, if the van can reach it" {
+  // Three tosses of 28 km have left 116 km of petrol.
+  tab = open_game(game_on(1, 4))
+  expect text_of(tab, "#petrol-left") == "116 km left"
+  tab.type("Release from", "Brickworks")
+  expect text_of(tab, "#distance") == "44 km east" and tab.value("Release from") == "Brickworks"
+  expect not tab.texts(css("option")).has("St Columba’s")
+}
+
+test "the map shows the weather that's chosen" {
+  tab = open_game(Game(2))
+  fields = Point(140.0, 110.0)
+  expect overlay_at(tab, fields).a == 0
+  tab.click("Overcast")
+  expect overlay_at(tab, fields).a > 60
+}
+
+test "the rose's needle and each bird's card follow the pole" {
+  tab = open_game(game_on(4, 1))
+  expect tab.texts(css(".bird-card .compass-error")) == List.filled(6, "65° off")
+  expect overlay_at(tab, Point(19.0, 101.0).moved(65.0, 3.0)) == violet
+  expect overlay_at(tab, Point(19.0, 101.0).moved(-65.0, 3.0)) != violet
+}
+
+test "on race day the club has chosen the place and the weather" {
+  tab = open_game(game_on(2, 5))
+  expect text_of(tab, ".race-notice")
+    == "Race from Eastmere 77 km east, overcast. Gold within 79 min, silver within 96."
+  expect tab.count(css("select")) == 0 and tab.count(css(".weather")) == 0
+  click_map(tab, Point(74.0, 112.0))
+  expect overlay_at(tab, Point(74.0, 110.0)) != crimson
+}

@@ -1,0 +1,28 @@
+// How the game's facts are put into words.
+import ../rules/bird { Whereabouts }
+import ../rules/calendar { Date, tosses_per_season }
+import ../rules/county { loft }
+import ../rules/geometry { Point, whole, wind_name }
+import ../rules/races { race_of }
+
+pub fn place_words(place: Point) -> Text {
+  "{whole(place.distance_to(loft))} km {wind_name(loft.bearing_to(place))}"
+}
+
+pub fn whereabouts_words(whereabouts: Whereabouts) -> Text {
+  match whereabouts {
+    :home => "Home"
+    :flying(place) => "Still flying, {place_words(place)}"
+    :boarding(host) => "Boarding at {host.label}"
+  }
+}
+
+pub fn day_words(date: Date) -> Text {
+  if date.is_race_day() {
+    "The {race_of(date.season).label} race"
+  } else {
+    "Toss {date.day} of {tosses_per_season}"
+  }
+}
+
+expect place_words(Point(74.0, 112.0)) == "50 km south-west"
