@@ -15,7 +15,7 @@
   --compass: #7442c8;
 
   /* The map is as large as the window's height allows. */
-  --map-width: max(34rem, (100dvh - 140px) * 10 / 7);
+  --map-width: max(34rem, (100dvh - 124px) * 10 / 7);
 }
 
 html, body { background: var(--night) }
@@ -58,6 +58,9 @@ html, body { background: var(--night) }
 .panel-body > * { flex: none; margin: 0 }
 .panel h2 { font-family: var(--font-heading); font-size: 23px; line-height: 1.15 }
 
+.panel > footer { display: flex; gap: 8px; padding: 8px 16px; border-top: 1px solid var(--rule) }
+#next-step { flex: 1; min-height: 38px; font-size: 15px }
+
 .cue-sun { --cue: var(--sun) }
 .cue-landmarks { --cue: var(--landmarks) }
 .cue-compass { --cue: var(--compass) }
@@ -69,6 +72,11 @@ html, body { background: var(--night) }
 .compass-error svg { width: 14px; height: 14px }
 .compass-error circle { fill: #fff; stroke: #b3a381 }
 .compass-error path { fill: var(--compass) }
+
+.medal { display: inline-grid; place-items: center; width: 16px; height: 16px; border-radius: 50%; color: #2b2118; font-size: 10.5px; font-weight: 700; line-height: 1 }
+.medal-gold { background: #f0c233; box-shadow: inset 0 0 0 1px #b98c0d }
+.medal-silver { background: #d5d9de; box-shadow: inset 0 0 0 1px #959ba4 }
+.medal-bronze { background: #dba273; box-shadow: inset 0 0 0 1px #a36a3c }
 
 @media (max-width: 860px) {
   .panel { contain: none }

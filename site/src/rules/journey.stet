@@ -83,6 +83,19 @@ pub fn Journey.whereabouts_at(self, minute: Size) -> Whereabouts {
   if minute < @steps.size { :flying(@steps[minute].place) } else { @outcome }
 }
 
+// The step that the bird is taking at a time in minutes, unless it has landed or night has come.
+pub fn Journey.step_at(self, time: F64) -> Step? { @steps.get(whole(time.floor())) }
+
+pub fn Journey.place_at(self, time: F64) -> Point {
+  step = @step_at(time) else return @end
+  step.place.moved(step.heading, (time - time.floor()) * speed)
+}
+
+// Where each step that it has begun by this time started, and then where it is now.
+pub fn Journey.track(self, time: F64) -> List<Point> {
+  @steps[..min(whole(time.ceil()), @steps.size)].map(step => step.place) + [@place_at(time)]
+}
+
 // How far to the right of home a cue pointed, in degrees, if it was speaking.
 pub fn Step.error(self, cue: Cue) -> F64? {
   turn_between(@place.bearing_to(loft), try @reading.advice.of(cue))

@@ -68,3 +68,11 @@ test "only a tired bird drops in at another loft" {
   expect landing(Point(107.0, 72.0), 0) == :home
   expect landing(saltby, 180) is none
 }
+
+test "a track grows smoothly, and stops where the bird lands" {
+  journey = fly(needle(), saltby, day(:clear), 1)
+  expect journey.track(0.0) == [saltby]
+  expect journey.track(2.5).size == 4
+  expect journey.place_at(2.5).distance_to(journey.steps[3].place).is_near(0.5, 1e-9)
+  expect journey.track(500.0).last() == journey.end and journey.end.distance_to(loft) <= 4.0
+}

@@ -8,3 +8,11 @@ var first_seed = random_seed()
 live saved = storage.slot("game", Game(@first_seed))
 
 pub live game: Game = @saved.value
+
+pub fn release(plan: Plan) { @saved.change(it => it.release(plan)) }
+
+pub fn land() { @saved.change(it => it.land()) }
+
+pub fn move_on() { @saved.change(it => it.move_on()) }
+
+pub fn open_season() { @saved.change(it => it.open_season()) }

@@ -1,5 +1,6 @@
 // The small pieces that show a bird, wherever it appears.
 import ../rules/bird { Plumage }
+import ../rules/races { Medal }
 import ../rules/trust { Cue, Trust }
 
 // The colors of the body, the wing and the head.
@@ -59,4 +60,8 @@ pub view CompassError(degrees: Int) {
     </svg>
     if degrees == 0 { "true" } else { "{degrees.abs()}° off" }
   </span>
+}
+
+pub view Medallion(medal: Medal) {
+  <span class="medal medal-{medal.name}" role="img" aria-label={medal.label}>{medal.points}</span>
 }

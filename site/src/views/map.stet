@@ -6,9 +6,11 @@ import ../paint/buildings { paint_buildings }
 import ../paint/drawing { Pen, fresh_pen }
 import ../paint/planning { paint_known_country, paint_race_flag, paint_reach, paint_release_point }
 import ../paint/terrain { paint_terrain }
+import ../paint/traces { paint_flight }
 import ../rules/county
 import ../rules/geometry { Point }
 import ../state/planner
+import ../state/playback
 import ../state/session
 
 live is_choosing_place = session.game.stage == :planning and not session.game.date.is_race_day()
@@ -28,6 +30,13 @@ fn paint_plan(pen: Pen) {
   paint_release_point(pen, launch.origin)
 }
 
+fn paint_playback(pen: Pen) {
+  (some(flight), some(followed)) = (playback.flight, playback.followed) else return
+  paint_air(pen, flight.launch.conditions(), playback.time)
+  paint_known_country(pen, [followed.bird])
+  paint_flight(pen, flight, followed, playback.time)
+}
+
 fn click_map(event: PointerEvent) {
   place = Point(event.x / event.width * county.width, event.y / event.height * county.height)
   if @is_choosing_place { planner.move_pin(place) }
@@ -35,10 +44,11 @@ fn click_map(event: PointerEvent) {
 
 pub view CountyMap() {
   task repaint {
-    restart on planner.launch, session.game.stage
+    restart on planner.launch, session.game.stage, playback.time, playback.followed?.bird.id
 
     await next_draw()
-    paint_plan(fresh_pen(document.element("canvas#overlay")) else return)
+    pen = fresh_pen(document.element("canvas#overlay")) else return
+    if playback.is_showing { paint_playback(pen) } else { paint_plan(pen) }
   }
 
   <Zoomable label="Map of the county" most={4.0}>

@@ -1,0 +1,74 @@
+// Showing the latest flight. It's worked out in full at the release, and this is how far the player
+// has watched.
+import ../rules/flight { Flight }
+import ../rules/journey { Journey }
+import ./session
+
+const minutes_per_second = 11.0
+
+live launch = session.game.last_launch
+pub live flight: Flight? = @launch.map(it => it.fly())
+pub live last_minute: Size = @flight?.minutes() else 0
+
+// The time since the release, in minutes and their fractions.
+pub var time = 0.0
+pub var is_playing = false
+var followed_id = 0
+
+pub live minute: Size = Size(@time.floor().to_int_clamped(0, @last_minute))
+
+pub live is_showing = session.game.stage is :flying | :landed
+
+// The bird whose cues are drawn.
+pub live followed: Journey? = match @flight {
+  some(shown) => shown.journey_of(@followed_id).map(it => it) else shown.journeys.first()
+  none => none
+}
+
+pub fn follow(id: Int) { @followed_id = id }
+
+pub fn seek(to: F64) {
+  @is_playing = false
+  advance_to(to)
+}
+
+pub fn skip_to_end() { seek(F64(@last_minute)) }
+
+pub fn play_or_pause() {
+  if @minute == @last_minute { @time = 0.0 }
+  @is_playing = not @is_playing
+}
+
+// A flight takes effect when its end is first seen, so that nothing gives the result away.
+fn advance_to(to: F64) {
+  @time = min(to, F64(@last_minute))
+  if @minute < @last_minute { return }
+  @is_playing = false
+  if session.game.stage == :flying { session.land() }
+}
+
+// This also picks up a flight that was in the air when the page was closed.
+task start_new_flight {
+  restart on @launch
+
+  if session.game.stage == :flying
+      and not Window.matches_media("(prefers-reduced-motion: reduce)") {
+    @time = 0.0
+    @is_playing = true
+  } else {
+    skip_to_end()
+  }
+}
+
+task play {
+  run while @is_playing
+
+  var last_frame = await Window.next_frame()
+  loop {
+    now = await Window.next_frame()
+
+    // A hidden tab gets no frames, and its birds should wait until it's back.
+    advance_to(@time + min(now - last_frame, 500.0) / 1000.0 * minutes_per_second)
+    last_frame = now
+  }
+}

@@ -1,0 +1,129 @@
+import json
+import test_tabs { BrowserTab, css, open_tab, wait }
+import ../helpers { open_game, overlay_at, text_of, violet }
+import ../rules/game { Game, Plan, everyone, game_on }
+import ../rules/geometry { Point }
+import ../rules/sky { Weather }
+
+with test_tabs
+
+fn listed(tab: BrowserTab, list: Str) -> List<Text> { tab.texts(css("{list} li strong")) }
+
+fn released(take game: Game, origin: Point, weather: Weather) -> Game {
+  game.release(Plan { origin, weather, basket: everyone(game) })
+  game
+}
+
+fn flight_of(game: Game) -> Flight { (game.last_launch else panic("nothing was released")).fly() }
+
+test "the birds in the basket are each listed once, all through their flight" {
+  tab = open_game(Game(2))
+  tab.click("Basket Admiral")
+  tab.click("Basket Tansy")
+  tab.click("Release 4 birds")
+  expect listed(tab, "#flying") == ["Needle", "Marigold", "Dandy", "Parson"]
+  always(
+    () => listed(tab, ".roll-call").sorted() == ["Dandy", "Marigold", "Needle", "Parson"],
+    () => wait(8s),
+  )
+  expect listed(tab, "#home").size == 4
+  expect text_of(tab, "h3 .count") == "4 | 0 | 0"
+  tab.click("Plan the next toss")
+  expect text_of(tab, ".panel h2") == "Toss 2 of 4"
+    and text_of(tab, "#petrol-left") == "153 km left"
+}
+
+test "after a bad day, each bird is under the heading for where it ended up" {
+  game = released(game_on(4, 1), Point(60.0, 110.0), :overcast)
+  journeys = flight_of(game).journeys
+  tab = open_game(game)
+  tab.click("Skip to the end")
+  boarders = journeys.filter(it => it.outcome is :boarding(_)).map(it => it.bird.name)
+  fliers = journeys.filter(it => it.outcome is :flying(_)).map(it => it.bird.name)
+  expect boarders.size > 0 and fliers.size > 0
+  expect listed(tab, "#boarding") == boarders and listed(tab, "#flying") == fliers
+  expect listed(tab, "#home").size == 6 - boarders.size - fliers.size
+  expect text_of(tab, "#clock") == "Dusk"
+
+  // The strays can't be basketed, but they're in the next day's roll call.
+  tab.click("Plan the next toss")
+  expect tab.is_disabled("Basket {boarders[0]}") and tab.is_disabled("Basket {fliers[0]}")
+  tab.click(css("#next-step"))
+  expect listed(tab, "#flying").size == 6
+}
+
+test "a trace has the color of the leading cue, and goes only as far as the clock" {
+  game = released(Game(2), Point(160.0, 110.0), :overcast)
+  needle = flight_of(game).journeys[0]
+  tab = open_game(game)
+  tab.type("Minutes since the release", "40")
+  expect overlay_at(tab, needle.steps[22].place) == violet
+  expect overlay_at(tab, needle.steps[55].place) != violet
+}
+
+test "a flight can be paused and replayed, and counts only once" {
+  tab = open_game(Game(2))
+  tab.click("Release 6 birds")
+  wait(2s)
+  tab.click("Pause")
+  paused_at = text_of(tab, "#clock")
+  wait(2s)
+  expect text_of(tab, "#clock") == paused_at and paused_at != "0 min"
+  tab.click("Skip to the end")
+  saved = tab.stored(:local, "game")
+  tab.click("Replay")
+  expect listed(tab, "#flying").size == 6
+  wait(10s)
+  expect listed(tab, "#home").size == 6 and tab.stored(:local, "game") == saved
+}
+
+test "a reload in mid-air flies the same flight again" {
+  game = released(Game(2), Point(160.0, 110.0), :clear)
+  tab = open_game(game)
+  wait(1s)
+  tab.reload()
+  tab.click("Skip to the end")
+  times = flight_of(game).journeys.map(it => it.minutes()).sorted().map(it => "{it} min")
+  expect tab.texts(css("#home small")) == times
+}
+
+test "an empty basket can't be released, and a double click takes just one step" {
+  tab = open_game(Game(2))
+  for bird in Game(2).birds { tab.click("Basket {bird.name}") }
+  expect tab.is_disabled("Put a bird in the basket")
+  tab.click("Basket Dandy")
+  tab.double_click("Release 1 bird")
+  tab.click("Skip to the end")
+  tab.double_click("Plan the next toss")
+  expect tab.is_visible("Release 1 bird")
+}
+
+test "a bird that sat out the last toss is back in the basket for the race" {
+  tab = open_game(game_on(1, 4))
+  tab.click("Basket Dandy")
+  tab.click("Release 5 birds")
+  tab.click("Skip to the end")
+  tab.click("On to race day")
+  expect tab.is_visible("Race 6 birds")
+}
+
+test "two tabs that watch the same flight land it once" {
+  tab = open_game(Game(2))
+  other = open_tab("/")
+  other.set_frame_rate(2)
+  tab.click("Release 6 birds")
+  wait(10s)
+  expect other.is_visible("Plan the next toss")
+
+  var expected = released(Game(2), loft.toward(Point(112.0, 130.0), 0.8), :clear)
+  expected.land()
+  saved = json.decode<Game>(tab.stored(:local, "game") else "")
+  expect saved.birds == expected.birds
+}
+
+test "someone who prefers no motion gets the finished traces at once" {
+  tab = open_game(Game(2))
+  tab.set_reduced_motion(true)
+  tab.click("Release 6 birds")
+  expect listed(tab, "#home").size == 6
+}

@@ -1,0 +1,8 @@
+.map-bar { display: flex; flex-wrap: wrap; align-items: center; gap: 4px 12px; min-height: 46px; padding: 4px 14px; color: var(--ink); font-size: 13px }
+.map-bar p { flex: 1 1 16rem; margin: 0; color: var(--muted-foreground) }
+input { flex: 1 1 10rem; width: auto }
+#clock { min-width: 4.2em; font-variant-numeric: tabular-nums; font-weight: 600 }
+
+.key { display: flex; gap: 14px; margin: 0; padding: 0; list-style: none }
+.key li { display: flex; align-items: center; gap: 5px; margin: 0 }
+.key li::before { content: ""; width: 16px; height: 5px; border-radius: 3px; background: var(--cue, #7b7b80) }

@@ -1,0 +1,52 @@
+// The one button that moves the game on. It stays in place from stage to stage, and keeps the
+// focus.
+import ../rules/calendar { season_count, tosses_per_season }
+import ../state/planner
+import ../state/playback
+import ../state/session
+
+live label: Text = match session.game.stage {
+  :planning => release_label()
+  :flying => "Skip to the end"
+  :landed => onward_label()
+  :winter => "Begin season {session.game.date.season}"
+  :finished => "Start a new loft"
+}
+
+fn release_label() -> Text {
+  launch = planner.launch
+  if launch.birds.is_empty() { return "Put a bird in the basket" }
+  if launch.entered() == 0 { return "Wait for the strays" }
+  verb = if launch.date.is_race_day() { "Race" } else { "Release" }
+  "{verb} {launch.entered().with_noun("bird", "birds")}"
+}
+
+fn onward_label() -> Text {
+  date = session.game.date
+  if date.day < tosses_per_season { return "Plan the next toss" }
+  if not date.is_race_day() { return "On to race day" }
+  if date.season < season_count { "On to the winter" } else { "See how you did" }
+}
+
+fn take_step() {
+  match session.game.stage {
+    :planning => session.release(planner.plan)
+    :flying => playback.skip_to_end()
+    :landed => session.move_on()
+    :winter => session.open_season()
+    :finished => {}
+  }
+}
+
+pub view NextStep() {
+  // A double click or a held key would take the following step too, and that can't be undone.
+  <button
+    id="next-step"
+    class.primary={session.game.stage != :flying}
+    disabled={session.game.stage == :planning and planner.launch.birds.is_empty()}
+    on.click={if event.click_count <= 1 { take_step() }}
+    on.keydown={if event.repeat and event.key == "Enter" { event.prevent_default() }}
+  >
+    {@label}
+  </button>
+}
