@@ -13,25 +13,32 @@ pub fn paint_air(pen: Pen, conditions: Conditions, minute: F64) {
   if conditions.sky.weather == :overcast { paint_overcast(pen, minute) }
   paint_clouds(pen, conditions.sky.clouds, minute)
 
-  // The light goes in the last hour.
-  evening = max(0.0, 1.0 - (F64(dusk) - minute) / 60.0)
-  pen.fill_style = "rgb(120 62 70 / {evening * 0.16})"
-  pen.fill_rect(0, 0, width, height)
-
+  paint_evening(pen, max(0.0, 1.0 - (F64(dusk) - minute) / 60.0))
   paint_field(pen, F64(conditions.declination))
   paint_rose(pen, conditions.declination)
 }
 
+// In the last hour, the dark closes in from the edges.
+fn paint_evening(pen: Pen, darkness: F64) {
+  if darkness == 0.0 { return }
+  gloom = pen.create_radial_gradient(loft.x, loft.y, 45, loft.x, loft.y, 135)
+  gloom.add_color_stop(0, "rgb(46 44 104 / 0)")
+  gloom.add_color_stop(1, "rgb(46 44 104 / {darkness * 0.3})")
+  pen.fill_style = gloom
+  pen.fill_rect(0, 0, width, height)
+}
+
 fn paint_overcast(pen: Pen, minute: F64) {
-  pen.fill_style = "rgb(128 140 158 / 0.26)"
+  pen.fill_style = "rgb(150 170 202 / 0.25)"
   pen.fill_rect(0, 0, width, height)
   var rng = random.new(5)
-  for _ in 0..9 {
-    cloud = Cloud { start: Point(rng.float() * 220.0 - 25.0, rng.float() * height), radius: 34.0 }
-    pen.begin_path()
+  pen.begin_path()
+  for _ in 0..12 {
+    cloud = Cloud { start: Point(rng.float() * 220.0 - 25.0, rng.float() * height), radius: 26.0 }
     trace_puffs(pen, cloud.center(minute), cloud.radius)
-    fill(pen, "rgb(236 240 246 / 0.15)")
   }
+
+  fill(pen, "rgb(246 249 255 / 0.17)")
 }
 
 // All the clouds go in one path, so that they merge where they overlap.

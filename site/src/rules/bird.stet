@@ -1,7 +1,7 @@
 // A pigeon: what it was born with, what it has learned, and where it is.
 import json { Json }
 import ./calendar { Season }
-import ./county { Host, Landmark }
+import ./county { Host, Landmark, loft }
 import ./geometry { Point }
 import ./trust { ByCue, Trust }
 
@@ -12,6 +12,14 @@ pub type Plumage = blue_bar | chequer | red | mealy | white | black
 pub type Keenness = Int where 1 <= it <= 5
 
 pub type Whereabouts = home | flying(Point) | boarding(Host)
+
+pub fn Whereabouts.place(self) -> Point {
+  match self {
+    :home => loft
+    :flying(place) => place
+    :boarding(host) => host.place()
+  }
+}
 
 pub data Bird {
   key id: Int,

@@ -33,11 +33,7 @@ pub fn Launch.conditions(self) -> Conditions {
 pub fn Launch.entered(self) -> Size { @birds.count(bird => bird.whereabouts == :home) }
 
 fn Launch.start_of(self, bird: Bird) -> Point {
-  match bird.whereabouts {
-    :home => @origin
-    :flying(place) => place
-    :boarding(host) => host.place()
-  }
+  if bird.whereabouts == :home { @origin } else { bird.whereabouts.place() }
 }
 
 pub data Flight { launch: Launch, journeys: List<Journey> }

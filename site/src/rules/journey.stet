@@ -12,9 +12,9 @@ pub const dusk = 180
 
 const homing_range = 4.0
 
-// After two hours, a bird will drop in at any loft that it happens to pass.
+// After two hours, a bird will drop in at any loft that it happens to pass, including its own.
 const tired_after = 120
-const boarding_range = 8.0
+const tired_range = 8.0
 
 // A bird has flown past a landmark if it came this close.
 pub const passing_range = 8.0
@@ -23,7 +23,7 @@ pub const passing_range = 8.0
 pub data Step { place: Point, reading: Reading, heading: F64 }
 
 // `bird` is as it was when it set off. There's a step for each minute that it was in the air.
-pub data Journey { bird: Bird, steps: List<Step>, end: Point, outcome: Whereabouts }
+pub data Journey { bird: Bird, steps: List<Step>, outcome: Whereabouts }
 
 pub fn fly(bird: Bird, start: Point, conditions: Conditions, seed: Int) -> Journey {
   claim identical(result.bird, bird)
@@ -53,9 +53,7 @@ pub fn fly(bird: Bird, start: Point, conditions: Conditions, seed: Int) -> Journ
         and identical(place, steps[minute - 1].place.moved(heading, speed))
     }
 
-    if landing(place, minute) is some(outcome) {
-      return Journey { bird, steps, end: place, outcome }
-    }
+    if landing(place, minute) is some(outcome) { return Journey { bird, steps, outcome } }
 
     reading = sense(bird, wobbles, conditions, place, minute)
     heading = steer(heading, bird.trust, reading.advice)
@@ -63,7 +61,7 @@ pub fn fly(bird: Bird, start: Point, conditions: Conditions, seed: Int) -> Journ
     place = place.moved(heading, speed)
   }
 
-  Journey { bird, steps, end: place, outcome: landing(place, dusk) else :flying(place) }
+  Journey { bird, steps, outcome: landing(place, dusk) else :flying(place) }
 }
 
 spec fn follows(step: Step, previous: Step, bird: Bird) -> Bool {
@@ -74,7 +72,8 @@ spec fn follows(step: Step, previous: Step, bird: Bird) -> Bool {
 fn landing(place: Point, minute: Int) -> Whereabouts? {
   if place.distance_to(loft) <= homing_range { return :home }
   if minute < tired_after { return none }
-  :boarding(try Host.all.first_where(host => place.distance_to(host.place()) <= boarding_range))
+  if place.distance_to(loft) <= tired_range { return :home }
+  :boarding(try Host.all.first_where(host => place.distance_to(host.place()) <= tired_range))
 }
 
 pub fn Journey.minutes(self) -> Size { @steps.size }
@@ -87,8 +86,8 @@ pub fn Journey.whereabouts_at(self, minute: Size) -> Whereabouts {
 pub fn Journey.step_at(self, time: F64) -> Step? { @steps.get(whole(time.floor())) }
 
 pub fn Journey.place_at(self, time: F64) -> Point {
-  step = @step_at(time) else return @end
-  step.place.moved(step.heading, (time - time.floor()) * speed)
+  step = @step_at(time) else return @outcome.place()
+  step.place.toward(@step_at(time + 1.0)?.place else @outcome.place(), time - time.floor())
 }
 
 // Where each step that it has begun by this time started, and then where it is now.

@@ -58,7 +58,7 @@ test "a cue's error is averaged over the minutes when it spoke, whichever side i
     Step { place: south, reading: Reading { advice, landmark: none }, heading: 0.0 }
   })
 
-  journey = Journey { bird: needle(), steps, end: south, outcome: :flying(south) }
+  journey = Journey { bird: needle(), steps, outcome: :flying(south) }
   expect journey.errors() == ByCue { sun: 20, landmarks: none, compass: 90 }
 }
 
@@ -66,6 +66,7 @@ test "only a tired bird drops in at another loft" {
   expect landing(Host.marsh.place(), 119) is none
   expect landing(Host.marsh.place(), 120) == :boarding(:marsh)
   expect landing(Point(107.0, 72.0), 0) == :home
+  expect landing(Point(111.0, 72.0), 119) is none and landing(Point(111.0, 72.0), 120) == :home
   expect landing(saltby, 180) is none
 }
 
@@ -74,5 +75,5 @@ test "a track grows smoothly, and stops where the bird lands" {
   expect journey.track(0.0) == [saltby]
   expect journey.track(2.5).size == 4
   expect journey.place_at(2.5).distance_to(journey.steps[3].place).is_near(0.5, 1e-9)
-  expect journey.track(500.0).last() == journey.end and journey.end.distance_to(loft) <= 4.0
+  expect journey.track(500.0).last() == loft
 }
