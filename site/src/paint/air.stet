@@ -45,14 +45,14 @@ fn paint_overcast(pen: Pen, minute: F64) {
 fn paint_clouds(pen: Pen, clouds: [Cloud], minute: F64) {
   pen.begin_path()
   for cloud in clouds { trace_puffs(pen, cloud.center(minute), cloud.radius) }
-  fill(pen, "rgb(122 138 164 / 0.3)")
+  fill(pen, "rgb(122 142 176 / 0.27)")
 
   pen.begin_path()
   for cloud in clouds {
     trace_puffs(pen, below(cloud.center(minute), -1.2), cloud.radius - 2.5)
   }
 
-  fill(pen, "rgb(250 252 255 / 0.24)")
+  fill(pen, "rgb(250 252 255 / 0.3)")
 }
 
 // A ring of puffs, which keeps within a kilometer or so of the circle that hides the sun.

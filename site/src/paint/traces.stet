@@ -5,6 +5,7 @@ import ../rules/flight { Flight }
 import ../rules/geometry { Point }
 import ../rules/journey { Journey }
 import ../rules/senses { leading_cue }
+import ./advice { paint_barbs, paint_present_advice }
 import ./colors { crimson, cue_color }
 import ./drawing { Pen, at, below, circle, fill, ink, letter, polyline, shape, stroke }
 
@@ -16,6 +17,7 @@ pub fn paint_flight(pen: Pen, flight: Flight, followed: Journey, time: F64) {
 
   polyline(pen, followed.track(time))
   stroke(pen, "#fffdf6", 1.4)
+  paint_barbs(pen, followed, time)
   paint_trace(pen, followed, time, 0.75)
 
   if flight.launch.entered() > 0 {
@@ -25,6 +27,7 @@ pub fn paint_flight(pen: Pen, flight: Flight, followed: Journey, time: F64) {
   }
 
   for journey in others { paint_bird(pen, journey, time, 0.9) }
+  paint_present_advice(pen, followed, time)
   paint_bird(pen, followed, time, 1.25)
   paint_names(pen, [followed] + others, time)
 }

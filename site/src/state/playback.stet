@@ -1,6 +1,7 @@
 // Showing the latest flight. It's worked out in full at the release, and this is how far the player
 // has watched.
 import ../rules/flight { Flight }
+import ../rules/geometry { Point }
 import ../rules/journey { Journey }
 import ./session
 
@@ -26,6 +27,18 @@ pub live followed: Journey? = match @flight {
 }
 
 pub fn follow(id: Int) { @followed_id = id }
+
+// Follows the bird whose trace so far passes nearest to a place, if any passes close by.
+pub fn follow_trace_near(place: Point) {
+  var nearest = 5.0
+  for journey in (@flight else return).journeys {
+    for point in journey.track(@time) {
+      if point.distance_to(place) >= nearest { continue }
+      nearest = point.distance_to(place)
+      @followed_id = journey.bird.id
+    }
+  }
+}
 
 pub fn seek(to: F64) {
   @is_playing = false

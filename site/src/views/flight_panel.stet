@@ -4,6 +4,7 @@ import ../rules/flight { Entry, Flight }
 import ../rules/geometry { whole }
 import ../state/playback
 import ./bird_parts { Medallion, Portrait }
+import ./bird_report { BirdReport }
 import ./words { day_words, place_words }
 
 pub view FlightPanel(flight: Flight) {
@@ -24,6 +25,9 @@ pub view FlightPanel(flight: Flight) {
       <RollList id="flying" title="Still flying" entries={@roll.flying} flight={flight}/>
       <RollList id="boarding" title="Boarding elsewhere" entries={@roll.boarding} flight={flight}/>
     </div>
+    if playback.followed is some(journey) {
+      <BirdReport journey={journey} minute={playback.minute}/>
+    }
   </div>
 }
 

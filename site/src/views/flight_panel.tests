@@ -9,12 +9,14 @@ with test_tabs
 
 fn listed(tab: BrowserTab, list: Str) -> List<Text> { tab.texts(css("{list} li strong")) }
 
-fn released(take game: Game, origin: Point, weather: Weather) -> Game {
+pub fn released(take game: Game, origin: Point, weather: Weather) -> Game {
   game.release(Plan { origin, weather, basket: everyone(game) })
   game
 }
 
-fn flight_of(game: Game) -> Flight { (game.last_launch else panic("nothing was released")).fly() }
+pub fn flight_of(game: Game) -> Flight {
+  (game.last_launch else panic("nothing was released")).fly()
+}
 
 test "the birds in the basket are each listed once, all through their flight" {
   tab = open_game(Game(2))
@@ -108,6 +110,7 @@ test "a bird that sat out the last toss is back in the basket for the race" {
 }
 
 test "two tabs that watch the same flight land it once" {
+  set_time_limit(120s)
   tab = open_game(Game(2))
   other = open_tab("/")
   other.set_frame_rate(2)

@@ -1,4 +1,5 @@
-// The map is two canvases. The county is painted once, and all that changes goes on the overlay.
+// The map is two canvases. The land is painted once. The weather goes on the overlay, along with
+// all that has to show through it.
 import browser
 import extra/zoomable { Zoomable }
 import ../paint/air { paint_air }
@@ -15,17 +16,14 @@ import ../state/session
 
 live is_choosing_place = session.game.stage == :planning and not session.game.date.is_race_day()
 
-fn paint_county(canvas: HTMLCanvasElement) {
-  pen = fresh_pen(canvas) else return
-  paint_terrain(pen)
-  paint_buildings(pen)
-}
+fn paint_county(canvas: HTMLCanvasElement) { paint_terrain(fresh_pen(canvas) else return) }
 
 fn paint_plan(pen: Pen) {
   launch = planner.launch
   paint_air(pen, launch.conditions(), 0.0)
   paint_known_country(pen, launch.birds)
   if @is_choosing_place { paint_reach(pen, session.game.reach()) }
+  paint_buildings(pen)
   paint_race_flag(pen, planner.race)
   paint_release_point(pen, launch.origin)
 }
@@ -34,12 +32,17 @@ fn paint_playback(pen: Pen) {
   (some(flight), some(followed)) = (playback.flight, playback.followed) else return
   paint_air(pen, flight.launch.conditions(), playback.time)
   paint_known_country(pen, [followed.bird])
+  paint_buildings(pen)
   paint_flight(pen, flight, followed, playback.time)
 }
 
 fn click_map(event: PointerEvent) {
   place = Point(event.x / event.width * county.width, event.y / event.height * county.height)
-  if @is_choosing_place { planner.move_pin(place) }
+  if playback.is_showing {
+    playback.follow_trace_near(place)
+  } else if @is_choosing_place {
+    planner.move_pin(place)
+  }
 }
 
 pub view CountyMap() {

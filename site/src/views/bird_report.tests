@@ -1,0 +1,61 @@
+import test_tabs { BrowserTab, css }
+import ../helpers { click_map, open_game, overlay_at, text_of, violet }
+import ../rules/county { loft }
+import ../rules/game { Game, game_on }
+import ../rules/geometry { Point, turn_between }
+import ./flight_panel { flight_of, released }
+
+with test_tabs
+
+fn line(tab: BrowserTab, cue: Cue) -> Text {
+  tab.attribute(css(".line.cue-{cue.name}"), "d") else ""
+}
+
+test "over the moor under cloud, the report says why each cue is silent" {
+  tab = open_game(released(Game(2), Point(149.0, 36.0), :overcast))
+  tab.type("Minutes since the release", "2")
+  expect tab.texts(css(".says"))
+    == ["hidden by cloud", "none that it knows in sight", "drowned by ironstone"]
+  expect tab.texts(css(".report .trust")) == ["25%", "12%", "63%"]
+  expect Cue.all.all(cue => line(tab, cue) == "")
+}
+
+test "a swung compass points to the right of home in words, on the chart and on the map" {
+  game = released(game_on(4, 1), Point(40.0, 125.0), :overcast)
+  step = flight_of(game).journeys[1].steps[20]
+  bearing = step.reading.advice.compass else panic("the compass was silent")
+  error = whole(turn_between(step.place.bearing_to(loft), bearing))
+  expect 55 <= error <= 75
+
+  tab = open_game(game)
+  tab.type("Minutes since the release", "20")
+  tab.click("Follow Admiral")
+  expect text_of(tab, ".cue-compass .says") == "{error}° right"
+  expect line(tab, :compass).count("L") == 20 and not line(tab, :compass).has('-')
+  expect line(tab, :sun) == ""
+  expect overlay_at(tab, step.place.moved(bearing, 9.0)) == violet
+}
+
+test "after the flight, the report has the errors, the new trust and the new landmarks" {
+  game = released(Game(2), Point(46.0, 117.0), :overcast)
+  error = flight_of(game).journeys[0].errors().compass else 0
+  expect error < 5
+  tab = open_game(game)
+  tab.click("Skip to the end")
+  expect tab.texts(css(".says"))
+    == ["silent all the way", "silent all the way", "{error}° off on average"]
+
+  // The compass wins six points from each, but landmarks can spare only four.
+  expect tab.texts(css(".report .trust")) == ["25 → 19%", "12 → 8%", "63 → 73%"]
+  expect text_of(tab, ".report p") == "It now knows White Mill, Long Viaduct, Saltby Keep."
+}
+
+test "a click on a trace follows that bird" {
+  game = released(game_on(4, 1), Point(60.0, 110.0), :overcast)
+  farthest = flight_of(game).journeys.max_by(it => it.steps[40].place.distance_to(loft)) else return
+  expect farthest.bird.name != "Needle"
+  tab = open_game(game)
+  tab.click("Skip to the end")
+  click_map(tab, farthest.steps[20].place)
+  expect tab.attribute("Follow {farthest.bird.name}", "aria-pressed") == "true"
+}
