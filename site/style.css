@@ -54,6 +54,8 @@ html, body { background: var(--night) }
   background: var(--cream);
   color: var(--ink);
 }
+.panel [role="tablist"] { flex: none; margin: 0; padding-inline: 16px }
+.panel [role="tabpanel"] { display: flex; flex: 1; flex-direction: column; min-height: 0; margin: 0; padding: 0 }
 .panel-body { display: flex; flex: 1; flex-direction: column; gap: 10px; padding: 14px 16px; overflow-y: auto }
 .panel-body > * { flex: none; margin: 0 }
 .panel h2 { font-family: var(--font-heading); font-size: 23px; line-height: 1.15 }
@@ -72,6 +74,12 @@ html, body { background: var(--night) }
 .compass-error svg { width: 14px; height: 14px }
 .compass-error circle { fill: #fff; stroke: #b3a381 }
 .compass-error path { fill: var(--compass) }
+
+.keenness { display: grid; gap: 2px }
+.pips { display: flex; gap: 1.5px }
+.pips i { width: 7px; height: 7px; border-radius: 50%; background: #e4dcc6 }
+.pips .sure { background: var(--cue) }
+.pips .possible { background: #fff; box-shadow: inset 0 0 0 1.5px var(--cue) }
 
 .medal { display: inline-grid; place-items: center; width: 16px; height: 16px; border-radius: 50%; color: #2b2118; font-size: 10.5px; font-weight: 700; line-height: 1 }
 .medal-gold { background: #f0c233; box-shadow: inset 0 0 0 1px #b98c0d }

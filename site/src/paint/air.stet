@@ -129,3 +129,13 @@ fn paint_rose(pen: Pen, declination: Int) {
     halo: "transparent",
   )
 }
+
+pub fn paint_snow(pen: Pen) {
+  pen.fill_style = "rgb(240 247 255 / 0.55)"
+  pen.fill_rect(0, 0, width, height)
+  var rng = random.new(3)
+  for _ in 0..500 {
+    circle(pen, Point(rng.float() * width, rng.float() * height), 0.15 + rng.float() * 0.3)
+    fill(pen, "#fff")
+  }
+}

@@ -18,12 +18,21 @@ var followed_id = 0
 
 pub live minute: Size = Size(@time.floor().to_int_clamped(0, @last_minute))
 
-pub live is_showing = session.game.stage is :flying | :landed
+// Once the game has moved on from a flight, the player can still ask to see it again.
+pub var is_reviewing = false
+live is_today = session.game.stage is :flying | :landed
+pub live can_review = @launch is not none and not @is_today
+pub live is_showing = @is_today or @is_reviewing
 
 // The bird whose cues are drawn.
 pub live followed: Journey? = match @flight {
   some(shown) => shown.journey_of(@followed_id).map(it => it) else shown.journeys.first()
   none => none
+}
+
+pub fn set_reviewing(is_wanted: Bool) {
+  @is_reviewing = is_wanted
+  skip_to_end()
 }
 
 pub fn follow(id: Int) { @followed_id = id }
@@ -60,10 +69,11 @@ fn advance_to(to: F64) {
   if session.game.stage == :flying { session.land() }
 }
 
-// This also picks up a flight that was in the air when the page was closed.
-task start_new_flight {
-  restart on @launch
+// A flight that's in the air plays from its start, even after a reload. Any other is shown whole.
+task follow_the_game {
+  restart on @launch, session.game.stage
 
+  @is_reviewing = false
   if session.game.stage == :flying
       and not Window.matches_media("(prefers-reduced-motion: reduce)") {
     @time = 0.0

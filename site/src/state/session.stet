@@ -16,3 +16,7 @@ pub fn land() { @saved.change(it => it.land()) }
 pub fn move_on() { @saved.change(it => it.move_on()) }
 
 pub fn open_season() { @saved.change(it => it.open_season()) }
+
+pub fn breed(hen_id: Int, cock_id: Int) { @saved.change(it => it.breed(hen_id, cock_id)) }
+
+pub fn retire(id: Int) { @saved.change(it => it.retire(id)) }

@@ -1,7 +1,7 @@
 // The small pieces that show a bird, wherever it appears.
-import ../rules/bird { Plumage }
+import ../rules/bird { Keenness, Plumage }
 import ../rules/races { Medal }
-import ../rules/trust { Cue, Trust }
+import ../rules/trust { ByCue, Cue, Trust }
 
 // The colors of the body, the wing and the head.
 table feathers(plumage: Plumage) -> (Literal, Literal, Literal) {
@@ -64,4 +64,28 @@ pub view CompassError(degrees: Int) {
 
 pub view Medallion(medal: Medal) {
   <span class="medal medal-{medal.name}" role="img" aria-label={medal.label}>{medal.points}</span>
+}
+
+// Five pips, filled up to `least`. Those from there up to `most` are only possible.
+pub view Pips(cue: Cue, least: Keenness, most: Keenness) {
+  amount = if least == most { "{least}" } else { "{least} to {most}" }
+
+  <span
+    class="pips cue-{cue.name}"
+    role="img"
+    aria-label="{cue.label} keenness {amount}"
+    title="{cue.label} keenness {amount}"
+  >
+    for pip in 1..=5 {
+      <i class.sure={pip <= least} class.possible={least < pip <= most}></i>
+    }
+  </span>
+}
+
+pub view KeennessPips(keenness: ByCue<Keenness>) {
+  <span class="keenness">
+    for cue in Cue.all {
+      <Pips cue={cue} least={keenness.of(cue)} most={keenness.of(cue)}/>
+    }
+  </span>
 }

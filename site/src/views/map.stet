@@ -2,7 +2,7 @@
 // all that has to show through it.
 import browser
 import extra/zoomable { Zoomable }
-import ../paint/air { paint_air }
+import ../paint/air { paint_air, paint_snow }
 import ../paint/buildings { paint_buildings }
 import ../paint/drawing { Pen, fresh_pen }
 import ../paint/planning { paint_known_country, paint_race_flag, paint_reach, paint_release_point }
@@ -10,6 +10,8 @@ import ../paint/terrain { paint_terrain }
 import ../paint/traces { paint_flight }
 import ../rules/county
 import ../rules/geometry { Point }
+import ../rules/senses { Conditions }
+import ../rules/sky { Sky }
 import ../state/planner
 import ../state/playback
 import ../state/session
@@ -26,6 +28,18 @@ fn paint_plan(pen: Pen) {
   paint_buildings(pen)
   paint_race_flag(pen, planner.race)
   paint_release_point(pen, launch.origin)
+}
+
+fn paint_winter(pen: Pen) {
+  paint_snow(pen)
+  paint_air(
+    pen,
+    Conditions { sky: Sky { weather: :clear }, declination: session.game.declination() },
+    0.0,
+  )
+  paint_known_country(pen, session.game.birds)
+  paint_buildings(pen)
+  paint_race_flag(pen, planner.race)
 }
 
 fn paint_playback(pen: Pen) {
@@ -47,11 +61,21 @@ fn click_map(event: PointerEvent) {
 
 pub view CountyMap() {
   task repaint {
-    restart on planner.launch, session.game.stage, playback.time, playback.followed?.bird.id
+    restart on planner.launch,
+      session.game.stage,
+      playback.is_showing,
+      playback.time,
+      playback.followed?.bird.id
 
     await next_draw()
     pen = fresh_pen(document.element("canvas#overlay")) else return
-    if playback.is_showing { paint_playback(pen) } else { paint_plan(pen) }
+    if playback.is_showing {
+      paint_playback(pen)
+    } else if session.game.stage == :planning {
+      paint_plan(pen)
+    } else {
+      paint_winter(pen)
+    }
   }
 
   <Zoomable label="Map of the county" most={4.0}>

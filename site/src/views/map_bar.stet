@@ -9,7 +9,7 @@ pub view MapBar() {
     if playback.is_showing {
       <Controls/>
     } else {
-      <p>"Green rings mark the landmarks that the birds in the basket know."</p>
+      <p>"The fuller a landmark’s green ring, the more of the birds know it."</p>
     }
     <ul class="key" aria-label="Colors">
       for cue in Cue.all { <li class="cue-{cue.name}">{cue.label}</li> }

@@ -6,12 +6,15 @@ import ../state/playback
 import ../state/session
 
 live label: Text = match session.game.stage {
+  _ if playback.is_reviewing => "Back to today"
   :planning => release_label()
   :flying => "Skip to the end"
   :landed => onward_label()
   :winter => "Begin season {session.game.date.season}"
   :finished => "Start a new loft"
 }
+
+live is_basket_empty = session.game.stage == :planning and planner.launch.birds.is_empty()
 
 fn release_label() -> Text {
   launch = planner.launch
@@ -30,6 +33,7 @@ fn onward_label() -> Text {
 
 fn take_step() {
   match session.game.stage {
+    _ if playback.is_reviewing => playback.set_reviewing(false)
     :planning => session.release(planner.plan)
     :flying => playback.skip_to_end()
     :landed => session.move_on()
@@ -42,8 +46,8 @@ pub view NextStep() {
   // A double click or a held key would take the following step too, and that can't be undone.
   <button
     id="next-step"
-    class.primary={session.game.stage != :flying}
-    disabled={session.game.stage == :planning and planner.launch.birds.is_empty()}
+    class.primary={session.game.stage != :flying and not session.game.can_hatch()}
+    disabled={@is_basket_empty and not playback.is_reviewing}
     on.click={if event.click_count <= 1 { take_step() }}
     on.keydown={if event.repeat and event.key == "Enter" { event.prevent_default() }}
   >
