@@ -33,10 +33,6 @@ html, body { background: var(--night) }
   gap: 14px;
 }
 
-.masthead { display: flex; align-items: center; gap: 8px 28px; min-height: 64px; color: var(--cream) }
-.masthead h1 { margin: 0; font-size: 26px; white-space: nowrap }
-.masthead h1 em { font-weight: 400; color: #d9c9a0 }
-
 .chart { overflow: hidden; border-radius: 10px; background: var(--cream) }
 .sheet { position: relative; width: 100% }
 .sheet canvas { display: block; width: 100% }
@@ -61,6 +57,7 @@ html, body { background: var(--night) }
 .panel h2 { font-family: var(--font-heading); font-size: 23px; line-height: 1.15 }
 
 .panel > footer { display: flex; gap: 8px; padding: 8px 16px; border-top: 1px solid var(--rule) }
+.advice { font-family: var(--font-heading); font-size: 14.5px; font-style: italic; line-height: 1.25 }
 #next-step { flex: 1; min-height: 38px; font-size: 15px }
 
 .cue-sun { --cue: var(--sun) }

@@ -29,7 +29,7 @@ pub data RaceResult { entered: Int, medals: List<Medal> }
 pub fn RaceResult.points(self) -> Int { @medals.sum(medal => Int(medal.points)) }
 
 pub type Game {
-  seed: u32,
+  pub readonly seed: u32,
   pub readonly drift: Drift,
   pub readonly date: Date,
   pub readonly stage: Stage,

@@ -170,7 +170,7 @@ fn Game.breed_for_landmarks(edit self) {
   }
 }
 
-fn play_through(seed: u32, teaches_course: Bool, breeds: Bool) -> Game {
+pub fn play_through(seed: u32, teaches_course: Bool, breeds: Bool) -> Game {
   var game = Game(seed)
   while game.stage != :finished {
     game.fly_day(if teaches_course { race_of(game.date.season).place() } else { south }, :clear)

@@ -37,7 +37,7 @@ pub fn set_basketed(id: Int, is_basketed: Bool) {
 // A bird that sat out a toss shouldn't miss the race by an oversight, and each season has a new
 // course to train for.
 task start_afresh {
-  restart on session.game.date.is_race_day()
+  restart on session.game.date.is_race_day(), session.game.seed
 
   @resting = []
   @pin = none

@@ -20,3 +20,5 @@ pub fn open_season() { @saved.change(it => it.open_season()) }
 pub fn breed(hen_id: Int, cock_id: Int) { @saved.change(it => it.breed(hen_id, cock_id)) }
 
 pub fn retire(id: Int) { @saved.change(it => it.retire(id)) }
+
+pub fn start_over() { @saved.set(Game(random_seed())) }

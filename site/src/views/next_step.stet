@@ -4,6 +4,7 @@ import ../rules/calendar { season_count, tosses_per_season }
 import ../state/planner
 import ../state/playback
 import ../state/session
+import ./masthead
 
 live label: Text = match session.game.stage {
   _ if playback.is_reviewing => "Back to today"
@@ -38,7 +39,7 @@ fn take_step() {
     :flying => playback.skip_to_end()
     :landed => session.move_on()
     :winter => session.open_season()
-    :finished => {}
+    :finished => masthead.ask_to_start_over()
   }
 }
 

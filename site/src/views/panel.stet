@@ -2,6 +2,7 @@
 import widgets/tabs
 import ../state/playback
 import ../state/session
+import ./finale { Finale }
 import ./flight_panel { FlightPanel }
 import ./next_step { NextStep }
 import ./plan_panel { PlanPanel }
@@ -34,6 +35,8 @@ view Contents() {
     <FlightPanel flight={flight}/>
   } else if session.game.stage == :winter {
     <WinterPanel/>
+  } else if session.game.stage == :finished {
+    <Finale/>
   } else {
     <PlanPanel/>
   }

@@ -8,6 +8,7 @@ import ../rules/races { Race }
 import ../rules/sky { Weather }
 import ../state/planner
 import ../state/session
+import ./advice { Advice }
 import ./bird_parts { CompassError, Portrait, TrustBar }
 import ./words { day_words, place_words, whereabouts_words }
 
@@ -16,6 +17,7 @@ pub view PlanPanel() {
 
   <div class="panel-body">
     <h2>{day_words(game.date)}</h2>
+    <Advice date={game.date} strays={game.birds.count(bird => bird.whereabouts != :home)}/>
     <RaceNotice race={planner.race}/>
     if not game.date.is_race_day() {
       <PlacePicker/>

@@ -1,0 +1,47 @@
+import test_tabs { css, role }
+import ../helpers { open_game, text_of }
+import ../rules/game { game_on }
+
+with test_tabs
+
+test "the masthead has the season, the day and the pole's swing" {
+  tab = open_game(game_on(3, 2))
+  expect text_of(tab, "#season") == "3 of 6" and text_of(tab, "#pole") == "Swung 33° east"
+  expect tab.count(css(".days .past")) == 1
+}
+
+expect [0, -105].map(pole_words) == ["Steady", "Swung 105° west"]
+
+test "a race's points come only once it has been seen, and are those of its medals" {
+  tab = open_game(game_on(1, 5))
+  tab.click("Race 6 birds")
+  expect text_of(tab, "#points") == "0" and tab.count(css(".medal")) == 0
+  tab.click("Skip to the end")
+
+  // Gold is 61 minutes and silver is 73.
+  times = tab.texts(css("#home small")).map(it => it.cut(' ').0.to_int() else panic("no time"))
+  worth = times.map(time => if time <= 61 { 3 } else if time <= 73 { 2 } else { 1 })
+  expect times.size == 6 and tab.texts(css("#home .medal")) == worth.map(it => "{it}")
+  expect text_of(tab, "#points") == "{worth.sum()}"
+}
+
+test "starting over asks first, and works in the middle of a flight" {
+  tab = open_game(game_on(3, 2))
+  tab.click("Basket Dandy")
+  tab.click(css("#next-step"))
+  tab.click("New loft")
+  tab.press("escape")
+  expect text_of(tab, "#season") == "3 of 6"
+  tab.click("New loft")
+  tab.click("Start over")
+  expect text_of(tab, "#season") == "1 of 6" and text_of(tab, "#points") == "0"
+  expect tab.is_visible("Release 6 birds") and not tab.is_visible("Last flight")
+}
+
+test "the help opens and closes" {
+  tab = open_game(game_on(1, 1))
+  tab.click(role(:button, "How to play"))
+  expect tab.is_visible("A pigeon steers by three cues")
+  tab.click("Back to the loft")
+  expect not tab.is_visible("A pigeon steers by three cues")
+}
