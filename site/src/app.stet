@@ -1,4 +1,5 @@
 import widgets/dialog
+import ./views/loft_book { LoftBook }
 import ./views/map { CountyMap }
 import ./views/map_bar { MapBar }
 import ./views/masthead { Masthead }
@@ -10,6 +11,7 @@ view Page() {
     <main>
       <section class="chart" aria-label="Map"><CountyMap/><MapBar/></section>
       <Panel/>
+      <LoftBook/>
     </main>
     <dialog.ConfirmDialog/>
   </div>

@@ -58,7 +58,7 @@ test "on race day the club has chosen the place and the weather" {
   tab = open_game(game_on(2, 5))
   expect text_of(tab, ".race-notice")
     == "Race from Eastmere 77 km east, overcast. Gold within 79 min, silver within 96."
-  expect tab.count(css("select")) == 0 and tab.count(css(".weather")) == 0
+  expect tab.count(css(".panel select")) == 0 and tab.count(css(".weather")) == 0
   click_map(tab, Point(74.0, 112.0))
   expect overlay_at(tab, Point(74.0, 110.0)) != crimson
 }

@@ -1,0 +1,46 @@
+import test_tabs { BrowserTab, css }
+import ../helpers { open_game }
+import ../rules/game { Game, game_on }
+import ../rules/geometry { Point }
+import ./flight_panel { released }
+
+with test_tabs
+
+fn column(tab: BrowserTab, number: Int) -> List<Text> {
+  tab.texts(css(".birds tbody tr > :nth-child({number})"))
+}
+
+test "the book has each founder's trust, and sorts by it" {
+  tab = open_game(Game(2))
+  expect column(tab, 2) == ["25%", "12%", "50%", "50%", "25%", "22%"]
+  expect column(tab, 3) == ["12%", "25%", "25%", "12%", "50%", "44%"]
+  expect column(tab, 4) == ["63%", "63%", "25%", "38%", "25%", "34%"]
+  expect tab.count(css(".birds .cue-compass .sure")) == 5 + 5 + 2 + 3 + 2 + 3
+  tab.click(css(".birds th button", text: "Landmarks"))
+  expect tab.texts(css(".identity strong"))
+    == ["Needle", "Dandy", "Admiral", "Marigold", "Parson", "Tansy"]
+}
+
+test "the book keeps up with a flight, and gives nothing away before it's over" {
+  tab = open_game(Game(2))
+  tab.type("Release from", "Harrow Mill")
+  tab.click("Basket Dandy")
+  tab.click("Release 5 birds")
+  out = "Still flying"
+  expect column(tab, 8) == [out, out, out, "Home", out, out]
+  expect column(tab, 6) == List.filled(6, "0") and column(tab, 4)[0] == "63%"
+  tab.click("Skip to the end")
+  expect column(tab, 8) == List.filled(6, "Home")
+  expect column(tab, 6)[0] == "2" and column(tab, 6)[3] == "0" and column(tab, 4)[0] != "63%"
+}
+
+test "the book agrees with the roll call about strays, and with the masthead about points" {
+  tab = open_game(released(game_on(4, 1), Point(60.0, 110.0), :overcast))
+  tab.click("Skip to the end")
+  hosts = column(tab, 8).filter_map(it => it.strip_prefix("Boarding at ").map(host => Text(host)))
+  expect hosts.size > 0 and hosts == tab.texts(css("#boarding small"))
+  expect column(tab, 8).count(it => it.starts_with("Still flying, "))
+    == tab.count(css("#flying li"))
+  expect column(tab, 5) == List.filled(6, "65° off")
+  expect ["{column(tab, 7).sum(it => it.to_int() else 0)}"] == tab.texts(css("#points"))
+}
