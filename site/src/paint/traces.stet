@@ -1,5 +1,6 @@
 // The birds in flight, and the traces that they leave.
 import browser
+import ../rules/bird { Bird }
 import ../rules/county { height, width }
 import ../rules/flight { Flight }
 import ../rules/geometry { Point }
@@ -26,10 +27,13 @@ pub fn paint_flight(pen: Pen, flight: Flight, followed: Journey, time: F64) {
     stroke(pen, "#fff", 0.3)
   }
 
-  for journey in others { paint_bird(pen, journey, time, 0.9) }
   paint_present_advice(pen, followed, time)
-  paint_bird(pen, followed, time, 1.25)
-  paint_names(pen, [followed] + others, time)
+  paint_birds(pen, ([followed] + others).filter_map(journey => figure_of(journey, time)))
+}
+
+pub fn paint_strays(pen: Pen, birds: [Bird]) {
+  strays = birds.filter(bird => bird.whereabouts != :home)
+  paint_birds(pen, strays.map(bird => Figure { name: bird.name, place: bird.whereabouts.place() }))
 }
 
 // Each stretch has the color of the cue that the bird was leaning on most.
@@ -47,35 +51,46 @@ fn paint_trace(pen: Pen, journey: Journey, time: F64, thickness: F64) {
   }
 }
 
-fn paint_bird(pen: Pen, journey: Journey, time: F64, size: F64) {
-  step = journey.step_at(time)
-  if step is none and journey.outcome == :home { return }
+// A bird as it's drawn. `span` is how far its wings are spread, in dots.
+data Figure { name: Text, place: Point, heading: F64 = 0.0, span: F64 = 11.0 }
 
-  heading = (step else journey.steps.last())?.heading else 0.0
-  span = if step is none { 11.0 } else { 9.5 + 3.5 * (time * 2.4 + F64(journey.bird.id)).sin() }
+// A bird that's home has gone inside, and isn't drawn.
+fn figure_of(journey: Journey, time: F64) -> Figure? {
+  resting = Figure { name: journey.bird.name, place: journey.place_at(time) }
+  step = journey.step_at(time) else return if journey.outcome == :home { none } else { resting }
+  flap = (time * 2.4 + F64(journey.bird.id)).sin()
+  Figure { ..resting, heading: step.heading, span: 9.5 + 3.5 * flap }
+}
+
+// The first of them goes on top.
+fn paint_birds(pen: Pen, figures: [Figure]) {
+  for figure in reverse figures { paint_bird(pen, figure) }
+  paint_names(pen, figures)
+}
+
+fn paint_bird(pen: Pen, figure: Figure) {
+  span = figure.span
   wings = "M1 -3Q{span * 0.6} -7 {span} 2Q6 0 1 3H-1Q-6 0 {-span} 2Q{-span * 0.6} -7 -1 -3Z"
   body = "M0 -9Q2.6 -7 2.2 -2L1.4 4L3.4 10H-3.4L-1.4 4L-2.2 -2Q-2.6 -7 0 -9Z"
-  at(pen, on_map(journey.place_at(time)), () => {
+  at(pen, on_map(figure.place), () => {
     shape(pen, wings, "#eef1f6", width: 0.9)
     shape(pen, body, "#6b7a92", width: 0.9)
-  }, bearing: heading, size: size)
+  }, bearing: figure.heading, size: 1.15)
 }
 
 // A name is left out if it would cover one that's already been written.
-fn paint_names(pen: Pen, journeys: [Journey], time: F64) {
+fn paint_names(pen: Pen, figures: [Figure]) {
   var taken = List<Point>()
-  for journey in journeys {
-    if journey.step_at(time) is none and journey.outcome == :home { continue }
-    place = journey.place_at(time)
-    edge = on_map(place)
+  for figure in figures {
+    edge = on_map(figure.place)
     spot =
-      Point(edge.x.clamp(11.0, width - 11.0), edge.y + (if edge.y < 10.0 { 4.4 } else { -4.2 }))
+      Point(edge.x.clamp(14.0, width - 14.0), edge.y + (if edge.y < 10.0 { 4.4 } else { -4.2 }))
     if taken.any(other => (other.x - spot.x).abs() < 12.0 and (other.y - spot.y).abs() < 3.0) {
       continue
     }
 
     taken.push(spot)
-    name = if edge == place { journey.bird.name } else { "{journey.bird.name}, off the map" }
+    name = if edge == figure.place { figure.name } else { "{figure.name}, off the map" }
     letter(pen, name, spot, font: "bold 13px", color: "#fffdf6", halo: ink)
   }
 }

@@ -7,7 +7,7 @@ import ../paint/buildings { paint_buildings }
 import ../paint/drawing { Pen, fresh_pen }
 import ../paint/planning { paint_known_country, paint_race_flag, paint_reach, paint_release_point }
 import ../paint/terrain { paint_terrain }
-import ../paint/traces { paint_flight }
+import ../paint/traces { paint_flight, paint_strays }
 import ../rules/county
 import ../rules/geometry { Point }
 import ../rules/senses { Conditions }
@@ -15,6 +15,7 @@ import ../rules/sky { Sky }
 import ../state/planner
 import ../state/playback
 import ../state/session
+import ./loft_flock { LoftFlock }
 
 live is_choosing_place = session.game.stage == :planning and not session.game.date.is_race_day()
 
@@ -28,6 +29,7 @@ fn paint_plan(pen: Pen) {
   paint_buildings(pen)
   paint_race_flag(pen, planner.race)
   paint_release_point(pen, launch.origin)
+  paint_strays(pen, launch.birds)
 }
 
 fn paint_winter(pen: Pen) {
@@ -94,6 +96,9 @@ pub view CountyMap() {
         role="presentation"
         on.click={click_map(event)}
       ></canvas>
+      if not playback.is_showing {
+        <LoftFlock count={session.game.birds.count(bird => bird.whereabouts == :home)}/>
+      }
     </div>
   </Zoomable>
 }

@@ -1,6 +1,6 @@
-import test_tabs { css, wait }
+import test_tabs { TestColor, css, wait }
 import ../helpers { click_map, crimson, open_game, overlay_at, point_at_map, text_of, violet }
-import ../rules/game { Game, game_on }
+import ../rules/game { Game, Plan, everyone, game_on }
 
 with test_tabs
 
@@ -61,4 +61,17 @@ test "on race day the club has chosen the place and the weather" {
   expect tab.count(css(".panel select")) == 0 and tab.count(css(".weather")) == 0
   click_map(tab, Point(74.0, 112.0))
   expect overlay_at(tab, Point(74.0, 110.0)) != crimson
+}
+
+test "a stray is shown where it spent the night, and the rest wheel round the loft" {
+  var game = game_on(4, 1)
+  game.release(Plan { origin: Point(60.0, 110.0), weather: :overcast, basket: everyone(game) })
+  game.land()
+  game.move_on()
+  boarder =
+    game.birds.first_where(bird => bird.whereabouts is :boarding(_)) else panic("no boarder")
+  tab = open_game(game)
+  expect overlay_at(tab, boarder.whereabouts.place())
+    == TestColor { r: 107, g: 122, b: 146, a: 255 }
+  expect tab.count(css(".flock .orbit")) == game.birds.count(bird => bird.whereabouts == :home)
 }
