@@ -84,7 +84,8 @@ html, body { background: var(--night) }
 .medal-bronze { background: #dba273; box-shadow: inset 0 0 0 1px #a36a3c }
 
 @media (max-width: 860px) {
-  .panel { contain: none }
+  .panel { contain: none; overflow: clip }
+  .panel > footer { position: sticky; bottom: 0; background: var(--cream) }
   .game { padding-inline: 8px }
   .game > main { grid-template-columns: minmax(0, 1fr) }
 }

@@ -9,7 +9,7 @@ view Page() {
   <div class="game light">
     <Masthead/>
     <main>
-      <section class="chart" aria-label="Map"><CountyMap/><MapBar/></section>
+      <section id="map" class="chart" aria-label="Map"><CountyMap/><MapBar/></section>
       <Panel/>
       <LoftBook/>
     </main>

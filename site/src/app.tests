@@ -1,4 +1,6 @@
-import test_tabs { css, open_tab }
+import test_tabs { css, open_tab, wait }
+import ./helpers { open_game, text_of }
+import ./rules/game { first_winter, game_on }
 
 with test_tabs
 
@@ -8,4 +10,47 @@ test "the map has the sea to the west, and land to the east" {
   sea = tab.color_at(css("#county"), box.width * 0.02, box.height * 0.7)
   land = tab.color_at(css("#county"), box.width * 0.99, box.height * 0.45)
   expect sea.b > sea.r and land.r > land.b
+}
+
+test "every stage fits a phone, and a release brings the map into view" {
+  tab = open_game(game_on(1, 5))
+  tab.resize(360, 640)
+  for step in ["Race 6 birds", "Skip to the end", "On to the winter", "Begin season 2"] {
+    expect not tab.overflows_horizontally(css("html"))
+    expect not tab.overflows_horizontally(css(".panel-body"))
+    tab.click(step)
+  }
+
+  tab.click("Basket Parson")
+  tab.click("Release 5 birds")
+  wait(1s)
+  expect tab.bounding_box(css("#overlay")).y > -1.0
+}
+
+test "a whole season can be played from the keyboard, and a held key takes just one step" {
+  tab = open_game(game_on(1, 1))
+  tab.focus("Release 6 birds")
+  tab.key_down("enter")
+  tab.key_repeat("enter")
+  tab.key_up("enter")
+  expect tab.is_focused("Skip to the end")
+  for _ in 0..14 { tab.press("enter") }
+  expect tab.is_focused("Begin season 2")
+}
+
+test "a save that's damaged, or that has a bird twice, gives a new loft" {
+  tab = open_game(game_on(2, 1))
+  saved = tab.stored(:local, "game") else panic("nothing was saved")
+  expect text_of(tab, "#season") == "2 of 6"
+  for damaged in [saved[..saved.size / 2], saved.replace(`"id":2`, `"id":1`)] {
+    tab.store(:local, "game", damaged)
+    tab.reload()
+    expect text_of(tab, "#season") == "1 of 6" and tab.is_visible("Release 6 birds")
+  }
+}
+
+test "random clicking breaks nothing" {
+  set_time_limit(180s)
+  tab = open_game(each(game_on(4, 4), first_winter()))
+  tab.run_random_steps(40)
 }

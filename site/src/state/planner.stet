@@ -14,8 +14,10 @@ var resting: List<Int> = []
 
 pub live race = race_of(session.game.date.season)
 
+pub live is_choosing_place = session.game.stage == :planning and not session.game.date.is_race_day()
+
 pub live plan = Plan {
-  origin: @pin else loft.toward(@race.place(), 0.8),
+  origin: @pin else loft.toward(@race.place(), 0.6),
   weather: @weather,
   basket: session.game.birds
     .filter(bird => bird.whereabouts == :home and not @resting.has(bird.id))

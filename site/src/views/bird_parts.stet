@@ -53,12 +53,16 @@ pub view TrustBar(trust: Trust) {
 }
 
 pub view CompassError(degrees: Int) {
-  <span class="compass-error" class.danger={degrees.abs() > 35}>
+  <span
+    class="compass-error"
+    title="How far its compass is from the truth"
+    class.danger={degrees.abs() > 35}
+  >
     <svg viewBox="-10 -10 20 20" aria-hidden="true">
       <circle r="9"/>
       <path d="M0 -8L3 3H-3Z" transform="rotate({degrees})"/>
     </svg>
-    if degrees == 0 { "true" } else { "{degrees.abs()}° off" }
+    if degrees == 0 { "spot on" } else { "{degrees.abs()}° off" }
   </span>
 }
 

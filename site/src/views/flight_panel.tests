@@ -32,7 +32,7 @@ test "the birds in the basket are each listed once, all through their flight" {
   expect text_of(tab, "h3 .count") == "4 | 0 | 0"
   tab.click("Plan the next toss")
   expect text_of(tab, ".panel h2") == "Toss 2 of 4"
-    and text_of(tab, "#petrol-left") == "153 km left"
+    and text_of(tab, "#petrol-left") == "165 km left"
 }
 
 test "after a bad day, each bird is under the heading for where it ended up" {
@@ -118,7 +118,7 @@ test "two tabs that watch the same flight land it once" {
   wait(10s)
   expect other.is_visible("Plan the next toss")
 
-  var expected = released(Game(2), loft.toward(Point(112.0, 130.0), 0.8), :clear)
+  var expected = released(Game(2), loft.toward(Point(112.0, 130.0), 0.6), :clear)
   expected.land()
   saved = json.decode<Game>(tab.stored(:local, "game") else "")
   expect saved.birds == expected.birds

@@ -17,15 +17,13 @@ import ../state/playback
 import ../state/session
 import ./loft_flock { LoftFlock }
 
-live is_choosing_place = session.game.stage == :planning and not session.game.date.is_race_day()
-
 fn paint_county(canvas: HTMLCanvasElement) { paint_terrain(fresh_pen(canvas) else return) }
 
 fn paint_plan(pen: Pen) {
   launch = planner.launch
   paint_air(pen, launch.conditions(), 0.0)
   paint_known_country(pen, launch.birds)
-  if @is_choosing_place { paint_reach(pen, session.game.reach()) }
+  if planner.is_choosing_place { paint_reach(pen, session.game.reach()) }
   paint_buildings(pen)
   paint_race_flag(pen, planner.race)
   paint_release_point(pen, launch.origin)
@@ -56,7 +54,7 @@ fn click_map(event: PointerEvent) {
   place = Point(event.x / event.width * county.width, event.y / event.height * county.height)
   if playback.is_showing {
     playback.follow_trace_near(place)
-  } else if @is_choosing_place {
+  } else if planner.is_choosing_place {
     planner.move_pin(place)
   }
 }
@@ -81,7 +79,7 @@ pub view CountyMap() {
   }
 
   <Zoomable label="Map of the county" most={4.0}>
-    <div class="sheet" class.choosing={@is_choosing_place}>
+    <div class="sheet" class.choosing={planner.is_choosing_place and not playback.is_showing}>
       <canvas
         id="county"
         width="2000"

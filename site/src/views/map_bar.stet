@@ -2,14 +2,23 @@
 import icons { Icon }
 import ../rules/journey { dusk }
 import ../rules/trust { Cue }
+import ../state/planner
 import ../state/playback
+import ../state/session
 
 pub view MapBar() {
   <div class="map-bar">
     if playback.is_showing {
       <Controls/>
     } else {
-      <p>"The fuller a landmark’s green ring, the more of the birds know it."</p>
+      <p id="map-hint">
+        if planner.is_choosing_place {
+          "Click the map to move the pin, up to {session.game.reach()} km out. "
+        }
+        if session.game.birds.any(bird => not bird.known.is_empty()) {
+          "The fuller a green ring, the more birds know that landmark."
+        }
+      </p>
     }
     <ul class="key" aria-label="Colors">
       for cue in Cue.all { <li class="cue-{cue.name}">{cue.label}</li> }

@@ -32,10 +32,16 @@ fn onward_label() -> Text {
   if date.season < season_count { "On to the winter" } else { "See how you did" }
 }
 
+// On a phone the map is above the panel, and may have been scrolled out of sight.
+fn release() {
+  session.release(planner.plan)
+  Window.scroll_into_view("map")
+}
+
 fn take_step() {
   match session.game.stage {
     _ if playback.is_reviewing => playback.set_reviewing(false)
-    :planning => session.release(planner.plan)
+    :planning => release()
     :flying => playback.skip_to_end()
     :landed => session.move_on()
     :winter => session.open_season()

@@ -10,6 +10,7 @@
 .weather button { flex: 1 1 auto; padding-inline: 6px }
 
 .basket { display: grid; grid-template-columns: 1fr 1fr; gap: 6px; padding: 0; border: 0 }
+.basket legend small { margin-left: 4px; font-size: 12px; font-weight: 400 }
 .basket legend { margin-bottom: 4px; padding: 0 }
 
 .bird-card {

@@ -24,7 +24,7 @@ pub view PlanPanel() {
       <WeatherPicker/>
     }
     <fieldset class="basket">
-      <legend>"In the basket"</legend>
+      <legend>"In the basket " <small>"Each bar shows which cues a bird trusts."</small></legend>
       for bird in game.birds { <BasketCard bird={bird}/> }
     </fieldset>
   </div>
@@ -59,7 +59,7 @@ view PlacePicker() {
   <div class="place-picker">
     <label for="place">"Release from"</label>
     <select id="place" value={@chosen} on.change={choose(value)}>
-      <option value="" disabled>"The pin (click the map)"</option>
+      <option value="" disabled>"The red pin"</option>
       for it in @places { <option value={it.name}>{it.name}</option> }
     </select>
     <output id="distance">{place_words(planner.launch.origin)}</output>

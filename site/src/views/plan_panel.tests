@@ -34,6 +34,7 @@ test "a place can be picked by name, if the van can reach it" {
   // Three tosses of 28 km have left 116 km of petrol.
   tab = open_game(game_on(1, 4))
   expect text_of(tab, "#petrol-left") == "116 km left"
+  expect text_of(tab, "#map-hint").contains("up to 116 km out")
   tab.type("Release from", "Brickworks")
   expect text_of(tab, "#distance") == "44 km east" and tab.value("Release from") == "Brickworks"
   expect not tab.texts(css("option")).has("St Columba’s")
