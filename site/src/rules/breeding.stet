@@ -44,7 +44,7 @@ pub fn hatch(egg: Egg, hen: Bird, cock: Bird) -> Bird {
     id: egg.id,
     name: chick_names[egg.id.floor_mod(chick_names.size)],
     sex: egg.sex,
-    plumage: if rng.chance(0.5) { hen.plumage } else { cock.plumage },
+    plumage: inherit_plumage(hen.plumage, cock.plumage, edit rng),
     first_season: egg.first_season,
     parents: [hen.name, cock.name],
     keenness: ByCue {
@@ -68,6 +68,12 @@ fn inherit(hen: Keenness, cock: Keenness, edit rng: Rng) -> Keenness {
 
   inherited = if rng.chance(0.5) { hen } else { cock }
   if rng.chance(0.3) { min(inherited + 1, 5) } else { inherited }
+}
+
+// The odd throwback keeps an inbred loft from ending up all one color.
+fn inherit_plumage(hen: Plumage, cock: Plumage, edit rng: Rng) -> Plumage {
+  if hen == cock and rng.chance(0.5) { return Plumage.all[rng.below(Plumage.all.size)] }
+  if rng.chance(0.5) { hen } else { cock }
 }
 
 // A chick starts out with trust halfway between its parents'.

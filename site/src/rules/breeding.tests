@@ -26,3 +26,9 @@ test "some chicks outdo both parents" {
   chicks = List.filled_by(100, seed => hatch(egg(seed), hen, cock))
   expect 15 <= chicks.count(chick => chick.keenness.landmarks == 5) <= 45
 }
+
+test "two white birds mostly have white chicks, but not always" {
+  (hen, cock) = (founders()[4], Bird { ..founders()[5], plumage: :white })
+  chicks = List.filled_by(100, seed => hatch(egg(seed), hen, cock))
+  expect 45 <= chicks.count(chick => chick.plumage == :white) <= 75
+}

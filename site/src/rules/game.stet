@@ -146,11 +146,14 @@ pub fn Game.move_on(edit self) {
   if not @date.is_race_day() {
     @date.day += 1
     @stage = :planning
-  } else if @date.season == season_count {
+    return
+  }
+
+  // Over the winter, whoever finds a stray reads its ring and sends it back.
+  @birds = @birds.map(bird => Bird { ..bird, whereabouts: :home })
+  if @date.season == season_count {
     @stage = :finished
   } else {
-    // Over the winter, whoever finds a stray reads its ring and sends it back.
-    @birds = @birds.map(bird => Bird { ..bird, whereabouts: :home })
     @date = Date { season: @date.season + 1 }
     @petrol = petrol_per_season
     @stage = :winter

@@ -144,7 +144,10 @@ test "whatever is played, the loft agrees with the roll call, and can be saved" 
   for move in moves {
     game.play(move)
     expect 2 <= game.birds.size <= perches and game.petrol >= 0
-    if game.stage == :winter { expect game.birds.all(bird => bird.whereabouts == :home) }
+    if game.stage is :winter | :finished {
+      expect game.birds.all(bird => bird.whereabouts == :home)
+    }
+
     if game.stage != :landed { continue }
     roll = (game.last_launch else panic("nothing was released")).fly().roll_call(180)
     for bird in game.birds {
