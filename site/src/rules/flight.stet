@@ -42,6 +42,14 @@ pub fn Launch.fly(self) -> Flight {
   claim result.journeys.size == @birds.size
   claim every i, journey in result.journeys { identical(journey.bird, @birds[i]) }
 
+  // The weather that was chosen is the weather that the birds get.
+  claim every journey in result.journeys {
+    every step in journey.steps {
+      (if @weather == :overcast { step.reading.advice.sun is none })
+        and (if @weather == :clear { step.reading.advice.sun is not none })
+    }
+  }
+
   conditions = @conditions()
   journeys = @birds.map(bird => fly(bird, @start_of(bird), conditions, @seed))
   Flight { launch: self, journeys }
@@ -75,6 +83,11 @@ pub fn Flight.roll_call(self, minute: Size) -> RollCall {
     times_listed(result, id) == @journeys.count(journey => journey.bird.id == id)
   }
 
+  claim every entry in result.home + result.flying + result.boarding {
+    any journey in @journeys {
+      journey.bird.id == entry.id and identical(entry.whereabouts, journey.whereabouts_at(minute))
+    }
+  }
   claim every entry in result.home { entry.whereabouts is :home }
   claim every entry in result.flying { entry.whereabouts is :flying(_) }
   claim every entry in result.boarding { entry.whereabouts is :boarding(_) }

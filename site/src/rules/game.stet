@@ -102,7 +102,13 @@ pub proof fn listed_exactly_once(game: Game, plan: Plan, minute: Size, bird: Bir
 }
 
 pub fn Game.release(edit self, plan: Plan) {
-  claim identical(self, old self) or identical(@last_launch, some(old @launch(plan)))
+  spec is_allowed = old @stage == :planning and not (old @launch(plan)).birds.is_empty()
+  claim if is_allowed {
+    @stage == :flying and identical(@last_launch, some(old @launch(plan)))
+  } else {
+    identical(self, old self)
+  }
+  claim identical(@birds, old @birds)
 
   launch = @launch(plan)
   if @stage != :planning or launch.birds.is_empty() { return }
@@ -128,6 +134,13 @@ pub fn Game.land(edit self) {
 
 fn after_flight(bird: Bird, flight: Flight) -> Bird {
   claim result.id == bird.id
+
+  // A bird comes to know a landmark only from its own journey.
+  claim every landmark in result.known {
+    bird.known.has(landmark) or (any journey in flight.journeys {
+      journey.bird.id == bird.id and journey.bird_after().known.has(landmark)
+    })
+  }
 
   journey = flight.journey_of(bird.id) else return bird
   Bird { ..journey.bird_after(), points: bird.points + (flight.medal_for(journey)?.points else 0) }

@@ -103,7 +103,7 @@ pub fn Step.error(self, cue: Cue) -> F64? {
 fn Journey.mean_error(self, cue: Cue) -> Degrees? {
   errors = @steps.filter_map(step => step.error(cue))
   if errors.is_empty() { return none }
-  Degrees.of(whole(errors.sum(error => error.abs()) / F64(errors.size)))
+  Degrees(whole(errors.sum(error => error.abs()) / F64(errors.size)))
 }
 
 pub fn Journey.errors(self) -> Errors {
