@@ -2,7 +2,7 @@
 import browser
 import ../rules/bird { Bird }
 import ../rules/county { height, width }
-import ../rules/flight { Flight }
+import ../rules/flight { Flight, Launch }
 import ../rules/geometry { Point }
 import ../rules/journey { Journey }
 import ../rules/senses { leading_cue }
@@ -21,14 +21,25 @@ pub fn paint_flight(pen: Pen, flight: Flight, followed: Journey, time: F64) {
   paint_barbs(pen, followed, time)
   paint_trace(pen, followed, time, 0.75)
 
-  if flight.launch.entered() > 0 {
-    circle(pen, flight.launch.origin, 0.9)
+  paint_starts(pen, flight.launch)
+  paint_present_advice(pen, followed, time)
+  paint_birds(pen, ([followed] + others).filter_map(journey => figure_of(journey, time)))
+}
+
+// A stray's trace starts from a hollow dot, and the rest from a red one.
+fn paint_starts(pen: Pen, launch: Launch) {
+  for bird in launch.birds {
+    if bird.whereabouts == :home { continue }
+    circle(pen, bird.whereabouts.place(), 0.7)
+    fill(pen, "#fff")
+    stroke(pen, ink, 0.25)
+  }
+
+  if launch.entered() > 0 {
+    circle(pen, launch.origin, 0.9)
     fill(pen, crimson)
     stroke(pen, "#fff", 0.3)
   }
-
-  paint_present_advice(pen, followed, time)
-  paint_birds(pen, ([followed] + others).filter_map(journey => figure_of(journey, time)))
 }
 
 pub fn paint_strays(pen: Pen, birds: [Bird]) {

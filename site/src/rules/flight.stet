@@ -88,6 +88,7 @@ pub fn Flight.roll_call(self, minute: Size) -> RollCall {
       journey.bird.id == entry.id and identical(entry.whereabouts, journey.whereabouts_at(minute))
     }
   }
+
   claim every entry in result.home { entry.whereabouts is :home }
   claim every entry in result.flying { entry.whereabouts is :flying(_) }
   claim every entry in result.boarding { entry.whereabouts is :boarding(_) }

@@ -108,6 +108,7 @@ pub fn Game.release(edit self, plan: Plan) {
   } else {
     identical(self, old self)
   }
+
   claim identical(@birds, old @birds)
 
   launch = @launch(plan)
@@ -137,9 +138,10 @@ fn after_flight(bird: Bird, flight: Flight) -> Bird {
 
   // A bird comes to know a landmark only from its own journey.
   claim every landmark in result.known {
-    bird.known.has(landmark) or (any journey in flight.journeys {
-      journey.bird.id == bird.id and journey.bird_after().known.has(landmark)
-    })
+    bird.known.has(landmark)
+      or (any journey in flight.journeys {
+        journey.bird.id == bird.id and journey.bird_after().known.has(landmark)
+      })
   }
 
   journey = flight.journey_of(bird.id) else return bird

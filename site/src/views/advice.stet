@@ -6,7 +6,7 @@ table training_advice(date: Date) -> Str {
   Date { season: 1, .. }     => "They learn the landmarks that they pass, and come to trust whichever cue served them best. Try them under cloud, with no sun to go by."
   Date { season: 2, .. }     => "Odd thing: my compass has begun to fall out with the Pole Star. Keep an eye on the violet needle."
   Date { season: 3, .. }     => "No compass works over the moor, and the race goes straight across it. Show them the road on a clear day."
-  Date { season: 4, .. }     => "Your old compass champions will fly in spirals now. Every flight on which the compass lies weans them off it a little."
+  Date { season: 4, .. }     => "Your old compass champions will fly in spirals now. Tosses on a clear day will help to wean them off it."
   Date { season: 5, .. }     => "A bird that knows the road and trusts its eyes needs no pole at all. Short tosses past landmarks that it knows build that trust."
   else                       => "North has gone south, and the last race starts far out at sea. Teach them the light, the wreck and the abbey while the sun’s out."
 }

@@ -53,6 +53,7 @@ view RollEntry(entry: Entry, flight: Flight) {
     <strong>{journey.bird.name}</strong>
     <small>
       match entry.whereabouts {
+        :home if journey.bird.whereabouts != :home => "Stray, back"
         :home => "{entry.minutes} min"
         :flying(place) => "{whole(place.distance_to(loft))} km out"
         :boarding(host) => "{host.label}"

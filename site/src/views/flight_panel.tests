@@ -130,3 +130,24 @@ test "someone who prefers no motion gets the finished traces at once" {
   tab.click("Release 6 birds")
   expect listed(tab, "#home").size == 6
 }
+
+test "waiting for strays costs no petrol, and they're marked as strays when they come in" {
+  var game = released(game_on(4, 1), Point(60.0, 110.0), :overcast)
+  game.land()
+  game.move_on()
+  tab = open_game(game)
+  for bird in game.birds {
+    if bird.whereabouts == :home { tab.click("Basket {bird.name}") }
+  }
+
+  tab.click("Wait for the strays")
+  expect listed(tab, "#flying")
+    == game.birds.filter(it => it.whereabouts != :home).map(it => it.name)
+  tab.click("Skip to the end")
+  notes = tab.texts(css("#home small"))
+  expect notes.size > 0 and notes.all(note => note == "Stray, back")
+  tab.click("Plan the next toss")
+
+  // The first toss was 58 km out.
+  expect text_of(tab, "#petrol-left") == "142 km left"
+}

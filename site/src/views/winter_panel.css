@@ -27,6 +27,9 @@ legend { margin-bottom: 3px; padding: 0; font-size: 13px; font-weight: 600 }
 .candidate :global(.trust-bar) { grid-area: 3 / 2 / 4 / 4; height: 5px; margin-top: 2px }
 .candidate button { position: absolute; top: 0; right: 0; width: 24px; min-width: 0; height: 26px; min-height: 0; padding: 0 5px }
 
+.candidate :global(.pips i) { width: 6px; height: 6px }
+@media (max-width: 400px) { .candidate :global(.portrait) { width: 22px } }
+
 .chick label { background: #eef5e2; cursor: default }
 .chick :global(.portrait) { animation: hatch 0.6s cubic-bezier(0.3, 1.8, 0.5, 1) }
 @keyframes hatch { from { transform: scale(0) rotate(-40deg) } }
