@@ -59,3 +59,19 @@ test "a click on a trace follows that bird" {
   click_map(tab, farthest.steps[20].place)
   expect tab.attribute("Follow {farthest.bird.name}", "aria-pressed") == "true"
 }
+
+test "a barb points where its cue said, even if the bird went another way" {
+  // Marigold goes by the sun, and pays little heed to her compass.
+  game = released(game_on(4, 1), Point(40.0, 125.0), :clear)
+  steps = flight_of(game).journeys[2].steps
+  barbed = [17, 24, 31, 38].map(minute => steps[minute])
+  step = barbed.max_by(it => turn_between(it.heading, it.reading.advice.compass else 0.0).abs())
+    else panic("no barbs")
+  bearing = step.reading.advice.compass else panic("the compass was silent")
+  expect turn_between(step.heading, bearing).abs() > 30.0
+
+  tab = open_game(game)
+  tab.type("Minutes since the release", "60")
+  tab.click("Follow Marigold")
+  expect overlay_at(tab, step.place.moved(bearing, 3.8)) == violet
+}

@@ -17,6 +17,11 @@ test "the last race leads to a record that adds up, and then to a new loft" with
   expect text_of(tab, "hgroup h2") == "Keeper of Strays" and total < 50
   expect tab.texts(css(".panel .record small"))[0] == "6 of 6 home"
 
+  scores = tab.texts(css(".birds tbody tr > :nth-child(7)")).map(it => it.to_int() else 0)
+  most = scores.max() else 0
+  best = tab.texts(css(".identity strong"))[scores.find(most) else 0]
+  expect text_of(tab, ".best") == "{best} is the pride of the loft, with {most} points."
+
   tab.click("Start a new loft")
   tab.click("Start over")
   expect tab.is_visible("Release 6 birds")

@@ -1,5 +1,5 @@
 import json
-import test_tabs { BrowserTab, css, open_tab, wait }
+import test_tabs { BrowserTab, TestColor, css, open_tab, wait }
 import ../helpers { open_game, overlay_at, text_of, violet }
 import ../rules/game { Game, Plan, everyone, game_on }
 import ../rules/geometry { Point }
@@ -150,4 +150,42 @@ test "waiting for strays costs no petrol, and they're marked as strays when they
 
   // The first toss was 58 km out.
   expect text_of(tab, "#petrol-left") == "142 km left"
+}
+
+test "a trace changes color where the bird runs out of cues, and the roll call has its distance" {
+  set_time_limit(120s)
+
+  // Needle sets off over the moor with nothing to go by, and picks up its compass at the edge.
+  game = released(Game(2), Point(149.0, 36.0), :overcast)
+  steps = flight_of(game).journeys[0].steps
+  tab = open_game(game)
+  tab.type("Minutes since the release", "50")
+  expect overlay_at(tab, steps[8].place) == TestColor { r: 123, g: 123, b: 128, a: 255 }
+  expect overlay_at(tab, steps[30].place) == violet
+
+  (east, south) = (steps[50].place.x - 104.0, steps[50].place.y - 72.0)
+  expect tab.texts(css("#flying small"))[0] == "{east.hypot(south).to_fixed(0)} km out"
+}
+
+test "the clouds are drawn over just the places where the sun is hidden, as they drift" {
+  set_time_limit(120s)
+  game = released(Game(2), Point(10.0, 135.0), :broken)
+  sky = flight_of(game).launch.conditions().sky
+  tab = open_game(game)
+  tab.type("Minutes since the release", "100")
+
+  // A cloud's rim is puffy, so only places that are well inside or well outside are compared.
+  var compared = 0
+  for x in 110..196 by 3 {
+    place = Point(F64(x), 12.0)
+    shade = [0.0, 90.0, 180.0, 270.0].count(way => not sky.shows_sun(place.moved(way, 3.0), 100))
+    if shade != 0 and shade != 4 { continue }
+
+    // The field's arrows are as opaque as a cloud, but they have little green in them.
+    color = overlay_at(tab, place)
+    expect (color.a > 60 and color.g > 120) == (shade == 4)
+    if sky.shows_sun(place, 0) != sky.shows_sun(place, 100) { compared += 1 }
+  }
+
+  expect compared > 0
 }

@@ -76,3 +76,22 @@ test "a stray is shown where it spent the night, and the rest wheel round the lo
     == TestColor { r: 107, g: 122, b: 146, a: 255 }
   expect tab.count(css(".flock .orbit")) == game.birds.count(bird => bird.whereabouts == :home)
 }
+
+test "a bird's bar is divided as its trust is" {
+  tab = open_game(Game(2))
+  widths = tab.bounding_boxes(css(".bird-card .trust-bar span"))[..3].map(box => box.width)
+  expect widths.map(width => (width / widths.sum() * 100.0).round()) == [25.0, 12.0, 63.0]
+}
+
+test "the map shades the country that the birds in the basket know" {
+  var game = Game(2)
+  game.release(Plan { origin: Point(108.0, 120.0), weather: :clear, basket: [1] })
+  game.land()
+  game.move_on()
+  tab = open_game(game)
+  near_harrow_mill = Point(120.0, 116.0)
+  shade = overlay_at(tab, near_harrow_mill)
+  expect shade.a > 0 and shade.g > shade.r and overlay_at(tab, Point(140.0, 110.0)).a == 0
+  tab.click("Basket Needle")
+  expect overlay_at(tab, near_harrow_mill).a == 0
+}
