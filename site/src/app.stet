@@ -1,4 +1,5 @@
 import widgets/dialog
+import widgets/tooltips
 import ./views/loft_book { LoftBook }
 import ./views/map { CountyMap }
 import ./views/map_bar { MapBar }
@@ -14,5 +15,6 @@ view Page() {
       <LoftBook/>
     </main>
     <dialog.ConfirmDialog/>
+    <tooltips.Tooltips/>
   </div>
 }

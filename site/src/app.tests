@@ -54,3 +54,13 @@ test "random clicking breaks nothing" {
   tab = open_game(each(game_on(4, 4), first_winter()))
   tab.run_random_steps(40)
 }
+
+test "a first visit can be played even if the browser won't save anything" {
+  tab = open_tab("/")
+  tab.set_frame_rate(2)
+  tab.set_storage_full(true)
+  tab.click("Release 6 birds")
+  tab.click("Skip to the end")
+  tab.click("Plan the next toss")
+  expect text_of(tab, ".panel h2") == "Toss 2 of 4"
+}

@@ -55,7 +55,7 @@ pub view TrustBar(trust: Trust) {
 pub view CompassError(degrees: Int) {
   <span
     class="compass-error"
-    title="How far its compass is from the truth"
+    data-tip="How far its compass is from the truth"
     class.danger={degrees.abs() > 35}
   >
     <svg viewBox="-10 -10 20 20" aria-hidden="true">
@@ -78,7 +78,7 @@ pub view Pips(cue: Cue, least: Keenness, most: Keenness) {
     class="pips cue-{cue.name}"
     role="img"
     aria-label="{cue.label} keenness {amount}"
-    title="{cue.label} keenness {amount}"
+    data-tip="{cue.label} keenness {amount}"
   >
     for pip in 1..=5 {
       <i class.sure={pip <= least} class.possible={least < pip <= most}></i>

@@ -23,7 +23,7 @@ legend { margin-bottom: 3px; padding: 0; font-size: 13px; font-weight: 600 }
 .candidate small { grid-area: 2 / 2; color: var(--landmarks); font-size: 12px; font-weight: 600 }
 .candidate :global(.portrait) { grid-area: 1 / 1 / 4; width: 34px }
 .candidate :global(.compass-error) { grid-area: 2 / 2 }
-.candidate :global(.keenness) { grid-area: 1 / 3 / 3 }
+.candidate :global(.keenness) { position: relative; grid-area: 1 / 3 / 3 }
 .candidate :global(.trust-bar) { grid-area: 3 / 2 / 4 / 4; height: 5px; margin-top: 2px }
 .candidate button { position: absolute; top: 0; right: 0; width: 24px; min-width: 0; height: 26px; min-height: 0; padding: 0 5px }
 

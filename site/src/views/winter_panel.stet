@@ -70,7 +70,7 @@ view Candidates(title: Str, sex: Sex, edit chosen_id: Int) {
           <button
             class="ghost icon"
             aria-label="Retire {bird.name}"
-            title="Retire {bird.name}"
+            data-tip="Retire {bird.name}"
             on.click={ask_to_retire(bird.id, bird.name)}
           >
             <Icon name={icons.x}/>

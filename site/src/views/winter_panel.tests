@@ -1,4 +1,4 @@
-import test_tabs { BrowserTab, css, role }
+import test_tabs { BrowserTab, css, role, wait }
 import ../helpers { open_game, text_of }
 import ../rules/game { first_winter }
 
@@ -66,4 +66,11 @@ test "the last race can be studied in winter, without losing the pair" {
   expect text_of(tab, ".panel h2") == "The Harrow Cross race" and tab.count(css("#home li")) == 6
   tab.click("Back to today")
   expect tab.is_visible("Hatch a chick") and tab.is_checked("Pair Needle")
+}
+
+test "resting the pointer on a row of pips says what they are" {
+  tab = open_game(first_winter())
+  tab.hover(css(".candidate:has([aria-label='Pair Tansy']) .pips.cue-landmarks"))
+  wait(1s)
+  expect tab.texts(role(:tooltip)) == ["Landmarks keenness 4"]
 }
