@@ -9,9 +9,11 @@ pub view Help(on.close) {
   <dialog.Dialog class="help" aria-label="How to play" on.close={on.close()}>
     <h2 tabindex="-1" autofocus>"How to play"</h2>
     <p>
-      "You have {season_count} seasons. Each has {tosses_per_season} training flights, called tosses, and then a race. "
+      "You have {season_count} seasons. Each has {tosses_per_season} training flights, called "
+      "tosses, and then a race. "
       "The van has {petrol_per_season} km of petrol to share among the tosses. "
-      "Every bird that gets home from a race by dusk wins a medal: 3 points for gold, 2 for silver and 1 for bronze."
+      "Every bird that gets home from a race by dusk wins a medal: 3 points for gold, 2 for "
+      "silver and 1 for bronze."
     </p>
     <h3>"A pigeon steers by three cues"</h3>
     <ul>
@@ -20,25 +22,32 @@ pub view Help(on.close) {
       </li>
       <li class="cue-landmarks">
         <strong>"Landmarks"</strong>
-        " work in any weather, from {whole(sight_range)} km away. A bird knows only those that it has passed within {whole(passing_range)} km of, on a flight that ended at home."
+        " work in any weather, from {whole(sight_range)} km away. A bird knows only those that "
+        "it has passed within {whole(passing_range)} km of, on a flight that ended at home."
       </li>
       <li class="cue-compass">
         <strong>"The compass"</strong>
-        " is the sharpest, and works everywhere but Ironstone Moor. It’s set for life on the day that a bird hatches, so it goes wrong as the pole moves."
+        " is the sharpest, and works everywhere but Ironstone Moor. It’s set for life on the day"
+        " that a bird hatches, so it goes wrong as the pole moves."
       </li>
     </ul>
     <h3>"It learns which to trust"</h3>
     <p>
-      "A bird blends the cues that it has, by how much it trusts each. After a flight, trust flows to the cues that pointed nearest to home, and away from any that misled it. "
-      "A trace has the color of the cue that the bird was leaning on most, and its barbs show what each cue was saying. Click any trace to follow that bird."
+      "A bird blends the cues that it has, by how much it trusts each. After a flight, trust "
+      "flows to the cues that pointed nearest to home, and away from any that misled it. "
+      "A trace has the color of the cue that the bird was leaning on most, and its barbs show "
+      "what each cue was saying. Click any trace to follow that bird."
     </p>
     <h3>"No bird is lost for good"</h3>
     <p>
-      "One that isn’t home by dusk is still flying, or boarding at another loft. It carries on at your next release, under that day’s sky, but can’t be entered for a race. In winter, everyone is sent home."
+      "One that isn’t home by dusk is still flying, or boarding at another loft. It carries on "
+      "at your next release, under that day’s sky, but can’t be entered for a race. In winter, "
+      "everyone is sent home."
     </p>
     <h3>"Chicks start fresh"</h3>
     <p>
-      "A chick takes the keenness of each sense from one parent, and sometimes outdoes it. It starts with trust halfway between its parents’, a true compass and no landmarks."
+      "A chick takes the keenness of each sense from one parent, and sometimes outdoes it. It "
+      "starts with trust halfway between its parents’, a true compass and no landmarks."
     </p>
     <footer><button class="primary" on.click={on.close()}>"Back to the loft"</button></footer>
   </dialog.Dialog>
