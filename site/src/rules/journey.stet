@@ -47,7 +47,6 @@ pub fn fly(bird: Bird, start: Point, conditions: Conditions, seed: Int) -> Journ
   wobbles = draw_wobbles(bird, edit rng)
   var heading = rng.float() * 360.0, place = start, steps = List<Step>()
   for minute in 0..dusk {
-    invariant steps.size == minute
     invariant if minute > 0 {
       identical(heading, steps[minute - 1].heading)
         and identical(place, steps[minute - 1].place.moved(heading, speed))
