@@ -33,18 +33,19 @@ html, body { background: var(--night) }
   gap: 14px;
 }
 
-.chart { overflow: hidden; border-radius: 10px; background: var(--cream) }
+.chart { align-self: start; overflow: hidden; border-radius: 10px; background: var(--cream) }
 .sheet { position: relative; width: 100% }
 .sheet canvas { display: block; width: 100% }
 
 .sheet #overlay { position: absolute; inset: 0 }
 .sheet.choosing #overlay { cursor: crosshair }
 
-/* The panel is as tall as the map beside it, and scrolls if it has more to say. */
+/* The panel is at least as tall as the map beside it, and scrolls if it has more to say. */
 .panel {
   display: flex;
   flex-direction: column;
   contain: size;
+  min-height: min(40rem, 100dvh - 78px);
   overflow: hidden;
   border-radius: 10px;
   background: var(--cream);
@@ -84,7 +85,7 @@ html, body { background: var(--night) }
 .medal-bronze { background: #dba273; box-shadow: inset 0 0 0 1px #a36a3c }
 
 @media (max-width: 860px) {
-  .panel { contain: none; overflow: clip }
+  .panel { contain: none; min-height: 0; overflow: clip }
   .panel > footer { position: sticky; bottom: 0; background: var(--cream) }
   .game { padding-inline: 8px }
   .game > main { grid-template-columns: minmax(0, 1fr) }

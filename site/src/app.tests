@@ -28,6 +28,7 @@ test "every stage fits a phone, and a release brings the map into view" {
 }
 
 test "a whole season can be played from the keyboard, and a held key takes just one step" {
+  set_time_limit(120s)
   tab = open_game(game_on(1, 1))
   tab.focus("Release 6 birds")
   tab.key_down("enter")

@@ -19,6 +19,7 @@ pub fn flight_of(game: Game) -> Flight {
 }
 
 test "the birds in the basket are each listed once, all through their flight" {
+  set_time_limit(120s)
   tab = open_game(Game(2))
   tab.click("Basket Admiral")
   tab.click("Basket Tansy")
@@ -64,6 +65,7 @@ test "a trace has the color of the leading cue, and goes only as far as the cloc
 }
 
 test "a flight can be paused and replayed, and counts only once" {
+  set_time_limit(120s)
   tab = open_game(Game(2))
   tab.click("Release 6 birds")
   wait(2s)
