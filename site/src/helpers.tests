@@ -14,6 +14,10 @@ pub fn open_game(game: Game) -> BrowserTab {
   tab
 }
 
+pub fn saved_game(tab: BrowserTab) -> Game {
+  json.decode<Game>(tab.stored(:local, "game") else panic("nothing was saved"))
+}
+
 pub fn text_of(tab: BrowserTab, selector: Str) -> Text { tab.texts(css(selector)).join(" | ") }
 
 pub fn point_at_map(tab: BrowserTab, place: Point) {

@@ -24,7 +24,7 @@ pub data Launch {
 pub Launch is Json
 
 pub fn Launch.conditions(self) -> Conditions {
-  claim result.sky.weather == @weather
+  claim result.sky.weather == @weather and result.declination == @declination
 
   Conditions { sky: Sky(@weather, @seed), declination: @declination }
 }

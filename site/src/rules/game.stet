@@ -82,6 +82,14 @@ pub fn Game.within_reach(self, wanted: Point) -> Point {
 
 // Today's flight, if it were flown to this plan. On race day the club picks the place and weather.
 pub fn Game.launch(self, plan: Plan) -> Launch {
+  claim result.date == @date and result.declination == @drift.declination(@date)
+  claim if @date.is_race_day() {
+    result.weather == race_of(@date.season).weather
+      and identical(result.origin, race_of(@date.season).place())
+  } else {
+    result.weather == plan.weather and identical(result.origin, @within_reach(plan.origin))
+  }
+
   race = race_of(@date.season)
   Launch {
     date: @date,

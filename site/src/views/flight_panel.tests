@@ -1,6 +1,5 @@
-import json
 import test_tabs { BrowserTab, TestColor, css, open_tab, wait }
-import ../helpers { open_game, overlay_at, text_of, violet }
+import ../helpers { open_game, overlay_at, saved_game, text_of, violet }
 import ../rules/game { Game, Plan, everyone, game_on }
 import ../rules/geometry { Point }
 import ../rules/sky { Weather }
@@ -34,6 +33,39 @@ test "the birds in the basket are each listed once, all through their flight" {
   tab.click("Plan the next toss")
   expect text_of(tab, ".panel h2") == "Toss 2 of 4"
     and text_of(tab, "#petrol-left") == "165 km left"
+}
+
+test "a toss is flown from the place, in the weather and by the birds that the player picked" {
+  set_time_limit(120s)
+  weather = each(Weather.clear, :broken, :overcast)
+  tab = open_game(Game(2))
+  tab.click("Overcast")
+  tab.click(weather.label)
+  tab.type("Release from", "Mere Castle")
+  tab.click("Basket Needle")
+  tab.click("Release 5 birds")
+  tab.click("Skip to the end")
+
+  flight = flight_of(saved_game(tab))
+  expect flight.launch.weather == weather and flight.launch.origin == Point(169.0, 81.0)
+  expect flight.journeys.map(it => it.bird.id) == [2, 3, 4, 5, 6]
+  expect text_of(tab, ".heading p") == "66 km east, {weather.label.lower_ascii()}"
+
+  // Admiral's report is of the flight that was shown, and the saved game has the one that counted.
+  expect (text_of(tab, ".cue-sun .says") == "silent all the way") == (weather == :overcast)
+  expect saved_game(tab).birds[1..] == flight.journeys.map(it => it.bird_after())
+}
+
+test "a race is flown in the club's weather, whatever the player picked for the last toss" {
+  set_time_limit(120s)
+  tab = open_game(game_on(1, 4))
+  tab.click("Overcast")
+  for step in ["Release 6 birds", "Skip to the end", "On to race day", "Race 6 birds"] {
+    tab.click(step)
+  }
+
+  expect saved_game(tab).last_launch?.weather == :clear
+  expect text_of(tab, ".heading p") == "59 km south, clear"
 }
 
 test "after a bad day, each bird is under the heading for where it ended up" {
@@ -122,8 +154,7 @@ test "two tabs that watch the same flight land it once" {
 
   var expected = released(Game(2), loft.toward(Point(112.0, 130.0), 0.6), :clear)
   expected.land()
-  saved = json.decode<Game>(tab.stored(:local, "game") else "")
-  expect saved.birds == expected.birds
+  expect saved_game(tab).birds == expected.birds
 }
 
 test "someone who prefers no motion gets the finished traces at once" {
