@@ -42,6 +42,18 @@ pub fn Launch.fly(self) -> Flight {
   claim result.journeys.size == @birds.size
   claim every i, journey in result.journeys { identical(journey.bird, @birds[i]) }
 
+  // So all that's proved of one journey holds for each bird, stray or not, under the one sky.
+  claim every i, bird in @birds {
+    start = match bird.whereabouts {
+      :home => @origin
+      :flying(place) => place
+      :boarding(host) => host.place()
+    }
+
+    conditions = Conditions { sky: Sky(@weather, @seed), declination: @declination }
+    identical(result.journeys[i], fly(bird, start, conditions, @seed))
+  }
+
   // The weather that was chosen is the weather that the birds get.
   claim every journey in result.journeys {
     every step in journey.steps {

@@ -1,9 +1,8 @@
 // One bird's day in the air, minute by minute, and what it learns from it.
-import random
 import ./bird { Bird, Whereabouts }
 import ./county { Host, Landmark, loft }
 import ./geometry { Point, turn_between, whole }
-import ./senses { Conditions, Reading, draw_wobbles, is_faithful, sense, steer }
+import ./senses { Conditions, Reading, draw_luck, is_faithful, sense, steer }
 import ./trust { ByCue, Cue, Degrees, Errors, learn }
 
 // A pigeon flies a kilometer a minute, and has three hours until dusk.
@@ -33,8 +32,20 @@ pub fn fly(bird: Bird, start: Point, conditions: Conditions, seed: Int) -> Journ
     is_faithful(step.reading, bird, conditions.sky, step.place, minute)
   }
 
+  claim every minute, step in result.steps {
+    wobbles = draw_luck(seed, bird.id, bird.keenness).wobbles
+    identical(step.reading, sense(bird, wobbles, conditions, step.place, minute))
+  }
+
   claim if conditions.sky.weather == :overcast {
     every step in result.steps { step.reading.advice.sun is none }
+  }
+
+  // It takes off from `start` facing a way that's left to chance, and not toward home.
+  claim if result.steps.first() is some(first) {
+    facing = draw_luck(seed, bird.id, bird.keenness).facing
+    identical(first.place, start)
+      and identical(first.heading, steer(facing, bird.trust, first.reading.advice))
   }
 
   // Nothing but those cues turns it, and it goes where it's heading.
@@ -42,19 +53,19 @@ pub fn fly(bird: Bird, start: Point, conditions: Conditions, seed: Int) -> Journ
     follows(result.steps[minute], result.steps[minute - 1], bird)
   }
 
-  // Each bird has its own random numbers, so its flight doesn't depend on who else is flying.
-  var rng = random.stream(seed, bird.id)
-  wobbles = draw_wobbles(bird, edit rng)
-  var heading = rng.float() * 360.0, place = start, steps = List<Step>()
+  luck = draw_luck(seed, bird.id, bird.keenness)
+  var heading = luck.facing, place = start, steps = List<Step>()
   for minute in 0..dusk {
     invariant if minute > 0 {
       identical(heading, steps[minute - 1].heading)
         and identical(place, steps[minute - 1].place.moved(heading, speed))
+    } else {
+      identical(heading, luck.facing) and identical(place, start)
     }
 
     if landing(place, minute) is some(outcome) { return Journey { bird, steps, outcome } }
 
-    reading = sense(bird, wobbles, conditions, place, minute)
+    reading = sense(bird, luck.wobbles, conditions, place, minute)
     heading = steer(heading, bird.trust, reading.advice)
     steps.push(Step { place, reading, heading })
     place = place.moved(heading, speed)

@@ -43,6 +43,26 @@ test "a bird that has learned the road gets home in spite of its compass" (seed:
   expect fly(pilot, Point(56.0, 109.0), day(:overcast, declination: 105), seed).outcome == :home
 }
 
+// The moor is 18 km from its middle to its edge, so under cloud no cue speaks for ten minutes.
+fn headings_over_the_moor(whereabouts: Whereabouts, start: Point, seed: Int) -> List<F64> {
+  journey = fly(Bird { ..needle(), whereabouts }, start, day(:overcast), seed)
+  journey.steps[..10].map(step => step.heading)
+}
+
+test "with no cue, a bird holds a course that has nothing to do with where it is" (seed: u32) {
+  (here, there) = (Point(144.0, 32.0), Point(153.0, 41.0))
+  headings = headings_over_the_moor(:home, here, seed)
+  expect headings.all(heading => heading == headings[0])
+  expect headings_over_the_moor(:home, there, seed) == headings
+  expect headings_over_the_moor(:flying(there), there, seed) == headings
+}
+
+test "with no cue, a bird is as likely to set off one way as another" {
+  headings = List.filled_by(400, seed => headings_over_the_moor(:home, Point(149.0, 36.0), seed)[0])
+  quarter = each(0.0, 90.0, 180.0, 270.0)
+  expect 75 <= headings.count(heading => quarter <= heading < quarter + 90.0) <= 125
+}
+
 test "a bird learns the landmarks on its way, and no others" {
   journey = fly(needle(), saltby, day(:overcast), 1)
   expect journey.bird_after().known == [:white_mill, :long_viaduct, :saltby_keep]

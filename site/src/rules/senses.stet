@@ -44,12 +44,20 @@ fn draw_wobble(cue: Cue, keenness: Keenness, edit rng: Rng) -> Wobble {
   }
 }
 
-pub fn draw_wobbles(bird: Bird, edit rng: Rng) -> ByCue<Wobble> {
-  ByCue {
-    sun: draw_wobble(:sun, bird.keenness.sun, edit rng),
-    landmarks: draw_wobble(:landmarks, bird.keenness.landmarks, edit rng),
-    compass: draw_wobble(:compass, bird.keenness.compass, edit rng),
+// All that chance decides about a bird's day. `facing` is the way it faces as it takes off.
+pub data Luck { wobbles: ByCue<Wobble>, facing: F64 }
+
+// This isn't told where the bird is, so its luck can't hint at where home is. Each bird has its own
+// random numbers, so its flight doesn't depend on who else is flying.
+pub fn draw_luck(seed: Int, id: Int, keenness: ByCue<Keenness>) -> Luck {
+  var rng = random.stream(seed, id)
+  wobbles = ByCue {
+    sun: draw_wobble(:sun, keenness.sun, edit rng),
+    landmarks: draw_wobble(:landmarks, keenness.landmarks, edit rng),
+    compass: draw_wobble(:compass, keenness.compass, edit rng),
   }
+
+  Luck { wobbles, facing: rng.float() * 360.0 }
 }
 
 // A reading has just the cues that are available to this bird, at this place and time.
