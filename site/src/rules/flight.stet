@@ -68,7 +68,13 @@ pub fn Launch.fly(self) -> Flight {
 }
 
 // The flight lasts until the last bird is down, or until dusk.
-pub fn Flight.minutes(self) -> Size { @journeys.map(journey => journey.minutes()).max() else 0 }
+pub fn Flight.minutes(self) -> Size {
+  // So the last roll call that's shown has every bird's outcome.
+  claim every journey in @journeys { journey.steps.size <= result }
+  claim result == 0 or (any journey in @journeys { journey.steps.size == result })
+
+  @journeys.map(journey => journey.minutes()).max() else 0
+}
 
 pub fn Flight.journey_of(self, id: Int) -> read Journey? {
   @journeys.first_where(journey => journey.bird.id == id)

@@ -53,6 +53,14 @@ pub fn fly(bird: Bird, start: Point, conditions: Conditions, seed: Int) -> Journ
     follows(result.steps[minute], result.steps[minute - 1], bird)
   }
 
+  // It comes down at the first loft that will do, and is otherwise still flying at dusk.
+  claim every minute, step in result.steps { not should_land(step.place, minute) }
+  claim if result.steps.last() is some(last) {
+    is_true_outcome(result.outcome, last.place.moved(last.heading, speed), result.steps.size)
+  } else {
+    is_true_outcome(result.outcome, start, 0)
+  }
+
   luck = draw_luck(seed, bird.id, bird.keenness)
   var heading = luck.facing, place = start, steps = List<Step>()
   for minute in 0..dusk {
@@ -79,6 +87,27 @@ spec fn follows(step: Step, previous: Step, bird: Bird) -> Bool {
     and identical(step.heading, steer(previous.heading, bird.trust, step.reading.advice))
 }
 
+spec fn is_home(place: Point, minute: Int) -> Bool {
+  place.distance_to(loft) <= 4.0 or (minute >= 120 and place.distance_to(loft) <= 8.0)
+}
+
+spec fn can_board(host: Host, place: Point, minute: Int) -> Bool {
+  minute >= 120 and place.distance_to(host.place()) <= 8.0
+}
+
+spec fn should_land(place: Point, minute: Int) -> Bool {
+  is_home(place, minute) or (any host: Host { can_board(host, place, minute) })
+}
+
+// What may be said of a bird whose day ended at this place and minute.
+spec fn is_true_outcome(outcome: Whereabouts, end: Point, minute: Int) -> Bool {
+  minute <= 180 and match outcome {
+    :home => is_home(end, minute)
+    :boarding(host) => can_board(host, end, minute) and not is_home(end, minute)
+    :flying(place) => minute == 180 and identical(place, end) and not should_land(end, minute)
+  }
+}
+
 fn landing(place: Point, minute: Int) -> Whereabouts? {
   if place.distance_to(loft) <= homing_range { return :home }
   if minute < tired_after { return none }
@@ -89,6 +118,12 @@ fn landing(place: Point, minute: Int) -> Whereabouts? {
 pub fn Journey.minutes(self) -> Size { @steps.size }
 
 pub fn Journey.whereabouts_at(self, minute: Size) -> Whereabouts {
+  // The roll call's claims rest on this. A bird is in the air until its last step is done.
+  claim identical(
+    result,
+    if @steps.get(minute) is some(step) { :flying(step.place) } else { @outcome },
+  )
+
   if minute < @steps.size { :flying(@steps[minute].place) } else { @outcome }
 }
 
@@ -117,6 +152,11 @@ fn Journey.mean_error(self, cue: Cue) -> Degrees? {
 }
 
 pub fn Journey.errors(self) -> Errors {
+  // A cue is judged if it spoke at all, and not otherwise. So the sun isn't, on an overcast day.
+  claim every cue: Cue {
+    (result.of(cue) is none) == (every step in @steps { step.reading.advice.of(cue) is none })
+  }
+
   ByCue {
     sun: @mean_error(:sun),
     landmarks: @mean_error(:landmarks),
@@ -142,6 +182,14 @@ pub fn Journey.bird_after(self) -> Bird {
   }
 
   claim result.trust == learn(@bird.trust, @errors())
+
+  // It's where its journey ended, and nothing else about it has changed.
+  claim identical(result, Bird {
+    ..@bird,
+    trust: result.trust,
+    known: result.known,
+    whereabouts: @outcome,
+  })
 
   Bird {
     ..@bird,
