@@ -7,6 +7,7 @@ import ./calendar { Date, Drift, season_count, tosses_per_season }
 import ./county { loft }
 import ./flight { Flight, Launch, times_listed }
 import ./geometry { Point, whole }
+import ./promises { has_landed, is_among, is_in_ring_order, is_where_it_ended_up }
 import ./races { Medal, race_of }
 import ./sky { Weather }
 
@@ -45,6 +46,15 @@ pub type Game {
     every earlier in 0..later { @birds[earlier].id < @birds[later].id }
   }
   claim every bird in @birds { bird.id < @next_id }
+  // No bird is in a launch twice, so none can be in its roll call twice.
+  claim if @last_launch is some(launch) { is_in_ring_order(launch.birds) }
+  // The birds in the air are the loft's own, and they include all of its strays.
+  claim if @stage == :flying {
+    @last_launch is some(launch)
+      and launch.date == @date
+      and (every flier in launch.birds { is_among(flier, @birds) })
+      and (every bird in @birds { bird.whereabouts is :home or is_among(bird, launch.birds) })
+  }
 
 pub Game is Json
 
@@ -90,6 +100,11 @@ pub fn Game.launch(self, plan: Plan) -> Launch {
     result.weather == plan.weather and identical(result.origin, @within_reach(plan.origin))
   }
 
+  // The birds set off as they are in the loft.
+  claim every flier in result.birds {
+    any bird in @birds { identical(bird, flier) }
+  }
+
   race = race_of(@date.season)
   Launch {
     date: @date,
@@ -133,6 +148,11 @@ pub fn Game.release(edit self, plan: Plan) {
 pub fn Game.land(edit self) {
   claim @birds.size == old @birds.size
   claim if old @stage != :flying { identical(self, old self) }
+  claim if old @stage == :flying and old @last_launch is some(launch) {
+    @stage == :landed
+      and (every i, bird in old @birds { has_landed(bird, @birds[i], launch.fly()) })
+      and (every bird in @birds { is_where_it_ended_up(bird, launch.fly()) })
+  }
 
   if @stage != :flying { return }
   flight = (@last_launch else return).fly()

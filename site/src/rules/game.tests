@@ -1,4 +1,5 @@
 import json
+import ./county { Landmark }
 
 pub fn everyone(game: Game) -> List<Int> { game.birds.map(bird => bird.id) }
 
@@ -157,6 +158,27 @@ test "whatever is played, the loft agrees with the roll call, and can be saved" 
   }
 
   expect json.try_decode<Game>(json.encode(game)) == game
+}
+
+test "a saved flight isn't read unless its birds are the loft's own, once each, strays and all" {
+  var game = game_on(5, 1)
+  game.release(Plan { origin: Point(10.0, 130.0), weather: :overcast, basket: [1] })
+  game.land()
+  game.move_on()
+  game.release(Plan { origin: south, weather: :clear, basket: [2] })
+  launch = game.last_launch else panic("nothing was released")
+  [stray, flier] = launch.birds else panic("there should be a stray and one other")
+
+  saved = json.encode(game)
+  expect json.try_decode<Game>(saved) == game
+  damaged: Launch? = each(
+    none,
+    some(Launch { ..launch, birds: [stray, flier, flier] }),
+    some(Launch { ..launch, birds: [flier] }),
+    some(Launch { ..launch, birds: [stray, Bird { ..flier, known: Landmark.all }] }),
+    some(Launch { ..launch, date: launch.date.race_day() }),
+  )
+  expect json.try_decode<Game>(saved.replace(json.encode(launch), json.encode(damaged))) is none
 }
 
 // Retires the poorest map-readers to make room, and breeds from the best.
