@@ -7,7 +7,10 @@ import ./calendar { Date, Drift, season_count, tosses_per_season }
 import ./county { loft }
 import ./flight { Flight, Launch, times_listed }
 import ./geometry { Point, whole }
-import ./promises { has_landed, is_among, is_in_ring_order, is_where_it_ended_up }
+import ./promises {
+  has_landed, has_only_grown, is_among, is_in_ring_order, is_where_it_ended_up,
+  knows_only_what_it_flew_past,
+}
 import ./races { Medal, race_of }
 import ./sky { Weather }
 
@@ -55,10 +58,46 @@ pub type Game {
       and (every flier in launch.birds { is_among(flier, @birds) })
       and (every bird in @birds { bird.whereabouts is :home or is_among(bird, launch.birds) })
   }
+  // The rest hold for every move, including any that's added later.
+  //
+  // A bird comes to know a landmark only by flying past it, whether it's old or newly hatched.
+  claim every method {
+    every bird in @birds { knows_only_what_it_flew_past(bird, old self) }
+  }
+  // It never forgets one, and it has its compass and its keenness for life.
+  claim every method {
+    every was in old @birds {
+      every now in @birds {
+        if now.id == was.id { has_only_grown(was, now) }
+      }
+    }
+  }
+  // Only a flight changes a bird, apart from the strays' being sent home for the winter.
+  claim every method except [land] {
+    every was in old @birds {
+      every now in @birds {
+        is_sent_home = old @stage == :landed and @stage is :winter | :finished
+        if now.id == was.id {
+          identical(now, if is_sent_home { Bird { ..was, whereabouts: :home } } else { was })
+        }
+      }
+    }
+  }
+  // No bird is lost.
+  claim every method except [retire] {
+    every was in old @birds {
+      any now in @birds { now.id == was.id }
+    }
+  }
 
 pub Game is Json
 
 pub fn Game.new(seed: u32) -> Game {
+  // The founders are at home, and have flown past nothing. Their compasses are true.
+  claim every bird in result.birds {
+    bird.whereabouts == :home and bird.known.is_empty() and bird.imprint == result.declination()
+  }
+
   Game {
     seed,
     drift: if seed % 2 == 0 { :east } else { :west },

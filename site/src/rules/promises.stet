@@ -1,7 +1,9 @@
 // What the game's claims promise about its birds. These definitions are kept apart from the moves,
 // which never call them, so that one slip can't change both.
 import ./bird { Bird }
+import ./county { Landmark }
 import ./flight { Flight }
+import ./game { Game }
 
 pub spec fn is_in_ring_order(birds: [Bird]) -> Bool {
   every later in 0..birds.size {
@@ -47,4 +49,31 @@ pub proof fn loft_agrees_with_roll_call(bird: Bird, flight: Flight) {
   claim every entry in roll.home + roll.flying + roll.boarding {
     if entry.id == bird.id { identical(entry.whereabouts, bird.whereabouts) }
   }
+}
+
+// Each landmark that a bird knows after a move is one that it knew in the game before, or else one
+// that it passed on the flight that was then in the air.
+pub spec fn knows_only_what_it_flew_past(bird: Bird, before: Game) -> Bool {
+  every landmark in bird.known {
+    (any was in before.birds { was.id == bird.id and was.known.has(landmark) })
+      or (before.stage == :flying
+        and before.last_launch is some(launch)
+        and came_home_past(landmark, bird.id, launch.fly()))
+  }
+}
+
+spec fn came_home_past(landmark: Landmark, id: Int, flight: Flight) -> Bool {
+  any journey in flight.journeys {
+    journey.bird.id == id
+      and journey.outcome == :home
+      and (any step in journey.steps { step.place.distance_to(landmark.place()) <= 8.0 })
+  }
+}
+
+// It has all that it was born with, and all the landmarks that it knew.
+pub spec fn has_only_grown(was: Bird, now: Bird) -> Bool {
+  (every landmark in was.known { now.known.has(landmark) })
+    and now.imprint == was.imprint
+    and now.keenness == was.keenness
+    and now.first_season == was.first_season
 }
