@@ -2,7 +2,7 @@
 import random { Rng }
 import ./bird { Bird, Keenness, Plumage, Sex }
 import ./calendar { Season }
-import ./trust { ByCue, Trust }
+import ./trust { ByCue, Cue, Trust }
 
 // Each cue has a specialist of each sex, so the player can breed toward any of them.
 pub fn founders() -> List<Bird> {
@@ -32,12 +32,23 @@ const chick_names: List<Text> = [
 // What's settled about a chick before its parents are chosen.
 pub data Egg { id: Int, sex: Sex, first_season: Season, declination: Int, seed: Int }
 
+// Each sense is as keen as one parent's, or one better, and trust is halfway between theirs. The
+// compass takes up the rounding.
+pub spec fn takes_after(chick: Bird, hen: Bird, cock: Bird) -> Bool {
+  every cue: Cue {
+    keenness = chick.keenness.of(cue)
+    (0 <= keenness - hen.keenness.of(cue) <= 1 or 0 <= keenness - cock.keenness.of(cue) <= 1)
+      and -1 <= chick.trust.of(cue) * 2 - hen.trust.of(cue) - cock.trust.of(cue) <= 2
+  }
+}
+
 pub fn hatch(egg: Egg, hen: Bird, cock: Bird) -> Bird {
   claim result.id == egg.id and result.sex == egg.sex and result.whereabouts == :home
 
   // A chick has flown past nothing, and its compass is true for the field that it hatches in.
   claim result.known.is_empty()
   claim result.compass_error(egg.declination) == 0
+  claim takes_after(result, hen, cock)
 
   var rng = random.stream(egg.seed, egg.id * 10_000 + hen.id * 100 + cock.id)
   Bird {

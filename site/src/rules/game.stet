@@ -1,15 +1,15 @@
 // A whole game: the loft, the calendar, and the moves that a fancier can make. A move that isn't
 // allowed at the present stage does nothing.
 import json { Json }
-import ./bird { Bird }
+import ./bird { Bird, Sex }
 import ./breeding { Egg, founders, hatch }
 import ./calendar { Date, Drift, season_count, tosses_per_season }
 import ./county { loft }
 import ./flight { Flight, Launch, times_listed }
 import ./geometry { Point, whole }
 import ./promises {
-  has_landed, has_only_grown, is_among, is_in_ring_order, is_where_it_ended_up,
-  knows_only_what_it_flew_past,
+  has_grown, has_hatched, has_landed, has_only_grown, is_among, is_in_ring_order,
+  is_where_it_ended_up, knows_only_what_it_flew_past,
 }
 import ./races { Medal, race_of }
 import ./sky { Weather }
@@ -83,6 +83,15 @@ pub type Game {
       }
     }
   }
+  // A newcomer is at home, with a compass that's true on the day that it joins the loft.
+  claim every method {
+    every bird in @birds {
+      (any was in old @birds { was.id == bird.id })
+        or (bird.whereabouts == :home and bird.imprint == @drift.declination(@date))
+    }
+  }
+  // The pole wanders the same way all through a game.
+  claim every method { @drift == old @drift and @seed == old @seed }
   // No bird is lost.
   claim every method except [retire] {
     every was in old @birds {
@@ -254,6 +263,20 @@ pub fn Game.can_hatch(self) -> Bool {
 }
 
 pub fn Game.breed(edit self, hen_id: Int, cock_id: Int) {
+  // A grown pair has one chick, if it's winter and there's an egg and a perch to spare.
+  spec is_allowed = old @stage == :winter
+    and old @birds.size < 8
+    and old @birds.count(bird => bird.first_season == old @date.season) < 3
+    and has_grown(old self, hen_id, :hen)
+    and has_grown(old self, cock_id, :cock)
+  claim if is_allowed {
+    has_hatched(old self, self, hen_id, cock_id)
+  } else {
+    identical(self, old self)
+  }
+
+  claim @date == old @date and @stage == old @stage
+
   hen = @bird(hen_id) else return
   cock = @bird(cock_id) else return
   is_pair = hen.sex == :hen and cock.sex == :cock and not @is_chick(hen) and not @is_chick(cock)
@@ -281,6 +304,19 @@ pub fn Game.can_retire(self, bird: Bird) -> Bool {
 }
 
 pub fn Game.retire(edit self, id: Int) {
+  // A grown bird goes just if it's winter and a grown one of its sex remains. No other bird does.
+  spec is_allowed = old @stage == :winter
+    and (any sex: Sex {
+      has_grown(old self, id, sex)
+        and (any other in old @birds { other.id != id and has_grown(old self, other.id, sex) })
+    })
+
+  claim if is_allowed {
+    identical(@birds, old @birds.filter(bird => bird.id != id))
+  } else {
+    identical(self, old self)
+  }
+
   if @can_retire(@bird(id) else return) { @birds.retain(bird => bird.id != id) }
 }
 

@@ -102,6 +102,19 @@ test "a winter has three eggs, and each needs a perch and a grown pair" {
   expect game.birds[4..].map(bird => bird.sex) == [:hen, :cock, :hen]
 }
 
+test "a chick's compass is true when its first season opens, and goes off as the pole moves" {
+  var game = game_on(3, 5)
+  game.fly_day(south, :clear)
+  game.breed(1, 2)
+  game.open_season()
+  errors = game.birds.map(bird => bird.compass_error(game.declination()))
+  expect errors == [65, 65, 65, 65, 65, 65, 0]
+
+  // The pole moves 50° in the five days of the fourth season.
+  game.fly_day(south, :clear)
+  expect game.birds[6].compass_error(game.declination()) == 10
+}
+
 test "the last grown hen can't be retired, and nor can anyone during a season" {
   var game = first_winter()
   game.breed(1, 2)

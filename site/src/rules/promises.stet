@@ -1,6 +1,7 @@
 // What the game's claims promise about its birds. These definitions are kept apart from the moves,
 // which never call them, so that one slip can't change both.
-import ./bird { Bird }
+import ./bird { Bird, Sex }
+import ./breeding { takes_after }
 import ./county { Landmark }
 import ./flight { Flight }
 import ./game { Game }
@@ -76,4 +77,25 @@ pub spec fn has_only_grown(was: Bird, now: Bird) -> Bool {
     and now.imprint == was.imprint
     and now.keenness == was.keenness
     and now.first_season == was.first_season
+}
+
+// In winter, the loft has a bird with this ring and of this sex that isn't one of the new chicks.
+pub spec fn has_grown(game: Game, id: Int, sex: Sex) -> Bool {
+  any bird in game.birds {
+    bird.id == id and bird.sex == sex and bird.first_season != game.date.season
+  }
+}
+
+// The loft has one more bird, which is a chick of this pair.
+pub spec fn has_hatched(before: Game, after: Game, hen_id: Int, cock_id: Int) -> Bool {
+  chick = after.birds.last() else return false
+  after.birds.size == before.birds.size + 1
+    and chick.known.is_empty()
+    and chick.compass_error(after.declination()) == 0
+    and chick.first_season == after.date.season
+    and (every hen in before.birds {
+      every cock in before.birds {
+        if hen.id == hen_id and cock.id == cock_id { takes_after(chick, hen, cock) }
+      }
+    })
 }
