@@ -8,7 +8,7 @@ import ./county { loft }
 import ./flight { Flight, Launch, times_listed }
 import ./geometry { Point, whole }
 import ./promises {
-  has_grown, has_hatched, has_landed, has_only_grown, is_among, is_in_ring_order,
+  has_grown, has_hatched, has_landed, has_only_grown, is_among, is_in_ring_order, is_result_of,
   is_where_it_ended_up, knows_only_what_it_flew_past,
 }
 import ./races { Medal, race_of }
@@ -92,6 +92,9 @@ pub type Game {
   }
   // The pole wanders the same way all through a game.
   claim every method { @drift == old @drift and @seed == old @seed }
+  // Only a flight scores, and only moving on changes the day.
+  claim every method except [land] { @results == old @results }
+  claim every method except [move_on] { @date == old @date }
   // No bird is lost.
   claim every method except [retire] {
     every was in old @birds {
@@ -202,6 +205,15 @@ pub fn Game.land(edit self) {
       and (every bird in @birds { is_where_it_ended_up(bird, launch.fly()) })
   }
 
+  // A race adds one result, with a medal for each entrant that got home. A toss adds none.
+  claim if old @stage == :flying and @date.is_race_day() and old @last_launch is some(launch) {
+    @results.last() is some(latest)
+      and @results == old @results + [latest]
+      and is_result_of(latest, launch.fly())
+  } else {
+    @results == old @results
+  }
+
   if @stage != :flying { return }
   flight = (@last_launch else return).fly()
   @birds = @birds.map(bird => after_flight(bird, flight))
@@ -233,6 +245,18 @@ fn race_result(flight: Flight) -> RaceResult {
 
 // Goes on from a flight that has landed to the next day, or to the winter after a race.
 pub fn Game.move_on(edit self) {
+  // There are six seasons, each of four tosses and a race.
+  spec today = old @date
+  claim if old @stage != :landed {
+    identical(self, old self)
+  } else if today.day <= 4 {
+    @stage == :planning and @date.season == today.season and @date.day == today.day + 1
+  } else if today.season < 6 {
+    @stage == :winter and @date.season == today.season + 1 and @date.day == 1
+  } else {
+    @stage == :finished and @date == today
+  }
+
   if @stage != :landed { return }
   if not @date.is_race_day() {
     @date.day += 1
@@ -275,7 +299,7 @@ pub fn Game.breed(edit self, hen_id: Int, cock_id: Int) {
     identical(self, old self)
   }
 
-  claim @date == old @date and @stage == old @stage
+  claim @stage == old @stage
 
   hen = @bird(hen_id) else return
   cock = @bird(cock_id) else return

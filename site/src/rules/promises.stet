@@ -4,7 +4,7 @@ import ./bird { Bird, Sex }
 import ./breeding { takes_after }
 import ./county { Landmark }
 import ./flight { Flight }
-import ./game { Game }
+import ./game { Game, RaceResult }
 
 pub spec fn is_in_ring_order(birds: [Bird]) -> Bool {
   every later in 0..birds.size {
@@ -98,4 +98,9 @@ pub spec fn has_hatched(before: Game, after: Game, hen_id: Int, cock_id: Int) ->
         if hen.id == hen_id and cock.id == cock_id { takes_after(chick, hen, cock) }
       }
     })
+}
+
+pub spec fn is_result_of(race: RaceResult, flight: Flight) -> Bool {
+  race.entered == flight.launch.birds.count(bird => bird.whereabouts == :home)
+    and race.medals == flight.journeys.filter_map(journey => flight.medal_for(journey))
 }

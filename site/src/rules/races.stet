@@ -35,6 +35,19 @@ pub fn Race.silver_minutes(self) -> Int { @kilometers() * 125 / 100 }
 pub fn Race.medal_for(self, journey: Journey) -> Medal? {
   claim (result is not none) == (journey.bird.whereabouts == :home and journey.outcome == :home)
 
+  // Gold is within two minutes of a straight flight, and silver within a quarter as long again.
+  claim if result is some(medal) {
+    (minutes, straight) = (journey.steps.size, @kilometers())
+    medal
+      == if minutes <= straight + 2 {
+        Medal.gold
+      } else if minutes * 4 <= straight * 5 {
+        :silver
+      } else {
+        :bronze
+      }
+  }
+
   if journey.bird.whereabouts != :home or journey.outcome != :home { return none }
   if journey.minutes() <= @gold_minutes() { return :gold }
   if journey.minutes() <= @silver_minutes() { :silver } else { :bronze }
