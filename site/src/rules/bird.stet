@@ -42,5 +42,7 @@ pub Bird is Json
 // How far to the right of home its compass points, now that the field has moved. It's from -180 to
 // 179.
 pub fn Bird.compass_error(self, declination: Int) -> Int {
+  claim -180 <= result < 180 and (declination - @imprint - result) % 360 == 0
+
   (declination - @imprint + 180).floor_mod(360) - 180
 }

@@ -1,4 +1,5 @@
 import ./bird { plain_bird }
+import ./senses { Advice }
 import ./sky { Sky, Weather }
 
 const saltby = Point(40.0, 122.0)
@@ -30,6 +31,11 @@ test "once the field has swung, the same bird is lost, and doubts its compass" (
   expect 95 <= (journey.errors().compass else 0) <= 115
   expect journey.bird_after().trust == ByCue { sun: 22, landmarks: 22, compass: 56 }
   expect journey.bird_after().known.is_empty()
+}
+
+test "a chick that hatched in the swung field flies as the founders once did" (seed: u32) {
+  chick = fly(Bird { ..needle(), imprint: 105 }, saltby, day(:overcast, declination: 105), seed)
+  expect chick.outcome == :home and chick.steps == fly(needle(), saltby, day(:overcast), seed).steps
 }
 
 test "a bird that has learned the road gets home in spite of its compass" (seed: u32) {
@@ -80,6 +86,14 @@ test "a cue's error is averaged over the minutes when it spoke, whichever side i
 
   journey = Journey { bird: needle(), steps, outcome: :flying(south) }
   expect journey.errors() == ByCue { sun: 20, landmarks: none, compass: 90 }
+}
+
+test "each cue's error is its own" {
+  south = Point(104.0, 100.0)
+  advice: Advice = ByCue { sun: 10.0, landmarks: -24.0, compass: 50.0 }
+  step = Step { place: south, reading: Reading { advice, landmark: :pedlars_oak }, heading: 77.0 }
+  journey = Journey { bird: needle(), steps: [step], outcome: :home }
+  expect journey.errors() == ByCue { sun: 10, landmarks: 24, compass: 50 }
 }
 
 test "only a tired bird drops in at another loft" {

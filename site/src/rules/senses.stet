@@ -62,9 +62,9 @@ pub fn draw_luck(seed: Int, id: Int, keenness: ByCue<Keenness>) -> Luck {
 
 // A reading has just the cues that are available to this bird, at this place and time.
 pub spec fn is_faithful(reading: Reading, bird: Bird, sky: Sky, place: Point, minute: Int) -> Bool {
-  sees_landmark = bird.known.any(known => place.distance_to(known.place()) <= sight_range)
+  sees_landmark = bird.known.any(known => place.distance_to(known.place()) <= 15.0)
   is_recognized = if reading.landmark is some(landmark) {
-    bird.known.has(landmark) and place.distance_to(landmark.place()) <= sight_range
+    bird.known.has(landmark) and place.distance_to(landmark.place()) <= 15.0
   } else {
     not sees_landmark
   }
@@ -99,6 +99,27 @@ pub fn sense(
   }
 
   Reading { advice, landmark }
+}
+
+// The pole's wandering turns the compass alone, and only by its swing since the bird hatched. So in
+// the field that it hatched in, a bird reads every cue as a founder did before the pole moved.
+pub proof fn pole_turns_only_the_compass(
+  bird: Bird,
+  wobbles: ByCue<Wobble>,
+  day: Conditions,
+  place: Point,
+  minute: Int,
+) {
+  spec today = sense(bird, wobbles, day, place, minute).advice
+  spec still = sense(
+    Bird { ..bird, imprint: 0 },
+    wobbles,
+    Conditions { ..day, declination: 0 },
+    place,
+    minute,
+  ).advice
+  claim identical(today.sun, still.sun) and identical(today.landmarks, still.landmarks)
+  claim if bird.imprint == day.declination { identical(today.compass, still.compass) }
 }
 
 // Of the known landmarks in sight, a bird goes by the one that's nearest home.

@@ -44,6 +44,9 @@ fn scatter_clouds(seed: Int) -> List<Cloud> {
 pub fn Sky.shows_sun(self, place: Point, minute: Int) -> Bool {
   claim if @weather == :overcast { not result }
   claim if @weather == :clear { result }
+  claim if @weather == :broken {
+    result == every cloud in @clouds { cloud.center(F64(minute)).distance_to(place) > cloud.radius }
+  }
 
   match @weather {
     :clear => true
