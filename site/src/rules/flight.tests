@@ -50,4 +50,5 @@ test "a bird moves from one list to another at the minute it lands" {
   expect ids(flight.roll_call(70)) == [[4], [1, 2, 3], []]
   expect ids(flight.roll_call(180)) == [[4, 1], [3], [2]]
   expect flight.roll_call(180).home.map(entry => entry.minutes) == [70, 90]
+  expect flight.roll_call(80).flying.map(entry => entry.minutes) == [80, 80, 80]
 }

@@ -95,6 +95,12 @@ pub type Game {
   // Only a flight scores, and only moving on changes the day.
   claim every method except [land] { @results == old @results }
   claim every method except [move_on] { @date == old @date }
+  // The last flight can be studied until the next is released.
+  claim every method except [release] { identical(@last_launch, old @last_launch) }
+  // Between one toss and the next, the van is filled only as winter comes.
+  claim every method except [release] {
+    @petrol == if old @stage != :winter and @stage == :winter { 200 } else { old @petrol }
+  }
   // No bird is lost.
   claim every method except [retire] {
     every was in old @birds {
@@ -184,6 +190,13 @@ pub fn Game.release(edit self, plan: Plan) {
   }
 
   claim identical(@birds, old @birds)
+
+  // The van uses petrol only to take a basket to a toss, and only for as far as it goes.
+  claim if is_allowed {
+    flown = old @launch(plan)
+    is_driven = @date.day <= 4 and (any bird in flown.birds { bird.whereabouts == :home })
+    @petrol == old @petrol - (if is_driven { whole(flown.origin.distance_to(loft)) } else { 0 })
+  }
 
   launch = @launch(plan)
   if @stage != :planning or launch.birds.is_empty() { return }
@@ -345,5 +358,7 @@ pub fn Game.retire(edit self, id: Int) {
 }
 
 pub fn Game.open_season(edit self) {
+  claim if old @stage == :winter { @stage == :planning } else { identical(self, old self) }
+
   if @stage == :winter { @stage = :planning }
 }

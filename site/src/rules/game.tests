@@ -1,4 +1,5 @@
 import json
+import random { Rng }
 import ./county { Landmark }
 
 pub fn everyone(game: Game) -> List<Int> { game.birds.map(bird => bird.id) }
@@ -58,6 +59,17 @@ test "the van keeps enough petrol for the season's last tosses, and is filled in
   game.fly_day(far, :clear)
   expect game.stage == :winter and game.petrol == 200
 }
+
+test "a toss that's too near or too far is charged for where it really starts" {
+  var game = Game(2)
+  game.fly_day(Point(105.0, 72.0), :clear)
+  expect game.petrol == 180
+  game.fly_day(Point(900.0, 72.0), :clear)
+  expect game.petrol == 40
+}
+
+expect RaceResult { entered: 5, medals: [:gold, :bronze, :silver, :bronze] }.points() == 7
+expect [Game(2).drift, Game(3).drift] == [:east, :west]
 
 test "a toss can't start on the loft's own roof" {
   expect Game(2).within_reach(loft).distance_to(loft).is_near(20.0, 1e-9)
@@ -171,6 +183,38 @@ test "whatever is played, the loft agrees with the roll call, and can be saved" 
   }
 
   expect json.try_decode<Game>(json.encode(game)) == game
+}
+
+// A move that suits the stage, so that the game gets on. Some tosses are from off the map.
+fn random_move(stage: Stage, edit rng: Rng) -> Move {
+  [a, b, c] = List.filled_by(3, _ => u8(rng.below(256))) else panic("three were drawn")
+  match stage {
+    :planning => :toss(a, b, Weather.all[rng.below(3)], c)
+    :flying => :land
+    :landed | :finished => :move_on
+    :winter => if c < 20 { :open_season } else if c < 80 { :retire(a) } else { :breed(a, b) }
+  }
+}
+
+// The claims say nothing of a move that panics, or of a game that can't be read back or finished.
+test "any game can be played to its end, and reloaded after every move" (seed: u32) {
+  set_time_limit(120s)
+  var game = Game(seed), rng = random.new(seed), days_luck = Set<Int>()
+  for _ in 0..1000 {
+    game.play(random_move(game.stage, edit rng))
+    expect json.try_decode<Game>(json.encode(game)) == game
+    expect 0 <= game.petrol <= 200
+    expect Set.of(game.birds.map(bird => bird.name)).size == game.birds.size
+    if game.stage == :flying and game.last_launch is some(launch) {
+      days_luck.add(launch.seed)
+      expect launch.origin.distance_to(loft) > 19.999
+    }
+
+    if game.stage == :finished { break }
+  }
+
+  // No two of its thirty flights have the same luck.
+  expect game.stage == :finished and game.results.size == 6 and days_luck.size == 30
 }
 
 test "a saved flight isn't read unless its birds are the loft's own, once each, strays and all" {
