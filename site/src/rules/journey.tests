@@ -77,6 +77,13 @@ test "a bird learns the landmarks on its way, and no others" {
   expect journey.errors().landmarks is none
 }
 
+test "a landmark that's passed again isn't learned again" {
+  taught = Bird { ..needle(), known: [:long_viaduct] }
+  journey = fly(taught, saltby, day(:overcast), 1)
+  expect journey.new_landmarks() == [:white_mill, :saltby_keep]
+  expect journey.bird_after().known == [:long_viaduct, :white_mill, :saltby_keep]
+}
+
 test "a cue's error is averaged over the minutes when it spoke, whichever side it erred on" {
   south = Point(104.0, 100.0)
   steps = [some(30.0), none, some(350.0)].map(sun => {

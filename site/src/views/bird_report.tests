@@ -1,7 +1,7 @@
 import test_tabs { BrowserTab, css }
 import ../helpers { click_map, open_game, overlay_at, text_of, violet }
 import ../rules/county { loft }
-import ../rules/game { Game, game_on }
+import ../rules/game { Game, Plan, game_on }
 import ../rules/geometry { Point, turn_between }
 import ./flight_panel { flight_of, released }
 
@@ -74,4 +74,38 @@ test "a barb points where its cue said, even if the bird went another way" {
   tab.type("Minutes since the release", "60")
   tab.click("Follow Marigold")
   expect overlay_at(tab, step.place.moved(bearing, 3.8)) == violet
+}
+
+test "a landmark speaks, and is shaded, only for the bird that has flown past it" {
+  set_time_limit(120s)
+  var game = Game(2)
+  game.release(Plan { origin: Point(108.0, 120.0), weather: :clear, basket: [1] })
+  game.land()
+  game.move_on()
+  tab = open_game(released(game, Point(110.0, 118.0), :clear))
+  tab.type("Minutes since the release", "1")
+  near_harrow_mill = Point(100.0, 119.0)
+
+  tab.click("Follow Needle")
+  expect text_of(tab, ".cue-landmarks .says").ends_with(", by Harrow Mill")
+  expect overlay_at(tab, near_harrow_mill).a > 0
+  tab.click("Follow Tansy")
+  expect text_of(tab, ".cue-landmarks .says") == "none that it knows in sight"
+  expect overlay_at(tab, near_harrow_mill).a == 0
+}
+
+test "a compass that has swung west points to the left of home" {
+  var game = Game(3)
+  while game.date.season < 4 {
+    game = released(game, Point(104.0, 100.0), :clear)
+    game.land()
+    game.move_on()
+    game.open_season()
+  }
+
+  tab = open_game(released(game, Point(40.0, 125.0), :overcast))
+  tab.type("Minutes since the release", "20")
+  tab.click("Follow Admiral")
+  (degrees, side) = text_of(tab, ".cue-compass .says").cut_text("° ")
+  expect side == "left" and 55 <= (degrees.to_int() else 0) <= 75
 }

@@ -80,6 +80,13 @@ test "after a bad day, each bird is under the heading for where it ended up" {
   expect listed(tab, "#home").size == 6 - boarders.size - fliers.size
   expect text_of(tab, "#clock") == "Dusk"
 
+  // Those that are still flying are listed where they'll start from tomorrow.
+  ends = saved_game(tab).birds
+    .filter(it => it.whereabouts is :flying(_))
+    .map(it => it.whereabouts.place())
+  expect tab.texts(css("#flying small"))
+    == ends.map(it => "{it.distance_to(loft).to_fixed(0)} km out")
+
   // The strays can't be basketed, but they're in the next day's roll call.
   tab.click("Plan the next toss")
   expect tab.is_disabled("Basket {boarders[0]}") and tab.is_disabled("Basket {fliers[0]}")
@@ -221,4 +228,10 @@ test "the clouds are drawn over just the places where the sun is hidden, as they
   }
 
   expect compared > 0
+}
+
+test "a flight is drawn under the sky that it was flown in, even after a reload" {
+  weather = each(Weather.clear, :overcast)
+  tab = open_game(released(Game(2), Point(60.0, 110.0), weather))
+  expect (overlay_at(tab, Point(140.0, 110.0)).a > 60) == (weather == :overcast)
 }
