@@ -97,7 +97,7 @@ pub type Game {
   claim every method except [move_on] { @date == old @date }
   // The last flight can be studied until the next is released.
   claim every method except [release] { identical(@last_launch, old @last_launch) }
-  // Between one toss and the next, the van is filled only as winter comes.
+  // Only a release uses petrol, and the van is filled just as winter comes.
   claim every method except [release] {
     @petrol == if old @stage != :winter and @stage == :winter { 200 } else { old @petrol }
   }

@@ -2,6 +2,7 @@ import test_tabs { BrowserTab, TestColor, css, open_tab, wait }
 import ../helpers { open_game, overlay_at, saved_game, text_of, violet }
 import ../rules/game { Game, Plan, everyone, game_on }
 import ../rules/geometry { Point }
+import ../rules/journey { Journey }
 import ../rules/sky { Weather }
 
 with test_tabs
@@ -92,6 +93,25 @@ test "after a bad day, each bird is under the heading for where it ended up" {
   expect tab.is_disabled("Basket {boarders[0]}") and tab.is_disabled("Basket {fliers[0]}")
   tab.click(css("#next-step"))
   expect listed(tab, "#flying").size == 6
+}
+
+test "a bird that comes down in the very last minute isn't left among those still flying" {
+  game = game_on(4, 1)
+  tosses = List.filled_by(60, i => released(game, Point(40.0 + F64(i), 115.0), :overcast))
+  toss = tosses.first_where(it => flight_of(it).journeys.any(lands_at_dusk))
+    else panic("no bird lands at dusk")
+  late = flight_of(toss).journeys.first_where(lands_at_dusk)?.bird.name else ""
+
+  tab = open_game(toss)
+  tab.type("Minutes since the release", "179")
+  expect listed(tab, "#flying").has(late)
+  tab.click("Skip to the end")
+  expect not listed(tab, "#flying").has(late)
+  expect listed(tab, ".roll-call").count(name => name == late) == 1
+}
+
+fn lands_at_dusk(journey: Journey) -> Bool {
+  journey.minutes() == 180 and journey.outcome is not :flying(_)
 }
 
 test "a trace has the color of the leading cue, and goes only as far as the clock" {
