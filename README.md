@@ -40,41 +40,78 @@ The game is saved in the browser after every move.
 
 ## The rules, and how they're checked
 
-The rules are in site/src/rules, which has no vars or views. These are proved, for calls that
-return:
+The rules are in site/src/rules, which has no vars or views.
+
+### Proved
 
 - **A pigeon steers only by the cues where it is.** At every minute of a journey, it has the sun
   just where the sky shows it, its compass just off the moor, and a landmark just when one that it
-  knows is in sight. After the first minute, its heading comes from its last heading, its trust and
-  those cues alone, and its trust in a silent cue makes no difference.
-- **An overcast sky hides the sun completely,** for every bird and every minute of the flight.
-- **It recognizes only landmarks that it has flown past.** After a journey it knows what it knew
-  before and, if it got home, just those that it passed within 8 km of. A chick knows none.
+  knows is within 15 km. It sets off from the release point, or from where it spent the night,
+  facing a way that's drawn without regard to where it is. Every heading, including the first, comes
+  from the one before, its trust and those cues alone, and its trust in a silent cue makes no
+  difference.
+- **An overcast sky hides the sun completely,** for every bird and every minute of the flight. A
+  toss is flown in the weather of its plan, and a race in the club's.
+- **It recognizes only landmarks that it has flown past,** all through a game. Founders and chicks
+  know none. A flight teaches a bird just those that it was within 8 km of at the start of some
+  minute, and only if it got home. No other move teaches it one, and none makes it forget one.
 - **Every released bird is listed exactly once,** at every minute, as home, still flying or boarding
-  elsewhere, under the heading that its journey gives. That includes the strays of earlier days, and
-  no bird that stayed at home is listed.
-- **It trusts the helpful cues more.** The cue that pointed nearest to home, if it was less than 35°
-  off, never loses trust, and gains if a worse one has 6% or more. One that was over 35° off never
-  gains.
-- A chick's compass is true for the field that it's given at hatching, and a race's medals go to
-  just the entrants that got home.
+  elsewhere. That includes the strays of earlier days, and no bird that stayed at home is listed. A
+  bird is home or boarding just when it has come near enough to that loft, and once the flight has
+  landed, the game has each bird where the last roll call put it.
+- **It trusts the helpful cues more.** The cue that pointed nearest to home on average, if it was
+  less than 35° off, never loses trust, and gains if a worse one has 6% or more. One that was over
+  35° off never gains. The new trust reaches the loft, a bird that stayed at home is unchanged, and
+  no other move changes a bird's trust.
+- **The pole turns only the compass.** A bird's compass is true on the day that it joins the loft,
+  and is never reset. Each flight is flown in that day's field.
+- **Breeding.** A grown hen and cock have a chick just when it's winter, fewer than three have
+  hatched and one of the eight perches is free. Each of its senses is as keen as one parent's, or
+  one better, and its trust is halfway between theirs. A bird leaves only by being retired, in
+  winter, and the last grown hen or cock can't be. Strays are sent home after each season.
+- **The calendar and the score.** There are six seasons, each of four tosses and a race. A race adds
+  one result, with a medal by the clock for just the entrants that got home. Petrol is used only to
+  take a basket to a toss, and the van is filled each winter.
+- **Retiring a bird and starting over** are done only after the player has said yes in a dialog.
 
-These are only tested:
+### Where the proofs stop
 
-- The geometry that those rules rest on: distances, bearings, and where broken cloud lies.
-- Which way each cue points, how the cues are blended, where a bird lands, and how a cue's average
-  error is worked out.
-- The rest of the game: the calendar, petrol, scores, pairing and retiring, that a landed flight's
-  lessons reach the loft, and saving. One test plays whole games, to check that training and
-  breeding each pay.
-- All that the page shows. Page tests read back the lists, the figures, the chart and the canvas's
+- They're about calls that return. That no move panics is only tested.
+- They begin with the plan that the game is given, and end with the game and the roll call as
+  values. Getting the player's choices into that plan, saving the game and drawing it are only
+  tested.
+- What's proved of every move holds for each method that changes a `Game`, including any that's
+  added later. It wouldn't cover code in game.stet that built or changed one in some other way.
+- They take distances, bearings and the random numbers as they come, along with where the moor and
+  the clouds lie and how far the pole has swung on each day.
+- The claim about asking first rests on Stet's experimental model of a page. It doesn't say which
+  question was asked.
+
+### Checked when a save is read
+
+No two birds share a ring number, no bird is in a flight twice, and each bird's trust adds up to
+100. A flight that's in the air is today's, has all the strays, and has the loft's own birds, though
+where they start from isn't compared. A save that fails gives a new loft. The moves are proved to
+keep these rules, so only a damaged save can. One that's been edited with care, say to add a
+landmark, is believed.
+
+### Only tested
+
+- The geometry, the edge of the moor, where broken cloud lies, and the pole's swing.
+- Which way each cue points, how keenness sharpens it, how the cues are blended, and the size of a
+  cue's average error. That a bird with no cue holds its course, and may set off any way.
+- Where the van can reach, that its petrol lasts, and adding up the points.
+- Whole games. Random ones are played to the end, and read back from a save after every move.
+  Scripted ones check that training and breeding each pay.
+- All that the page shows. Page tests follow the place, the weather and the basket from their
+  controls to the saved flight. They read back the lists, the figures, the chart and the canvas's
   pixels, and try double clicks, held keys, reloads, two tabs, damaged saves and a phone's screen.
 
 ## The code
 
 | In site/src | |
 |-|-|
-| rules/ | The county, the birds, their flights and the game, as plain functions |
+| rules/ | The county, the birds, their flights and the game, as plain functions. promises.stet has the definitions that the game's claims use |
 | state/ | The saved game, the plan for the next flight, and the playback of the last |
 | paint/ | What's drawn on the map's canvases |
 | views/ | The panels, each with its styles and its page tests |
