@@ -83,6 +83,7 @@ pub fn Flight.journey_of(self, id: Int) -> read Journey? {
 pub fn Flight.medal_for(self, journey: Journey) -> Medal? {
   claim (result is not none)
     == (@launch.date.day == 5 and journey.bird.whereabouts == :home and journey.outcome == :home)
+  claim if result is not none { result == race_of(@launch.date.season).medal_for(journey) }
 
   if @launch.date.is_race_day() { race_of(@launch.date.season).medal_for(journey) } else { none }
 }
