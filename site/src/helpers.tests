@@ -4,8 +4,9 @@ import ./rules/game { Game }
 import ./rules/geometry { Point }
 
 // Opens the page on a saved game. Few frames are drawn, since each takes real time.
-pub fn open_game(game: Game) -> BrowserTab {
+pub fn open_game(game: Game, has_touch_screen: Bool = false) -> BrowserTab {
   tab = open_blank_tab()
+  if has_touch_screen { tab.add_touch_screen() }
   tab.resize(1366, 768)
   tab.set_frame_rate(2)
   tab.visit("/")
