@@ -7,11 +7,18 @@ import ./views/map { CountyMap }
 import ./views/map_bar { MapBar }
 import ./views/masthead { Masthead }
 import ./views/panel { Panel }
+import ./views/presses
 
 // Neither of these can be undone, so no handler does them until the player has said yes.
 claim before session.start_over() { dialog.confirm returned true }
 claim before session.retire(_) { dialog.confirm returned true }
 claim never uses Game.retire except [session.retire]
+
+// These can't be undone either, and don't ask. So no button may skip the check for a double press.
+claim before session.release(_) { presses.accept returned true }
+claim before session.move_on() { presses.accept returned true }
+claim before session.breed(_, _) { presses.accept returned true }
+claim before session.open_season() { presses.accept returned true }
 
 view Page() {
   <div class="game light">

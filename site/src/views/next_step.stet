@@ -5,6 +5,7 @@ import ../state/planner
 import ../state/playback
 import ../state/session
 import ./masthead
+import ./presses
 
 live label: Text = match session.game.stage {
   _ if playback.is_reviewing => "Back to today"
@@ -50,12 +51,12 @@ fn take_step() {
 }
 
 pub view NextStep() {
-  // A double click or a held key would take the following step too, and that can't be undone.
+  // A double press or a held key would take the following step too, and that can't be undone.
   <button
     id="next-step"
     class.primary={session.game.stage != :flying and not session.game.can_hatch()}
     disabled={@is_basket_empty and not playback.is_reviewing}
-    on.click={if event.click_count <= 1 { take_step() }}
+    on.click={if presses.accept(event) { take_step() }}
     on.keydown={if event.repeat and event.key == "Enter" { event.prevent_default() }}
   >
     {@label}

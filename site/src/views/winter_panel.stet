@@ -9,6 +9,7 @@ import ../state/planner
 import ../state/session
 import ./bird_parts { CompassError, KeennessPips, Pips, Portrait, TrustBar }
 import ./plan_panel { RaceNotice }
+import ./presses
 
 // The pair outlasts the panel, so that the player can look back at the race while choosing.
 var hen_id = 0
@@ -103,7 +104,7 @@ view Nest(hen: read Bird?, cock: read Bird?) {
       <button
         class="primary"
         disabled={not game.can_hatch()}
-        on.click={if event.click_count <= 1 { session.breed(mother.id, father.id) }}
+        on.click={if presses.accept(event) { session.breed(mother.id, father.id) }}
       >
         <Icon name={icons.egg}/>
         "Hatch a chick"
