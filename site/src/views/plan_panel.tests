@@ -1,6 +1,8 @@
 import test_tabs { TestColor, css, wait }
 import ../helpers { click_map, crimson, open_game, overlay_at, point_at_map, text_of, violet }
+import ../rules/county { loft }
 import ../rules/game { Game, Plan, everyone, game_on }
+import ./flight_panel { released }
 
 with test_tabs
 
@@ -38,6 +40,22 @@ test "a place can be picked by name, if the van can reach it" {
   tab.type("Release from", "Brickworks")
   expect text_of(tab, "#distance") == "44 km east" and tab.value("Release from") == "Brickworks"
   expect not tab.texts(css("option")).has("St Columba’s")
+}
+
+// The second toss of a game, after a first that went this far.
+fn after_a_toss_of(kilometers: F64) -> Game {
+  var game = released(Game(2), loft.moved(90.0, kilometers), :clear)
+  game.land()
+  game.move_on()
+  game
+}
+
+test "the keyboard can move the pin when the van can't reach any named place" {
+  tab = open_game(after_a_toss_of(140.0))
+  expect text_of(tab, "#distance") == "20 km south"
+  tab.focus("Release from")
+  for key in ["end", "tab", "end"] { tab.press(key) }
+  expect text_of(tab, "#distance") != "20 km south"
 }
 
 test "the map shows the weather that's chosen" {
