@@ -1,7 +1,12 @@
-import test_tabs { TestColor, css, wait }
-import ../helpers { click_map, crimson, open_game, overlay_at, point_at_map, text_of, violet }
+import json
+import random
+import test_tabs { BrowserTab, TestColor, css, wait }
+import ../helpers {
+  click_map, crimson, open_game, overlay_at, point_at_map, saved_game, text_of, violet,
+}
 import ../rules/county { loft }
 import ../rules/game { Game, Plan, everyone, game_on }
+import ../rules/geometry { whole }
 import ./flight_panel { released }
 
 with test_tabs
@@ -56,6 +61,31 @@ test "the keyboard can move the pin when the van can't reach any named place" {
   tab.focus("Release from")
   for key in ["end", "tab", "end"] { tab.press(key) }
   expect text_of(tab, "#distance") != "20 km south"
+}
+
+// Releases the birds, and then takes the move back so that another place can be tried.
+fn try_release(tab: BrowserTab, game: Game) -> Point {
+  tab.click("Release 6 birds")
+  origin = saved_game(tab).last_launch?.origin else panic("nothing was released")
+  tab.store(:local, "game", json.encode(game))
+  origin
+}
+
+test "wherever a click can start a toss, the panel's fields can too, however much petrol is left" {
+  set_time_limit(120s)
+  game = each(Game(2), after_a_toss_of(100.0), after_a_toss_of(140.0))
+  tab = open_game(game)
+  var rng = random.new(game.petrol)
+  for _ in 0..4 {
+    click_map(tab, Point(rng.float() * 200.0, rng.float() * 125.0))
+    clicked = try_release(tab, game)
+    click_map(tab, loft)
+    tab.type("Direction", "{whole(loft.bearing_to(clicked)).floor_mod(360)}")
+    tab.type("Distance", "{whole(clicked.distance_to(loft))}")
+
+    // At the map's far corner, half a degree and half a kilometer come to 1.2 km.
+    expect try_release(tab, game).distance_to(clicked) < 1.25
+  }
 }
 
 test "the map shows the weather that's chosen" {
