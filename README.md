@@ -15,8 +15,9 @@ Chromium.
 
 There are six seasons, each with four training flights, called tosses, and a race.
 
-1. **Plan a toss.** Click the map or pick a place, choose the weather and the birds, and release
-   them. The van has 200 km of petrol a season, and a toss is at least 20 km.
+1. **Plan a toss.** Click the map, pick a place, or set a direction and a distance. Choose the
+   weather and the birds, and release them. The van has 200 km of petrol a season, and a toss is at
+   least 20 km.
 2. **Read the traces.** A trace has the color of the cue that the bird was leaning on most. Click a
    bird or its trace to see where each cue was pointing, and how its trust changed.
 3. **Race.** The club picks the place and the weather. Each entrant that's home by dusk wins 3, 2 or

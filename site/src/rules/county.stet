@@ -7,6 +7,19 @@ pub const height = 140.0
 
 pub const loft = Point(104.0, 72.0)
 
+// How far it is from the loft to the edge of the map, on a bearing.
+pub fn distance_to_edge(bearing: F64) -> F64 {
+  step = Point(0.0, 0.0).moved(bearing, 1.0)
+  across = if step.x > 0.0 { width - loft.x } else { loft.x }
+  down = if step.y > 0.0 { height - loft.y } else { loft.y }
+  1.0 / max(step.x.abs() / across, step.y.abs() / down)
+}
+
+test "the distance to the edge ends on one of the map's four sides" (bearing: i16) {
+  end = loft.moved(F64(bearing), distance_to_edge(F64(bearing)))
+  expect min(min(end.x, width - end.x), min(end.y, height - end.y)).is_near(0.0, 1e-9)
+}
+
 // The ore under Ironstone Moor drowns out the Earth's field, so no compass works there.
 pub const ironstone = Point(149.0, 36.0)
 pub const ironstone_radius = 18.0

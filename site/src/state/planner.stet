@@ -1,5 +1,5 @@
 // The choices for the next flight, before the birds are let go.
-import ../rules/county { loft }
+import ../rules/county { distance_to_edge, loft }
 import ../rules/game { Plan }
 import ../rules/geometry { Point }
 import ../rules/races { race_of }
@@ -28,6 +28,11 @@ pub live plan = Plan {
 pub live launch = session.game.launch(@plan)
 
 pub fn move_pin(place: Point) { @pin = place }
+
+// The pin stops at the edge of the map, as it does for a click.
+pub fn aim_pin(bearing: F64, distance: F64) {
+  move_pin(loft.moved(bearing, min(distance, distance_to_edge(bearing))))
+}
 
 pub fn choose_weather(choice: Weather) { @weather = choice }
 

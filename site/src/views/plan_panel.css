@@ -4,7 +4,7 @@
 .place-picker { display: grid; grid-template-columns: auto minmax(0, 1fr) auto; align-items: center; gap: 4px 10px }
 .place-picker label, legend { font-size: 13px; font-weight: 600 }
 .place-picker output, .place-picker span { min-width: 7.5em; font-size: 13px; text-align: right }
-.place-picker select, .place-picker meter { width: 100% }
+.place-picker select, .place-picker input, .place-picker meter { width: 100% }
 
 .weather { display: flex; width: 100% }
 .weather button { flex: 1 1 auto; padding-inline: 6px }

@@ -1,9 +1,9 @@
 // The panel where the next flight is planned.
 import icons { Icon }
 import ../rules/bird { Bird }
-import ../rules/county { Landmark }
-import ../rules/game { petrol_per_season }
-import ../rules/geometry { Point }
+import ../rules/county { Landmark, distance_to_edge, loft }
+import ../rules/game { petrol_per_season, shortest_toss }
+import ../rules/geometry { Point, whole }
 import ../rules/races { Race }
 import ../rules/sky { Weather }
 import ../state/planner
@@ -63,10 +63,38 @@ view PlacePicker() {
       for it in @places { <option value={it.name}>{it.name}</option> }
     </select>
     <output id="distance">{place_words(planner.launch.origin)}</output>
+    <PinSliders origin={planner.launch.origin}/>
     <label for="petrol">"Petrol"</label>
     <meter id="petrol" max={petrol_per_season} value={session.game.petrol}></meter>
     <span id="petrol-left">"{session.game.petrol} km left"</span>
   </div>
+}
+
+// With these, a keyboard can put the pin anywhere that a click can.
+view PinSliders(origin: Point) {
+  (bearing, distance) = (loft.bearing_to(origin), origin.distance_to(loft))
+  degrees = whole(bearing).floor_mod(360)
+
+  <label for="direction">"Direction"</label>
+  <input
+    id="direction"
+    type="range"
+    min="0"
+    max="359"
+    value={degrees}
+    on.input={planner.aim_pin(F64(value), distance)}
+  />
+  <span>"{degrees}°"</span>
+  <label for="how-far">"Distance"</label>
+  <input
+    id="how-far"
+    type="range"
+    min={shortest_toss}
+    max={min(session.game.reach(), whole(distance_to_edge(bearing)))}
+    value={whole(distance)}
+    on.input={planner.aim_pin(bearing, F64(value))}
+  />
+  <span>"{whole(distance)} km"</span>
 }
 
 view WeatherPicker() {

@@ -88,6 +88,18 @@ test "wherever a click can start a toss, the panel's fields can too, however muc
   }
 }
 
+test "the arrow keys move the pin a step at a time, and it stays on the map" {
+  tab = open_game(Game(2))
+  tab.type("Direction", "90")
+  tab.press_in("Distance", "end")
+  expect text_of(tab, "#distance") == "96 km east"
+  for _ in 0..3 { tab.press("left") }
+  tab.press_in("Direction", "right")
+  expect tab.texts(css(".place-picker span"))[..2] == ["91°", "93 km"]
+  tab.press("home")
+  expect text_of(tab, "#distance") == "72 km north" and tab.value("Distance") == "72"
+}
+
 test "the map shows the weather that's chosen" {
   tab = open_game(Game(2))
   fields = Point(140.0, 110.0)
