@@ -155,3 +155,10 @@ test "the map shades the country that the birds in the basket know" {
   tab.click("Basket Needle")
   expect overlay_at(tab, near_harrow_mill).a == 0
 }
+
+test "a bird that was taken out of the basket is still out after a reload" {
+  tab = open_game(Game(2))
+  tab.click("Basket Dandy")
+  tab.reload()
+  expect not tab.is_checked("Basket Dandy")
+}
