@@ -25,7 +25,7 @@ There are six seasons, each with four training flights, called tosses, and a rac
 4. **Breed.** Each winter you can hatch three chicks, in a loft of eight perches. A chick has a
    true compass, but knows no landmarks.
 
-The game is saved in the browser after every move.
+The game is saved in the browser after every move, and so is the plan for the next flight.
 
 ## Where the brief was silent
 

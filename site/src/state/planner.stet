@@ -1,4 +1,7 @@
-// The choices for the next flight, before the birds are let go.
+// The choices for the next flight, before the birds are let go. They're saved beside the game.
+import json { Json }
+import storage
+import ../rules/calendar { Date }
 import ../rules/county { distance_to_edge, loft }
 import ../rules/game { Plan }
 import ../rules/geometry { Point }
@@ -6,46 +9,54 @@ import ../rules/races { race_of }
 import ../rules/sky { Weather }
 import ./session
 
-var pin: Point? = none
-var weather = Weather.clear
+// Birds are in the basket unless they're taken out, so `resting` has the ids of those that stay.
+data Choices {
+  date: Date = Date {},
+  pin: Point? = none,
+  weather: Weather = :clear,
+  resting: List<Int> = [],
+}
 
-// Birds are in the basket unless they're taken out, so these are the ids of those that stay behind.
-var resting: List<Int> = []
+Choices is Json
+
+// A bird that sat out a toss shouldn't miss the race by an oversight, and each season has a new
+// course to train for. So only the weather lasts beyond a season's tosses, or beyond its race.
+fn Choices.carried_to(self, date: Date) -> Choices {
+  is_current = @date.season == date.season and @date.is_race_day() == date.is_race_day()
+  if is_current { self } else { Choices { date, weather: @weather } }
+}
+
+live saved = storage.slot("plan", Choices {})
+live choices = @saved.value.carried_to(session.game.date)
 
 pub live race = race_of(session.game.date.season)
 
 pub live is_choosing_place = session.game.stage == :planning and not session.game.date.is_race_day()
 
 pub live plan = Plan {
-  origin: @pin else loft.toward(@race.place(), 0.6),
-  weather: @weather,
+  origin: @choices.pin else loft.toward(@race.place(), 0.6),
+  weather: @choices.weather,
   basket: session.game.birds
-    .filter(bird => bird.whereabouts == :home and not @resting.has(bird.id))
+    .filter(bird => bird.whereabouts == :home and not @choices.resting.has(bird.id))
     .map(bird => bird.id),
 }
 
 // The flight as it would be flown, after the club and the van have had their say.
 pub live launch = session.game.launch(@plan)
 
-pub fn move_pin(place: Point) { @pin = place }
+pub fn move_pin(place: Point) { @saved.set(Choices { ..@choices, pin: place }) }
 
 // The pin stops at the edge of the map, as it does for a click.
 pub fn aim_pin(bearing: F64, distance: F64) {
   move_pin(loft.moved(bearing, min(distance, distance_to_edge(bearing))))
 }
 
-pub fn choose_weather(choice: Weather) { @weather = choice }
+pub fn choose_weather(weather: Weather) { @saved.set(Choices { ..@choices, weather }) }
 
 pub fn set_basketed(id: Int, is_basketed: Bool) {
-  @resting.retain(other => other != id)
-  if not is_basketed { @resting.push(id) }
+  var resting = @choices.resting.filter(other => other != id)
+  if not is_basketed { resting.push(id) }
+  @saved.set(Choices { ..@choices, resting })
 }
 
-// A bird that sat out a toss shouldn't miss the race by an oversight, and each season has a new
-// course to train for.
-task start_afresh {
-  restart on session.game.date.is_race_day(), session.game.seed
-
-  @resting = []
-  @pin = none
-}
+pub fn start_afresh() { @saved.set(Choices {}) }

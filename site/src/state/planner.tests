@@ -36,3 +36,37 @@ test "a reload changes nothing about the plan, on any day" {
     expect plan_shown(tab) == planned and planned != before
   }
 }
+
+test "the pin and the basket last through a season's tosses, and the weather for good" {
+  made = Choices {
+    date: Date { season: 2, day: 2 },
+    pin: Point(60.0, 110.0),
+    weather: :overcast,
+    resting: [4],
+  }
+
+  expect made.carried_to(Date { season: 2, day: 4 }) == made
+  date = each(Date { season: 2, day: 5 }, Date { season: 3, day: 2 })
+  expect made.carried_to(date) == Choices { date, weather: :overcast }
+}
+
+test "a new loft has a new plan, and another tab shows the same one" {
+  tab = open_game(game_on(1, 1))
+  fresh = plan_shown(tab)
+  other = open_tab("/")
+  var rng = random.new(1)
+  change_the_plan(tab, edit rng)
+  expect plan_shown(other) == plan_shown(tab) and plan_shown(tab) != fresh
+  other.click("New loft")
+  other.click("Start over")
+  expect plan_shown(tab) == fresh
+}
+
+test "a flight can be planned even if the browser won't save anything" {
+  tab = open_game(game_on(2, 1))
+  tab.set_storage_full(true)
+  tab.click("Basket Dandy")
+  tab.click("Overcast")
+  tab.click("Release 5 birds")
+  expect text_of(tab, ".heading p") == "46 km east, overcast"
+}

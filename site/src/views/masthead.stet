@@ -2,6 +2,7 @@
 import icons { Icon }
 import widgets/dialog
 import ../rules/calendar { season_count, tosses_per_season }
+import ../state/planner
 import ../state/session
 import ./help { Help }
 
@@ -17,6 +18,7 @@ pub action ask_to_start_over() {
     is_destructive: true,
   ) {
     session.start_over()
+    planner.start_afresh()
   }
 }
 
