@@ -1,4 +1,4 @@
-import test_tabs { css, open_tab, wait }
+import test_tabs { css, open_tab, role, wait }
 import ./helpers { open_game, text_of }
 import ./rules/game { first_winter, game_on }
 
@@ -48,6 +48,14 @@ test "a save that's damaged, or that has a bird twice, gives a new loft" {
     tab.reload()
     expect text_of(tab, "#season") == "1 of 6" and tab.is_visible("Release 6 birds")
   }
+}
+
+test "the player is told when their saved game can't be read" {
+  tab = open_game(game_on(5, 1))
+  saved = tab.stored(:local, "game") else panic("nothing was saved")
+  tab.store(:local, "game", saved[..saved.size - 1])
+  tab.reload()
+  expect tab.has_text(role(:alert), "saved game couldn’t be read")
 }
 
 test "random clicking breaks nothing" {
