@@ -1,6 +1,8 @@
+import json
+import random { Rng }
 import test_tabs { css, open_tab, role, wait }
 import ./helpers { open_game, text_of }
-import ./rules/game { first_winter, game_on }
+import ./rules/game { Game, first_winter, game_on }
 
 with test_tabs
 
@@ -56,6 +58,37 @@ test "the player is told when their saved game can't be read" {
   tab.store(:local, "game", saved[..saved.size - 1])
   tab.reload()
   expect tab.has_text(role(:alert), "saved game couldn’t be read")
+}
+
+// Cuts a save short, or overwrites one of its characters with a digit.
+fn damage(saved: Str, edit rng: Rng) -> Text {
+  at = rng.below(saved.size)
+  if rng.chance(0.2) { saved[..at] } else { "{saved[..at]}{rng.below(10)}{saved[at + 1..]}" }
+}
+
+test "however a save is damaged, the page shows that game or says why not, and keeps the text" {
+  set_time_limit(120s)
+  game = game_on(3, 2)
+  tab = open_game(game)
+  var rng = random.new(1), unreadable = 0, latest = ""
+  for _ in 0..12 {
+    damaged = damage(json.encode(game), edit rng)
+    tab.store(:local, "game", damaged)
+    tab.reload()
+    found = json.try_decode<Game>(damaged)
+    expect text_of(tab, "#season") == "{found?.date.season else 1} of 6"
+    expect tab.is_visible(role(:alert)) == (found is none)
+    expect tab.stored(:local, "game") == damaged
+    if found is none { (unreadable, latest) = (unreadable + 1, damaged) }
+  }
+
+  expect 0 < unreadable < 12
+
+  // The first move in the new loft ends the warning, and the old text is set aside.
+  tab.store(:local, "game", latest)
+  tab.reload()
+  tab.click("Release 6 birds")
+  expect not tab.is_visible(role(:alert)) and tab.stored(:local, "game.unread") == latest
 }
 
 test "random clicking breaks nothing" {
