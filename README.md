@@ -92,9 +92,9 @@ The rules are in site/src/rules, which has no vars or views.
 
 No two birds share a ring number, no bird is in a flight twice, and each bird's trust adds up to
 100. A flight that's in the air is today's, has all the strays, and has the loft's own birds, though
-where they start from isn't compared. A save that fails gives a new loft. The moves are proved to
-keep these rules, so only a damaged save can. One that's been edited with care, say to add a
-landmark, is believed.
+where they start from isn't compared. The moves are proved to keep these rules, so only a damaged
+save can fail. It gives a new loft with a warning, and the first move sets the old text aside under
+"game.unread". One that's been edited with care, say to add a landmark, is believed.
 
 ### Only tested
 

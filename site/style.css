@@ -33,6 +33,8 @@ html, body { background: var(--night) }
   gap: 14px;
 }
 
+.unreadable { margin: 0 0 14px; background: var(--cream); color: var(--ink) }
+
 .chart { align-self: start; overflow: hidden; border-radius: 10px; background: var(--cream) }
 .sheet { position: relative; width: 100% }
 .sheet canvas { display: block; width: 100% }

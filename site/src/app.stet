@@ -23,6 +23,11 @@ claim before session.open_season() { presses.accept returned true }
 view Page() {
   <div class="game light">
     <Masthead/>
+    if session.is_unreadable {
+      <p class="alert warning unreadable" role="alert">
+        "Your saved game couldn’t be read. If you play on, this loft will take its place."
+      </p>
+    }
     <main>
       <section id="map" class="chart" aria-label="Map"><CountyMap/><MapBar/></section>
       <Panel/>

@@ -69,26 +69,24 @@ fn damage(saved: Str, edit rng: Rng) -> Text {
 test "however a save is damaged, the page shows that game or says why not, and keeps the text" {
   set_time_limit(120s)
   game = game_on(3, 2)
+  var rng = random.new(1)
+  saves = List.filled_by(200, _ => damage(json.encode(game), edit rng))
+  readable = saves.filter(it => json.try_decode<Game>(it) is not none)
+  unreadable = saves.filter(it => json.try_decode<Game>(it) is none)
+
   tab = open_game(game)
-  var rng = random.new(1), unreadable = 0, latest = ""
-  for _ in 0..12 {
-    damaged = damage(json.encode(game), edit rng)
+  for damaged in readable[..4] + unreadable[..12] {
     tab.store(:local, "game", damaged)
     tab.reload()
     found = json.try_decode<Game>(damaged)
     expect text_of(tab, "#season") == "{found?.date.season else 1} of 6"
     expect tab.is_visible(role(:alert)) == (found is none)
     expect tab.stored(:local, "game") == damaged
-    if found is none { (unreadable, latest) = (unreadable + 1, damaged) }
   }
 
-  expect 0 < unreadable < 12
-
   // The first move in the new loft ends the warning, and the old text is set aside.
-  tab.store(:local, "game", latest)
-  tab.reload()
   tab.click("Release 6 birds")
-  expect not tab.is_visible(role(:alert)) and tab.stored(:local, "game.unread") == latest
+  expect not tab.is_visible(role(:alert)) and tab.stored(:local, "game.unread") == unreadable[11]
 }
 
 test "random clicking breaks nothing" {

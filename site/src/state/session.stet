@@ -9,6 +9,9 @@ live saved = storage.slot("game", Game(@first_seed))
 
 pub live game: Game = @saved.value
 
+// Something is saved that isn't a game. That lasts until the next move is saved in its place.
+pub live is_unreadable = @saved.is_unreadable
+
 pub fn release(plan: Plan) { @saved.change(it => it.release(plan)) }
 
 pub fn land() { @saved.change(it => it.land()) }
