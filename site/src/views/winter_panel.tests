@@ -74,3 +74,9 @@ test "resting the pointer on a row of pips says what they are" {
   wait(1s)
   expect tab.texts(role(:tooltip)) == ["Landmarks keenness 4"]
 }
+
+test "on a small phone, a bird's name doesn't run over its pips" {
+  tab = open_game(first_winter())
+  tab.resize(320, 600)
+  expect not tab.overflows_horizontally(css(".candidate strong"))
+}
