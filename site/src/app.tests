@@ -29,6 +29,20 @@ test "every stage fits a phone, and a release brings the map into view" {
   expect tab.bounding_box(css("#overlay")).y > -1.0
 }
 
+test "no name, figure or button in the panel spills out of its place, at any stage or width" {
+  set_time_limit(120s)
+  tab = open_game(game_on(5, 5))
+  for _ in 0..5 {
+    for width in [320, 340, 360, 401, 861] {
+      tab.resize(width, 640)
+      expect not tab.overflows_horizontally(css(".panel :is(strong, small, span, button)"))
+      expect not tab.overflows_horizontally(css("html"))
+    }
+
+    tab.click(css("#next-step"))
+  }
+}
+
 test "a whole season can be played from the keyboard, and a held key takes just one step" {
   set_time_limit(120s)
   tab = open_game(game_on(1, 1))
