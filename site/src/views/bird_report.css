@@ -4,6 +4,5 @@ h3 span { color: var(--muted-foreground); font-family: var(--font-sans); font-si
 ul { margin: 0; padding: 0; list-style: none }
 li { display: grid; grid-template-columns: 6.6em minmax(0, 1fr) auto; gap: 6px; margin: 0 }
 strong::before { content: ""; display: inline-block; width: 9px; height: 9px; margin-right: 5px; border-radius: 50%; background: var(--cue) }
-.says { overflow: hidden; text-overflow: ellipsis; white-space: nowrap }
 .trust { font-variant-numeric: tabular-nums; font-weight: 600 }
 p { margin: 0; line-height: 1.3 }

@@ -34,3 +34,9 @@
 .bird-card :global(.portrait) { grid-area: 1 / 1 / 4 }
 .bird-card :global(.trust-bar), .bird-card :global(.compass-error), .bird-card small { grid-column: 2 / 4 }
 .bird-card small { font-size: 12px; line-height: 1.15 }
+
+@media (max-width: 400px) {
+  .place-picker select, .place-picker output { grid-column: 2 / 4; text-align: left }
+  .place-picker span { min-width: 0 }
+  .bird-card :global(.portrait) { width: 28px }
+}

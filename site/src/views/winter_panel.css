@@ -29,6 +29,7 @@ legend { margin-bottom: 3px; padding: 0; font-size: 13px; font-weight: 600 }
 
 .candidate :global(.pips i) { width: 6px; height: 6px }
 @media (max-width: 400px) { .candidate :global(.portrait) { width: 22px } }
+@media (max-width: 359px) { .pairing { grid-template-columns: 1fr } }
 
 .chick label { background: #eef5e2; cursor: default }
 .chick :global(.portrait) { animation: hatch 0.6s cubic-bezier(0.3, 1.8, 0.5, 1) }
