@@ -9,9 +9,10 @@ import ./views/masthead { Masthead }
 import ./views/panel { Panel }
 import ./views/presses
 
-// Neither of these can be undone, so no handler does them until the player has said yes.
-claim before session.start_over() { dialog.confirm returned true }
-claim before session.retire(_) { dialog.confirm returned true }
+// Neither of these can be undone, so no handler does them until the player has said yes to it.
+claim before session.start_over() { dialog.confirm(accept: "Start over") returned true }
+claim before session.retire(_) { dialog.confirm(accept: "Retire") returned true }
+claim never uses Game.new except [session.start_over, session.first_game]
 claim never uses Game.retire except [session.retire]
 
 // These can't be undone either, and don't ask. So no button may skip the check for a double press.

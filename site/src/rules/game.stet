@@ -95,11 +95,19 @@ pub type Game {
   // Only a flight scores, and only moving on changes the day.
   claim every method except [land] { @results == old @results }
   claim every method except [move_on] { @date == old @date }
+  // No other move can skip a day, or bring one back to be flown and scored again.
+  claim every method except [release, land, move_on, open_season] { @stage == old @stage }
   // The last flight can be studied until the next is released.
   claim every method except [release] { identical(@last_launch, old @last_launch) }
   // Only a release uses petrol, and the van is filled just as winter comes.
   claim every method except [release] {
     @petrol == if old @stage != :winter and @stage == :winter { 200 } else { old @petrol }
+  }
+  // A bird joins the loft only by being hatched there.
+  claim every method except [breed] {
+    every now in @birds {
+      any was in old @birds { was.id == now.id }
+    }
   }
   // No bird is lost.
   claim every method except [retire] {

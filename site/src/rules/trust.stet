@@ -71,7 +71,31 @@ pub fn learn(trust: Trust, errors: Errors) -> Trust {
 
   // A bird never comes to rely more on a cue that led it astray.
   claim every cue: Cue {
-    if errors.of(cue) is some(error) and error > 35 { result.of(cue) <= trust.of(cue) }
+    if misled(errors, cue) { result.of(cue) <= trust.of(cue) }
+  }
+
+  // It relies on that cue less, as long as there's another that didn't lead it astray.
+  claim every cue: Cue {
+    if misled(errors, cue)
+        and trust.of(cue) >= 6
+        and (any rival: Cue { not misled(errors, rival) }) {
+      result.of(cue) < trust.of(cue)
+    }
+  }
+
+  // A cue that helped loses at most six points for each one that pointed nearer to home.
+  claim every cue: Cue {
+    if errors.of(cue) is some(error) and error < 35 {
+      nearer = Cue.all.count(rival => (errors.of(rival) else 180) < error)
+      result.of(cue) >= trust.of(cue) - 6 * nearer
+    }
+  }
+
+  // A silent cue gains only on a day when another led the bird astray.
+  claim every cue: Cue {
+    if errors.of(cue) is none and result.of(cue) > trust.of(cue) {
+      any rival: Cue { misled(errors, rival) }
+    }
   }
 
   sun_from_landmarks = net_gain(trust, errors, :sun, :landmarks)
@@ -93,6 +117,8 @@ spec fn helped_most(errors: Errors, cue: Cue) -> Bool {
   error = errors.of(cue) else return false
   error < 35 and (every rival: Cue { (errors.of(rival) else 180) >= error })
 }
+
+spec fn misled(errors: Errors, cue: Cue) -> Bool { (errors.of(cue) else 0) > 35 }
 
 spec fn did_worse(errors: Errors, rival: Cue, cue: Cue) -> Bool {
   (errors.of(rival) else 180) > (errors.of(cue) else 180)

@@ -5,7 +5,10 @@ import ../rules/game { Game, Plan }
 fn random_seed() -> u32 { u32(Random.below(1_000_000)) }
 
 var first_seed = random_seed()
-live saved = storage.slot("game", Game(@first_seed))
+live saved = storage.slot("game", first_game(@first_seed))
+
+// The loft that's shown while there's no saved game to read.
+fn first_game(seed: u32) -> Game { Game(seed) }
 
 pub live game: Game = @saved.value
 
