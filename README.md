@@ -11,6 +11,23 @@ Chromium.
     stet test           # the page tests need Chromium
     stet prove
 
+## Questions for the owner
+
+The figures are from 9,000 journeys, in 40 games with tosses from the race points in mixed weather.
+
+1. **Should a helpful cue ever lose trust?** The brief says that a bird "trusts the helpful cues
+   more". Trust is in shares of 100, so a helpful cue can lose some to a better one, as in 30% of
+   journeys. A silent cue gains when another misleads, as in 9%. Separate weights would avoid both,
+   but the game would need balancing again.
+2. **Should a bird learn when all three cues mislead it?** It doesn't, even with the sun 40° off and
+   the compass 180°. That's 0.5% of journeys. It could move trust to the least wrong cue.
+3. **Should a save that's been edited by hand be believed?** It is, if it passes the checks below.
+   So a player can give themselves petrol or landmarks, and an absurd number, such as a place 1e300
+   km out, blanks the panel until they press New loft. Limits on each number would refuse those, but
+   a wrong limit would refuse a real game too.
+4. **Should a double click on the map move the pin?** It zooms in, and its first click moves the
+   pin. The second could put the pin back. The zoom buttons and a pinch leave it alone.
+
 ## How to play
 
 There are six seasons, each with four training flights, called tosses, and a race.
@@ -33,11 +50,13 @@ The game is saved in the browser after every move, and so is the plan for the ne
   doesn't work at all over Ironstone Moor.
 - A bird recognizes a landmark from 15 km, once it has passed within 8 km on an earlier flight that
   ended at home.
-- Trust is in shares that add up to 100, so a helpful cue can lose a little to a more helpful one. A
-  cue that was silent counts as better than one that was over 35° off.
+- Trust is in shares that add up to 100. A cue that was silent counts as better than one that was
+  over 35° off.
 - Dusk is three hours after the release. After two, a bird drops in at any loft that it passes.
 - No bird is lost. A stray carries on at the next release, though it can't win a race, and all are
   sent home in winter.
+- The pin and the basket last through a season's tosses, and are reset for the race.
+- On the buttons that make a move, two taps within half a second count as one.
 
 ## The rules, and how they're checked
 
@@ -61,19 +80,26 @@ The rules are in site/src/rules, which has no vars or views.
   bird is home or boarding just when it has come near enough to that loft, and once the flight has
   landed, the game has each bird where the last roll call put it.
 - **It trusts the helpful cues more.** The cue that pointed nearest to home on average, if it was
-  less than 35° off, never loses trust, and gains if a worse one has 6% or more. One that was over
-  35° off never gains. The new trust reaches the loft, a bird that stayed at home is unchanged, and
-  no other move changes a bird's trust.
+  less than 35° off, never loses trust, and gains if a worse one has 6% or more. Any other that was
+  under 35° loses at most six points for each that did better. One that was over 35° off never
+  gains, and loses if it has 6% or more, unless all three were. A silent cue gains only if another
+  was over 35° off. Working out those averages is only tested. The new trust reaches the loft, a
+  bird that stayed at home is unchanged, and no other move changes a bird's trust.
 - **The pole turns only the compass.** A bird's compass is true on the day that it joins the loft,
   and is never reset. Each flight is flown in that day's field.
 - **Breeding.** A grown hen and cock have a chick just when it's winter, fewer than three have
   hatched and one of the eight perches is free. Each of its senses is as keen as one parent's, or
-  one better, and its trust is halfway between theirs. A bird leaves only by being retired, in
-  winter, and the last grown hen or cock can't be. Strays are sent home after each season.
-- **The calendar and the score.** There are six seasons, each of four tosses and a race. A race adds
-  one result, with a medal by the clock for just the entrants that got home. Petrol is used only to
-  take a basket to a toss, and the van is filled each winter.
-- **Retiring a bird and starting over** are done only after the player has said yes in a dialog.
+  one better, and its trust is halfway between theirs. No bird joins in any other way. One leaves
+  only by being retired, in winter, and the last grown hen or cock can't be. Strays are sent home
+  after each season.
+- **The calendar and the score.** There are six seasons, each of four tosses and a race, and no move
+  skips a day or brings one back. A race adds one result, with a medal by the clock for just the
+  entrants that got home. Petrol is used only to take a basket to a toss, and the van is filled each
+  winter.
+- **Retiring a bird and starting over** are done only after the player has pressed Retire or Start
+  over in a dialog.
+- **Releasing, moving on, hatching and beginning a season** are done only after the check for a
+  double press has passed. What that check accepts is only tested.
 
 ### Where the proofs stop
 
@@ -85,8 +111,9 @@ The rules are in site/src/rules, which has no vars or views.
   added later. It wouldn't cover code in game.stet that built or changed one in some other way.
 - They take distances, bearings and the random numbers as they come, along with where the moor and
   the clouds lie and how far the pole has swung on each day.
-- The claim about asking first rests on Stet's experimental model of a page. It doesn't say which
-  question was asked.
+- The claims about dialogs and presses rest on Stet's experimental model of a page, and are about
+  the functions in session.stet. They wouldn't cover new code that wrote to the save in some other
+  way. That the bird which is retired is the one that the dialog named is only tested.
 
 ### Checked when a save is read
 
@@ -106,7 +133,8 @@ save can fail. It gives a new loft with a warning, and the first move sets the o
   Scripted ones check that training and breeding each pay.
 - All that the page shows. Page tests follow the place, the weather and the basket from their
   controls to the saved flight. They read back the lists, the figures, the chart and the canvas's
-  pixels, and try double clicks, held keys, reloads, two tabs, damaged saves and a phone's screen.
+  pixels, and try double clicks and taps, held keys, reloads, two tabs, damaged saves and screens
+  down to 320 pixels wide.
 
 ## The code
 
