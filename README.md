@@ -11,23 +11,6 @@ Chromium.
     stet test           # the page tests need Chromium
     stet prove
 
-## Questions for the owner
-
-The figures are from 9,000 journeys, in 40 games with tosses from the race points in mixed weather.
-
-1. **Should a helpful cue ever lose trust?** The brief says that a bird "trusts the helpful cues
-   more". Trust is in shares of 100, so a helpful cue can lose some to a better one, as in 30% of
-   journeys. A silent cue gains when another misleads, as in 9%. Separate weights would avoid both,
-   but the game would need balancing again.
-2. **Should a bird learn when all three cues mislead it?** It doesn't, even with the sun 40° off and
-   the compass 180°. That's 0.5% of journeys. It could move trust to the least wrong cue.
-3. **Should a save that's been edited by hand be believed?** It is, if it passes the checks below.
-   So a player can give themselves petrol or landmarks, and an absurd number, such as a place 1e300
-   km out, blanks the panel until they press New loft. Limits on each number would refuse those, but
-   a wrong limit would refuse a real game too.
-4. **Should a double click on the map move the pin?** It zooms in, and its first click moves the
-   pin. The second could put the pin back. The zoom buttons and a pinch leave it alone.
-
 ## How to play
 
 There are six seasons, each with four training flights, called tosses, and a race.
@@ -50,13 +33,17 @@ The game is saved in the browser after every move, and so is the plan for the ne
   doesn't work at all over Ironstone Moor.
 - A bird recognizes a landmark from 15 km, once it has passed within 8 km on an earlier flight that
   ended at home.
-- Trust is in shares that add up to 100. A cue that was silent counts as better than one that was
-  over 35° off.
+- Trust is in shares that add up to 100, so a helpful cue may lose some to a better one. What a
+  misleading cue loses goes to the cues that helped, and to a silent one only if none did. A bird
+  that all three cues misled learns nothing.
 - Dusk is three hours after the release. After two, a bird drops in at any loft that it passes.
 - No bird is lost. A stray carries on at the next release, though it can't win a race, and all are
   sent home in winter.
 - The pin and the basket last through a season's tosses, and are reset for the race.
 - On the buttons that make a move, two taps within half a second count as one.
+- A double click or tap that zooms the map leaves the pin where it was.
+- A save that's been edited is believed, unless it would blank the page or has a place over 5,000 km
+  from the loft.
 
 ## The rules, and how they're checked
 
