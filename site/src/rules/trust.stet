@@ -54,6 +54,20 @@ fn handed_over(trust: Trust, errors: Errors, from: Cue, to: Cue) -> Int {
   min((winner - loser).ceil_div(degrees_per_point), (trust.of(from) - least_trust) / 2)
 }
 
+// A silent cue earned nothing, so if another helped, that one is credited with what it won.
+fn credited(trust: Trust, errors: Errors, from: Cue, to: Cue) -> Int {
+  third = third_cue(from, to)
+  if errors.of(to) is none and merit(errors.of(third)) > 0 { return 0 }
+  is_owed = errors.of(third) is none and merit(errors.of(to)) > 0
+  handed_over(trust, errors, from, to)
+    + (if is_owed { handed_over(trust, errors, from, third) } else { 0 })
+}
+
+fn third_cue(one: Cue, other: Cue) -> Cue {
+  if one != :sun and other != :sun { return :sun }
+  if one != :landmarks and other != :landmarks { :landmarks } else { :compass }
+}
+
 // A bird's trust after a flight on which its cues were off by `errors`.
 pub fn learn(trust: Trust, errors: Errors) -> Trust {
   // The cue that helped most never loses, and gains if a worse one has any trust to spare.
@@ -98,6 +112,13 @@ pub fn learn(trust: Trust, errors: Errors) -> Trust {
     }
   }
 
+  // Nor does it ever gain what a cue that helped has earned.
+  claim every cue: Cue {
+    if errors.of(cue) is none and (any rival: Cue { helped(errors, rival) }) {
+      result.of(cue) <= trust.of(cue)
+    }
+  }
+
   sun_from_landmarks = net_gain(trust, errors, :sun, :landmarks)
   sun_from_compass = net_gain(trust, errors, :sun, :compass)
   landmarks_from_compass = net_gain(trust, errors, :landmarks, :compass)
@@ -109,8 +130,10 @@ pub fn learn(trust: Trust, errors: Errors) -> Trust {
 }
 
 fn net_gain(trust: Trust, errors: Errors, cue: Cue, rival: Cue) -> Int {
-  handed_over(trust, errors, rival, cue) - handed_over(trust, errors, cue, rival)
+  credited(trust, errors, rival, cue) - credited(trust, errors, cue, rival)
 }
+
+spec fn helped(errors: Errors, cue: Cue) -> Bool { (errors.of(cue) else 180) < 35 }
 
 // The cue pointed less than 35° from home, and no other pointed closer.
 spec fn helped_most(errors: Errors, cue: Cue) -> Bool {

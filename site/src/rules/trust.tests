@@ -27,3 +27,55 @@ test "a cue that always misleads keeps a little trust" {
 
   expect trust == ByCue { sun: 48, landmarks: 48, compass: 4 }
 }
+
+fn shares(sun: Percent, landmarks: Percent, compass: Percent) -> Trust {
+  ByCue { sun, landmarks, compass }
+}
+
+test "what a misleading cue loses goes to the one that helped, and not to the silent one" {
+  expect learn(shares(43, 20, 37), ByCue { sun: none, landmarks: 29, compass: 60 })
+    == shares(42, 32, 26)
+  expect learn(shares(52, 28, 20), ByCue { sun: 34, landmarks: none, compass: 137 })
+    == shares(67, 27, 6)
+}
+
+test "with no cue that helped, the silent ones gain, and three that misled teach nothing" {
+  expect learn(shares(38, 51, 11), ByCue { sun: none, landmarks: none, compass: 109 })
+    == shares(41, 54, 5)
+  expect learn(shares(30, 30, 40), ByCue { sun: 40, landmarks: 50, compass: 180 })
+    == shares(30, 30, 40)
+}
+
+// The rule, one payment at a time. Each cue pays each that beat it without misleading, and a silent
+// one counts as 35° off.
+fn learn_slowly(trust: Trust, errors: Errors) -> List<Int> {
+  offs = Cue.all.map(cue => min(errors.of(cue) else 35, 75))
+  helper = offs.find_where(off => off < 35)
+  var after = Cue.all.map(cue => Int(trust.of(cue)))
+  for payer, cue in Cue.all {
+    for winner, rival in Cue.all {
+      if offs[winner] > 35 or offs[winner] >= offs[payer] { continue }
+      points = min((offs[payer] - offs[winner] + 5) / 6, (trust.of(cue) - 4) / 2)
+      after[payer] -= points
+      after[if errors.of(rival) is none { helper else winner } else { winner }] += points
+    }
+  }
+
+  after
+}
+
+test "learning agrees with a slow model, on both sides of every limit" (sun: u8, landmarks: u8) {
+  first = 4 + Int(sun) % 89
+  second = 4 + Int(landmarks) % (93 - first)
+  trust = shares(first, second, 100 - first - second)
+  offs: List<Degrees?> = [none, 0, 29, 34, 35, 36, 60, 75, 180]
+  for a in offs {
+    for b in offs {
+      for c in offs {
+        errors: Errors = ByCue { sun: a, landmarks: b, compass: c }
+        learned = learn(trust, errors)
+        expect Cue.all.map(cue => Int(learned.of(cue))) == learn_slowly(trust, errors)
+      }
+    }
+  }
+}

@@ -34,8 +34,8 @@ pub view Help(on.close) {
     <h3>"It learns which to trust"</h3>
     <p>
       "A bird blends the cues that it has, by how much it trusts each. After a flight, trust "
-      "flows to the cues that pointed nearest to home, and away from any that misled it, even "
-      "to a cue that was silent. If all three misled it, its trust stays as it was. "
+      "flows to the cues that pointed nearest to home, and away from any that misled it. "
+      "A silent cue gains only if none helped. If all three misled it, its trust stays as it was. "
       "A trace has the color of the cue that the bird was leaning on most, and its barbs show "
       "what each cue was saying. Click any trace to follow that bird."
     </p>
