@@ -1,7 +1,8 @@
 // What the cues are telling one bird, and once its day is over, what it made of them.
 import ../rules/geometry { whole }
 import ../rules/journey { Journey, Step }
-import ../rules/trust { Cue, Degrees, misleading_error }
+import ../rules/trust { Cue, Degrees, Trust, misleading_error }
+import ../state/session
 import ./cue_chart { CueChart }
 
 table silence_words(cue: Cue) -> Str {
@@ -41,9 +42,19 @@ fn ending_words(journey: Journey) -> Text {
   }
 }
 
+// Once a flight has landed, the loft has what the bird learned. A game that was saved under an
+// earlier rule may not have learned what it would today.
+fn learned_trust(journey: Journey) -> Trust {
+  if session.game.stage != :flying and session.game.bird(journey.bird.id) is some(bird) {
+    return bird.trust
+  }
+
+  journey.bird_after().trust
+}
+
 pub view BirdReport(journey: Journey, minute: Size) {
   live errors = journey.errors()
-  live trust_after = journey.bird_after().trust
+  live trust_after = learned_trust(journey)
 
   step = journey.steps.get(minute)
 

@@ -1,3 +1,4 @@
+import json
 import test_tabs { BrowserTab, css }
 import ../helpers { click_map, open_game, overlay_at, text_of, violet }
 import ../rules/county { loft }
@@ -108,4 +109,17 @@ test "a compass that has swung west points to the left of home" {
   tab.click("Follow Admiral")
   (degrees, side) = text_of(tab, ".cue-compass .says").cut_text("° ")
   expect side == "left" and 55 <= (degrees.to_int() else 0) <= 75
+}
+
+test "the report has the trust that the loft has, even in a game that was saved under the old rule" {
+  var game = released(game_on(4, 1), Point(60.0, 110.0), :overcast)
+  game.land()
+  tab = open_game(game)
+  expect tab.texts(css(".report .trust")) == ["21 → 20%", "6 → 20%", "73 → 60%"]
+
+  // The silent sun used to take six of the points that the compass lost.
+  old_trust = `{"sun":26,"landmarks":14,"compass":60}`
+  tab.store(:local, "game", json.encode(game).replace(json.encode(game.birds[0].trust), old_trust))
+  tab.reload()
+  expect tab.texts(css(".report .trust")) == ["21 → 26%", "6 → 14%", "73 → 60%"]
 }
