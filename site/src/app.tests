@@ -3,6 +3,8 @@ import random { Rng }
 import test_tabs { css, open_tab, role, wait }
 import ./helpers { open_game, text_of }
 import ./rules/game { Game, first_winter, game_on }
+import ./rules/geometry { Point }
+import ./rules/saves { with_needle_at }
 
 with test_tabs
 
@@ -101,6 +103,23 @@ test "however a save is damaged, the page shows that game or says why not, and k
   // The first move in the new loft ends the warning, and the old text is set aside.
   tab.click("Release 6 birds")
   expect not tab.is_visible(role(:alert)) and tab.stored(:local, "game.unread") == unreadable[11]
+}
+
+test "a save with a bird absurdly far out is unreadable, and one with a bird 1,000 km out opens" {
+  tab = open_game(game_on(2, 2))
+  absurd = with_needle_at(game_on(2, 2), Point(1e300, 5.0))
+  tab.store(:local, "game", absurd)
+  tab.reload()
+  expect text_of(tab, "#season") == "1 of 6" and tab.has_text(role(:alert), "couldn’t be read")
+  tab.click("Overcast")
+  expect tab.stored(:local, "game") == absurd
+  tab.click("Release 6 birds")
+  expect not tab.is_visible(role(:alert)) and tab.stored(:local, "game.unread") == absurd
+
+  tab.store(:local, "game", with_needle_at(game_on(2, 2), Point(104.0, -928.0)))
+  tab.reload()
+  expect text_of(tab, "#season") == "2 of 6" and not tab.is_visible(role(:alert))
+  expect text_of(tab, ".bird-card.away small") == "Still flying, 1000 km north"
 }
 
 test "random clicking breaks nothing" {

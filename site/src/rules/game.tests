@@ -1,6 +1,7 @@
 import json
 import random { Rng }
 import ./county { Landmark }
+import ./saves { read_game }
 
 pub fn everyone(game: Game) -> List<Int> { game.birds.map(bird => bird.id) }
 
@@ -182,7 +183,7 @@ test "whatever is played, the loft agrees with the roll call, and can be saved" 
     }
   }
 
-  expect json.try_decode<Game>(json.encode(game)) == game
+  expect read_game(json.encode(game)) == game
 }
 
 // A move that suits the stage, so that the game gets on. Some tosses are from off the map.
@@ -202,7 +203,7 @@ test "any game can be played to its end, and reloaded after every move" (seed: u
   var game = Game(seed), rng = random.new(seed), days_luck = Set<Int>()
   for _ in 0..1000 {
     game.play(random_move(game.stage, edit rng))
-    expect json.try_decode<Game>(json.encode(game)) == game
+    expect read_game(json.encode(game)) == game
     expect 0 <= game.petrol <= 200
     expect Set.of(game.birds.map(bird => bird.name)).size == game.birds.size
     if game.stage == :flying and game.last_launch is some(launch) {

@@ -6,6 +6,7 @@ import ../rules/county { distance_to_edge, loft }
 import ../rules/game { Plan }
 import ../rules/geometry { Point }
 import ../rules/races { race_of }
+import ../rules/saves { is_believable }
 import ../rules/sky { Weather }
 import ./session
 
@@ -26,7 +27,12 @@ fn Choices.carried_to(self, date: Date) -> Choices {
   if is_current { self } else { Choices { date, weather: @weather } }
 }
 
-live saved = storage.slot("plan", Choices {})
+fn read_choices(text: Str) -> Choices? {
+  found = try json.try_decode<Choices>(text)
+  if found.pin is some(pin) and not is_believable(pin) { none } else { found }
+}
+
+live saved = storage.slot("plan", Choices {}, from_text: read_choices)
 live choices = @saved.value.carried_to(session.game.date)
 
 pub live race = race_of(session.game.date.season)

@@ -70,3 +70,12 @@ test "a flight can be planned even if the browser won't save anything" {
   tab.click("Release 5 birds")
   expect text_of(tab, ".heading p") == "46 km east, overcast"
 }
+
+test "a saved plan whose pin is over 5,000 km out gives way to a new one" {
+  tab = open_game(game_on(1, 1))
+  for (x, shown) in [(5104.0, "140 km east"), (5105.0, "35 km south")] {
+    tab.store(:local, "plan", json.encode(Choices { pin: Point(x, 72.0) }))
+    tab.reload()
+    expect text_of(tab, "#distance") == shown
+  }
+}

@@ -1,11 +1,12 @@
 // The game in progress. It's saved after every move, and is the same in every tab.
 import storage
 import ../rules/game { Game, Plan }
+import ../rules/saves { read_game }
 
 fn random_seed() -> u32 { u32(Random.below(1_000_000)) }
 
 var first_seed = random_seed()
-live saved = storage.slot("game", first_game(@first_seed))
+live saved = storage.slot("game", first_game(@first_seed), from_text: read_game)
 
 // The loft that's shown while there's no saved game to read.
 fn first_game(seed: u32) -> Game { Game(seed) }
