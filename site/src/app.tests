@@ -122,6 +122,13 @@ test "a save with a bird absurdly far out is unreadable, and one with a bird 1,0
   expect text_of(tab, ".bird-card.away small") == "Still flying, 1000 km north"
 }
 
+test "a save with an absurd amount of petrol doesn't blank the page" {
+  tab = open_game(game_on(1, 1))
+  tab.store(:local, "game", json.encode(game_on(1, 1)).replace(`"petrol":200`, `"petrol":-9223372036854775808`))
+  tab.reload()
+  expect text_of(tab, "#distance") == "20 km south"
+}
+
 test "random clicking breaks nothing" {
   set_time_limit(180s)
   tab = open_game(each(game_on(4, 4), first_winter()))
