@@ -4,7 +4,8 @@ import test_tabs { css, open_tab, role, wait }
 import ./helpers { open_game, text_of }
 import ./rules/game { Game, first_winter, game_on }
 import ./rules/geometry { Point }
-import ./rules/saves { with_needle_at }
+import ./rules/saves { read_game, with_needle_at }
+import ./views/flight_panel { released }
 
 with test_tabs
 
@@ -124,9 +125,61 @@ test "a save with a bird absurdly far out is unreadable, and one with a bird 1,0
 
 test "a save with an absurd amount of petrol doesn't blank the page" {
   tab = open_game(game_on(1, 1))
-  tab.store(:local, "game", json.encode(game_on(1, 1)).replace(`"petrol":200`, `"petrol":-9223372036854775808`))
+  tab.store(
+    :local,
+    "game",
+    json.encode(game_on(1, 1)).replace(`"petrol":200`, `"petrol":-9223372036854775808`),
+  )
   tab.reload()
   expect text_of(tab, "#distance") == "20 km south"
+}
+
+// The names of the fields in a save that hold a number.
+fn numbered_fields(saved: Str) -> Set<Text> {
+  parts = saved.split('"').list()
+  var names = Set<Text>()
+  for i in 1..parts.size {
+    if parts[i].size > 1 and parts[i][0] == ':' and parts[i][1].is_digit() {
+      names.add(parts[i - 1])
+    }
+  }
+
+  names
+}
+
+// Sets a field wherever it comes in a save, from `start` on.
+fn with_number(saved: Str, start: Size, field: Str, number: Int) -> Text {
+  parts = saved[start..].split_text("\"{field}\":").list()
+  rests = parts[1..].map(part => {
+    "{number}{part[part.bytes.find_where(c => c is ',' | '}') else part.size..]}"
+  })
+
+  "{saved[..start]}{([Text(parts[0])] + rests).join("\"{field}\":")}"
+}
+
+test "whichever number in a save is made absurd, it's refused or the whole page is shown" {
+  set_time_limit(300s)
+  game = each(game_on(2, 2), released(game_on(2, 5), Point(0.0, 0.0), :clear), first_winter())
+  saved = json.encode(game)
+  tab = open_game(game)
+  var believed = 0
+  for field in numbered_fields(saved) {
+    // The game's own seed has a narrow type, so the flight's is edited without it.
+    start = if field == "seed" { saved.find_bytes("last_launch") else 0 } else { 0 }
+    for number in [Int.min_value(), Int.max_value()] {
+      edited = with_number(saved, start, field, number)
+      if read_game(edited) is none { continue }
+      believed += 1
+      tab.store(:local, "game", edited)
+      expect tab.count(css(".panel-body h2")) == 1 and tab.count(css(".identity")) == 6
+      expect not tab.is_visible(role(:alert))
+      if tab.is_visible("Last flight") { tab.click("Last flight") }
+      expect tab.count(css(".roll-call li")) == 6
+      if tab.is_visible("Back to today") { tab.click("Back to today") }
+    }
+  }
+
+  expect believed >= 12
 }
 
 test "random clicking breaks nothing" {
