@@ -99,7 +99,7 @@ fn paint_rose(pen: Pen, declination: Int) {
   // The wedge is the whole way that the needle has come from true north.
   pen.begin_path()
   pen.move_to(rose.x, rose.y)
-  (north, needle) = ((-90.0).to_radians(), F64(declination - 90).to_radians())
+  (north, needle) = ((-90.0).to_radians(), (F64(declination) - 90.0).to_radians())
   pen.arc(rose.x, rose.y, 9.4, north, needle, counterclockwise: declination < 0)
   fill(pen, "rgb(116 66 200 / 0.2)")
 

@@ -44,5 +44,5 @@ pub Bird is Json
 pub fn Bird.compass_error(self, declination: Int) -> Int {
   claim -180 <= result < 180 and (declination - @imprint - result) % 360 == 0
 
-  (declination - @imprint + 180).floor_mod(360) - 180
+  (declination.floor_mod(360) - @imprint.floor_mod(360) + 180).floor_mod(360) - 180
 }

@@ -145,7 +145,8 @@ pub fn Game.bird(self, id: Int) -> read Bird? { @birds.first_where(bird => bird.
 
 // How far the van can go today, and still have enough for the season's other tosses.
 pub fn Game.reach(self) -> Int {
-  max(@petrol - shortest_toss * (tosses_per_season - @date.day), shortest_toss)
+  reserve = shortest_toss * (tosses_per_season - @date.day)
+  max(@petrol, reserve + shortest_toss) - reserve
 }
 
 // The nearest place to `wanted` where a toss can start today.
