@@ -40,7 +40,7 @@ pub live race = race_of(session.game.date.season)
 pub live is_choosing_place = session.game.stage == :planning and not session.game.date.is_race_day()
 
 pub live plan = Plan {
-  origin: @choices.pin else loft.toward(@race.place(), 0.6),
+  origin: @pin else loft.toward(@race.place(), 0.6),
   weather: @choices.weather,
   basket: session.game.birds
     .filter(bird => bird.whereabouts == :home and not @choices.resting.has(bird.id))
@@ -50,7 +50,10 @@ pub live plan = Plan {
 // The flight as it would be flown, after the club and the van have had their say.
 pub live launch = session.game.launch(@plan)
 
-pub fn move_pin(place: Point) { @saved.set(Choices { ..@choices, pin: place }) }
+// It's none until the player has moved it.
+pub live pin = @choices.pin
+
+pub fn move_pin(place: Point?) { @saved.set(Choices { ..@choices, pin: place }) }
 
 // The pin stops at the edge of the map, as it does for a click.
 pub fn aim_pin(bearing: F64, distance: F64) {

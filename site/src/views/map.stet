@@ -1,7 +1,7 @@
 // The map is two canvases. The land is painted once. The weather goes on the overlay, along with
 // all that has to show through it.
 import browser
-import extra/zoomable { Zoomable }
+import extra/zoomable { Zoom, Zoomable }
 import ../paint/air { paint_air, paint_snow }
 import ../paint/buildings { paint_buildings }
 import ../paint/drawing { Pen, fresh_pen }
@@ -50,11 +50,24 @@ fn paint_playback(pen: Pen) {
   paint_flight(pen, flight, followed, playback.time)
 }
 
+live is_choosing = planner.is_choosing_place and not playback.is_showing
+
+var zoom = Zoom()
+var zoom_at_press = Zoom()
+var pin_before_click: Point? = none
+
 fn click_map(event: PointerEvent) {
+  // Only the second half of a double click zooms, and by then the first has moved the pin.
+  if @zoom != @zoom_at_press {
+    if @is_choosing { planner.move_pin(@pin_before_click) }
+    return
+  }
+
   place = Point(event.x / event.width * county.width, event.y / event.height * county.height)
   if playback.is_showing {
     playback.follow_trace_near(place)
-  } else if planner.is_choosing_place {
+  } else if @is_choosing {
+    @pin_before_click = planner.pin
     planner.move_pin(place)
   }
 }
@@ -78,8 +91,8 @@ pub view CountyMap() {
     }
   }
 
-  <Zoomable label="Map of the county" most={4.0}>
-    <div class="sheet" class.choosing={planner.is_choosing_place and not playback.is_showing}>
+  <Zoomable label="Map of the county" most={4.0} zoom={edit @zoom}>
+    <div class="sheet" class.choosing={@is_choosing}>
       <canvas
         id="county"
         width="2000"
@@ -92,6 +105,7 @@ pub view CountyMap() {
         width="2000"
         height="1400"
         role="presentation"
+        on.pointerdown={@zoom_at_press = @zoom}
         on.click={click_map(event)}
       ></canvas>
       if not playback.is_showing {

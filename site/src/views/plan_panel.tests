@@ -37,6 +37,53 @@ test "a click lands in the right place on a zoomed map, and a drag leaves the pi
   expect text_of(tab, "#distance") == "30 km east"
 }
 
+fn map_width(tab: BrowserTab) -> F64 { tab.bounding_box(css("#overlay")).width }
+
+test "a double click zooms in and leaves the pin where it was, and a single click moves it" {
+  tab = open_game(Game(2))
+  width = map_width(tab)
+  point_at_map(tab, Point(63.0, 49.0))
+  tab.double_click(css("#overlay"))
+  wait(1s)
+  expect map_width(tab) == width * 2.0
+  expect tab.texts(css(".place-picker span"))[..2] == ["172°", "35 km"]
+  click_map(tab, Point(63.0, 49.0))
+  expect tab.texts(css(".place-picker span"))[..2] == ["299°", "47 km"]
+}
+
+test "two presses move the pin just when they don't zoom, by mouse or by touch" {
+  set_time_limit(120s)
+  is_by_touch = each(false, true)
+  tab = open_game(Game(2), has_touch_screen: is_by_touch)
+  var zooms = 0
+
+  // These zoom in twice, and then back out, with some between that are too slow or too far apart.
+  for (pause, gap) in [(0ms, 0.0), (400ms, 0.0), (200ms, 15.0), (100ms, 60.0), (100ms, 0.0)] {
+    tab.type("Release from", "Brickworks")
+    width = map_width(tab)
+    for x in [200.0, 200.0 + gap] {
+      if is_by_touch {
+        tab.finger_down(css("#map"), x, 200.0)
+        tab.finger_up()
+      } else {
+        tab.point_at(css("#map"), x, 200.0)
+        tab.pointer_down()
+        tab.pointer_up()
+      }
+
+      wait(pause)
+    }
+
+    wait(1s)
+    has_zoomed = map_width(tab) != width
+    expect (tab.value("Release from") == "Brickworks") == has_zoomed
+    if has_zoomed { zooms += 1 }
+  }
+
+  tab.reload()
+  expect zooms == 3 and tab.value("Release from") == "Brickworks"
+}
+
 test "a place can be picked by name, if the van can reach it" {
   // Three tosses of 28 km have left 116 km of petrol.
   tab = open_game(game_on(1, 4))
