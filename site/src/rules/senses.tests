@@ -1,6 +1,7 @@
 import ./bird { plain_bird }
 import ./geometry { whole }
 import ./sky { Weather }
+import ./trust { any_trust }
 
 const steady = ByCue { sun: Wobble {}, landmarks: Wobble {}, compass: Wobble {} }
 
@@ -92,8 +93,10 @@ type Bearing = Int where -180 <= it <= 180
 test "every cue that's speaking pulls on a bird as hard as it's trusted" (
   heading: Bearing,
   bearings: ByCue<Bearing?>,
+  sun: u8,
+  landmarks: u8,
 ) {
-  trust: Trust = ByCue { sun: 17, landmarks: 52, compass: 31 }
+  trust = any_trust(sun, landmarks)
   var ahead = 0.0, right = 0.0
   for cue in Cue.all {
     angle = F64((bearings.of(cue) else continue) - heading).to_radians()
@@ -113,6 +116,11 @@ test "every cue that's speaking pulls on a bird as hard as it's trusted" (
 
   // A pull from dead astern may turn it either way.
   expect right.abs() < 1e-6 or (turn > 0.0) == (right > 0.0)
+}
+
+test "a cue that's hardly trusted hardly turns a bird, even when it speaks alone" {
+  east: Advice = ByCue { sun: none, landmarks: 90.0, compass: none }
+  expect steer(0.0, ByCue { sun: 48, landmarks: 4, compass: 48 }, east).is_near(1.6, 1e-9)
 }
 
 test "a bird turns toward the cue that it trusts more, and holds its course with none" {

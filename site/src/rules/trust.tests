@@ -64,10 +64,15 @@ fn learn_slowly(trust: Trust, errors: Errors) -> List<Int> {
   after
 }
 
-test "learning agrees with a slow model, on both sides of every limit" (sun: u8, landmarks: u8) {
+// Any two numbers give a trust, and every trust comes from some two.
+pub fn any_trust(sun: u8, landmarks: u8) -> Trust {
   first = 4 + Int(sun) % 89
   second = 4 + Int(landmarks) % (93 - first)
-  trust = shares(first, second, 100 - first - second)
+  shares(first, second, 100 - first - second)
+}
+
+test "learning agrees with a slow model, on both sides of every limit" (sun: u8, landmarks: u8) {
+  trust = any_trust(sun, landmarks)
   offs: List<Degrees?> = [none, 0, 29, 34, 35, 36, 60, 75, 180]
   for a in offs {
     for b in offs {
