@@ -87,6 +87,35 @@ test "a far landmark points along its own road home, and not straight at the lof
   expect whole(bearing).floor_mod(360) == 195
 }
 
+test "a landmark gives the way on from itself, late in the day as at the start" {
+  scholar = Bird { ..plain_bird(1), known: [:saltby_keep] }
+  day = Conditions { sky: Sky(:overcast, 1), declination: 0 }
+  advice = sense(scholar, steady, day, Point(54.0, 101.0), each(0, 150)).advice
+  expect whole(advice.landmarks else panic("the landmarks were silent")) == 70
+}
+
+// The landmark's road is worked out here from its coordinates, and not by `beyond`.
+test "a bird that misreads nothing is told the same at every minute of the day" (
+  landmark: Landmark,
+  way: u16,
+  distance: u8,
+) {
+  place = landmark.place().moved(F64(way), F64(distance % 15))
+  (east, south) = (104.0 - landmark.x, 72.0 - landmark.y)
+  share = min(30.0 / east.hypot(south), 1.0)
+  onward = place.bearing_to(Point(landmark.x + east * share, landmark.y + south * share))
+  homeward = place.bearing_to(Point(104.0, 72.0))
+
+  scholar = Bird { ..plain_bird(1), known: [landmark] }
+  day = Conditions { sky: Sky(:clear, 1), declination: 40 }
+  for minute in 0..180 {
+    advice = sense(scholar, steady, day, place, minute).advice
+    expect advice.landmarks is some(bearing) and turn_between(bearing, onward).abs() < 1e-6
+    expect advice.sun == homeward
+    expect advice.compass == if is_over_ironstone(place) { none } else { some(homeward + 40.0) }
+  }
+}
+
 type Bearing = Int where -180 <= it <= 180
 
 // This works in the bird's own frame, with none of the geometry that `steer` uses.
