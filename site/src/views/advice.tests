@@ -1,0 +1,10 @@
+import test_tabs
+import ../helpers { open_game, text_of }
+import ../rules/game { game_on }
+
+test "the neighbor's compass moves on season 2's second toss, and not its first" with test_tabs {
+  (day, pole) = each((1, "Steady"), (2, "Swung 5° east"))
+  tab = open_game(game_on(2, day))
+  expect text_of(tab, "#pole") == pole
+  expect text_of(tab, ".advice").contains("my compass has begun to fall out") == (day == 2)
+}
