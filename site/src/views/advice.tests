@@ -1,5 +1,6 @@
 import test_tabs
 import ../helpers { open_game, text_of }
+import ../rules/calendar { Day, Drift, Season }
 import ../rules/game { game_on }
 
 test "the neighbor's compass moves on season 2's second toss, and not its first" with test_tabs {
@@ -7,4 +8,12 @@ test "the neighbor's compass moves on season 2's second toss, and not its first"
   tab = open_game(game_on(2, day))
   expect text_of(tab, "#pole") == pole
   expect text_of(tab, ".advice").contains("my compass has begun to fall out") == (day == 2)
+}
+
+test "on no day does the neighbor speak of the compass or the pole while it's steady" {
+  date = Date { season: Season(each(1..=6)), day: Day(each(1..=5)) }
+  words = advice_for(date, each(0, 1)).lower_ascii()
+  if ["compass", "needle", "north", "pole"].any(word => words.contains(word)) {
+    expect Drift.all.all(drift => drift.declination(date) != 0)
+  }
 }
