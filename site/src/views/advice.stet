@@ -10,6 +10,10 @@ table training_advice(date: Date) -> Str {
     They learn the landmarks that they pass, and come to trust whichever cue served them best. Try
     them under cloud, with no sun to go by.
     """
+  Date { season: 2, day: 1 } => """
+    A new season, and a new course. This year’s race is under cloud, so show them the road to
+    Eastmere while you can pick the sky.
+    """
   Date { season: 2, .. }     => """
     Odd thing: my compass has begun to fall out with the Pole Star. Keep an eye on the violet
     needle.
