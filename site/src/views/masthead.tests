@@ -12,6 +12,15 @@ test "the masthead has the season, the day and the pole's swing" {
 
 expect [0, -105].map(pole_words) == ["Steady", "Swung 105° west"]
 
+test "past 180°, the masthead also says where magnetic north lies, and still fits a phone" {
+  tab = open_game(game_on(6, 4))
+  expect text_of(tab, "#pole") == "Swung 206° east now lies 154° west"
+  for width in [320, 390, 861, 1280] {
+    tab.resize(width, 640)
+    expect not tab.overflows_horizontally(css("html, .masthead, .masthead dl"))
+  }
+}
+
 test "a race's points come only once it has been seen, and are those of its medals" {
   tab = open_game(game_on(1, 5))
   tab.click("Race 6 birds")
