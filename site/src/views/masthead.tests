@@ -1,6 +1,9 @@
+import json
 import test_tabs { css, role }
 import ../helpers { open_game, text_of }
-import ../rules/game { game_on }
+import ../rules/game { Game, game_on }
+import ../rules/geometry { Point }
+import ./flight_panel { released }
 
 with test_tabs
 
@@ -18,6 +21,25 @@ test "past 180°, the masthead also says where magnetic north lies, and still fi
   for width in [320, 390, 861, 1280] {
     tab.resize(width, 640)
     expect not tab.overflows_horizontally(css("html, .masthead, .masthead dl"))
+  }
+}
+
+test "on every day, whichever way the pole swings, the masthead has the founders' compass error" {
+  set_time_limit(120s)
+  var game = Game(each(2, 3))
+  tab = open_game(game)
+  while game.stage != :finished {
+    tab.store(:local, "game", json.encode(game))
+    error = game.birds[0].compass_error(game.declination())
+    side = if error > 0 { "east" } else { "west" }
+    expect text_of(tab, "#pole")
+      .ends_with(if error == 0 { "Steady" } else { " {error.abs()}° {side}" })
+    expect text_of(tab, "#pole").count("°") == (game.declination().abs() + 179) / 180
+
+    game = released(game, Point(104.0, 100.0), :clear)
+    game.land()
+    game.move_on()
+    game.open_season()
   }
 }
 
