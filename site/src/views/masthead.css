@@ -6,7 +6,8 @@ dl { display: flex; gap: 36px; margin: 0 }
 dl div { display: block }
 dt { color: #a9b4b8; font-size: 11px; font-weight: 600; letter-spacing: 0.07em; text-transform: uppercase }
 dd { display: flex; align-items: center; gap: 10px; margin: 0; font-family: var(--font-heading); font-size: 19px; line-height: 1.2; white-space: nowrap }
-#pole { color: #cdb6f7 }
+#pole { display: block; color: #cdb6f7 }
+#pole small { display: block; color: inherit; font-size: 13px; line-height: 1 }
 #points { color: #f0c233 }
 
 .days { display: flex; gap: 5px }

@@ -22,9 +22,12 @@ pub action ask_to_start_over() {
   }
 }
 
+fn angle_words(degrees: Int) -> Text {
+  "{degrees.abs()}° {if degrees > 0 { "east" } else { "west" }}"
+}
+
 fn pole_words(declination: Int) -> Text {
-  if declination == 0 { return "Steady" }
-  "Swung {declination.abs()}° {if declination > 0 { "east" } else { "west" }}"
+  if declination == 0 { "Steady" } else { "Swung {angle_words(declination)}" }
 }
 
 pub view Masthead() {
@@ -39,7 +42,7 @@ pub view Masthead() {
         <dt>"Season"</dt>
         <dd id="season">"{game.date.season} of {season_count}" <DayMarks/></dd>
       </div>
-      <div><dt>"Magnetic pole"</dt><dd id="pole">{pole_words(game.declination())}</dd></div>
+      <div><dt>"Magnetic pole"</dt><Pole declination={game.declination()}/></div>
       <div><dt>"Points"</dt><dd id="points">{game.points()}</dd></div>
     </dl>
     <div class="commands">
@@ -52,6 +55,16 @@ pub view Masthead() {
     </div>
   </header>
   if @is_helping { <Help on.close={@is_helping = false}/> }
+}
+
+// Past half a turn, north is nearer the other way round, which is how a bird's error is given.
+view Pole(declination: Int) {
+  <dd id="pole">
+    {pole_words(declination)}
+    if declination.abs() > 180 {
+      <small>" now lies {angle_words((declination + 180).floor_mod(360) - 180)}"</small>
+    }
+  </dd>
 }
 
 // A mark for each of the season's flights. The panel's heading says the same in words.
