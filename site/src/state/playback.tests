@@ -1,6 +1,9 @@
+import json
 import test_tabs { BrowserTab, css }
 import ../helpers { open_game, saved_game, text_of }
-import ../rules/game { Game, game_on }
+import ../rules/bird { Bird }
+import ../rules/county { Landmark, loft }
+import ../rules/game { Game, Plan, game_on }
 import ../views/flight_panel { flight_of, released }
 
 with test_tabs
@@ -39,4 +42,52 @@ test "a slider that's moved past the end lands the flight, and then spans just i
   tab.type(slider, "10")
   expect slider_shown(tab) == "10 of {flown.minutes()}"
   expect line_end(tab) == (3000.0 / F64(flown.journeys[0].minutes())).to_fixed(1)
+}
+
+// Tansy is tossed alone, and knows just these landmarks.
+fn tansy_knowing(known: List<Landmark>, origin: Point) -> Game {
+  before = game_on(5, 1)
+  taught = before.birds.map(bird => Bird { ..bird, known })
+  var game =
+    json.decode<Game>(json.encode(before).replace(json.encode(before.birds), json.encode(taught)))
+  game.release(Plan { origin, weather: :broken, basket: [5] })
+  game
+}
+
+// The page's words, and the sizes of all that's scaled.
+fn all_shown(tab: BrowserTab) -> List<Text> {
+  lines =
+    ["sun", "landmarks", "compass"].map(cue => tab.attribute(css(".line.cue-{cue}"), "d") else "")
+  boxes = tab.bounding_boxes(css("#map canvas")).map(it => "{it.x} {it.y} {it.width}")
+  [tab.screen(), slider_shown(tab), text_of(tab, "svg text")] + lines + boxes
+}
+
+test "two flights that begin alike look alike until they part, however each will end" {
+  set_time_limit(120s)
+  var pairs = List<(Game, Game, Int)>()
+  for way in 0..360 by 15 {
+    origin = loft.moved(F64(way), 60.0)
+    unseen = Landmark.all
+      .filter(it => it.place().distance_to(origin) > 20.0)
+      .sorted_by(it => it.place().distance_to(loft))
+    (one, other) =
+      (tansy_knowing(unseen[..10], origin), tansy_knowing(unseen.reversed()[..10], origin))
+    (first, second) = (flight_of(one).journeys[0], flight_of(other).journeys[0])
+    if first.minutes() == second.minutes() { continue }
+    var parting = 0
+    while first.steps[parting] == second.steps[parting] { parting += 1 }
+    pairs.push((one, other, parting))
+  }
+
+  tab = open_game(Game(2))
+  for (one, other, parting) in pairs[..4] {
+    pages = [one, other].map(game => {
+      tab.store(:local, "game", json.encode(game))
+      at_release = all_shown(tab)
+      tab.type(slider, "{parting - 1}")
+      at_release + all_shown(tab)
+    })
+
+    expect pages[0] == pages[1]
+  }
 }
