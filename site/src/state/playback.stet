@@ -2,7 +2,7 @@
 // has watched.
 import ../rules/flight { Flight }
 import ../rules/geometry { Point }
-import ../rules/journey { Journey }
+import ../rules/journey { Journey, dusk }
 import ./session
 
 const minutes_per_second = 11.0
@@ -10,6 +10,10 @@ const minutes_per_second = 11.0
 live launch = session.game.last_launch
 pub live flight: Flight? = @launch.map(it => it.fly())
 pub live last_minute: Size = @flight?.minutes() else 0
+
+// Until a flight's end has been shown, nothing may be scaled to its length.
+pub live has_shown_end = session.game.stage != :flying
+pub live span: Size = if @has_shown_end { @last_minute } else { dusk }
 
 // The time since the release, in minutes and their fractions.
 pub var time = 0.0

@@ -4,6 +4,7 @@ import ../helpers { open_game, saved_game, text_of }
 import ../rules/bird { Bird }
 import ../rules/county { Landmark, loft }
 import ../rules/game { Game, Plan, game_on }
+import ../rules/trust { Cue }
 import ../views/flight_panel { flight_of, released }
 
 with test_tabs
@@ -42,6 +43,50 @@ test "a slider that's moved past the end lands the flight, and then spans just i
   tab.type(slider, "10")
   expect slider_shown(tab) == "10 of {flown.minutes()}"
   expect line_end(tab) == (3000.0 / F64(flown.journeys[0].minutes())).to_fixed(1)
+}
+
+test "a real drag past the end stays at the end, by mouse or by touch" {
+  is_by_touch = each(false, true)
+  tab = open_game(short_flight(), has_touch_screen: is_by_touch)
+  tab.type(slider, "10")
+  box = tab.bounding_box(slider)
+  (start, y) = (box.width / 18.0 + 8.0, box.height / 2.0)
+  if is_by_touch {
+    tab.finger_down(slider, start, y)
+    for share in [0.2, 0.4, 0.55] { tab.finger_move(slider, box.width * share, y) }
+    tab.finger_up()
+  } else {
+    tab.point_at(slider, start, y)
+    tab.pointer_down()
+    for share in [0.2, 0.4, 0.55] { tab.point_at(slider, box.width * share, y) }
+    tab.pointer_up()
+  }
+
+  expect saved_game(tab).stage == :landed and slider_shown(tab) == "47 of 47"
+}
+
+test "the chart's height fits the errors so far, and the whole journey's once it has been seen" {
+  // Needle's first cues point within 45° of home, and later ones don't.
+  flights =
+    List.filled_by(24, i => released(game_on(2, 4), loft.moved(F64(i) * 15.0, 70.0), :overcast))
+  game = flights.first_where(it => {
+    errors = flight_of(it).journeys[0].steps.map(step => Cue.all.filter_map(cue => step.error(cue)))
+    errors[..6].all(all => all.all(e => e.abs() <= 45.0))
+      and errors.any(all => all.any(e => e.abs() > 45.0))
+  }) else panic("no errors grew")
+
+  tab = open_game(game)
+  tab.type(slider, "5")
+  expect tab.texts(css(".cue-chart text"))[0] == "45° left"
+  tab.click("Skip to the end")
+  tab.type(slider, "5")
+  expect tab.texts(css(".cue-chart text"))[0] != "45° left"
+}
+
+test "a new flight isn't shown, even for a frame, at the minute where the last one ended" {
+  tab = open_game(game_on(1, 2))
+  always(() => ["", "0 min"].has(text_of(tab, "#clock")), () => tab.click("Release 6 birds"))
+  expect slider_shown(tab) == "0 of 180"
 }
 
 // Tansy is tossed alone, and knows just these landmarks.

@@ -2,6 +2,7 @@
 import ../rules/geometry { whole }
 import ../rules/journey { Journey, Step }
 import ../rules/trust { Cue, Degrees, Trust, misleading_error }
+import ../state/playback
 import ../state/session
 import ./cue_chart { CueChart }
 
@@ -45,7 +46,7 @@ fn ending_words(journey: Journey) -> Text {
 // Once a flight has landed, the loft has what the bird learned. A game that was saved under an
 // earlier rule may not have learned what it would today.
 fn learned_trust(journey: Journey) -> Trust {
-  if session.game.stage != :flying and session.game.bird(journey.bird.id) is some(bird) {
+  if playback.has_shown_end and session.game.bird(journey.bird.id) is some(bird) {
     return bird.trust
   }
 
@@ -81,7 +82,7 @@ pub view BirdReport(journey: Journey, minute: Size) {
         </li>
       }
     </ul>
-    <CueChart journey={journey} minute={minute}/>
+    <CueChart journey={journey} minute={minute} has_shown_end={playback.has_shown_end}/>
     if step is none { <p>{ending_words(journey)}</p> }
   </section>
 }

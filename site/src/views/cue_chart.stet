@@ -1,15 +1,15 @@
 // A chart of how far from home each cue pointed, through one bird's flight. The middle line is
 // straight for home, and a line has a gap wherever its cue was silent.
 import ../rules/geometry { whole }
-import ../rules/journey { Journey }
+import ../rules/journey { Journey, Step, dusk }
 import ../rules/trust { Cue }
 
 const plot_width = 300.0
 const half_height = 60.0
 
 // The error at the chart's top and bottom edges, which is the least of these that fits.
-fn range_of(journey: Journey) -> F64 {
-  errors = Cue.all.flat_map(cue => journey.steps.filter_map(step => step.error(cue)))
+fn range_of(steps: [Step]) -> F64 {
+  errors = Cue.all.flat_map(cue => steps.filter_map(step => step.error(cue)))
   [45.0, 90.0].first_where(range => errors.all(error => error.abs() <= range)) else 180.0
 }
 
@@ -32,9 +32,11 @@ fn line_through(errors: [F64?], minutes: Int, range: F64) -> Text {
   path
 }
 
-pub view CueChart(journey: Journey, minute: Size) {
-  live range = range_of(journey)
+// The scales fit the whole journey only once the flight's end has been shown.
+pub view CueChart(journey: Journey, minute: Size, has_shown_end: Bool) {
   live steps = journey.steps[..min(minute + 1, journey.minutes())]
+  live range = if has_shown_end { range_of(journey.steps) } else { range_of(@steps) }
+  live minutes = if has_shown_end { journey.minutes() } else { dusk }
 
   <svg
     class="cue-chart"
@@ -50,7 +52,7 @@ pub view CueChart(journey: Journey, minute: Size) {
     for cue in Cue.all {
       <path
         class="line cue-{cue.name}"
-        d={line_through(@steps.map(step => step.error(cue)), journey.minutes(), @range)}
+        d={line_through(@steps.map(step => step.error(cue)), @minutes, @range)}
       />
     }
   </svg>

@@ -28,6 +28,10 @@ pub view MapBar() {
 }
 
 view Controls() {
+  // A drag past the end lands the flight. If the slider shrank under the pointer, the rest of the
+  // drag would wind the flight back.
+  var dragged_span: Size? = none
+
   (label, icon) = if playback.is_playing {
     ("Pause", icons.pause)
   } else if playback.minute == playback.last_minute {
@@ -43,8 +47,11 @@ view Controls() {
     type="range"
     aria-label="Minutes since the release"
     min="0"
-    max={playback.last_minute}
+    max={@dragged_span else playback.span}
     value={playback.minute}
+    on.pointerdown={@dragged_span = playback.span}
+    on.pointerup={@dragged_span = none}
+    on.pointercancel={@dragged_span = none}
     on.input={playback.seek(F64(value))}
   />
   <span id="clock">
