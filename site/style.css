@@ -39,7 +39,8 @@ html, body { background: var(--night) }
 .sheet { position: relative; width: 100% }
 .sheet canvas { display: block; width: 100% }
 
-.sheet #overlay { position: absolute; inset: 0 }
+.sheet :is(#air, #overlay) { position: absolute; inset: 0 }
+.sheet .layer { position: absolute; inset: 0; width: 100%; height: 100%; pointer-events: none }
 .sheet.choosing #overlay { cursor: crosshair }
 
 /* The panel is at least as tall as the map beside it, and scrolls if it has more to say. */

@@ -32,10 +32,12 @@ pub fn click_map(tab: BrowserTab, place: Point) {
   tab.pointer_up()
 }
 
-// The color of what's drawn over the county at a place.
+// The color of the topmost paint that lies over the county at a place.
 pub fn overlay_at(tab: BrowserTab, place: Point) -> TestColor {
   box = tab.bounding_box(css("#overlay"))
-  tab.color_at(css("#overlay"), place.x / 200.0 * box.width, place.y / 140.0 * box.height)
+  (x, y) = (place.x / 200.0 * box.width, place.y / 140.0 * box.height)
+  top = tab.color_at(css("#overlay"), x, y)
+  if top.a > 0 { top } else { tab.color_at(css("#air"), x, y) }
 }
 
 pub const crimson = TestColor { r: 184, g: 56, b: 44, a: 255 }

@@ -7,7 +7,8 @@ import ../rules/journey { dusk }
 import ../rules/senses { Conditions }
 import ../rules/sky { Cloud }
 import ./colors { cue_color }
-import ./drawing { Pen, at, below, circle, fill, ink, letter, polyline, shape, stroke }
+import ./drawing { Pen, at, below, circle, fill, ink, polyline, shape, stroke }
+import ./names { Name }
 
 pub fn paint_air(pen: Pen, conditions: Conditions, minute: F64) {
   if conditions.sky.weather == :overcast { paint_overcast(pen, minute) }
@@ -91,6 +92,11 @@ fn paint_field(pen: Pen, declination: F64) {
 
 const rose = Point(19.0, 101.0)
 
+pub const rose_names: List<Name> = [
+  Name { text: "N", lettering: :north, place: rose, drop: -13.2 },
+  Name { text: "Magnetic north", lettering: :needle, place: rose, drop: 13.8 },
+]
+
 fn paint_rose(pen: Pen, declination: Int) {
   circle(pen, rose, 11.0)
   fill(pen, "#f6efdb")
@@ -118,16 +124,6 @@ fn paint_rose(pen: Pen, declination: Int) {
     shape(pen, "M0 -48L7 0H-7Z", cue_color(:compass))
     shape(pen, "M0 34L7 0H-7Z", "#fffaf0")
   }, bearing: F64(declination))
-
-  letter(pen, "N", below(rose, -13.2), font: "bold 15px", halo: "transparent")
-  letter(
-    pen,
-    "Magnetic north",
-    below(rose, 13.8),
-    font: "italic 13px",
-    color: "#4f2a92",
-    halo: "transparent",
-  )
 }
 
 pub fn paint_snow(pen: Pen) {

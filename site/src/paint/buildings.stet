@@ -2,7 +2,8 @@
 import browser
 import ../rules/county { Host, Landmark, Shape, loft }
 import ../rules/geometry { Point }
-import ./drawing { Pen, at, below, ink, letter, polyline, shape, stroke }
+import ./drawing { Pen, at, shape }
+import ./names { Name }
 
 table outline(kind: Shape) -> Str {
   :steeple    => "M-9 7V-4L-5.5 -15L-2 -4V7ZM-2 7V-1H7L10 2V7ZM-5.5 -2V0M3 3V5"
@@ -19,21 +20,23 @@ table outline(kind: Shape) -> Str {
 const dovecote = "M-6 -4H6V4H-6ZM0 4V10M-2 0H2"
 const roof = "M-8 -4L0 -11L8 -4Z"
 
+pub const loft_name = Name { text: "Your loft", lettering: :loft, place: loft, drop: 5.2 }
+
+pub const building_names: List<Name> = Landmark.all.map(it => Name {
+  text: it.label,
+  lettering: :landmark,
+  place: it.place(),
+  drop: 3.4,
+}) + Host.all.map(it => Name { text: it.label, lettering: :host, place: it.place(), drop: 3.2 })
+
 pub fn paint_buildings(pen: Pen) {
   for landmark in Landmark.all {
     color = if landmark.shape == :oak { "#9db57c" } else { "#fffaf0" }
     at(pen, landmark.place(), () => shape(pen, outline(landmark.shape), color))
-    letter(pen, landmark.label, below(landmark.place(), 3.4))
   }
 
-  for host in Host.all {
-    paint_loft(pen, host.place(), "#7d94a8", 0.8)
-    letter(pen, host.label, below(host.place(), 3.2), font: "italic 11.5px", color: "#4c6378")
-  }
-
+  for host in Host.all { paint_loft(pen, host.place(), "#7d94a8", 0.8) }
   paint_loft(pen, loft, "#b8382c", 1.7)
-  letter(pen, "Your loft", below(loft, 5.2), font: "bold 14px", color: "#8f271d")
-  paint_scale(pen)
 }
 
 fn paint_loft(pen: Pen, place: Point, color: Str, size: F64) {
@@ -41,10 +44,4 @@ fn paint_loft(pen: Pen, place: Point, color: Str, size: F64) {
     shape(pen, dovecote, "#fffaf0")
     shape(pen, roof, color)
   }, size: size)
-}
-
-fn paint_scale(pen: Pen) {
-  polyline(pen, [Point(6.0, 134.0), Point(6.0, 135.0), Point(26.0, 135.0), Point(26.0, 134.0)])
-  stroke(pen, ink, 0.22)
-  letter(pen, "20 km", Point(16.0, 133.0), halo: "transparent")
 }

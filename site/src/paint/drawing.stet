@@ -10,9 +10,7 @@ pub const ink = "#3a3028"
 pub const paper = "#f3ead0"
 
 // Symbols and lettering are drawn in dots, of which the map is 1,000 wide.
-const kilometers_per_dot = 0.2
-
-const serif = "'Iowan Old Style', Palatino, Georgia, 'Liberation Serif', serif"
+pub const kilometers_per_dot = 0.2
 
 // Wipes a canvas, and returns a pen for which the county just fills it.
 pub fn fresh_pen(canvas: HTMLCanvasElement) -> Pen? {
@@ -66,27 +64,6 @@ pub fn shape(pen: Pen, path: Str, color: Str, outline: Str = ink, width: F64 = 1
   pen.stroke_style = outline
   pen.line_width = width
   pen.stroke(figure)
-}
-
-// Centered lettering, with a halo that keeps it readable over anything.
-pub fn letter(
-  pen: Pen,
-  text: Str,
-  place: Point,
-  font: Str = "12px",
-  color: Str = ink,
-  halo: Str = paper,
-) {
-  at(pen, place, () => {
-    pen.font = "{font} {serif}"
-    pen.text_align = :center
-    pen.text_baseline = :middle
-    pen.stroke_style = halo
-    pen.line_width = 3
-    pen.stroke_text(text, 0, 0)
-    pen.fill_style = color
-    pen.fill_text(text, 0, 0)
-  })
 }
 
 pub fn below(place: Point, kilometers: F64) -> Point { Point(place.x, place.y + kilometers) }

@@ -7,7 +7,8 @@ import ../rules/geometry { Point }
 import ../rules/races { Race }
 import ../rules/senses { sight_range }
 import ./colors { crimson, cue_color }
-import ./drawing { Pen, at, below, circle, fill, ink, letter, polyline, shape, stroke }
+import ./drawing { Pen, at, circle, fill, ink, polyline, shape, stroke }
+import ./names { Name }
 
 // Shades the country from which these birds can see a landmark that they know. The ring round each
 // landmark is as complete as the share of them that know it.
@@ -39,8 +40,10 @@ pub fn paint_race_flag(pen: Pen, race: Race) {
     shape(pen, "M0 0V-28H20L15 -22L20 -16H0", "#e9b730", width: 1.4)
     shape(pen, "M-3 0A3 2 0 1 0 3 0A3 2 0 1 0 -3 0", ink)
   })
+}
 
-  letter(pen, race.label, below(race.place(), 2.6), font: "bold 13px")
+pub fn race_name(race: Race) -> Name {
+  Name { text: race.label, lettering: :race, place: race.place(), drop: 2.6 }
 }
 
 pub fn paint_release_point(pen: Pen, origin: Point) {

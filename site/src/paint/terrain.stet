@@ -3,7 +3,8 @@ import browser
 import random { Rng }
 import ../rules/county { Host, Landmark, height, ironstone, ironstone_radius, loft, width }
 import ../rules/geometry { Point }
-import ./drawing { Pen, at, circle, fill, letter, paper, shape, stroke }
+import ./drawing { Pen, at, circle, fill, paper, shape, stroke }
+import ./names { Name }
 
 const mainland = `
   M60 -5C53 4 61 9 56 16S50 24 55 31S53 40 56 46S53 55 54 61S45 66 43 72S50 81 46 88
@@ -31,6 +32,12 @@ const woods = [
 const hills = [(78.0, 11.0, 11.0), (118.0, 7.0, 8.0), (184.0, 13.0, 13.0), (152.0, 7.0, 8.0)]
 const fens = [(180.0, 130.0, 14.0), (156.0, 131.0, 10.0), (180.0, 113.0, 7.0)]
 
+pub const terrain_names: List<Name> = [
+  Name { text: "Ironstone Moor", lettering: :moor, place: Point(156.0, 41.5), drop: -1.5 },
+  Name { text: "no compass here", lettering: :moor_note, place: Point(156.0, 41.5), drop: 1.5 },
+  Name { text: "T H E   G R E Y   S E A", lettering: :sea, place: Point(23.0, 54.0) },
+]
+
 const water = "#b7d3d0"
 const shore = "#5f8a8c"
 
@@ -52,14 +59,6 @@ pub fn paint_terrain(pen: Pen) {
   pen.restore()
 
   paint_growth(pen, edit rng)
-  letter(
-    pen,
-    "T H E   G R E Y   S E A",
-    Point(23.0, 54.0),
-    font: "italic 15px",
-    color: shore,
-    halo: water,
-  )
 }
 
 // Rings of ripples follow the coast, as on an engraved chart.
@@ -93,23 +92,6 @@ fn paint_moor(pen: Pen, edit rng: Rng) {
     circle(pen, place, 0.16)
     fill(pen, "rgb(150 78 48 / 0.4)")
   }
-
-  letter(
-    pen,
-    "Ironstone Moor",
-    Point(156.0, 40.0),
-    font: "italic 13px",
-    color: "#8f4526",
-    halo: "transparent",
-  )
-  letter(
-    pen,
-    "no compass here",
-    Point(156.0, 43.0),
-    font: "italic 11px",
-    color: "#8f4526",
-    halo: "transparent",
-  )
 }
 
 fn paint_growth(pen: Pen, edit rng: Rng) {

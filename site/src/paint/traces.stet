@@ -8,7 +8,8 @@ import ../rules/journey { Journey }
 import ../rules/senses { leading_cue }
 import ./advice { paint_barbs, paint_present_advice }
 import ./colors { crimson, cue_color }
-import ./drawing { Pen, at, below, circle, fill, ink, letter, polyline, shape, stroke }
+import ./drawing { Pen, at, circle, fill, ink, polyline, shape, stroke }
+import ./names { Name }
 
 pub fn paint_flight(pen: Pen, flight: Flight, followed: Journey, time: F64) {
   others = flight.journeys.filter(journey => journey.bird.id != followed.bird.id)
@@ -23,7 +24,6 @@ pub fn paint_flight(pen: Pen, flight: Flight, followed: Journey, time: F64) {
 
   paint_starts(pen, flight.launch)
   paint_present_advice(pen, followed, time)
-  paint_birds(pen, ([followed] + others).filter_map(journey => figure_of(journey, time)))
 }
 
 // A stray's trace starts from a hollow dot, and the rest from a red one.
@@ -42,11 +42,6 @@ fn paint_starts(pen: Pen, launch: Launch) {
   }
 }
 
-pub fn paint_strays(pen: Pen, birds: [Bird]) {
-  strays = birds.filter(bird => bird.whereabouts != :home)
-  paint_birds(pen, strays.map(bird => Figure { name: bird.name, place: bird.whereabouts.place() }))
-}
-
 // Each stretch has the color of the cue that the bird was leaning on most.
 fn paint_trace(pen: Pen, journey: Journey, time: F64, thickness: F64) {
   track = journey.track(time)
@@ -63,7 +58,18 @@ fn paint_trace(pen: Pen, journey: Journey, time: F64, thickness: F64) {
 }
 
 // A bird as it's drawn. `span` is how far its wings are spread, in dots.
-data Figure { name: Text, place: Point, heading: F64 = 0.0, span: F64 = 11.0 }
+pub data Figure { name: Text, place: Point, heading: F64 = 0.0, span: F64 = 11.0 }
+
+pub fn stray_figures(birds: [Bird]) -> List<Figure> {
+  strays = birds.filter(bird => bird.whereabouts != :home)
+  strays.map(bird => Figure { name: bird.name, place: bird.whereabouts.place() })
+}
+
+// The followed bird comes first.
+pub fn flight_figures(flight: Flight, followed: Journey, time: F64) -> List<Figure> {
+  others = flight.journeys.filter(journey => journey.bird.id != followed.bird.id)
+  ([followed] + others).filter_map(journey => figure_of(journey, time))
+}
 
 // A bird that's home has gone inside, and isn't drawn.
 fn figure_of(journey: Journey, time: F64) -> Figure? {
@@ -74,9 +80,8 @@ fn figure_of(journey: Journey, time: F64) -> Figure? {
 }
 
 // The first of them goes on top.
-fn paint_birds(pen: Pen, figures: [Figure]) {
+pub fn paint_birds(pen: Pen, figures: [Figure]) {
   for figure in reverse figures { paint_bird(pen, figure) }
-  paint_names(pen, figures)
 }
 
 fn paint_bird(pen: Pen, figure: Figure) {
@@ -90,20 +95,23 @@ fn paint_bird(pen: Pen, figure: Figure) {
 }
 
 // A name is left out if it would cover one that's already been written.
-fn paint_names(pen: Pen, figures: [Figure]) {
-  var taken = List<Point>()
+pub fn bird_names(figures: [Figure]) -> List<Name> {
+  var names = List<Name>()
   for figure in figures {
     edge = on_map(figure.place)
     spot =
       Point(edge.x.clamp(14.0, width - 14.0), edge.y + (if edge.y < 10.0 { 4.4 } else { -4.2 }))
-    if taken.any(other => (other.x - spot.x).abs() < 12.0 and (other.y - spot.y).abs() < 3.0) {
+    if names.any(
+      other => (other.place.x - spot.x).abs() < 12.0 and (other.place.y - spot.y).abs() < 3.0
+    ) {
       continue
     }
 
-    taken.push(spot)
-    name = if edge == figure.place { figure.name } else { "{figure.name}, off the map" }
-    letter(pen, name, spot, font: "bold 13px", color: "#fffdf6", halo: ink)
+    text = if edge == figure.place { figure.name } else { "{figure.name}, off the map" }
+    names.push(Name { text, lettering: :bird, place: spot })
   }
+
+  names
 }
 
 // A bird that has left the map is shown at its edge.

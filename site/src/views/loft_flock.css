@@ -1,4 +1,3 @@
-.flock { position: absolute; inset: 0; width: 100%; height: 100%; pointer-events: none }
 .orbit { animation: wheel linear infinite }
 .wings { fill: #56647b; stroke: #fffdf6; stroke-width: 1; animation: flap 0.24s ease-in-out infinite alternate }
 

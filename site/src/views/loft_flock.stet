@@ -3,7 +3,7 @@
 import ../rules/county { height, loft, width }
 
 pub view LoftFlock(count: Size) {
-  <svg class="flock" viewBox="0 0 {width} {height}" aria-hidden="true">
+  <svg class="layer flock" viewBox="0 0 {width} {height}" aria-hidden="true">
     <g transform="translate({loft.x} {loft.y - 1.0})">
       for i in 0..count {
         <g
