@@ -1,7 +1,7 @@
-import test_tabs { css }
+import test_tabs { BoundingBox, BrowserTab, css }
 import ../helpers { open_game, text_of }
 import ../rules/county { Host, Landmark }
-import ../rules/game { Game }
+import ../rules/game { Game, flying_by_default }
 
 with test_tabs
 
@@ -18,5 +18,29 @@ test "on a large screen, every place is named, just under where it is" {
   for i, box in tab.bounding_boxes(css(".name-landmark")) {
     expect ((box.x + box.width / 2.0 - land.x) / scale).is_near(Landmark.all[i].x, 0.3)
     expect ((box.y + box.height / 2.0 - land.y) / scale).is_near(Landmark.all[i].y + 3.4, 0.3)
+  }
+}
+
+fn boxes_of(tab: BrowserTab, selector: Str) -> List<BoundingBox> {
+  if tab.count(css(selector)) == 0 { [] } else { tab.bounding_boxes(css(selector)) }
+}
+
+// No bird's name touches another, the scale bar or the zoom buttons.
+pub fn are_birds_clear(tab: BrowserTab) -> Bool {
+  var taken = boxes_of(tab, "#scale-bar, .name-scale, .zoomable button")
+  for box in boxes_of(tab, ".name-bird") {
+    if taken.any(other => other.overlaps(box)) { return false }
+    taken.push(box)
+  }
+
+  true
+}
+
+test "at dusk in race 4, the birds' names keep clear of the scale bar and the zoom buttons" {
+  tab = open_game(flying_by_default(2, 4, 5))
+  tab.click("Skip to the end")
+  for width in [1280, 390] {
+    tab.resize(width, 800)
+    expect tab.count(css(".name-bird")) >= 3 and are_birds_clear(tab)
   }
 }
