@@ -1,7 +1,12 @@
+import json
+import random { Rng }
 import test_tabs { BoundingBox, BrowserTab, css }
 import ../helpers { open_game, text_of }
+import ../rules/bird { Bird }
 import ../rules/county { Host, Landmark }
-import ../rules/game { Game, flying_by_default }
+import ../rules/game { Game, flying_by_default, game_on }
+import ../rules/geometry { Point }
+import ./flight_panel { flight_of, released }
 
 with test_tabs
 
@@ -42,5 +47,61 @@ test "at dusk in race 4, the birds' names keep clear of the scale bar and the zo
   for width in [1280, 390] {
     tab.resize(width, 800)
     expect tab.count(css(".name-bird")) >= 3 and are_birds_clear(tab)
+  }
+}
+
+pub fn holds(outer: BoundingBox, inner: BoundingBox) -> Bool {
+  outer.x - 0.5 <= inner.x
+    and inner.x + inner.width <= outer.x + outer.width + 0.5
+    and outer.y - 0.5 <= inner.y
+    and inner.y + inner.height <= outer.y + outer.height + 0.5
+}
+
+// Whether a bird's name can be seen whole.
+pub fn is_named(tab: BrowserTab, name: Str) -> Bool {
+  index = tab.texts(css(".name-bird")).find_where(it => it.cut(',').0 == name) else return false
+  holds(tab.bounding_box(css(".zoomable-frame")), boxes_of(tab, ".name-bird")[index])
+}
+
+// Picks a screen, and a part of the map to look at.
+fn look_anywhere(tab: BrowserTab, edit rng: Rng) {
+  tab.resize([320, 390, 861, 1280, 1920][rng.below(5)], 600 + rng.below(500))
+  tab.press_in(css(".zoomable-frame"), "0")
+  for _ in 0..rng.below(3) * rng.below(3) { tab.press("+") }
+  key = ["left", "right", "up", "down"][rng.below(4)]
+  for _ in 0..rng.below(4) { tab.press(key) }
+}
+
+// All the birds are out, near one of the places where names have least room.
+fn with_strays_about(game: Game, edit rng: Rng) -> Game {
+  crowded = [Point(16.0, 136.0), Point(188.0, 136.0), Point(104.0, 80.0), Point(200.0, 0.0)]
+  middle = crowded[rng.below(4)]
+  strays = game.birds.map(bird => Bird {
+    ..bird,
+    whereabouts: :flying(middle.moved(rng.float() * 360.0, rng.float() * 14.0)),
+  })
+
+  json.decode<Game>(json.encode(game).replace(json.encode(game.birds), json.encode(strays)))
+}
+
+test "on any screen and at any zoom, birds' names are clear, and the followed bird is named" {
+  set_time_limit(180s)
+  var rng = random.new(each(1, 2))
+  tab = open_game(Game(2))
+  for _ in 0..8 {
+    planning = with_strays_about(game_on(5, 2), edit rng)
+    tab.store(:local, "game", json.encode(planning))
+    look_anywhere(tab, edit rng)
+    expect are_birds_clear(tab)
+
+    flying = released(planning, Point(60.0, 110.0), :overcast)
+    journey =
+      flight_of(flying).journeys.filter(it => it.minutes() > 0).last() else panic("no flier")
+    tab.store(:local, "game", json.encode(flying))
+    tab.click("Follow {journey.bird.name}")
+    for minute in [0, rng.below(journey.minutes())] {
+      tab.type("Minutes since the release", "{minute}")
+      expect are_birds_clear(tab) and is_named(tab, journey.bird.name)
+    }
   }
 }
