@@ -41,7 +41,7 @@ html, body { background: var(--night) }
 
 .sheet :is(#air, #overlay) { position: absolute; inset: 0 }
 .sheet .layer { position: absolute; inset: 0; width: 100%; height: 100%; pointer-events: none }
-.sheet.choosing #overlay { cursor: crosshair }
+.sheet .choosing { cursor: crosshair }
 
 /* The panel is at least as tall as the map beside it, and scrolls if it has more to say. */
 .panel {

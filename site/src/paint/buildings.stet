@@ -20,7 +20,13 @@ table outline(kind: Shape) -> Str {
 const dovecote = "M-6 -4H6V4H-6ZM0 4V10M-2 0H2"
 const roof = "M-8 -4L0 -11L8 -4Z"
 
-pub const loft_name = Name { text: "Your loft", lettering: :loft, place: loft, drop: 5.2 }
+pub const loft_name = Name {
+  text: "Your loft",
+  lettering: :loft,
+  place: loft,
+  drop: 5.2,
+  is_needed: true,
+}
 
 pub const building_names: List<Name> = Landmark.all.map(it => Name {
   text: it.label,

@@ -1,6 +1,7 @@
 // The names on the map. They're laid out here, in pixels, and drawn as text between the canvases.
 import ../rules/county
 import ../rules/geometry { Point }
+import ./arranging { Area, Wish, arrange }
 import ./drawing { kilometers_per_dot }
 
 // A size is in dots.
@@ -19,19 +20,77 @@ pub table Lettering | size: F64 | slant: Literal | weight: Literal | color: Lite
   scale     | 12.0 | "normal" | "normal" | "#3a3028" | "none"
 }
 
-// A name is centered `drop` kilometers below its place, or above if that's negative.
-pub data Name { text: Text, lettering: Lettering, place: Point, drop: F64 = 0.0 }
+const halo_ems = 0.24
+const line_ems = 1.15
 
-// A name as it's written, in pixels from the map's top left corner.
-pub data Label { text: Text, lettering: Lettering, size: F64, center: Point }
+// A browser rounds a line of type out to whole pixels.
+const slack = 2.0
 
-// `width` is the map's, in pixels.
-pub fn lay_out(names: [Name], width: F64) -> List<Label> {
-  scale = width / county.width
-  names.map(name => Label {
-    text: name.text,
-    lettering: name.lettering,
-    size: name.lettering.size * kilometers_per_dot * scale,
-    center: Point(name.place.x * scale, (name.place.y + name.drop) * scale),
+// A name is centered `drop` kilometers below its place, or above if that's negative. One that isn't
+// needed is left out if there's no room for it.
+pub data Name {
+  text: Text,
+  lettering: Lettering,
+  place: Point,
+  drop: F64 = 0.0,
+  is_needed: Bool = false,
+}
+
+// The map as it's zoomed, in pixels from its top left corner. `window` is the part that's seen.
+pub data Screen { width: F64, window: Area, buttons: Area }
+
+pub fn Screen.pixel_of(self, place: Point) -> Point {
+  Point(place.x * @width / county.width, place.y * @width / county.width)
+}
+
+// A name as it's written on the screen.
+pub data Label { text: Text, lettering: Lettering, size: F64, area: Area }
+
+// The earlier names have the first choice of room. `ems` measures a name, in its own type's size.
+pub fn lay_out(
+  names: [Name],
+  screen: Screen,
+  scale_bar: Area,
+  ems: fn(Name) -> F64,
+) -> List<Label> {
+  obstacles = [screen.buttons, scale_bar]
+  wishes = names.map(name => Wish {
+    spots: spots_for(name, ems(name), screen, obstacles),
+    is_needed: name.is_needed,
   })
+
+  var labels = List<Label>()
+  for i, found in arrange(wishes, obstacles, screen.window) {
+    (name, area) = (names[i], found else continue)
+    labels.push(Label {
+      text: name.text,
+      lettering: name.lettering,
+      size: size_of(name, screen),
+      area,
+    })
+  }
+
+  labels
+}
+
+fn size_of(name: Name, screen: Screen) -> F64 {
+  name.lettering.size * kilometers_per_dot * screen.width / county.width
+}
+
+// A place's name has one spot. A bird's can go above it or below, or make way for the obstacles.
+fn spots_for(name: Name, ems: F64, screen: Screen, obstacles: [Area]) -> List<Area> {
+  size = size_of(name, screen)
+  middle = Area.around(
+    screen.pixel_of(name.place),
+    (ems + halo_ems) * size + slack,
+    line_ems * size + slack,
+  )
+  drop = name.drop * screen.width / county.width
+  if name.lettering != :bird { return [middle.shifted(0.0, drop)] }
+
+  sides = [middle.shifted(0.0, drop), middle.shifted(0.0, -drop)]
+  spots = sides
+    .filter(it => it.moved_into(screen.window).top == it.top)
+    .map(it => it.moved_into(screen.window))
+  spots + [sides[0].moved_into(screen.window).moved_clear_of(obstacles, screen.window)]
 }

@@ -43,7 +43,7 @@ pub fn paint_race_flag(pen: Pen, race: Race) {
 }
 
 pub fn race_name(race: Race) -> Name {
-  Name { text: race.label, lettering: :race, place: race.place(), drop: 2.6 }
+  Name { text: race.label, lettering: :race, place: race.place(), drop: 2.6, is_needed: true }
 }
 
 pub fn paint_release_point(pen: Pen, origin: Point) {

@@ -9,7 +9,7 @@ import ../rules/senses { leading_cue }
 import ./advice { paint_barbs, paint_present_advice }
 import ./colors { crimson, cue_color }
 import ./drawing { Pen, at, circle, fill, ink, polyline, shape, stroke }
-import ./names { Name }
+import ./names { Name, Screen }
 
 pub fn paint_flight(pen: Pen, flight: Flight, followed: Journey, time: F64) {
   others = flight.journeys.filter(journey => journey.bird.id != followed.bird.id)
@@ -58,7 +58,13 @@ fn paint_trace(pen: Pen, journey: Journey, time: F64, thickness: F64) {
 }
 
 // A bird as it's drawn. `span` is how far its wings are spread, in dots.
-pub data Figure { name: Text, place: Point, heading: F64 = 0.0, span: F64 = 11.0 }
+pub data Figure {
+  name: Text,
+  place: Point,
+  heading: F64 = 0.0,
+  span: F64 = 11.0,
+  is_followed: Bool = false,
+}
 
 pub fn stray_figures(birds: [Bird]) -> List<Figure> {
   strays = birds.filter(bird => bird.whereabouts != :home)
@@ -68,12 +74,14 @@ pub fn stray_figures(birds: [Bird]) -> List<Figure> {
 // The followed bird comes first.
 pub fn flight_figures(flight: Flight, followed: Journey, time: F64) -> List<Figure> {
   others = flight.journeys.filter(journey => journey.bird.id != followed.bird.id)
-  ([followed] + others).filter_map(journey => figure_of(journey, time))
+  ([followed] + others).filter_map(
+    journey => figure_of(journey, time, journey.bird.id == followed.bird.id)
+  )
 }
 
 // A bird that's home has gone inside, and isn't drawn.
-fn figure_of(journey: Journey, time: F64) -> Figure? {
-  resting = Figure { name: journey.bird.name, place: journey.place_at(time) }
+fn figure_of(journey: Journey, time: F64, is_followed: Bool) -> Figure? {
+  resting = Figure { name: journey.bird.name, place: journey.place_at(time), is_followed }
   step = journey.step_at(time) else return if journey.outcome == :home { none } else { resting }
   flap = (time * 2.4 + F64(journey.bird.id)).sin()
   Figure { ..resting, heading: step.heading, span: 9.5 + 3.5 * flap }
@@ -94,24 +102,28 @@ fn paint_bird(pen: Pen, figure: Figure) {
   }, bearing: figure.heading, size: 1.15)
 }
 
-// A name is left out if it would cover one that's already been written.
-pub fn bird_names(figures: [Figure]) -> List<Name> {
-  var names = List<Name>()
-  for figure in figures {
-    edge = on_map(figure.place)
-    spot =
-      Point(edge.x.clamp(14.0, width - 14.0), edge.y + (if edge.y < 10.0 { 4.4 } else { -4.2 }))
-    if names.any(
-      other => (other.place.x - spot.x).abs() < 12.0 and (other.place.y - spot.y).abs() < 3.0
-    ) {
-      continue
+// The followed bird is named even if the player has zoomed in on somewhere else.
+pub fn bird_names(figures: [Figure], screen: Screen) -> List<Name> {
+  figures.filter_map(figure => {
+    place = on_map(figure.place)
+    is_seen = screen.window.has(screen.pixel_of(place))
+    if not (is_seen or figure.is_followed) { return none }
+    note = if place != figure.place {
+      ", off the map"
+    } else if is_seen {
+      ""
+    } else {
+      ", out of view"
     }
 
-    text = if edge == figure.place { figure.name } else { "{figure.name}, off the map" }
-    names.push(Name { text, lettering: :bird, place: spot })
-  }
-
-  names
+    Name {
+      text: "{figure.name}{note}",
+      lettering: :bird,
+      place,
+      drop: -4.2,
+      is_needed: figure.is_followed,
+    }
+  })
 }
 
 // A bird that has left the map is shown at its edge.

@@ -1,12 +1,11 @@
 // The map is three canvases. The land is painted once. The air has the weather, and the buildings
 // that show through it. The overlay has what goes over the places' names, such as the traces.
 import browser
-import page
-import extra/zoomable { Zoom, Zoomable }
+import extra/zoomable { Zoom }
 import ../paint/air { paint_air, paint_snow, rose_names }
 import ../paint/buildings { building_names, loft_name, paint_buildings }
 import ../paint/drawing { Pen, fresh_pen }
-import ../paint/names { Name, lay_out }
+import ../paint/names { Label, Name, lay_out }
 import ../paint/planning {
   paint_known_country, paint_race_flag, paint_reach, paint_release_point, race_name,
 }
@@ -22,8 +21,9 @@ import ../state/planner
 import ../state/playback
 import ../state/session
 import ./loft_flock { LoftFlock }
-import ./map_names { MapNames }
-import ./scale_bar { ScaleBar, scale_name }
+import ./map_names { MapNames, measure }
+import ./scale_bar { ScaleBar, scale_bar_area, scale_name }
+import ./viewport { Viewport }
 
 live figures: List<Figure> = if not playback.is_showing {
   if session.game.stage == :planning { stray_figures(session.game.birds) } else { [] }
@@ -35,8 +35,13 @@ live figures: List<Figure> = if not playback.is_showing {
 
 live race_names: List<Name> = if playback.is_showing { [] } else { [race_name(planner.race)] }
 
-live place_names =
-  [scale_name, loft_name] + @race_names + terrain_names + rose_names + building_names
+// The earlier ones have the first choice of room.
+live names = [scale_name, loft_name]
+  + @race_names
+  + bird_names(@figures, viewport.screen)
+  + terrain_names
+  + rose_names
+  + building_names
 
 fn paint_county(canvas: HTMLCanvasElement) { paint_terrain(fresh_pen(canvas) else return) }
 
@@ -69,13 +74,12 @@ fn paint_playback(air: Pen, overlay: Pen) {
 
 live is_choosing = planner.is_choosing_place and not playback.is_showing
 
-var zoom = Zoom()
 var zoom_at_press = Zoom()
 var pin_before_click: Point? = none
 
 fn click_map(event: PointerEvent) {
   // Only the second half of a double click zooms, and by then the first has moved the pin.
-  if @zoom != @zoom_at_press {
+  if viewport.zoom != @zoom_at_press {
     if @is_choosing { planner.move_pin(@pin_before_click) }
     return
   }
@@ -89,17 +93,18 @@ fn click_map(event: PointerEvent) {
   }
 }
 
-var frame_width = 0.0
-
-// The map's width on the screen, in pixels.
-live width = @frame_width * @zoom.scale
-
-fn watch_size(sheet: HTMLElement) {
-  ResizeObserver(_ => @frame_width = page.rect("#map .zoomable-frame")?.width else 0.0)
-    .observe(sheet)
-}
-
 pub view CountyMap() {
+  var labels = List<Label>()
+  var ruler = document.create_element("canvas").get_context("2d")
+
+  task letter {
+    restart on @names, viewport.screen
+
+    pen = @ruler else return
+    @labels =
+      lay_out(@names, viewport.screen, scale_bar_area(viewport.screen), name => measure(pen, name))
+  }
+
   task repaint {
     restart on planner.launch,
       session.game.stage,
@@ -122,30 +127,29 @@ pub view CountyMap() {
     paint_birds(overlay, @figures)
   }
 
-  <Zoomable label="Map of the county" most={4.0} zoom={edit @zoom}>
-    <div class="sheet" class.choosing={@is_choosing} on.mount={watch_size(element)}>
-      <canvas
-        id="county"
-        width="2000"
-        height="1400"
-        aria-hidden="true"
-        on.mount={paint_county(element)}
-      ></canvas>
-      <canvas id="air" width="2000" height="1400" aria-hidden="true"></canvas>
-      <ScaleBar/>
-      <MapNames labels={lay_out(@place_names, @width)} width={@width}/>
-      <canvas
-        id="overlay"
-        width="2000"
-        height="1400"
-        role="presentation"
-        on.pointerdown={@zoom_at_press = @zoom}
-        on.click={click_map(event)}
-      ></canvas>
-      <MapNames labels={lay_out(bird_names(@figures), @width)} width={@width}/>
-      if not playback.is_showing {
-        <LoftFlock count={session.game.birds.count(bird => bird.whereabouts == :home)}/>
-      }
-    </div>
-  </Zoomable>
+  <Viewport>
+    <canvas
+      id="county"
+      width="2000"
+      height="1400"
+      aria-hidden="true"
+      on.mount={paint_county(element)}
+    ></canvas>
+    <canvas id="air" width="2000" height="1400" aria-hidden="true"></canvas>
+    <ScaleBar/>
+    <MapNames labels={@labels.filter(it => it.lettering != :bird)} width={viewport.screen.width}/>
+    <canvas
+      id="overlay"
+      width="2000"
+      height="1400"
+      role="presentation"
+      class.choosing={@is_choosing}
+      on.pointerdown={@zoom_at_press = viewport.zoom}
+      on.click={click_map(event)}
+    ></canvas>
+    <MapNames labels={@labels.filter(it => it.lettering == :bird)} width={viewport.screen.width}/>
+    if not playback.is_showing {
+      <LoftFlock count={session.game.birds.count(bird => bird.whereabouts == :home)}/>
+    }
+  </Viewport>
 }

@@ -1,5 +1,16 @@
 // The map's names are text and not paint, so that they stay sharp at any zoom.
-import ../paint/names { Label }
+import browser
+import ../paint/drawing { Pen }
+import ../paint/names { Label, Name }
+
+// style.css has the same fonts, as --font-heading.
+const serif = "'Iowan Old Style', Palatino, Georgia, 'Liberation Serif', serif"
+
+// How wide a name is, in its own type's size.
+pub fn measure(ruler: Pen, name: Name) -> F64 {
+  ruler.font = "{name.lettering.slant} {name.lettering.weight} 100px {serif}"
+  ruler.measure_text(name.text).width / 100.0
+}
 
 // `width` is the map's, in pixels.
 pub view MapNames(labels: [Label], width: F64) {
@@ -7,8 +18,8 @@ pub view MapNames(labels: [Label], width: F64) {
     for i, label in labels key i {
       <text
         class="name-{label.lettering.name}"
-        x={label.center.x}
-        y={label.center.y}
+        x={label.area.center().x}
+        y={label.area.center().y}
         font-size={label.size}
         font-style={label.lettering.slant}
         font-weight={label.lettering.weight}
