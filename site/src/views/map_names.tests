@@ -105,3 +105,26 @@ test "on any screen and at any zoom, birds' names are clear, and the followed bi
     }
   }
 }
+
+// The size of each name's type on the screen, in pixels.
+pub fn type_sizes(tab: BrowserTab) -> List<F64> {
+  [".names:has(~ #overlay)", "#overlay ~ .names"].flat_map(layer => {
+    units = (tab.attribute(css(layer), "viewBox") else "").words().list()[2].to_float() else 0.0
+    pixels = tab.bounding_box(css(layer)).width
+    List.filled_by(tab.count(css("{layer} text")), i => {
+      size = tab.attribute(css("{layer} text:nth-of-type({i + 1})"), "font-size") else ""
+      (size.to_float() else 0.0) * pixels / units
+    })
+  })
+}
+
+test "on a phone, no name is under 9 pixels, and those that don't fit come as the map is zoomed" {
+  tab = open_game(Game(2))
+  tab.resize(390, 800)
+  expect type_sizes(tab).all(size => size >= 9.0)
+  expect text_of(tab, ".name-loft") == "Your loft" and text_of(tab, ".name-race") == "Harrow Cross"
+  expect 8 <= tab.count(css(".name-landmark")) < 24
+  tab.click("Zoom in")
+  tab.click("Zoom in")
+  expect tab.count(css(".name-landmark")) == 24 and type_sizes(tab).all(size => size >= 9.0)
+}
