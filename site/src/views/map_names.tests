@@ -3,9 +3,11 @@ import random { Rng }
 import test_tabs { BoundingBox, BrowserTab, css }
 import ../helpers { open_game, text_of }
 import ../rules/bird { Bird }
+import ../rules/calendar { Season }
 import ../rules/county { Host, Landmark }
 import ../rules/game { Game, flying_by_default, game_on }
 import ../rules/geometry { Point }
+import ../rules/races { race_of }
 import ./flight_panel { flight_of, released }
 
 with test_tabs
@@ -127,4 +129,32 @@ test "on a phone, no name is under 9 pixels, and those that don't fit come as th
   tab.click("Zoom in")
   tab.click("Zoom in")
   expect tab.count(css(".name-landmark")) == 24 and type_sizes(tab).all(size => size >= 9.0)
+}
+
+test "on any screen and at any zoom, names are legible and apart, and the two that matter are there" {
+  set_time_limit(180s)
+  season = each(1..=6)
+  var rng = random.new(season)
+  planning = with_strays_about(game_on(season, 5), edit rng)
+  tab = open_game(planning)
+  for game in [planning, released(planning, Point(0.0, 0.0), :clear)] {
+    tab.store(:local, "game", json.encode(game))
+    for is_smallest in [true, false] {
+      look_anywhere(tab, edit rng)
+      if is_smallest {
+        tab.resize(320, 600)
+        tab.press("0")
+      }
+
+      expect type_sizes(tab).all(size => size >= 9.0)
+      expect text_of(tab, ".name-loft") == "Your loft"
+      expect text_of(tab, ".name-race") == race_of(Season(season)).label
+      sheet = tab.bounding_box(css("#overlay"))
+      var taken = boxes_of(tab, "#scale-bar, .zoomable button")
+      for box in boxes_of(tab, ".names text") {
+        expect holds(sheet, box) and not taken.any(it => it.overlaps(box))
+        taken.push(box)
+      }
+    }
+  }
 }
