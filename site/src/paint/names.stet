@@ -1,5 +1,5 @@
 // The names on the map. They're laid out here, in pixels, and drawn as text between the canvases.
-import ../rules/county
+import ../rules/county { Host, Landmark, loft }
 import ../rules/geometry { Point }
 import ./arranging { Area, Wish, arrange }
 import ./drawing { kilometers_per_dot }
@@ -19,6 +19,10 @@ pub table Lettering | size: F64 | slant: Literal | weight: Literal | color: Lite
   needle    | 13.0 | "italic" | "normal" | "#4f2a92" | "none"
   scale     | 12.0 | "normal" | "normal" | "#3a3028" | "none"
 }
+
+// In pixels on the screen.
+pub type LegibleSize = F64 where it >= 9.0
+const smallest_size = 10.0
 
 const halo_ems = 0.24
 const line_ems = 1.15
@@ -44,7 +48,7 @@ pub fn Screen.pixel_of(self, place: Point) -> Point {
 }
 
 // A name as it's written on the screen.
-pub data Label { text: Text, lettering: Lettering, size: F64, area: Area }
+pub data Label { text: Text, lettering: Lettering, size: LegibleSize, area: Area }
 
 // The earlier names have the first choice of room. `ems` measures a name, in its own type's size.
 pub fn lay_out(
@@ -73,24 +77,43 @@ pub fn lay_out(
   labels
 }
 
-fn size_of(name: Name, screen: Screen) -> F64 {
+// The size that a name would be if it only grew and shrank with the map.
+fn natural_size(name: Name, screen: Screen) -> F64 {
   name.lettering.size * kilometers_per_dot * screen.width / county.width
 }
 
-// A place's name has one spot. A bird's can go above it or below, or make way for the obstacles.
+fn size_of(name: Name, screen: Screen) -> LegibleSize { max(natural_size(name, screen), smallest_size) }
+
 fn spots_for(name: Name, ems: F64, screen: Screen, obstacles: [Area]) -> List<Area> {
   size = size_of(name, screen)
-  middle = Area.around(
-    screen.pixel_of(name.place),
-    (ems + halo_ems) * size + slack,
-    line_ems * size + slack,
-  )
-  drop = name.drop * screen.width / county.width
-  if name.lettering != :bird { return [middle.shifted(0.0, drop)] }
+  (width, height) = ((ems + halo_ems) * size + slack, line_ems * size + slack)
+  middle = Area.around(screen.pixel_of(name.place), width, height)
 
-  sides = [middle.shifted(0.0, drop), middle.shifted(0.0, -drop)]
-  spots = sides
-    .filter(it => it.moved_into(screen.window).top == it.top)
-    .map(it => it.moved_into(screen.window))
-  spots + [sides[0].moved_into(screen.window).moved_clear_of(obstacles, screen.window)]
+  // A name that's been enlarged grows away from its place.
+  growth = (height - line_ems * natural_size(name, screen) - slack) / 2.0
+  drop = name.drop * screen.width / county.width + growth * name.drop.clamp(-1.0, 1.0)
+  if name.lettering == :bird {
+    bird_spots(middle.shifted(0.0, drop), middle.shifted(0.0, -drop), screen.window, obstacles)
+  } else {
+    place_spots(name, middle.shifted(0.0, drop), screen)
+  }
+}
+
+// A bird's name can go above it or below, or make way for the obstacles.
+fn bird_spots(above: Area, below: Area, window: Area, obstacles: [Area]) -> List<Area> {
+  sides = [above, below].filter(it => window.top <= it.top and it.bottom <= window.bottom)
+  sides.map(it => it.moved_into(window)) + [above.moved_into(window).moved_clear_of(obstacles, window)]
+}
+
+const buildings: List<Point> = Landmark.all.map(it => it.place()) + Host.all.map(it => it.place()) + [loft]
+
+// A place's name can shift a little to either side. It doesn't fit if it would run off the map, or
+// lie on some other building.
+fn place_spots(name: Name, spot: Area, screen: Screen) -> List<Area> {
+  sheet = Area { right: screen.width, bottom: screen.width * county.height / county.width }
+  if name.is_needed { return [spot.moved_into(sheet)] }
+
+  others = buildings.filter(it => it != name.place).map(it => screen.pixel_of(it))
+  spots = [0.0, -0.15, 0.15].map(share => spot.shifted((spot.right - spot.left) * share, 0.0))
+  spots.filter(it => it.moved_into(sheet) == it and not others.any(other => it.has(other)))
 }

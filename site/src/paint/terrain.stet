@@ -33,8 +33,8 @@ const hills = [(78.0, 11.0, 11.0), (118.0, 7.0, 8.0), (184.0, 13.0, 13.0), (152.
 const fens = [(180.0, 130.0, 14.0), (156.0, 131.0, 10.0), (180.0, 113.0, 7.0)]
 
 pub const terrain_names: List<Name> = [
-  Name { text: "Ironstone Moor", lettering: :moor, place: Point(156.0, 41.5), drop: -1.7 },
-  Name { text: "no compass here", lettering: :moor_note, place: Point(156.0, 41.5), drop: 1.7 },
+  Name { text: "Ironstone Moor", lettering: :moor, place: Point(156.0, 38.5), drop: -1.7 },
+  Name { text: "no compass here", lettering: :moor_note, place: Point(156.0, 38.5), drop: 1.7 },
   Name { text: "T H E   G R E Y   S E A", lettering: :sea, place: Point(23.0, 54.0) },
 ]
 

@@ -15,6 +15,7 @@ import ../paint/traces {
 }
 import ../rules/county
 import ../rules/geometry { Point }
+import ../rules/races { race_of }
 import ../rules/senses { Conditions }
 import ../rules/sky { Sky }
 import ../state/planner
@@ -33,7 +34,14 @@ live figures: List<Figure> = if not playback.is_showing {
   []
 }
 
-live race_names: List<Name> = if playback.is_showing { [] } else { [race_name(planner.race)] }
+// The race point is named wherever it's marked: by its flag, or as the start of its race.
+live race_names: List<Name> = if not playback.is_showing {
+  [race_name(planner.race)]
+} else if playback.flight?.launch.date is some(date) and date.is_race_day() {
+  [race_name(race_of(date.season))]
+} else {
+  []
+}
 
 // The earlier ones have the first choice of room.
 live names = [scale_name, loft_name]

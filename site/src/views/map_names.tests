@@ -28,6 +28,16 @@ test "on a large screen, every place is named, just under where it is" {
   }
 }
 
+test "on a large screen, no race's name crowds out another" {
+  tab = open_game(Game(2))
+  tab.resize(1280, 800)
+  for season in 2..=6 {
+    tab.store(:local, "game", json.encode(game_on(season, 1)))
+    expect text_of(tab, ".name-race") == race_of(season).label
+      and tab.count(css(".names text")) == 39
+  }
+}
+
 fn boxes_of(tab: BrowserTab, selector: Str) -> List<BoundingBox> {
   if tab.count(css(selector)) == 0 { [] } else { tab.bounding_boxes(css(selector)) }
 }
