@@ -21,9 +21,15 @@ pub fn saved_game(tab: BrowserTab) -> Game {
 
 pub fn text_of(tab: BrowserTab, selector: Str) -> Text { tab.texts(css(selector)).join(" | ") }
 
+// Where a place is on the overlay, in pixels. This goes by where the county's land is drawn.
+pub fn pixel_of(tab: BrowserTab, place: Point) -> (F64, F64) {
+  (land, sheet) = (tab.bounding_box(css("#county")), tab.bounding_box(css("#overlay")))
+  (land.x - sheet.x + place.x / 200.0 * land.width, land.y - sheet.y + place.y / 140.0 * land.height)
+}
+
 pub fn point_at_map(tab: BrowserTab, place: Point) {
-  box = tab.bounding_box(css("#overlay"))
-  tab.point_at(css("#overlay"), place.x / 200.0 * box.width, place.y / 140.0 * box.height)
+  (x, y) = pixel_of(tab, place)
+  tab.point_at(css("#overlay"), x, y)
 }
 
 pub fn click_map(tab: BrowserTab, place: Point) {
@@ -34,8 +40,7 @@ pub fn click_map(tab: BrowserTab, place: Point) {
 
 // The color of the topmost paint that lies over the county at a place.
 pub fn overlay_at(tab: BrowserTab, place: Point) -> TestColor {
-  box = tab.bounding_box(css("#overlay"))
-  (x, y) = (place.x / 200.0 * box.width, place.y / 140.0 * box.height)
+  (x, y) = pixel_of(tab, place)
   top = tab.color_at(css("#overlay"), x, y)
   if top.a > 0 { top } else { tab.color_at(css("#air"), x, y) }
 }
