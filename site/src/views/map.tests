@@ -1,7 +1,10 @@
+import json
+import random
 import test_tabs { BoundingBox, BrowserTab, css }
-import ../helpers { open_game, overlay_at }
-import ../rules/game { flying_by_default }
-import ./flight_panel { flight_of }
+import ../helpers { open_game, overlay_at, text_of }
+import ../rules/game { Game, flying_by_default, game_on }
+import ../rules/saves { with_needle_at }
+import ./flight_panel { flight_of, released }
 import ./map_names { are_birds_clear, holds, is_named, type_sizes }
 
 with test_tabs
@@ -49,5 +52,35 @@ test "at dusk in race 4, the map holds the county and the whole trace of a bird 
     expect are_birds_clear(tab) and type_sizes(tab).all(size => size >= 9.0)
     tab.type(slider, "0")
     expect does_county_fill_the_map(tab)
+  }
+}
+
+// How many kilometers the scale bar spans on the county's land, over how many it says that it does.
+fn scale_bar_ratio(tab: BrowserTab) -> F64 {
+  said = text_of(tab, ".name-scale").cut(' ').0.to_float() else panic("no number")
+  tab.bounding_box(css("#scale-bar")).width / tab.bounding_box(css("#county")).width * 200.0 / said
+}
+
+test "wherever the followed bird is, the map holds its trace so far, and the scale bar is true" {
+  set_time_limit(180s)
+  var rng = random.new(each(1, 2))
+  tab = open_game(Game(2))
+  for distance in [30.0, 90.0, 130.0, 400.0, 1000.0, 4800.0] {
+    start = Point(104.0, 72.0).moved(rng.float() * 360.0, distance)
+    planning = json.decode<Game>(with_needle_at(game_on(5, 2), start))
+    tab.resize([320, 390, 1280][rng.below(3)], 800)
+    tab.store(:local, "game", json.encode(planning))
+    expect does_county_fill_the_map(tab) and text_of(tab, ".name-scale") == "20 km"
+
+    flying = released(planning, Point(60.0, 110.0), :overcast)
+    needle = flight_of(flying).journeys[0]
+    tab.store(:local, "game", json.encode(flying))
+    for minute in [1 + rng.below(needle.minutes() - 1), needle.minutes()] {
+      tab.type(slider, "{minute}")
+      track = needle.track(F64(minute))
+      expect is_in_view(tab, track) and scale_bar_ratio(tab).is_near(1.0, 0.02)
+      if track.all(is_in_county) { expect does_county_fill_the_map(tab) }
+      expect are_birds_clear(tab) and text_of(tab, ".name-loft") == "Your loft"
+    }
   }
 }
