@@ -36,7 +36,8 @@ html, body { background: var(--night) }
 .unreadable { margin: 0 0 14px; background: var(--cream); color: var(--ink) }
 
 .chart { align-self: start; overflow: hidden; border-radius: 10px; background: var(--cream) }
-.sheet { position: relative; width: 100% }
+.sheet { position: relative; width: 100%; overflow: hidden; background: #f3ead0 }
+.land { position: relative; transform-origin: 0 0; outline: 2px solid #b3a381 }
 .sheet canvas { display: block; width: 100% }
 
 .sheet :is(#air, #overlay) { position: absolute; inset: 0 }

@@ -22,7 +22,7 @@ pub fn saved_game(tab: BrowserTab) -> Game {
 pub fn text_of(tab: BrowserTab, selector: Str) -> Text { tab.texts(css(selector)).join(" | ") }
 
 // Where a place is on the overlay, in pixels. This goes by where the county's land is drawn.
-pub fn pixel_of(tab: BrowserTab, place: Point) -> (F64, F64) {
+fn pixel_of(tab: BrowserTab, place: Point) -> (F64, F64) {
   (land, sheet) = (tab.bounding_box(css("#county")), tab.bounding_box(css("#overlay")))
   (land.x - sheet.x + place.x / 200.0 * land.width, land.y - sheet.y + place.y / 140.0 * land.height)
 }
@@ -42,7 +42,9 @@ pub fn click_map(tab: BrowserTab, place: Point) {
 pub fn overlay_at(tab: BrowserTab, place: Point) -> TestColor {
   (x, y) = pixel_of(tab, place)
   top = tab.color_at(css("#overlay"), x, y)
-  if top.a > 0 { top } else { tab.color_at(css("#air"), x, y) }
+  if top.a > 0 or not (0.0 <= place.x <= 200.0 and 0.0 <= place.y <= 140.0) { return top }
+  air = tab.bounding_box(css("#air"))
+  tab.color_at(css("#air"), place.x / 200.0 * air.width, place.y / 140.0 * air.height)
 }
 
 pub const crimson = TestColor { r: 184, g: 56, b: 44, a: 255 }

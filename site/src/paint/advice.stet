@@ -5,26 +5,27 @@ import ../rules/journey { Journey }
 import ../rules/trust { Cue }
 import ./colors { cue_color }
 import ./drawing { Pen, at, polyline, shape, stroke }
+import ./scope { Scope }
 
 const minutes_between_barbs = 7
 
 // Barbs stand out from the trace like a feather's, each pointing where its cue said that home was.
-pub fn paint_barbs(pen: Pen, journey: Journey, time: F64) {
+pub fn paint_barbs(pen: Pen, scope: Scope, journey: Journey, time: F64) {
   for minute, step in journey.steps {
     if minute % minutes_between_barbs != 3 or F64(minute) > time { continue }
     for cue in Cue.all {
       bearing = step.reading.advice.of(cue) else continue
-      paint_arrow(pen, step.place, bearing, cue, length: 24.0, size: 1.0)
+      paint_arrow(pen, scope.on_sheet(step.place), bearing, cue, length: 24.0, size: 1.0)
     }
   }
 }
 
 // The arrows on the bird itself are longer for the cues that it trusts more.
-pub fn paint_present_advice(pen: Pen, journey: Journey, time: F64) {
+pub fn paint_present_advice(pen: Pen, scope: Scope, journey: Journey, time: F64) {
   step = journey.step_at(time) else return
-  place = journey.place_at(time)
+  place = scope.on_sheet(journey.place_at(time))
   if step.reading.landmark is some(landmark) {
-    polyline(pen, [place, landmark.place()])
+    polyline(pen, [place, scope.on_sheet(landmark.place())])
     stroke(pen, cue_color(:landmarks), 0.3, dashes: [0.1, 0.8])
   }
 

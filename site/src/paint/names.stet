@@ -3,6 +3,7 @@ import ../rules/county { Host, Landmark, loft }
 import ../rules/geometry { Point }
 import ./arranging { Area, Wish, arrange }
 import ./drawing { kilometers_per_dot }
+import ./scope { Scope }
 
 // A size is in dots.
 pub table Lettering | size: F64 | slant: Literal | weight: Literal | color: Literal
@@ -41,11 +42,25 @@ pub data Name {
 }
 
 // The map as it's zoomed, in pixels from its top left corner. `window` is the part that's seen.
-pub data Screen { width: F64, window: Area, buttons: Area }
+pub data Screen { width: F64, window: Area, buttons: Area, scope: Scope }
 
-pub fn Screen.pixel_of(self, place: Point) -> Point {
-  Point(place.x * @width / county.width, place.y * @width / county.width)
+// These two take points on the sheet.
+pub fn Screen.pixel_of(self, point: Point) -> Point {
+  Point(point.x * @width / county.width, point.y * @width / county.width)
 }
+
+pub fn Screen.area_between(self, top_left: Point, bottom_right: Point) -> Area {
+  (start, end) = (@pixel_of(top_left), @pixel_of(bottom_right))
+  Area { left: start.x, top: start.y, right: end.x, bottom: end.y }
+}
+
+// A place's name draws back with the county. The birds and the scale bar are placed on the sheet.
+fn Screen.scope_of(self, name: Name) -> Scope {
+  if name.lettering is :bird | :scale { Scope {} } else { @scope }
+}
+
+// The pixels in each kilometer of a name's size and drop.
+fn Screen.scale_of(self, name: Name) -> F64 { @width / county.width / @scope_of(name).stretch }
 
 // A name as it's written on the screen.
 pub data Label { text: Text, lettering: Lettering, size: LegibleSize, area: Area }
@@ -79,7 +94,7 @@ pub fn lay_out(
 
 // The size that a name would be if it only grew and shrank with the map.
 fn natural_size(name: Name, screen: Screen) -> F64 {
-  name.lettering.size * kilometers_per_dot * screen.width / county.width
+  name.lettering.size * kilometers_per_dot * screen.scale_of(name)
 }
 
 fn size_of(name: Name, screen: Screen) -> LegibleSize { max(natural_size(name, screen), smallest_size) }
@@ -87,11 +102,11 @@ fn size_of(name: Name, screen: Screen) -> LegibleSize { max(natural_size(name, s
 fn spots_for(name: Name, ems: F64, screen: Screen, obstacles: [Area]) -> List<Area> {
   size = size_of(name, screen)
   (width, height) = ((ems + halo_ems) * size + slack, line_ems * size + slack)
-  middle = Area.around(screen.pixel_of(name.place), width, height)
+  middle = Area.around(screen.pixel_of(screen.scope_of(name).on_sheet(name.place)), width, height)
 
   // A name that's been enlarged grows away from its place.
   growth = (height - line_ems * natural_size(name, screen) - slack) / 2.0
-  drop = name.drop * screen.width / county.width + growth * name.drop.clamp(-1.0, 1.0)
+  drop = name.drop * screen.scale_of(name) + growth * name.drop.clamp(-1.0, 1.0)
   if name.lettering == :bird {
     bird_spots(middle.shifted(0.0, drop), middle.shifted(0.0, -drop), screen.window, obstacles)
   } else {
@@ -107,13 +122,14 @@ fn bird_spots(above: Area, below: Area, window: Area, obstacles: [Area]) -> List
 
 const buildings: List<Point> = Landmark.all.map(it => it.place()) + Host.all.map(it => it.place()) + [loft]
 
-// A place's name can shift a little to either side. It doesn't fit if it would run off the map, or
+// A place's name can shift a little to either side. It doesn't fit if it would run off the county, or
 // lie on some other building.
 fn place_spots(name: Name, spot: Area, screen: Screen) -> List<Area> {
-  sheet = Area { right: screen.width, bottom: screen.width * county.height / county.width }
-  if name.is_needed { return [spot.moved_into(sheet)] }
+  (origin, far_corner) = (Point(0.0, 0.0), Point(county.width, county.height))
+  if name.is_needed { return [spot.moved_into(screen.area_between(origin, far_corner))] }
 
-  others = buildings.filter(it => it != name.place).map(it => screen.pixel_of(it))
+  land = screen.area_between(screen.scope.on_sheet(origin), screen.scope.on_sheet(far_corner))
+  others = buildings.filter(it => it != name.place).map(it => screen.pixel_of(screen.scope.on_sheet(it)))
   spots = [0.0, -0.15, 0.15].map(share => spot.shifted((spot.right - spot.left) * share, 0.0))
-  spots.filter(it => it.moved_into(sheet) == it and not others.any(other => it.has(other)))
+  spots.filter(it => it.moved_into(land) == it and not others.any(other => it.has(other)))
 }

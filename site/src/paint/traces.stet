@@ -10,41 +10,42 @@ import ./advice { paint_barbs, paint_present_advice }
 import ./colors { crimson, cue_color }
 import ./drawing { Pen, at, circle, fill, ink, polyline, shape, stroke }
 import ./names { Name, Screen }
+import ./scope { Scope }
 
-pub fn paint_flight(pen: Pen, flight: Flight, followed: Journey, time: F64) {
+pub fn paint_flight(pen: Pen, scope: Scope, flight: Flight, followed: Journey, time: F64) {
   others = flight.journeys.filter(journey => journey.bird.id != followed.bird.id)
   pen.global_alpha = 0.6
-  for journey in others { paint_trace(pen, journey, time, 0.36) }
+  for journey in others { paint_trace(pen, scope, journey, time, 0.36) }
   pen.global_alpha = 1.0
 
-  polyline(pen, followed.track(time))
+  polyline(pen, followed.track(time).map(place => scope.on_sheet(place)))
   stroke(pen, "#fffdf6", 1.4)
-  paint_barbs(pen, followed, time)
-  paint_trace(pen, followed, time, 0.75)
+  paint_barbs(pen, scope, followed, time)
+  paint_trace(pen, scope, followed, time, 0.75)
 
-  paint_starts(pen, flight.launch)
-  paint_present_advice(pen, followed, time)
+  paint_starts(pen, scope, flight.launch)
+  paint_present_advice(pen, scope, followed, time)
 }
 
 // A stray's trace starts from a hollow dot, and the rest from a red one.
-fn paint_starts(pen: Pen, launch: Launch) {
+fn paint_starts(pen: Pen, scope: Scope, launch: Launch) {
   for bird in launch.birds {
     if bird.whereabouts == :home { continue }
-    circle(pen, bird.whereabouts.place(), 0.7)
+    circle(pen, scope.on_sheet(bird.whereabouts.place()), 0.7)
     fill(pen, "#fff")
     stroke(pen, ink, 0.25)
   }
 
   if launch.entered() > 0 {
-    circle(pen, launch.origin, 0.9)
+    circle(pen, scope.on_sheet(launch.origin), 0.9)
     fill(pen, crimson)
     stroke(pen, "#fff", 0.3)
   }
 }
 
 // Each stretch has the color of the cue that the bird was leaning on most.
-fn paint_trace(pen: Pen, journey: Journey, time: F64, thickness: F64) {
-  track = journey.track(time)
+fn paint_trace(pen: Pen, scope: Scope, journey: Journey, time: F64, thickness: F64) {
+  track = journey.track(time).map(place => scope.on_sheet(place))
   leaders = journey.steps[..track.size - 1].map(
     step => leading_cue(journey.bird.trust, step.reading.advice)
   )
@@ -57,7 +58,7 @@ fn paint_trace(pen: Pen, journey: Journey, time: F64, thickness: F64) {
   }
 }
 
-// A bird as it's drawn. `span` is how far its wings are spread, in dots.
+// A bird as it's drawn, at a point on the sheet. `span` is how far its wings are spread, in dots.
 pub data Figure {
   name: Text,
   place: Point,
@@ -72,16 +73,16 @@ pub fn stray_figures(birds: [Bird]) -> List<Figure> {
 }
 
 // The followed bird comes first.
-pub fn flight_figures(flight: Flight, followed: Journey, time: F64) -> List<Figure> {
+pub fn flight_figures(scope: Scope, flight: Flight, followed: Journey, time: F64) -> List<Figure> {
   others = flight.journeys.filter(journey => journey.bird.id != followed.bird.id)
   ([followed] + others).filter_map(
-    journey => figure_of(journey, time, journey.bird.id == followed.bird.id)
+    journey => figure_of(scope, journey, time, journey.bird.id == followed.bird.id)
   )
 }
 
 // A bird that's home has gone inside, and isn't drawn.
-fn figure_of(journey: Journey, time: F64, is_followed: Bool) -> Figure? {
-  resting = Figure { name: journey.bird.name, place: journey.place_at(time), is_followed }
+fn figure_of(scope: Scope, journey: Journey, time: F64, is_followed: Bool) -> Figure? {
+  resting = Figure { name: journey.bird.name, place: scope.on_sheet(journey.place_at(time)), is_followed }
   step = journey.step_at(time) else return if journey.outcome == :home { none } else { resting }
   flap = (time * 2.4 + F64(journey.bird.id)).sin()
   Figure { ..resting, heading: step.heading, span: 9.5 + 3.5 * flap }
@@ -96,7 +97,7 @@ fn paint_bird(pen: Pen, figure: Figure) {
   span = figure.span
   wings = "M1 -3Q{span * 0.6} -7 {span} 2Q6 0 1 3H-1Q-6 0 {-span} 2Q{-span * 0.6} -7 -1 -3Z"
   body = "M0 -9Q2.6 -7 2.2 -2L1.4 4L3.4 10H-3.4L-1.4 4L-2.2 -2Q-2.6 -7 0 -9Z"
-  at(pen, on_map(figure.place), () => {
+  at(pen, on_map(figure), () => {
     shape(pen, wings, "#eef1f6", width: 0.9)
     shape(pen, body, "#6b7a92", width: 0.9)
   }, bearing: figure.heading, size: 1.15)
@@ -105,7 +106,7 @@ fn paint_bird(pen: Pen, figure: Figure) {
 // The followed bird is named even if the player has zoomed in on somewhere else.
 pub fn bird_names(figures: [Figure], screen: Screen) -> List<Name> {
   figures.filter_map(figure => {
-    place = on_map(figure.place)
+    place = on_map(figure)
     is_seen = screen.window.has(screen.pixel_of(place))
     if not (is_seen or figure.is_followed) { return none }
     note = if place != figure.place {
@@ -126,7 +127,8 @@ pub fn bird_names(figures: [Figure], screen: Screen) -> List<Name> {
   })
 }
 
-// A bird that has left the map is shown at its edge.
-fn on_map(place: Point) -> Point {
-  Point(place.x.clamp(2.5, width - 2.5), place.y.clamp(2.5, height - 2.5))
+// A bird that has left the map is shown at its edge. The map draws back for the one that's followed.
+fn on_map(figure: Figure) -> Point {
+  if figure.is_followed { return figure.place }
+  Point(figure.place.x.clamp(2.5, width - 2.5), figure.place.y.clamp(2.5, height - 2.5))
 }

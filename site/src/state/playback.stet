@@ -41,9 +41,9 @@ pub fn set_reviewing(is_wanted: Bool) {
 
 pub fn follow(id: Int) { @followed_id = id }
 
-// Follows the bird whose trace so far passes nearest to a place, if any passes close by.
-pub fn follow_trace_near(place: Point) {
-  var nearest = 5.0
+// Follows the bird whose trace so far passes nearest to a place, if any passes within `range` km.
+pub fn follow_trace_near(place: Point, range: F64) {
+  var nearest = range
   for journey in (@flight else return).journeys {
     for point in journey.track(@time) {
       if point.distance_to(place) >= nearest { continue }

@@ -37,7 +37,8 @@ pub view Help(on.close) {
       "flows to the cues that pointed nearest to home, and away from any that misled it. "
       "A silent cue gains only if none helped. If all three misled it, its trust stays as it was. "
       "A trace has the color of the cue that the bird was leaning on most, and its barbs show "
-      "what each cue was saying. Click any trace to follow that bird."
+      "what each cue was saying. Click any trace to follow that bird. "
+      "If it leaves the county, the map draws back to keep it in view."
     </p>
     <h3>"No bird is lost for good"</h3>
     <p>

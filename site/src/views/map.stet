@@ -9,6 +9,7 @@ import ../paint/names { Label, Name, lay_out }
 import ../paint/planning {
   paint_known_country, paint_race_flag, paint_reach, paint_release_point, race_name,
 }
+import ../paint/scope { Scope }
 import ../paint/terrain { paint_terrain, terrain_names }
 import ../paint/traces {
   Figure, bird_names, flight_figures, paint_birds, paint_flight, stray_figures,
@@ -29,7 +30,7 @@ import ./viewport { Viewport }
 live figures: List<Figure> = if not playback.is_showing {
   if session.game.stage == :planning { stray_figures(session.game.birds) } else { [] }
 } else if playback.flight is some(flight) and playback.followed is some(followed) {
-  flight_figures(flight, followed, playback.time)
+  flight_figures(viewport.scope, flight, followed, playback.time)
 } else {
   []
 }
@@ -44,7 +45,7 @@ live race_names: List<Name> = if not playback.is_showing {
 }
 
 // The earlier ones have the first choice of room.
-live names = [scale_name, loft_name]
+live names = [scale_name(viewport.scope), loft_name]
   + @race_names
   + bird_names(@figures, viewport.screen)
   + terrain_names
@@ -77,7 +78,7 @@ fn paint_playback(air: Pen, overlay: Pen) {
   (some(flight), some(followed)) = (playback.flight, playback.followed) else return
   paint_air(air, flight.launch.conditions(), playback.time)
   paint_known_country(air, [followed.bird])
-  paint_flight(overlay, flight, followed, playback.time)
+  paint_flight(overlay, viewport.scope, flight, followed, playback.time)
 }
 
 live is_choosing = planner.is_choosing_place and not playback.is_showing
@@ -92,13 +93,34 @@ fn click_map(event: PointerEvent) {
     return
   }
 
-  place = Point(event.x / event.width * county.width, event.y / event.height * county.height)
+  point = Point(event.x / event.width * county.width, event.y / event.height * county.height)
+  place = viewport.scope.place_under(point)
   if playback.is_showing {
-    playback.follow_trace_near(place)
+    playback.follow_trace_near(place, 5.0 * viewport.scope.stretch)
   } else if @is_choosing {
     @pin_before_click = planner.pin
     planner.move_pin(place)
   }
+}
+
+// These two canvases shrink into their part of the sheet as the map draws back.
+view Land(scope: Scope) {
+  corner = scope.on_sheet(Point(0.0, 0.0))
+
+  <div
+    class="land"
+    style.translate="{corner.x / county.width * 100.0}% {corner.y / county.height * 100.0}%"
+    style.scale="{1.0 / scope.stretch}"
+  >
+    <canvas
+      id="county"
+      width="2000"
+      height="1400"
+      aria-hidden="true"
+      on.mount={paint_county(element)}
+    ></canvas>
+    <canvas id="air" width="2000" height="1400" aria-hidden="true"></canvas>
+  </div>
 }
 
 pub view CountyMap() {
@@ -118,7 +140,8 @@ pub view CountyMap() {
       session.game.stage,
       playback.is_showing,
       playback.time,
-      playback.followed?.bird.id
+      playback.followed?.bird.id,
+      viewport.scope
 
     await next_draw()
     air = fresh_pen(document.element("canvas#air")) else return
@@ -136,15 +159,8 @@ pub view CountyMap() {
   }
 
   <Viewport>
-    <canvas
-      id="county"
-      width="2000"
-      height="1400"
-      aria-hidden="true"
-      on.mount={paint_county(element)}
-    ></canvas>
-    <canvas id="air" width="2000" height="1400" aria-hidden="true"></canvas>
-    <ScaleBar/>
+    <Land scope={viewport.scope}/>
+    <ScaleBar scope={viewport.scope}/>
     <MapNames labels={@labels.filter(it => it.lettering != :bird)} width={viewport.screen.width}/>
     <canvas
       id="overlay"

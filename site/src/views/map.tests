@@ -1,6 +1,6 @@
 import json
 import random
-import test_tabs { BoundingBox, BrowserTab, css }
+import test_tabs { BoundingBox, BrowserTab, css, wait }
 import ../helpers { open_game, overlay_at, text_of }
 import ../rules/game { Game, flying_by_default, game_on }
 import ../rules/saves { with_needle_at }
@@ -83,4 +83,37 @@ test "wherever the followed bird is, the map holds its trace so far, and the sca
       expect are_birds_clear(tab) and text_of(tab, ".name-loft") == "Your loft"
     }
   }
+}
+
+test "on a map that has drawn back, a click on a trace or just beside it follows that bird" {
+  game = flying_by_default(2, 4, 5)
+  far_out =
+    flight_of(game).journeys.sorted_by(it => -it.outcome.place().distance_to(Point(104.0, 72.0)))
+  (followed, other) = (far_out[0], far_out[1])
+  tab = open_game(game)
+  tab.click("Skip to the end")
+  step = other.steps.first_where(it => not is_in_county(it.place.moved(it.heading, -10.0)))
+    else panic("it stayed near the county")
+  for gap in [0.0, 7.0] {
+    // Without a pause, the second click on the map would be half of a double click.
+    wait(1s)
+    tab.click("Follow {followed.bird.name}")
+    expect not does_county_fill_the_map(tab)
+    helpers.click_map(tab, step.place.moved(step.heading + 90.0, gap))
+    expect tab.attribute("Follow {other.bird.name}", "aria-pressed") == "true"
+    expect is_in_view(tab, other.track(180.0))
+  }
+}
+
+test "the weather stops at the county's edge, and the next day's plan has the county alone" {
+  planning = json.decode<Game>(with_needle_at(game_on(2, 2), Point(104.0, -300.0)))
+  tab = open_game(released(planning, Point(60.0, 110.0), :overcast))
+  tab.click("Skip to the end")
+  expect tab.bounding_box(css("#air")) == tab.bounding_box(css("#county"))
+  expect overlay_at(tab, Point(140.0, 110.0)).a > 60 and overlay_at(tab, Point(-40.0, 70.0)).a == 0
+  tab.click("Plan the next toss")
+  expect does_county_fill_the_map(tab)
+    and text_of(tab, ".name-bird").contains("Needle, off the map")
+  tab.click("Last flight")
+  expect not does_county_fill_the_map(tab)
 }

@@ -1,10 +1,13 @@
-// How the map lies on the screen: its size, the player's zoom, and where the zoom buttons are.
+// How the map lies on the screen: its size, the player's zoom, where the zoom buttons are, and how
+// far it has drawn back.
 import browser
 import page
 import extra/zoomable { Zoomable }
 import extra/zoomable/zoom { Extent, Zoom, drawn_at }
 import ../paint/arranging { Area }
 import ../paint/names { Screen }
+import ../paint/scope { Scope, scope_holding }
+import ../state/playback
 
 pub var zoom = Zoom()
 
@@ -12,15 +15,25 @@ pub var zoom = Zoom()
 var frame = Area {}
 var buttons = Area {}
 
-pub live screen = screen_for(@frame, @buttons, @zoom)
+// The share of the frame's height that the buttons take up. It's 0 until they've been measured.
+live footing = if @buttons.top > 0.0 { min(1.0 - @buttons.top / @frame.bottom, 0.5) } else { 0.0 }
 
-fn screen_for(seen: Area, covered: Area, zoomed: Zoom) -> Screen {
-  left = -drawn_at(0.0, zoomed.x, zoomed.scale, Extent(seen.right, seen.right))
-  top = -drawn_at(0.0, zoomed.y, zoomed.scale, Extent(seen.bottom, seen.bottom))
+pub live scope = if playback.is_showing and playback.followed is some(journey) {
+  scope_holding(journey.track(playback.time), @footing)
+} else {
+  Scope {}
+}
+
+pub live screen = zoomed_screen()
+
+fn zoomed_screen() -> Screen {
+  left = -drawn_at(0.0, @zoom.x, @zoom.scale, Extent(@frame.right, @frame.right))
+  top = -drawn_at(0.0, @zoom.y, @zoom.scale, Extent(@frame.bottom, @frame.bottom))
   Screen {
-    width: seen.right * zoomed.scale,
-    window: seen.shifted(left, top),
-    buttons: covered.shifted(left, top),
+    width: @frame.right * @zoom.scale,
+    window: @frame.shifted(left, top),
+    buttons: @buttons.shifted(left, top),
+    scope: @scope,
   }
 }
 
