@@ -72,7 +72,16 @@ pub fn lay_out(
   scale_bar: Area,
   ems: fn(Name) -> F64,
 ) -> List<Label> {
-  obstacles = [screen.buttons, scale_bar]
+  // The names that must stay by their places go first, so that a bird's can make way for them too.
+  obstacles: List<Area> = [screen.buttons, scale_bar]
+  fixed = labels_for(names.filter(is_fixture), screen, obstacles, ems)
+  rest = names.filter(name => not is_fixture(name))
+  fixed + labels_for(rest, screen, obstacles + fixed.map(label => label.area), ems)
+}
+
+fn is_fixture(name: Name) -> Bool { name.is_needed and name.lettering != :bird }
+
+fn labels_for(names: [Name], screen: Screen, obstacles: [Area], ems: fn(Name) -> F64) -> List<Label> {
   wishes = names.map(name => Wish {
     spots: spots_for(name, ems(name), screen, obstacles),
     is_needed: name.is_needed,

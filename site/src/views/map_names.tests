@@ -8,6 +8,7 @@ import ../rules/county { Host, Landmark }
 import ../rules/game { Game, flying_by_default, game_on }
 import ../rules/geometry { Point }
 import ../rules/races { race_of }
+import ../rules/saves { with_needle_at }
 import ./flight_panel { flight_of, released }
 
 with test_tabs
@@ -166,5 +167,14 @@ test "on any screen and at any zoom, names are legible and apart, and the two th
         taken.push(box)
       }
     }
+  }
+}
+
+test "a stray that's behind the scale bar or the buttons is named just above them" {
+  tab = open_game(Game(2))
+  tab.resize(390, 800)
+  for x in [16.0, 180.0] {
+    tab.store(:local, "game", with_needle_at(game_on(2, 2), Point(x, 200.0)))
+    expect text_of(tab, ".name-bird") == "Needle, off the map" and are_birds_clear(tab)
   }
 }
