@@ -24,7 +24,10 @@ pub fn text_of(tab: BrowserTab, selector: Str) -> Text { tab.texts(css(selector)
 // Where a place is on the overlay, in pixels. This goes by where the county's land is drawn.
 fn pixel_of(tab: BrowserTab, place: Point) -> (F64, F64) {
   (land, sheet) = (tab.bounding_box(css("#county")), tab.bounding_box(css("#overlay")))
-  (land.x - sheet.x + place.x / 200.0 * land.width, land.y - sheet.y + place.y / 140.0 * land.height)
+  (
+    land.x - sheet.x + place.x / 200.0 * land.width,
+    land.y - sheet.y + place.y / 140.0 * land.height,
+  )
 }
 
 pub fn point_at_map(tab: BrowserTab, place: Point) {

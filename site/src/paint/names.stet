@@ -81,7 +81,12 @@ pub fn lay_out(
 
 fn is_fixture(name: Name) -> Bool { name.is_needed and name.lettering != :bird }
 
-fn labels_for(names: [Name], screen: Screen, obstacles: [Area], ems: fn(Name) -> F64) -> List<Label> {
+fn labels_for(
+  names: [Name],
+  screen: Screen,
+  obstacles: [Area],
+  ems: fn(Name) -> F64,
+) -> List<Label> {
   wishes = names.map(name => Wish {
     spots: spots_for(name, ems(name), screen, obstacles),
     is_needed: name.is_needed,
@@ -106,7 +111,9 @@ fn natural_size(name: Name, screen: Screen) -> F64 {
   name.lettering.size * kilometers_per_dot * screen.scale_of(name)
 }
 
-fn size_of(name: Name, screen: Screen) -> LegibleSize { max(natural_size(name, screen), smallest_size) }
+fn size_of(name: Name, screen: Screen) -> LegibleSize {
+  max(natural_size(name, screen), smallest_size)
+}
 
 fn spots_for(name: Name, ems: F64, screen: Screen, obstacles: [Area]) -> List<Area> {
   size = size_of(name, screen)
@@ -126,19 +133,24 @@ fn spots_for(name: Name, ems: F64, screen: Screen, obstacles: [Area]) -> List<Ar
 // A bird's name can go above it or below, or make way for the obstacles.
 fn bird_spots(above: Area, below: Area, window: Area, obstacles: [Area]) -> List<Area> {
   sides = [above, below].filter(it => window.top <= it.top and it.bottom <= window.bottom)
-  sides.map(it => it.moved_into(window)) + [above.moved_into(window).moved_clear_of(obstacles, window)]
+  sides.map(it => it.moved_into(window))
+    + [above.moved_into(window).moved_clear_of(obstacles, window)]
 }
 
-const buildings: List<Point> = Landmark.all.map(it => it.place()) + Host.all.map(it => it.place()) + [loft]
+const buildings: List<Point> =
+  Landmark.all.map(it => it.place()) + Host.all.map(it => it.place()) + [loft]
 
-// A place's name can shift a little to either side. It doesn't fit if it would run off the county, or
-// lie on some other building.
+// A place's name can shift a little to either side. It doesn't fit if it would run off the county,
+// or lie on some other building.
 fn place_spots(name: Name, spot: Area, screen: Screen) -> List<Area> {
   (origin, far_corner) = (Point(0.0, 0.0), Point(county.width, county.height))
-  if name.is_needed { return [spot.moved_into(screen.area_between(origin, far_corner))] }
+  if name.is_needed {
+    return [spot.moved_into(screen.area_between(origin, far_corner))]
+  }
 
   land = screen.area_between(screen.scope.on_sheet(origin), screen.scope.on_sheet(far_corner))
-  others = buildings.filter(it => it != name.place).map(it => screen.pixel_of(screen.scope.on_sheet(it)))
+  others =
+    buildings.filter(it => it != name.place).map(it => screen.pixel_of(screen.scope.on_sheet(it)))
   spots = [0.0, -0.15, 0.15].map(share => spot.shifted((spot.right - spot.left) * share, 0.0))
   spots.filter(it => it.moved_into(land) == it and not others.any(other => it.has(other)))
 }

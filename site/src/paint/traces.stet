@@ -82,7 +82,12 @@ pub fn flight_figures(scope: Scope, flight: Flight, followed: Journey, time: F64
 
 // A bird that's home has gone inside, and isn't drawn.
 fn figure_of(scope: Scope, journey: Journey, time: F64, is_followed: Bool) -> Figure? {
-  resting = Figure { name: journey.bird.name, place: scope.on_sheet(journey.place_at(time)), is_followed }
+  resting = Figure {
+    name: journey.bird.name,
+    place: scope.on_sheet(journey.place_at(time)),
+    is_followed,
+  }
+
   step = journey.step_at(time) else return if journey.outcome == :home { none } else { resting }
   flap = (time * 2.4 + F64(journey.bird.id)).sin()
   Figure { ..resting, heading: step.heading, span: 9.5 + 3.5 * flap }
@@ -127,7 +132,8 @@ pub fn bird_names(figures: [Figure], screen: Screen) -> List<Name> {
   })
 }
 
-// A bird that has left the map is shown at its edge. The map draws back for the one that's followed.
+// A bird that has left the map is shown at its edge. The map draws back for the one that's
+// followed.
 fn on_map(figure: Figure) -> Point {
   if figure.is_followed { return figure.place }
   Point(figure.place.x.clamp(2.5, width - 2.5), figure.place.y.clamp(2.5, height - 2.5))

@@ -54,31 +54,34 @@ live names = [scale_name(viewport.scope), loft_name]
 
 fn paint_county(canvas: HTMLCanvasElement) { paint_terrain(fresh_pen(canvas) else return) }
 
-fn paint_plan(air: Pen, overlay: Pen) {
-  launch = planner.launch
-  paint_air(air, launch.conditions(), 0.0)
-  paint_known_country(air, launch.birds)
-  if planner.is_choosing_place { paint_reach(air, session.game.reach()) }
-  paint_race_flag(overlay, planner.race)
-  paint_release_point(overlay, launch.origin)
+fn paint_weather(pen: Pen) {
+  if playback.is_showing {
+    (some(flight), some(followed)) = (playback.flight, playback.followed) else return
+    paint_air(pen, flight.launch.conditions(), F64(playback.minute))
+    paint_known_country(pen, [followed.bird])
+  } else if session.game.stage == :planning {
+    paint_air(pen, planner.launch.conditions(), 0.0)
+    paint_known_country(pen, planner.launch.birds)
+    if planner.is_choosing_place { paint_reach(pen, session.game.reach()) }
+  } else {
+    paint_snow(pen)
+    paint_air(
+      pen,
+      Conditions { sky: Sky { weather: :clear }, declination: session.game.declination() },
+      0.0,
+    )
+    paint_known_country(pen, session.game.birds)
+  }
 }
 
-fn paint_winter(air: Pen, overlay: Pen) {
-  paint_snow(air)
-  paint_air(
-    air,
-    Conditions { sky: Sky { weather: :clear }, declination: session.game.declination() },
-    0.0,
-  )
-  paint_known_country(air, session.game.birds)
-  paint_race_flag(overlay, planner.race)
-}
-
-fn paint_playback(air: Pen, overlay: Pen) {
-  (some(flight), some(followed)) = (playback.flight, playback.followed) else return
-  paint_air(air, flight.launch.conditions(), playback.time)
-  paint_known_country(air, [followed.bird])
-  paint_flight(overlay, viewport.scope, flight, followed, playback.time)
+fn paint_marks(pen: Pen) {
+  if playback.is_showing {
+    (some(flight), some(followed)) = (playback.flight, playback.followed) else return
+    paint_flight(pen, viewport.scope, flight, followed, playback.time)
+  } else {
+    paint_race_flag(pen, planner.race)
+    if session.game.stage == :planning { paint_release_point(pen, planner.launch.origin) }
+  }
 }
 
 live is_choosing = planner.is_choosing_place and not playback.is_showing
@@ -105,6 +108,20 @@ fn click_map(event: PointerEvent) {
 
 // These two canvases shrink into their part of the sheet as the map draws back.
 view Land(scope: Scope) {
+  // The clouds are slow, so they move once a minute and not every frame.
+  task repaint {
+    restart on planner.launch,
+      session.game.stage,
+      playback.is_showing,
+      playback.minute,
+      playback.followed?.bird.id
+
+    await next_draw()
+    pen = fresh_pen(document.element("canvas#air")) else return
+    paint_weather(pen)
+    paint_buildings(pen)
+  }
+
   corner = scope.on_sheet(Point(0.0, 0.0))
 
   <div
@@ -144,18 +161,9 @@ pub view CountyMap() {
       viewport.scope
 
     await next_draw()
-    air = fresh_pen(document.element("canvas#air")) else return
-    overlay = fresh_pen(document.element("canvas#overlay")) else return
-    if playback.is_showing {
-      paint_playback(air, overlay)
-    } else if session.game.stage == :planning {
-      paint_plan(air, overlay)
-    } else {
-      paint_winter(air, overlay)
-    }
-
-    paint_buildings(air)
-    paint_birds(overlay, @figures)
+    pen = fresh_pen(document.element("canvas#overlay")) else return
+    paint_marks(pen)
+    paint_birds(pen, @figures)
   }
 
   <Viewport>

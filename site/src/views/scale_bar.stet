@@ -25,6 +25,12 @@ pub fn scale_bar_area(screen: Screen) -> Area {
 
 pub view ScaleBar(scope: Scope) {
   <svg class="layer" viewBox="0 0 {width} {height}" aria-hidden="true">
-    <path id="scale-bar" d="M{left_end} 134V135H{right_end(scope)}V134" fill="none" stroke="#3a3028" stroke-width="0.22"/>
+    <path
+      id="scale-bar"
+      d="M{left_end} 134V135H{right_end(scope)}V134"
+      fill="none"
+      stroke="#3a3028"
+      stroke-width="0.22"
+    />
   </svg>
 }
