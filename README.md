@@ -19,7 +19,8 @@ There are six seasons, each with four training flights, called tosses, and a rac
    weather and the birds, and release them. The van has 200 km of petrol a season, and a toss is at
    least 20 km.
 2. **Read the traces.** A trace has the color of the cue that the bird was leaning on most. Click a
-   bird or its trace to see where each cue was pointing, and how its trust changed.
+   bird or its trace to see where each cue was pointing, and how its trust changed. If that bird
+   leaves the county, the map draws back to hold its trace so far.
 3. **Race.** The club picks the place and the weather. Each entrant that's home by dusk wins 3, 2 or
    1 points, by its time.
 4. **Breed.** Each winter you can hatch three chicks, in a loft of eight perches. A chick has a
@@ -43,7 +44,16 @@ The game is saved in the browser after every move, and so is the plan for the ne
 - On the buttons that make a move, two taps within half a second count as one.
 - A double click or tap that zooms the map leaves the pin where it was.
 - A save that's been edited is believed, unless it would blank the page or has a place over 5,000 km
-  from the loft.
+  from the loft. That's checked as it's read, so a bird that was edited to just under 5,000 km and
+  then flies further costs the game at the next reload. Real play keeps within about 1,000 km.
+- Until a flight's end has been shown, nothing on the page gives it away. The slider and the chart
+  span 180 minutes, and the chart's height fits the errors so far. A drag past the end lands the
+  flight, and the slider shrinks to its length when it's let go.
+- The player's own zoom is kept as the map draws back, and works on top of it.
+- The map's names are in type of at least 10 pixels, and touch neither each other, the scale bar nor
+  the zoom buttons. One with no room is left out, and places give way to birds. The loft, the race
+  point and the followed bird are never left out, and that bird is named at the frame's edge if the
+  player has zoomed in elsewhere. The race point isn't marked during a toss.
 
 ## The rules, and how they're checked
 
@@ -70,8 +80,9 @@ The rules are in site/src/rules, which has no vars or views.
   less than 35° off, never loses trust, and gains if a worse one has 6% or more. Any other that was
   under 35° loses at most six points for each that did better. One that was over 35° off never
   gains, and loses if it has 6% or more, unless all three were. A silent cue gains only if another
-  was over 35° off. Working out those averages is only tested. The new trust reaches the loft, a
-  bird that stayed at home is unchanged, and no other move changes a bird's trust.
+  was over 35° off, and never if one was under 35°. Working out those averages, and just how many
+  points move, is only tested. The new trust reaches the loft, a bird that stayed at home is
+  unchanged, and no other move changes a bird's trust.
 - **The pole turns only the compass.** A bird's compass is true on the day that it joins the loft,
   and is never reset. Each flight is flown in that day's field.
 - **Breeding.** A grown hen and cock have a chick just when it's winter, fewer than three have
@@ -83,6 +94,9 @@ The rules are in site/src/rules, which has no vars or views.
   skips a day or brings one back. A race adds one result, with a medal by the clock for just the
   entrants that got home. Petrol is used only to take a basket to a toss, and the van is filled each
   winter.
+- **The room that's found for a name on the map** never touches an obstacle or another name's. That
+  a needed name gets some is checked on every call. Measuring the names and the buttons, saying
+  which names are needed, keeping them in the frame and drawing them in that room are only tested.
 - **Retiring a bird and starting over** are done only after the player has pressed Retire or Start
   over in a dialog.
 - **Releasing, moving on, hatching and beginning a season** are done only after the check for a
@@ -106,22 +120,28 @@ The rules are in site/src/rules, which has no vars or views.
 
 No two birds share a ring number, no bird is in a flight twice, and each bird's trust adds up to
 100. A flight that's in the air is today's, has all the strays, and has the loft's own birds, though
-where they start from isn't compared. The moves are proved to keep these rules, so only a damaged
-save can fail. It gives a new loft with a warning, and the first move sets the old text aside under
-"game.unread". One that's been edited with care, say to add a landmark, is believed.
+where they start from isn't compared. The moves are proved to keep these rules. No bird or release
+point may be over 5,000 km from the loft, and that real play keeps to this is only tested.
+
+A save that fails gives a new loft with a warning, and the first move sets the old text aside under
+"game.unread". One that's been edited with care, say to add a landmark, is believed. A saved plan
+whose pin is over 5,000 km out gives way to a new plan, as any unreadable plan does.
 
 ### Only tested
 
 - The geometry, the edge of the moor, where broken cloud lies, and the pole's swing.
-- Which way each cue points, how keenness sharpens it, how the cues are blended, and the size of a
-  cue's average error. That a bird with no cue holds its course, and may set off any way.
+- Which way each cue points at every minute, how keenness sharpens it, how the cues are blended at
+  every level of trust, and the size of a cue's average error. The points of trust that move are
+  compared with a slow model. That a bird with no cue holds its course, and may set off any way.
 - Where the van can reach, that its petrol lasts, and adding up the points.
 - Whole games. Random ones are played to the end, and read back from a save after every move.
   Scripted ones check that training and breeding each pay.
 - All that the page shows. Page tests follow the place, the weather and the basket from their
   controls to the saved flight. They read back the lists, the figures, the chart and the canvas's
   pixels, and try double clicks and taps, held keys, reloads, two tabs, damaged saves and screens
-  down to 320 pixels wide.
+  down to 320 pixels wide. They measure the map's names and its scale bar on several screens and
+  zooms, and compare flights that begin alike to see that the end isn't given away.
+- That no save blanks the page. Each number in one is tried at both ends of its range.
 
 ## The code
 
@@ -129,8 +149,11 @@ save can fail. It gives a new loft with a warning, and the first move sets the o
 |-|-|
 | rules/ | The county, the birds, their flights and the game, as plain functions. promises.stet has the definitions that the game's claims use |
 | state/ | The saved game, the plan for the next flight, and the playback of the last |
-| paint/ | What's drawn on the map's canvases |
+| paint/ | What's drawn on the map's canvases, how far it draws back, and where its names go |
 | views/ | The panels, each with its styles and its page tests |
+
+The map's names and its scale bar are SVG between the canvases, so that they stay sharp at any zoom
+and tests can measure them. views/viewport.stet finds the zoom buttons by zoomable's class names.
 
 A flight is worked out in full at the release. Only what decides it is saved, so a reload flies the
 same flight again. The saved types are recorded in saved/, so run `stet accept` after changing one.
