@@ -24,9 +24,17 @@ There are six seasons, each with four training flights, called tosses, and a rac
 3. **Race.** The club picks the place and the weather. Each entrant that's home by dusk wins 3, 2 or
    1 points, by its time.
 4. **Breed.** Each winter you can hatch three chicks, in a loft of eight perches. A chick has a
-   true compass, but knows no landmarks.
+   true compass, but knows no landmarks. Five marks show how each grown bird's last season went.
+5. **Look back.** The flight log has every flight that has landed. Choose one to see it as it was
+   flown, unless birds are in the air. While you're planning a toss, a past toss that had a basket
+   offers "Plan this again". Choose a bird in the loft book for its form card, which has a line for
+   each of its flights, a chart of its trust and its record in each weather.
 
-The game is saved in the browser after every move, and so is the plan for the next flight.
+Retired birds stay in the book, with their points and cards. The pride of the loft is the top scorer,
+retired or not, and the elder on a tie.
+
+The game and its log are saved in the browser after every move, and so is the plan for the next
+flight.
 
 ## Where the brief was silent
 
@@ -44,8 +52,9 @@ The game is saved in the browser after every move, and so is the plan for the ne
 - On the buttons that make a move, two taps within half a second count as one.
 - A double click or tap that zooms the map leaves the pin where it was.
 - A save that's been edited is believed, unless it would blank the page or has a place over 5,000 km
-  from the loft. That's checked as it's read, so a bird that was edited to just under 5,000 km and
-  then flies further costs the game at the next reload. Real play keeps within about 1,000 km.
+  from the loft, even in its log. That's checked as it's read, so a bird that was edited to just
+  under 5,000 km and then flies further costs the game at the next reload. Real play keeps within
+  about 1,000 km.
 - Until a flight's end has been shown, nothing on the page gives it away. The slider and the chart
   span 180 minutes, and the chart's height fits the errors so far. A drag past the end lands the
   flight, and the slider shrinks to its length when it's let go.
@@ -53,7 +62,17 @@ The game is saved in the browser after every move, and so is the plan for the ne
 - The map's names are in type of at least 10 pixels, and touch neither each other, the scale bar nor
   the zoom buttons. One with no room is left out, and places give way to birds. The loft, the race
   point and the followed bird are never left out, and that bird is named at the frame's edge if the
-  player has zoomed in elsewhere. The race point isn't marked during a toss.
+  player has zoomed in elsewhere. The race point isn't marked during a toss, and its name is written
+  over the traces.
+- "Plan this again" is beside the name of the past flight, once that's been opened. It takes every
+  bird that wasn't in that day's basket out of today's, and that lasts like any other basket.
+- A card can be read while birds are in the air, though its lines don't open until they're down.
+- Of two birds that hatched in the same winter, or two founders, the elder was ringed first.
+- A game that was saved before there was a log has only its last flight, and the log says so if there
+  were earlier ones. In winter those are marked "not kept", since "not flown" might be untrue. Birds
+  that it had already retired are gone.
+- A logged flight shows the trust that each bird really had afterward, even if it landed under an
+  earlier rule.
 
 ## The rules, and how they're checked
 
