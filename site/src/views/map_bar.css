@@ -3,6 +3,11 @@
 input { flex: 1 1 10rem; width: auto }
 #clock { min-width: 4.2em; font-variant-numeric: tabular-nums; font-weight: 600 }
 
-.key { display: flex; gap: 14px; margin: 0; padding: 0; list-style: none }
-.key li { display: flex; align-items: center; gap: 5px; margin: 0 }
+.key { display: flex; flex-wrap: wrap; gap: 0 14px; margin: 0; padding: 0; list-style: none }
+.key li { display: flex; align-items: center; gap: 5px; margin: 0; white-space: nowrap }
 .key li::before { content: ""; width: 16px; height: 5px; border-radius: 3px; background: var(--cue, #7b7b80) }
+
+@media (max-width: 359px) {
+  .key { column-gap: 10px }
+  .key li::before { width: 10px }
+}
