@@ -140,6 +140,9 @@ view Land(scope: Scope) {
   </div>
 }
 
+// Every trace in a race starts beside the race point's name, and would hide it.
+fn is_over_traces(label: Label) -> Bool { label.lettering is :bird | :race }
+
 pub view CountyMap() {
   var labels = List<Label>()
   var ruler = document.create_element("canvas").get_context("2d")
@@ -169,7 +172,7 @@ pub view CountyMap() {
   <Viewport>
     <Land scope={viewport.scope}/>
     <ScaleBar scope={viewport.scope}/>
-    <MapNames labels={@labels.filter(it => it.lettering != :bird)} width={viewport.screen.width}/>
+    <MapNames labels={@labels.filter(it => not is_over_traces(it))} width={viewport.screen.width}/>
     <canvas
       id="overlay"
       width="2000"
@@ -179,7 +182,7 @@ pub view CountyMap() {
       on.pointerdown={@zoom_at_press = viewport.zoom}
       on.click={click_map(event)}
     ></canvas>
-    <MapNames labels={@labels.filter(it => it.lettering == :bird)} width={viewport.screen.width}/>
+    <MapNames labels={@labels.filter(is_over_traces)} width={viewport.screen.width}/>
     if not playback.is_showing {
       <LoftFlock count={session.game.birds.count(bird => bird.whereabouts == :home)}/>
     }

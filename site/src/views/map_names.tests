@@ -178,3 +178,10 @@ test "a stray that's behind the scale bar or the buttons is named just above the
     expect text_of(tab, ".name-bird") == "Needle, off the map" and are_birds_clear(tab)
   }
 }
+
+test "in race 4, the race point's name is written over the traces that cross it" {
+  tab = open_game(flying_by_default(2, 4, 5))
+  tab.click("Skip to the end")
+  expect text_of(tab, "#overlay ~ .names .name-race") == "Saltby Sands"
+  expect tab.count(css(".name-race")) == 1
+}
