@@ -1,4 +1,5 @@
 // What the cues are telling one bird, and once its day is over, what it made of them.
+import ../rules/calendar { Date }
 import ../rules/geometry { whole }
 import ../rules/journey { Journey, Step }
 import ../rules/trust { Cue, Degrees, Trust, misleading_error }
@@ -32,11 +33,12 @@ fn verdict_words(mean_error: Degrees?) -> Text {
   "{error}° off on average{if error > misleading_error { ", misleading" } else { "" }}"
 }
 
-fn ending_words(journey: Journey) -> Text {
+fn ending_words(journey: Journey, date: Date) -> Text {
   learned = journey.new_landmarks().map(landmark => landmark.label)
   match journey.outcome {
     :home if learned.is_empty() => "It passed no new landmarks."
     :home => "It now knows {learned.join(", ")}."
+    _ if date.is_race_day() => "It’s sent home for the winter."
     :flying(_) => "It will fly on at the next release, unless winter comes first."
     :boarding(host) =>
       "It will set off from {host.label} at the next release, unless winter comes first."
@@ -53,7 +55,7 @@ fn learned_trust(journey: Journey) -> Trust {
   journey.bird_after().trust
 }
 
-pub view BirdReport(journey: Journey, minute: Size) {
+pub view BirdReport(journey: Journey, date: Date, minute: Size) {
   live errors = journey.errors()
   live trust_after = learned_trust(journey)
 
@@ -83,6 +85,6 @@ pub view BirdReport(journey: Journey, minute: Size) {
       }
     </ul>
     <CueChart journey={journey} minute={minute} has_shown_end={playback.has_shown_end}/>
-    if step is none { <p>{ending_words(journey)}</p> }
+    if step is none { <p>{ending_words(journey, date)}</p> }
   </section>
 }

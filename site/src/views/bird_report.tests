@@ -2,7 +2,7 @@ import json
 import test_tabs { BrowserTab, css }
 import ../helpers { click_map, open_game, overlay_at, text_of, violet }
 import ../rules/county { loft }
-import ../rules/game { Game, Plan, game_on }
+import ../rules/game { Game, Plan, flying_by_default, game_on }
 import ../rules/geometry { Point, turn_between }
 import ./flight_panel { flight_of, released }
 
@@ -122,4 +122,19 @@ test "the report has the trust that the loft has, even in a game that was saved 
   tab.store(:local, "game", json.encode(game).replace(json.encode(game.birds[0].trust), old_trust))
   tab.reload()
   expect tab.texts(css(".report .trust")) == ["21 → 26%", "6 → 14%", "73 → 60%"]
+}
+
+test "a stray is sent home after a race, and flies on after a toss" {
+  tab = open_game(flying_by_default(2, 4, 5))
+  tab.click("Skip to the end")
+  for (list, name) in [("#flying", "Needle"), ("#boarding", "Dandy")] {
+    expect tab.texts(css("{list} strong")).has(name)
+    tab.click("Follow {name}")
+    expect text_of(tab, ".report p") == "It’s sent home for the winter."
+  }
+
+  tab.store(:local, "game", json.encode(flying_by_default(2, 4, 4)))
+  tab.click("Skip to the end")
+  tab.click("Follow Needle")
+  expect text_of(tab, ".report p").starts_with("It will fly on at the next release")
 }

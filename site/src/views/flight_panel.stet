@@ -26,7 +26,7 @@ pub view FlightPanel(flight: Flight) {
       <RollList id="boarding" title="Boarding elsewhere" entries={@roll.boarding} flight={flight}/>
     </div>
     if playback.followed is some(journey) {
-      <BirdReport journey={journey} minute={playback.minute}/>
+      <BirdReport journey={journey} date={launch.date} minute={playback.minute}/>
     }
   </div>
 }
