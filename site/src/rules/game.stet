@@ -42,6 +42,9 @@ pub type Game {
   pub readonly petrol: Int,
   pub readonly last_launch: Launch?,
   pub readonly results: List<RaceResult>,
+  // The launches before the last, oldest first. A game that was saved without them starts from
+  // none.
+  pub readonly earlier_launches: List<Launch> = [],
 }
   // No two birds share a ring number.
   // allow(slow-guard): A loft has only eight perches.
@@ -51,6 +54,7 @@ pub type Game {
   claim every bird in @birds { bird.id < @next_id }
   // No bird is in a launch twice, so none can be in its roll call twice.
   claim if @last_launch is some(launch) { is_in_ring_order(launch.birds) }
+  claim every launch in @earlier_launches { is_in_ring_order(launch.birds) }
   // The birds in the air are the loft's own, and they include all of its strays.
   claim if @stage == :flying {
     @last_launch is some(launch)
@@ -99,6 +103,8 @@ pub type Game {
   claim every method except [release, land, move_on, open_season] { @stage == old @stage }
   // The last flight can be studied until the next is released.
   claim every method except [release] { identical(@last_launch, old @last_launch) }
+  // A flight enters the log only by landing, and nothing changes it or takes it out.
+  claim every method except [land] { identical(@log(), old @log()) }
   // Only a release uses petrol, and the van is filled just as winter comes.
   claim every method except [release] {
     @petrol == if old @stage != :winter and @stage == :winter { 200 } else { old @petrol }
@@ -142,6 +148,21 @@ pub fn Game.declination(self) -> Int { @drift.declination(@date) }
 pub fn Game.points(self) -> Int { @results.sum(result => result.points()) }
 
 pub fn Game.bird(self, id: Int) -> read Bird? { @birds.first_where(bird => bird.id == id) }
+
+// Every launch that has been kept, oldest first, including one that's in the air.
+pub fn Game.launches(self) -> List<Launch> {
+  if @last_launch is some(launch) { @earlier_launches + [launch] } else { @earlier_launches }
+}
+
+// The flights that have landed, oldest first.
+pub fn Game.log(self) -> List<Launch> {
+  if @stage == :flying { @earlier_launches } else { @launches() }
+}
+
+// A game that was saved before there was a log has lost all but its last flight.
+pub fn Game.has_lost_flights(self) -> Bool {
+  (@earlier_launches.first()?.date else @last_launch?.date else Date {}) != Date {}
+}
 
 // How far the van can go today, and still have enough for the season's other tosses.
 pub fn Game.reach(self) -> Int {
@@ -213,6 +234,7 @@ pub fn Game.release(edit self, plan: Plan) {
     @petrol -= whole(launch.origin.distance_to(loft))
   }
 
+  if @last_launch is some(previous) { @earlier_launches.push(previous) }
   @last_launch = launch
   @stage = :flying
 }
@@ -225,6 +247,11 @@ pub fn Game.land(edit self) {
     @stage == :landed
       and (every i, bird in old @birds { has_landed(bird, @birds[i], launch.fly()) })
       and (every bird in @birds { is_where_it_ended_up(bird, launch.fly()) })
+  }
+
+  // The flight is logged once, just as it was released.
+  claim if old @stage == :flying and old @last_launch is some(launch) {
+    identical(@log(), old @log() + [launch])
   }
 
   // A race adds one result, with a medal for each entrant that got home. A toss adds none.

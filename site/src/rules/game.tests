@@ -35,6 +35,14 @@ pub fn flying_by_default(seed: u32, season: Int, day: Int) -> Game {
   }
 }
 
+// The game whose seed is 2, once it has moved on from the given day.
+pub fn played_by_default(season: Int, day: Int) -> Game {
+  var game = flying_by_default(2, season, day)
+  game.land()
+  game.move_on()
+  game
+}
+
 pub fn first_winter() -> Game {
   var game = game_on(1, 5)
   game.fly_day(Point(0.0, 0.0), :clear)
@@ -53,6 +61,15 @@ test "only the birds in the basket fly and learn, and they learn just once" {
   landed = game
   game.land()
   expect game == landed
+}
+
+test "a flight is logged as it lands, and only once" {
+  var game = flying_by_default(2, 1, 2)
+  expect game.log().map(it => it.date.day) == [1]
+  for _ in 0..2 {
+    game.land()
+    expect game.log().map(it => it.date.day) == [1, 2] and game.log().last() == game.last_launch
+  }
 }
 
 test "an empty basket isn't a flight" {
@@ -229,6 +246,8 @@ test "any game can be played to its end, and reloaded after every move" (seed: u
 
   // No two of its thirty flights have the same luck.
   expect game.stage == :finished and game.results.size == 6 and days_luck.size == 30
+  expect game.log().map(it => it.date.season * 5 + it.date.day) == List.filled_by(30, i => i + 6)
+  expect not game.has_lost_flights()
 }
 
 test "a saved flight isn't read unless its birds are the loft's own, once each, strays and all" {

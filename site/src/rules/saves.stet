@@ -16,9 +16,8 @@ pub fn read_game(text: Str) -> Game? {
 }
 
 fn has_believable_places(game: Game) -> Bool {
-  if not are_believable(game.birds) { return false }
-  launch = game.last_launch else return true
-  is_believable(launch.origin) and are_believable(launch.birds)
+  are_believable(game.birds)
+    and game.launches().all(launch => is_believable(launch.origin) and are_believable(launch.birds))
 }
 
 fn are_believable(birds: [Bird]) -> Bool {

@@ -1,9 +1,15 @@
-import ./game { Plan, everyone, game_on }
+import ./game { Plan, everyone, flying_by_default, game_on, played_by_default }
 
 // The game's save, edited so that its first bird is still flying.
 pub fn with_needle_at(game: Game, place: Point) -> Text {
   stray = Bird { ..game.birds[0], whereabouts: :flying(place) }
   json.encode(game).replace(json.encode(game.birds), json.encode([stray] + game.birds[1..]))
+}
+
+// The game as it would have been saved before there was a log.
+pub fn without_log(game: Game) -> Text {
+  (kept, some(_)) = json.encode(game).cut_text(`,"earlier_launches"`) else panic("it has no log")
+  "{kept}}"
 }
 
 test "a save is refused if any of its places is over 5,000 km from the loft" (bearing: u16) {
@@ -14,6 +20,14 @@ test "a save is refused if any of its places is over 5,000 km from the loft" (be
   game.release(Plan { origin: Point(108.0, 120.0), weather: :clear, basket: everyone(game) })
   game.land()
   launch = game.last_launch else panic("nothing was released")
+
+  // A later flight puts that one back in the log, where the limit still holds.
+  if each(false, true) {
+    game.move_on()
+    game.release(Plan { origin: Point(110.0, 110.0), weather: :overcast, basket: [] })
+    game.land()
+    expect game.log().last() != launch
+  }
 
   // These are the stray in the loft, the stray as it set off, and the release point.
   places = [game.birds[0].whereabouts.place(), launch.birds[0].whereabouts.place(), launch.origin]
@@ -30,4 +44,30 @@ test "a save is refused if any of its places is over 5,000 km from the loft" (be
 test "a save with a place just 5,000 km out is believed" {
   saved = with_needle_at(game_on(2, 2), Point(5104.0, 72.0))
   expect read_game(saved)?.birds[0].whereabouts == :flying(Point(5104.0, 72.0))
+}
+
+test "an older save has just its last flight logged, once that has landed, and logs the rest" {
+  flying = flying_by_default(2, 3, 1)
+  var game = read_game(without_log(flying)) else panic("it can't be read")
+  expect game.log().is_empty() and game.has_lost_flights()
+  game.land()
+  game.move_on()
+  expect game.log().map(it => some(it)) == [flying.last_launch]
+  expect read_game(without_log(played_by_default(3, 1))) == game
+
+  game.release(Plan { origin: Point(108.0, 120.0), weather: :clear, basket: [1] })
+  game.land()
+  expect game.log().map(it => it.date.day) == [1, 2] and game.has_lost_flights()
+}
+
+test "an older save has lost nothing if it had flown no more than once" {
+  game = each(Game(2), flying_by_default(2, 1, 1), played_by_default(1, 1))
+  expect read_game(without_log(game)) == game and not game.has_lost_flights()
+}
+
+test "a save isn't read if a logged flight has a bird twice" {
+  game = game_on(1, 3)
+  first = game.log()[0]
+  twice = json.encode([first.birds[0]] + first.birds)
+  expect read_game(json.encode(game).replace(json.encode(first.birds), twice)) is none
 }
