@@ -88,6 +88,16 @@ html, body { background: var(--night) }
 .medal-silver { background: #d5d9de; box-shadow: inset 0 0 0 1px #959ba4 }
 .medal-bronze { background: #dba273; box-shadow: inset 0 0 0 1px #a36a3c }
 
+/* A table with a row for each flight. There can be thirty, so its cards have three cells to a line. */
+.flights tr:has(.race) { --row-background: #f9eec9 }
+@container (width <= 48rem) {
+  .flights tbody tr { display: grid; grid-template-columns: 1.8fr 1.35fr 1fr; align-items: start; gap: 3px 6px; padding: 8px 6px }
+  .flights tbody tr::before, .flights tbody tr::after { display: none }
+  .flights tbody tr > :first-child { grid-column: 1 / -1 }
+  .flights tbody tr > :not(:first-child) { min-width: 0; padding: 0; font-size: 13px; line-height: 1.25 }
+  .flights tbody tr > :not(:first-child)::before { display: block; float: none; width: auto; margin: 0; font-size: 11.5px }
+}
+
 @media (max-width: 860px) {
   .panel { contain: none; min-height: 0; overflow: clip }
   .panel > footer { position: sticky; bottom: 0; background: var(--cream) }

@@ -2,7 +2,7 @@ import json
 import random { Rng }
 import test_tabs { css, open_tab, role, wait }
 import ./helpers { open_game, text_of }
-import ./rules/game { Game, first_winter, game_on }
+import ./rules/game { Game, first_winter, game_on, played_by_default }
 import ./rules/geometry { Point }
 import ./rules/saves { read_game, with_needle_at }
 import ./views/flight_panel { released }
@@ -121,6 +121,21 @@ test "a save with a bird absurdly far out is unreadable, and one with a bird 1,0
   tab.reload()
   expect text_of(tab, "#season") == "2 of 6" and not tab.is_visible(role(:alert))
   expect text_of(tab, ".bird-card.away small") == "Still flying, 1000 km north"
+}
+
+test "a save whose oldest logged flight was released 5,001 km out is unreadable" {
+  game = played_by_default(6, 5)
+  tab = open_game(game)
+  for (x, is_read) in [(5104.0, true), (5105.0, false)] {
+    origin = json.encode(game.log()[0].origin)
+    (before, some(after)) = json.encode(game).cut_text(origin) else panic("it wasn't saved")
+    edited = "{before}{json.encode(Point(x, 72.0))}{after}"
+    tab.store(:local, "game", edited)
+    tab.reload()
+    expect text_of(tab, "#season") == if is_read { "6 of 6" } else { "1 of 6" }
+    expect tab.count(css(".log tbody tr")) == if is_read { 30 } else { 0 }
+    expect tab.is_visible(role(:alert)) != is_read and tab.stored(:local, "game") == edited
+  }
 }
 
 test "a save with an absurd amount of petrol doesn't blank the page" {

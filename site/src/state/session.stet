@@ -1,6 +1,7 @@
 // The game in progress. It's saved after every move, and is the same in every tab.
 import storage
 import ../rules/game { Game, Plan }
+import ../rules/logbook { Summary, sum_up }
 import ../rules/saves { read_game }
 
 fn random_seed() -> u32 { u32(Random.below(1_000_000)) }
@@ -12,6 +13,10 @@ live saved = storage.slot("game", first_game(@first_seed), from_text: read_game)
 fn first_game(seed: u32) -> Game { Game(seed) }
 
 pub live game: Game = @saved.value
+
+// The logged flights are flown again only when one is added.
+live logged_launches = @game.log()
+pub live log: List<Summary> = @logged_launches.map(sum_up)
 
 // Something is saved that isn't a game. That lasts until the next move is saved in its place.
 pub live is_unreadable = @saved.is_unreadable

@@ -3,7 +3,7 @@ section { min-width: 0; padding: 14px 16px; border-radius: 10px; background: var
 h2 { margin: 0 0 6px; font-family: var(--font-heading); font-size: 23px }
 p { margin: 0 0 8px; color: var(--muted-foreground); font-size: 13px }
 
-.birds { --row-background: var(--cream); --background: var(--cream) }
+.book { --row-background: var(--cream); --background: var(--cream) }
 .races :global(.record) { display: grid; grid-template-columns: repeat(auto-fill, minmax(min(100%, 20rem), 1fr)); gap: 0 32px }
 
 .cue b { min-width: 2.2em; font-weight: 400 }

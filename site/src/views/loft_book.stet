@@ -1,4 +1,4 @@
-// The loft book, under the map: all that's known about each bird, and the races so far.
+// The loft book, under the map: all that's known about each bird, and the flights so far.
 import fields
 import extra/data_table
 import ../rules/bird { Bird, Whereabouts }
@@ -7,6 +7,7 @@ import ../state/playback
 import ../state/session
 import ./bird_parts { CompassError, Pips, Portrait }
 import ./finale { RaceRecord }
+import ./flight_log { FlightLog }
 import ./words { whereabouts_words }
 
 // The values that the table sorts by. The three cues' are the bird's trust in them.
@@ -87,6 +88,10 @@ pub view LoftBook() {
     <section class="races">
       <h2>"The club’s races"</h2>
       <RaceRecord/>
+    </section>
+    <section class="log">
+      <h2>"The flight log"</h2>
+      <FlightLog/>
     </section>
   </div>
 }

@@ -5,6 +5,7 @@ import ../rules/calendar { season_count, tosses_per_season }
 import ../state/planner
 import ../state/session
 import ./help { Help }
+import ./words { angle_words }
 
 // A game that's lost to a slip of the finger can't be got back.
 pub action ask_to_start_over() {
@@ -20,10 +21,6 @@ pub action ask_to_start_over() {
     session.start_over()
     planner.start_afresh()
   }
-}
-
-fn angle_words(degrees: Int) -> Text {
-  "{degrees.abs()}° {if degrees > 0 { "east" } else { "west" }}"
 }
 
 fn pole_words(declination: Int) -> Text {

@@ -104,15 +104,19 @@ view WeatherPicker() {
         aria-pressed={weather == planner.plan.weather}
         on.click={planner.choose_weather(weather)}
       >
-        match weather {
-          :clear => <Icon name={icons.sun}/>
-          :broken => <Icon name={icons.cloud_sun}/>
-          :overcast => <Icon name={icons.cloudy}/>
-        }
+        <WeatherIcon weather={weather}/>
         {weather.label}
       </button>
     }
   </div>
+}
+
+pub view WeatherIcon(weather: Weather) {
+  match weather {
+    :clear => <Icon name={icons.sun}/>
+    :broken => <Icon name={icons.cloud_sun}/>
+    :overcast => <Icon name={icons.cloudy}/>
+  }
 }
 
 view BasketCard(bird: Bird) {

@@ -2,6 +2,7 @@
 import ../rules/bird { Whereabouts }
 import ../rules/calendar { Date, tosses_per_season }
 import ../rules/county { loft }
+import ../rules/flight { Launch }
 import ../rules/geometry { Point, whole, wind_name }
 import ../rules/races { race_of }
 
@@ -23,6 +24,20 @@ pub fn day_words(date: Date) -> Text {
   } else {
     "Toss {date.day} of {tosses_per_season}"
   }
+}
+
+pub fn flight_words(date: Date) -> Text {
+  day = if date.is_race_day() { "{race_of(date.season).label} race" } else { "toss {date.day}" }
+  "Season {date.season}, {day}"
+}
+
+pub fn start_words(launch: Launch) -> Text {
+  if launch.entered() == 0 { "Strays only" } else { place_words(launch.origin) }
+}
+
+// A logged flight's field is read from the save, so it can be any Int.
+pub fn angle_words(degrees: Int) -> Text {
+  "{i128(degrees).abs()}° {if degrees > 0 { "east" } else { "west" }}"
 }
 
 expect place_words(Point(74.0, 112.0)) == "50 km south-west"
