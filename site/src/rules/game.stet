@@ -159,6 +159,12 @@ pub fn Game.log(self) -> List<Launch> {
   if @stage == :flying { @earlier_launches } else { @launches() }
 }
 
+// A bird as it was at its first release after the one at a position, or else as it is now.
+pub fn Game.next_seen(self, position: Size, id: Int) -> Bird? {
+  later = @launches()[position + 1..].flat_map(launch => launch.birds)
+  (later + @birds).first_where(bird => bird.id == id)
+}
+
 // A game that was saved before there was a log has lost all but its last flight.
 pub fn Game.has_lost_flights(self) -> Bool {
   (@earlier_launches.first()?.date else @last_launch?.date else Date {}) != Date {}

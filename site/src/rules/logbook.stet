@@ -1,8 +1,9 @@
 // How each logged flight turned out. That's worked out by flying it again, and isn't saved.
 import ./bird { Bird, Whereabouts }
 import ./flight { Launch }
+import ./game { Game }
 import ./races { Medal }
-import ./trust { Errors }
+import ./trust { Errors, Trust, learn }
 
 // One bird's day. `bird` is as it was that morning.
 pub data Outing { bird: Bird, outcome: Whereabouts, minutes: Size, medal: Medal?, errors: Errors }
@@ -34,6 +35,13 @@ pub fn sum_up(launch: Launch) -> Summary {
   })
 
   Summary { launch, outings }
+}
+
+// A bird's trust after the flight at a position in the log. Only flights change it, so it's what the
+// bird is next seen with. That's right even for a flight that landed under an earlier rule. A bird
+// that's never seen again was retired before the game kept those.
+pub fn trust_after(game: Game, position: Size, bird: Bird, errors: Errors) -> Trust {
+  game.next_seen(position, bird.id)?.trust else learn(bird.trust, errors)
 }
 
 // How many birds ended a flight in each way.

@@ -1,5 +1,5 @@
-// Showing the latest flight. It's worked out in full at the release, and this is how far the player
-// has watched.
+// Showing today's flight, or one from the log. It's worked out in full, and this is how far the
+// player has watched.
 import ../rules/flight { Flight }
 import ../rules/geometry { Point }
 import ../rules/journey { Journey, dusk }
@@ -7,7 +7,25 @@ import ./session
 
 const minutes_per_second = 11.0
 
-live launch = session.game.last_launch
+// A past flight can be opened at any time that none is in the air. It's known by its position in
+// the log.
+var chosen: Size? = none
+pub live can_review = session.game.stage != :flying
+
+pub live reviewed: Size? = if @can_review
+    and @chosen is some(position)
+    and position < session.log.size {
+  position
+} else {
+  none
+}
+
+pub live launch = if @reviewed is some(position) {
+  some(session.log[position].launch)
+} else {
+  session.game.last_launch
+}
+
 pub live flight: Flight? = @launch.map(it => it.fly())
 pub live last_minute: Size = @flight?.minutes() else 0
 
@@ -22,11 +40,9 @@ var followed_id = 0
 
 pub live minute: Size = Size(@time.floor().to_int_clamped(0, @last_minute))
 
-// Once the game has moved on from a flight, the player can still ask to see it again.
-pub var is_reviewing = false
-live is_today = session.game.stage is :flying | :landed
-pub live can_review = @launch is not none and not @is_today
-pub live is_showing = @is_today or @is_reviewing
+pub live is_reviewing = @reviewed is not none
+pub live has_flown_today = session.game.stage is :flying | :landed
+pub live is_showing = @has_flown_today or @is_reviewing
 
 // The bird whose cues are drawn.
 pub live followed: Journey? = match @flight {
@@ -34,8 +50,10 @@ pub live followed: Journey? = match @flight {
   none => none
 }
 
-pub fn set_reviewing(is_wanted: Bool) {
-  @is_reviewing = is_wanted
+// Shows a logged flight whole, or today if there's no position.
+pub fn review(position: Size?) {
+  if not @can_review { return }
+  @chosen = position
   skip_to_end()
 }
 
@@ -75,9 +93,9 @@ fn advance_to(to: F64) {
 
 // A flight that's in the air plays from its start, even after a reload. Any other is shown whole.
 task follow_the_game {
-  restart on @launch, session.game.stage
+  restart on session.game.last_launch, session.game.stage
 
-  @is_reviewing = false
+  @chosen = none
   if session.game.stage == :flying
       and not Window.matches_media("(prefers-reduced-motion: reduce)") {
     @time = 0.0

@@ -2,6 +2,7 @@
 import ../rules/calendar { Date }
 import ../rules/geometry { whole }
 import ../rules/journey { Journey, Step }
+import ../rules/logbook { trust_after }
 import ../rules/trust { Cue, Degrees, Trust, misleading_error }
 import ../state/playback
 import ../state/session
@@ -45,19 +46,15 @@ fn ending_words(journey: Journey, date: Date) -> Text {
   }
 }
 
-// Once a flight has landed, the loft has what the bird learned. A game that was saved under an
-// earlier rule may not have learned what it would today.
 fn learned_trust(journey: Journey) -> Trust {
-  if playback.has_shown_end and session.game.bird(journey.bird.id) is some(bird) {
-    return bird.trust
-  }
-
-  journey.bird_after().trust
+  if not playback.has_shown_end { return journey.bird_after().trust }
+  position = playback.reviewed else Size(session.log.size - 1)
+  trust_after(session.game, position, journey.bird, journey.errors())
 }
 
 pub view BirdReport(journey: Journey, date: Date, minute: Size) {
   live errors = journey.errors()
-  live trust_after = learned_trust(journey)
+  live learned = learned_trust(journey)
 
   step = journey.steps.get(minute)
 
@@ -75,7 +72,7 @@ pub view BirdReport(journey: Journey, date: Date, minute: Size) {
             <span class="says">{advice_words(now, cue)}</span>
             <span class="trust">"{trust}%"</span>
           } else {
-            after = @trust_after.of(cue)
+            after = @learned.of(cue)
             <span class="says">{verdict_words(@errors.of(cue))}</span>
             <span class="trust" class.success={after > trust} class.danger={after < trust}>
               "{trust} → {after}%"

@@ -1,17 +1,19 @@
 // The log of the flights that have landed, newest first.
 import fields
 import extra/data_table { Query }
+import ../rules/calendar { Date }
 import ../rules/logbook { Summary }
 import ../rules/sky { Weather }
+import ../state/playback
 import ../state/session
+import ./past_flight { FlightLink }
 import ./plan_panel { WeatherIcon }
-import ./words { angle_words, flight_words, start_words }
+import ./words { angle_words, start_words }
 
 // `position` is the flight's place in the game's log.
 data Line {
-  position: Int,
-  flight: Text,
-  is_race: Bool,
+  position: Size,
+  date: Date,
   start: Text,
   weather: Weather,
   pole: Text,
@@ -23,7 +25,7 @@ data Line {
 Line is fields.Fields
 
 live columns = [
-  data_table.column("flight", "Flight", sortable: false),
+  data_table.column("flight", "Flight", has_data: false),
   data_table.column("start", "Released", sortable: false),
   data_table.column("weather", "Weather", sortable: false),
   data_table.column("pole", "Pole", sortable: false),
@@ -36,8 +38,7 @@ fn line_of(position: Size, summary: Summary) -> Line {
   (launch, tally) = (summary.launch, summary.tally())
   Line {
     position,
-    flight: flight_words(launch.date),
-    is_race: launch.date.is_race_day(),
+    date: launch.date,
     start: start_words(launch),
     weather: launch.weather,
     pole: if launch.declination == 0 { "Steady" } else { angle_words(launch.declination) },
@@ -56,10 +57,17 @@ pub view FlightLog() {
   if @lines.is_empty() {
     <p>"No flight is logged yet. Each one is entered here as it lands."</p>
   } else {
+    <p>
+      if playback.can_review {
+        "Choose a flight to see it again, just as it was flown."
+      } else {
+        "Past flights can be opened once today’s has landed."
+      }
+    </p>
     <data_table.Table table={@table} label="Flights" class="in-pane flights">
       view cell(line, field) {
         match field {
-          "flight" => <span class.race={line.is_race}>{line.flight}</span>
+          "flight" => <FlightLink position={line.position} date={line.date}/>
           "weather" => <span class="sky">
             <WeatherIcon weather={line.weather}/>{line.weather.label}
           </span>

@@ -5,6 +5,7 @@ import ../rules/geometry { whole }
 import ../state/playback
 import ./bird_parts { Medallion, Portrait }
 import ./bird_report { BirdReport }
+import ./past_flight { PastNotice }
 import ./words { day_words, place_words }
 
 pub view FlightPanel(flight: Flight) {
@@ -13,6 +14,7 @@ pub view FlightPanel(flight: Flight) {
   launch = flight.launch
 
   <div class="panel-body">
+    if playback.is_reviewing { <PastNotice launch={launch}/> }
     <header class="heading">
       <h2>{day_words(launch.date)}</h2>
       <p>

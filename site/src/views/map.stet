@@ -113,6 +113,7 @@ view Land(scope: Scope) {
     restart on planner.launch,
       session.game.stage,
       playback.is_showing,
+      playback.launch,
       playback.minute,
       playback.followed?.bird.id
 
@@ -159,6 +160,7 @@ pub view CountyMap() {
     restart on planner.launch,
       session.game.stage,
       playback.is_showing,
+      playback.launch,
       playback.time,
       playback.followed?.bird.id,
       viewport.scope

@@ -5,7 +5,7 @@ import ../rules/calendar { season_count, tosses_per_season }
 import ../state/planner
 import ../state/session
 import ./help { Help }
-import ./words { angle_words }
+import ./words { angle_words, pole_words }
 
 // A game that's lost to a slip of the finger can't be got back.
 pub action ask_to_start_over() {
@@ -21,10 +21,6 @@ pub action ask_to_start_over() {
     session.start_over()
     planner.start_afresh()
   }
-}
-
-fn pole_words(declination: Int) -> Text {
-  if declination == 0 { "Steady" } else { "Swung {angle_words(declination)}" }
 }
 
 pub view Masthead() {

@@ -41,7 +41,7 @@ fn release() {
 
 fn take_step() {
   match session.game.stage {
-    _ if playback.is_reviewing => playback.set_reviewing(false)
+    _ if playback.is_reviewing => playback.review(none)
     :planning => release()
     :flying => playback.skip_to_end()
     :landed => session.move_on()

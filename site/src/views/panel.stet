@@ -1,4 +1,5 @@
-// The panel beside the map. Between flights, a tab brings back the last one to study.
+// The panel beside the map. Between flights, a tab brings back the last one to study, and an older
+// one has a tab while it's open.
 import widgets/tabs
 import ../state/playback
 import ../state/session
@@ -8,18 +9,23 @@ import ./next_step { NextStep }
 import ./plan_panel { PlanPanel }
 import ./winter_panel { WinterPanel }
 
+fn tabs_for(newest: Size, reviewed: Size?) -> List<Size?> {
+  if reviewed is none or reviewed == newest { [none, newest] } else { [none, newest, reviewed] }
+}
+
 pub view Panel() {
-  <section class="panel" aria-label="Today">
-    if playback.can_review {
+  <section class="panel" aria-label={if playback.is_reviewing { "Past flight" } else { "Today" }}>
+    if not playback.has_flown_today and not session.log.is_empty() {
+      newest = Size(session.log.size - 1)
       <tabs.Tabs
         id="panel"
         aria-label="Show"
-        items={[false, true]}
-        selected={playback.is_reviewing}
-        on.select={playback.set_reviewing(value)}
+        items={tabs_for(newest, playback.reviewed)}
+        selected={playback.reviewed}
+        on.select={playback.review(value)}
       >
-        view label(is_review) {
-          if is_review { "Last flight" } else { "Today" }
+        view label(position) {
+          if position is none { "Today" } else if position == newest { "Last flight" } else { "Older flight" }
         }
       </tabs.Tabs>
       <tabs.Panel id="panel"><Contents/></tabs.Panel>

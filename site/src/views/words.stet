@@ -40,4 +40,8 @@ pub fn angle_words(degrees: Int) -> Text {
   "{i128(degrees).abs()}° {if degrees > 0 { "east" } else { "west" }}"
 }
 
+pub fn pole_words(declination: Int) -> Text {
+  if declination == 0 { "Steady" } else { "Swung {angle_words(declination)}" }
+}
+
 expect place_words(Point(74.0, 112.0)) == "50 km south-west"

@@ -1,0 +1,140 @@
+import json
+import test_tabs { BrowserTab, css, open_tab, role, wait }
+import ../helpers { open_game, overlay_at, saved_game, text_of, violet }
+import ../rules/county { Landmark }
+import ../rules/game { Game, flying_by_default, played_by_default }
+import ../rules/geometry { Point }
+import ./flight_log { logged }
+
+with test_tabs
+
+// Where the compass rose's needle is drawn, if it points this way.
+fn needle_at(bearing: F64) -> Point { Point(19.0, 101.0).moved(bearing, 5.0) }
+
+// The shading round a known landmark is green, and the field's lines are violet.
+fn is_shaded(tab: BrowserTab, landmark: Landmark) -> Bool {
+  color = overlay_at(tab, landmark.place().moved(250.0, 9.0))
+  color.a > 0 and color.g > color.r
+}
+
+test "at the finale, the oldest flight has that day's trust, north and landmarks" {
+  tab = open_game(played_by_default(6, 5))
+  saved = tab.stored(:local, "game")
+  expect is_shaded(tab, :pedlars_oak) and overlay_at(tab, needle_at(218.0)) == violet
+  expect logged(tab) == 30
+  tab.click("Season 1, toss 1")
+  tab.click("Follow Admiral")
+  expect text_of(tab, "#past-flight p") == "A past flight Season 1, toss 1. Pole steady."
+  expect text_of(tab, ".heading > *") == "Toss 1 of 4 | 35 km south, clear"
+  expect text_of(tab, "#home [aria-pressed=true] small") == "36 min"
+  expect tab.texts(css(".says"))
+    == ["62° off on average, misleading", "silent all the way", "4° off on average"]
+  expect tab.texts(css(".report .trust")) == ["12 → 4%", "25 → 19%", "63 → 77%"]
+  expect text_of(tab, ".birds tbody tr:nth-child(2) .cue b") == "7% | 88% | 5%"
+
+  expect overlay_at(tab, needle_at(0.0)) == violet and overlay_at(tab, needle_at(218.0)) != violet
+  expect not Landmark.all.any(landmark => landmark.x > 40.0 and is_shaded(tab, landmark))
+  expect text_of(tab, "#season, #points") == "6 of 6 | 43"
+  expect text_of(tab, "#pole").starts_with("Swung 218° east")
+
+  tab.click("Replay")
+  expect tab.count(css("#flying li")) == 6
+  wait(6s)
+  expect tab.count(css("#home li")) == 6
+  tab.click("Back to today")
+  expect tab.is_visible("Start a new loft") and tab.stored(:local, "game") == saved
+}
+
+test "the map follows from one past flight to another, even if both end at dusk" {
+  tab = open_game(played_by_default(6, 5))
+  for (flight, north, is_overcast) in [
+    ("Season 4, toss 4", 95.0, false),
+    ("Season 4, Saltby Sands race", 105.0, true),
+    ("Season 6, Gannet Isle race", 218.0, true),
+  ] {
+    tab.click(flight)
+    expect text_of(tab, "#clock") == "Dusk"
+    expect tab.attribute(flight, "aria-current") == "true"
+    (land, rose) = (tab.bounding_box(css("#air")), needle_at(north))
+    expect tab.color_at(css("#air"), rose.x / 200.0 * land.width, rose.y / 140.0 * land.height)
+      == violet
+    expect (text_of(tab, ".cue-sun .says") == "silent all the way") == is_overcast
+  }
+}
+
+test "no past flight can be opened while one is in the air" {
+  tab = open_game(flying_by_default(2, 1, 3))
+  expect logged(tab) == 2 and tab.count(css(".log button:disabled")) == 2
+  tab.click("Skip to the end")
+  expect tab.count(css(".log button:enabled")) == 3
+
+  // Today's flight is still to be moved on from.
+  saved = tab.stored(:local, "game")
+  tab.click("Season 1, toss 1")
+  expect text_of(tab, ".panel h2") == "Toss 1 of 4" and tab.is_visible(css("#past-flight"))
+  tab.click("Back to today")
+  expect text_of(tab, ".panel h2") == "Toss 3 of 4" and not tab.is_visible(css("#past-flight"))
+  expect tab.count(css("#home li")) == 6 and tab.is_visible("Plan the next toss")
+  expect tab.stored(:local, "game") == saved
+}
+
+test "a press or a reload returns to today's plan, as it was left" {
+  set_time_limit(120s)
+  tab = open_game(played_by_default(2, 1))
+  tab.click("Overcast")
+  tab.click("Basket Dandy")
+  tab.type("Release from", "White Mill")
+  planned = text_of(tab, ".panel")
+  for way_back in ["Back to today", "Today", "a reload"] {
+    tab.click("Season 1, toss 2")
+    expect tab.texts(role(:tab)) == ["Today", "Last flight", "Older flight"]
+    if way_back == "a reload" { tab.reload() } else { tab.click(way_back) }
+    expect text_of(tab, ".panel") == planned and tab.is_visible("Release 5 birds")
+    expect text_of(tab, ".weather [aria-pressed=true]") == "Overcast"
+  }
+}
+
+test "a release in another tab closes the past flight, and isn't landed by it" {
+  tab = open_game(played_by_default(1, 2))
+  other = open_tab("/")
+  other.set_frame_rate(2)
+  tab.click("Season 1, toss 1")
+  tab.click("Replay")
+  wait(3s)
+  other.click("Release 6 birds")
+  wait(1s)
+  expect text_of(tab, ".panel h2") == "Toss 3 of 4" and not tab.is_visible(css("#past-flight"))
+  expect saved_game(tab).stage == :flying and logged(tab) == 2
+}
+
+test "the keyboard opens a flight, and the focus and the view go to it" {
+  tab = open_game(played_by_default(2, 1))
+  for width in [1366, 320] {
+    tab.resize(width, 640)
+    tab.press_in("Season 1, toss 1", "enter")
+    wait(1s)
+    expect tab.is_focused(css("#past-flight"))
+    for part in ["#overlay", "#past-flight"] { expect -1.0 < tab.bounding_box(css(part)).y < 560.0 }
+    expect not tab.overflows_horizontally(css("html, .panel, .panel [role=tablist]"))
+    tab.press_in("Back to today", "enter")
+    expect tab.is_focused("Release 6 birds")
+  }
+}
+
+test "a flight that landed under the old rule keeps the trust that it gave, after later flights" {
+  game = played_by_default(1, 1)
+  old_trust = `{"sun":30,"landmarks":10,"compass":60}`
+  tab = open_game(game)
+  tab.store(:local, "game", json.encode(game).replace(json.encode(game.birds[0].trust), old_trust))
+  tab.click("Release 6 birds")
+  tab.click("Skip to the end")
+  tab.click("Season 1, toss 1")
+  expect tab.texts(css(".report .trust")) == ["25 → 30%", "12 → 10%", "63 → 60%"]
+}
+
+test "a new loft can be started while a past flight is open, and doesn't open its own" {
+  tab = open_game(played_by_default(1, 2))
+  tab.click("Season 1, toss 1")
+  for step in ["New loft", "Start over", "Release 6 birds", "Skip to the end"] { tab.click(step) }
+  expect tab.is_visible("Plan the next toss") and not tab.is_visible(css("#past-flight"))
+}
