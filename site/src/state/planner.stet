@@ -3,6 +3,7 @@ import json { Json }
 import storage
 import ../rules/calendar { Date }
 import ../rules/county { distance_to_edge, loft }
+import ../rules/flight { Launch }
 import ../rules/game { Plan }
 import ../rules/geometry { Point }
 import ../rules/races { race_of }
@@ -66,6 +67,17 @@ pub fn set_basketed(id: Int, is_basketed: Bool) {
   var resting = @choices.resting.filter(other => other != id)
   if not is_basketed { resting.push(id) }
   @saved.set(Choices { ..@choices, resting })
+}
+
+pub fn can_repeat(past: Launch) -> Bool {
+  @is_choosing_place and not past.date.is_race_day() and past.entered() > 0
+}
+
+// The strays that flew that day weren't in its basket.
+pub fn repeat(past: Launch) {
+  basket = past.birds.filter(bird => bird.whereabouts == :home).map(bird => bird.id)
+  resting = session.game.birds.map(bird => bird.id).filter(id => not basket.has(id))
+  @saved.set(Choices { ..@choices, pin: past.origin, weather: past.weather, resting })
 }
 
 pub fn start_afresh() { @saved.set(Choices {}) }

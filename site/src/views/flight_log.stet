@@ -4,6 +4,7 @@ import extra/data_table { Query }
 import ../rules/calendar { Date }
 import ../rules/logbook { Summary }
 import ../rules/sky { Weather }
+import ../state/planner
 import ../state/playback
 import ../state/session
 import ./past_flight { FlightLink }
@@ -59,7 +60,8 @@ pub view FlightLog() {
   } else {
     <p>
       if playback.can_review {
-        "Choose a flight to see it again, just as it was flown."
+        "Choose a flight to see it just as it was flown."
+        if planner.is_choosing_place { " From there, you can plan a toss again." }
       } else {
         "Past flights can be opened once today’s has landed."
       }

@@ -2,6 +2,7 @@
 import icons { Icon }
 import ../rules/calendar { Date }
 import ../rules/flight { Launch }
+import ../state/planner
 import ../state/playback
 import ./presses
 import ./words { flight_words, pole_words }
@@ -26,12 +27,23 @@ pub view FlightLink(position: Size, date: Date) {
   </button>
 }
 
+fn plan_again(launch: Launch) {
+  planner.repeat(launch)
+  playback.review(none)
+}
+
 pub view PastNotice(launch: Launch) {
   <div id="past-flight" tabindex="-1">
     <Icon name={icons.history}/>
     <p>
       <strong>"A past flight"</strong>
-      "{flight_words(launch.date)}. Pole {pole_words(launch.declination).lower_ascii()}."
+      "{flight_words(launch.date)}. "
+      <span>"Pole {pole_words(launch.declination).lower_ascii()}."</span>
     </p>
+    if planner.can_repeat(launch) {
+      <button class="small" on.click={if presses.accept(event) { plan_again(launch) }}>
+        "Plan this again"
+      </button>
+    }
   </div>
 }

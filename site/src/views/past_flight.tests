@@ -2,9 +2,9 @@ import json
 import test_tabs { BrowserTab, css, open_tab, role, wait }
 import ../helpers { open_game, overlay_at, saved_game, text_of, violet }
 import ../rules/county { Landmark }
-import ../rules/game { Game, flying_by_default, played_by_default }
+import ../rules/game { Game, Plan, flying_by_default, played_by_default }
 import ../rules/geometry { Point }
-import ./flight_log { logged }
+import ./flight_log { after_waiting_for_strays, logged }
 
 with test_tabs
 
@@ -137,4 +137,76 @@ test "a new loft can be started while a past flight is open, and doesn't open it
   tab.click("Season 1, toss 1")
   for step in ["New loft", "Start over", "Release 6 birds", "Skip to the end"] { tab.click(step) }
   expect tab.is_visible("Plan the next toss") and not tab.is_visible(css("#past-flight"))
+}
+
+fn basket(tab: BrowserTab) -> List<Text> { tab.texts(css(".bird-card:has(:checked) strong")) }
+
+test "a toss is planned again within the van's reach, with those of its basket that are at home" {
+  tab = open_game(played_by_default(6, 3))
+  saved = tab.stored(:local, "game")
+  expect text_of(tab, "#petrol-left") == "20 km left"
+  expect tab.texts(css(".bird-card.away strong")) == ["Tansy", "Parson"]
+  tab.click("Overcast")
+  tab.click("Basket Needle")
+  tab.click("Season 1, toss 1")
+  tab.double_click("Plan this again")
+  for _ in 0..2 {
+    expect text_of(tab, ".panel h2") == "Toss 4 of 4" and tab.is_visible("Release 4 birds")
+    expect (tab.value("Distance"), tab.value("Direction")) == ("20", "172")
+    expect text_of(tab, ".weather [aria-pressed=true]") == "Clear"
+    expect basket(tab) == ["Needle", "Admiral", "Marigold", "Dandy"]
+    expect tab.stored(:local, "game") == saved
+    tab.reload()
+  }
+}
+
+test "planning a toss again leaves out its strays, those that sat it out and later chicks" {
+  // Needle is a stray on this day, and Admiral stays at home.
+  var game = played_by_default(4, 3)
+  origin = Point(130.0, 90.0)
+  game.release(Plan { origin, weather: :broken, basket: [3, 4, 5, 6] })
+  game.land()
+  game.move_on()
+  game.release(Plan { origin, weather: :clear, basket: [2] })
+  game.land()
+  game.move_on()
+  game.breed(1, 2)
+  game.retire(3)
+  game.open_season()
+
+  tab = open_game(game)
+  tab.click("Season 4, toss 4")
+  expect tab.is_visible("Follow Needle")
+  tab.press_in("Plan this again", "enter")
+  expect basket(tab) == ["Dandy", "Tansy", "Parson"] and tab.is_focused(role(:tabpanel))
+  tab.click("Release 3 birds")
+  expect saved_game(tab).last_launch?.origin == origin
+  expect saved_game(tab).last_launch?.weather == :broken
+}
+
+test "only a toss that had a basket can be planned again, and only while a toss is being planned" {
+  set_time_limit(120s)
+  var later = after_waiting_for_strays()
+  later.move_on()
+  later.release(Plan { origin: Point(0.0, 0.0), weather: :clear, basket: [2] })
+  later.land()
+  later.move_on()
+  later.open_season()
+  var landed = flying_by_default(2, 1, 2)
+  landed.land()
+
+  tab = open_game(Game(2))
+  for (game, flight, is_offered) in [
+    (later, "Season 4, toss 3", true),
+    (later, "Season 4, toss 4", false),
+    (later, "Season 1, Harrow Cross race", false),
+    (landed, "Season 1, toss 1", false),
+    (played_by_default(1, 4), "Season 1, toss 1", false),
+    (played_by_default(1, 5), "Season 1, toss 1", false),
+    (played_by_default(6, 5), "Season 1, toss 1", false),
+  ] {
+    tab.store(:local, "game", json.encode(game))
+    tab.click(flight)
+    expect tab.is_visible(css("#past-flight")) and tab.is_visible("Plan this again") == is_offered
+  }
 }
