@@ -88,6 +88,9 @@ html, body { background: var(--night) }
 .medal-silver { background: #d5d9de; box-shadow: inset 0 0 0 1px #959ba4 }
 .medal-bronze { background: #dba273; box-shadow: inset 0 0 0 1px #a36a3c }
 
+button.row-link { color: var(--ink); font-weight: 600; text-align: left; text-decoration: underline #b3a381; text-underline-offset: 3px; white-space: normal }
+button.row-link:disabled { opacity: 1; text-decoration: none }
+
 /* A table with a row for each flight. There can be thirty, so its cards have three cells to a line. */
 .flights tr:has(.race) { --row-background: #f9eec9 }
 @container (width <= 48rem) {

@@ -2,6 +2,7 @@ import widgets/dialog
 import widgets/tooltips
 import ./rules/game { Game }
 import ./state/session
+import ./views/form_card { OpenCard }
 import ./views/loft_book { LoftBook }
 import ./views/map { CountyMap }
 import ./views/map_bar { MapBar }
@@ -34,6 +35,7 @@ view Page() {
       <Panel/>
       <LoftBook/>
     </main>
+    <OpenCard/>
     <dialog.ConfirmDialog/>
     <tooltips.Tooltips/>
   </div>

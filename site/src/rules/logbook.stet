@@ -8,7 +8,11 @@ import ./trust { Errors, Trust, learn }
 // One bird's day. `bird` is as it was that morning.
 pub data Outing { bird: Bird, outcome: Whereabouts, minutes: Size, medal: Medal?, errors: Errors }
 
+pub fn Outing.is_stray(self) -> Bool { @bird.whereabouts != :home }
+
 pub data Summary { launch: Launch, outings: List<Outing> }
+
+pub fn Summary.outing_of(self, id: Int) -> read Outing? { @outings.first_where(it => it.bird.id == id) }
 
 pub fn sum_up(launch: Launch) -> Summary {
   claim identical(result.launch, launch)

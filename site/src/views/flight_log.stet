@@ -70,9 +70,7 @@ pub view FlightLog() {
       view cell(line, field) {
         match field {
           "flight" => <FlightLink position={line.position} date={line.date}/>
-          "weather" => <span class="sky">
-            <WeatherIcon weather={line.weather}/>{line.weather.label}
-          </span>
+          "weather" => <WeatherNote weather={line.weather}/>
           "home" => <Count birds={line.home} tone="success"/>
           "flying" => <Count birds={line.flying} tone="danger"/>
           "boarding" => <Count birds={line.boarding} tone="warning"/>
@@ -86,6 +84,10 @@ pub view FlightLog() {
       "Earlier flights weren’t kept, since this game began before there was a log."
     </p>
   }
+}
+
+pub view WeatherNote(weather: Weather) {
+  <span class="sky"><WeatherIcon weather={weather}/>{weather.label}</span>
 }
 
 view Count(birds: Int, tone: Literal) {

@@ -8,7 +8,8 @@ import ../state/session
 import ./bird_parts { CompassError, Pips, Portrait }
 import ./finale { RaceRecord }
 import ./flight_log { FlightLog }
-import ./words { whereabouts_words }
+import ./form_card { open_card }
+import ./words { lineage_words, whereabouts_words }
 
 // The values that the table sorts by. The three cues' are the bird's trust in them.
 data Line {
@@ -66,6 +67,7 @@ pub view LoftBook() {
       <h2>"The loft book"</h2>
       <p>
         "Pips show how keenly a bird was born to read each cue, and the figure is how much it has come to trust it."
+        " Choose a bird to see its form card."
       </p>
       <data_table.Table table={@table} label="Birds" class="in-pane">
         view cell(line, field) {
@@ -99,13 +101,16 @@ pub view LoftBook() {
 view Identity(bird: Bird) {
   <span class="identity">
     <Portrait plumage={bird.plumage}/>
-    <strong>{bird.name}</strong>
-    <small>
-      if bird.parents.is_empty() {
-        "Founding {bird.sex.name}"
-      } else {
-        "{if bird.sex == :hen { "Daughter" } else { "Son" }} of {bird.parents.join(" and ")}"
-      }
-    </small>
+    <strong>
+      <button
+        class="link row-link"
+        aria-label="{bird.name}’s form card"
+        aria-haspopup="dialog"
+        on.click={open_card(bird.id)}
+      >
+        {bird.name}
+      </button>
+    </strong>
+    <small>{lineage_words(bird)}</small>
   </span>
 }

@@ -5,6 +5,3 @@
 p { flex: 1 1 10rem; margin: 0 }
 span { white-space: nowrap }
 strong { display: block; color: #f0c233 }
-
-.row-link { font-weight: 600; text-align: left; white-space: normal }
-.row-link:disabled { color: var(--ink); opacity: 1; text-decoration: none }

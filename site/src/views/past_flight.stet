@@ -15,13 +15,13 @@ fn open(position: Size) {
 }
 
 // It goes in a table's row, and a press anywhere in that row opens the flight.
-pub view FlightLink(position: Size, date: Date) {
+pub view FlightLink(position: Size, date: Date, on.open) {
   <button
     class="link row-link"
     class.race={date.is_race_day()}
     disabled={not playback.can_review}
     aria-current={if playback.reviewed == position { some("true") } else { none }}
-    on.click={if presses.accept(event) { open(position) }}
+    on.click={if presses.accept(event) { open(position); on.open() }}
   >
     {flight_words(date)}
   </button>

@@ -1,5 +1,5 @@
 // How the game's facts are put into words.
-import ../rules/bird { Whereabouts }
+import ../rules/bird { Bird, Whereabouts }
 import ../rules/calendar { Date, tosses_per_season }
 import ../rules/county { loft }
 import ../rules/flight { Launch }
@@ -16,6 +16,11 @@ pub fn whereabouts_words(whereabouts: Whereabouts) -> Text {
     :flying(place) => "Still flying, {place_words(place)}"
     :boarding(host) => "Boarding at {host.label}"
   }
+}
+
+pub fn lineage_words(bird: Bird) -> Text {
+  if bird.parents.is_empty() { return "Founding {bird.sex.name}" }
+  "{if bird.sex == :hen { "Daughter" } else { "Son" }} of {bird.parents.join(" and ")}"
 }
 
 pub fn day_words(date: Date) -> Text {

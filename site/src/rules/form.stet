@@ -1,0 +1,52 @@
+// A bird's form, which is its own part of the log.
+import ./calendar { Date }
+import ./game { Game }
+import ./logbook { Outing, Summary, trust_after }
+import ./sky { Weather }
+import ./trust { Trust }
+
+// `position` is the flight's, in the log.
+pub data FormLine {
+  position: Size,
+  date: Date,
+  weather: Weather,
+  outing: Outing,
+  trust_after: Trust,
+}
+
+// A line for each logged flight that a bird flew, oldest first.
+pub fn form_of(game: Game, log: [Summary], id: Int) -> List<FormLine> {
+  // Each line is the log's own record of this bird.
+  claim every line in result {
+    line.position < log.size
+      and line.outing.bird.id == id
+      and line.date == log[line.position].launch.date
+      and line.weather == log[line.position].launch.weather
+      and (any outing in log[line.position].outings { identical(outing, line.outing) })
+  }
+
+  // No flight of the bird's is left out, or has two lines.
+  claim every position, summary in log {
+    every outing in summary.outings {
+      if outing.bird.id == id {
+        any line in result { line.position == position }
+      }
+    }
+  }
+
+  claim every later in 1..result.size { result[later - 1].position < result[later].position }
+
+  var lines = List<FormLine>()
+  for position, summary in log {
+    outing = summary.outing_of(id) else continue
+    lines.push(FormLine {
+      position,
+      date: summary.launch.date,
+      weather: summary.launch.weather,
+      outing,
+      trust_after: trust_after(game, position, outing.bird, outing.errors),
+    })
+  }
+
+  lines
+}
