@@ -50,3 +50,19 @@ pub fn form_of(game: Game, log: [Summary], id: Int) -> List<FormLine> {
 
   lines
 }
+
+// How often a bird went in the basket in some weather, and how often it was then home by dusk.
+pub data Homing { home: Size, basketed: Size }
+
+pub fn homing_in(weather: Weather, lines: [FormLine]) -> Homing {
+  claim result.home <= result.basketed
+
+  basketed = lines.filter(line => line.weather == weather and not line.outing.is_stray())
+  Homing { home: basketed.count(line => line.outing.outcome == :home), basketed: basketed.size }
+}
+
+// A bird's trust before the first of its flights, and then after each.
+pub fn trust_history(lines: [FormLine]) -> List<Trust> {
+  first = lines.first() else return []
+  [first.outing.bird.trust] + lines.map(line => line.trust_after)
+}

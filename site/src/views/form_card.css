@@ -8,6 +8,17 @@ hgroup { flex: 1; min-width: 0; margin: 0 }
 h2 { margin: 0; outline: none; font-family: var(--font-heading); font-size: 26px; line-height: 1.1 }
 hgroup p { margin: 0; color: var(--muted-foreground); font-size: 13px; line-height: 1.25 }
 
+.overview { display: flex; flex-wrap: wrap; gap: 14px 28px; padding: 12px 0; border-bottom: 1px solid var(--rule) }
+.overview > :global(.trust-chart) { flex: 3 1 22rem; min-width: 0 }
+.weather-record { flex: 1 1 13rem }
+h3 { margin: 0; font-family: var(--font-heading); font-size: 17px; line-height: 18px }
+dl { display: grid; gap: 4px; margin: 6px 0 }
+dl div { display: flex; align-items: center; justify-content: space-between; padding: 8px 10px; border: 1px solid var(--rule); border-radius: 6px; background: #fffdf6 }
+dt { color: inherit }
+dd { margin: 0; font-family: var(--font-heading); font-size: 19px; line-height: 1.2 }
+dl .untried { border-style: dashed; background: none; color: var(--muted-foreground) }
+.weather-record p { margin: 0; color: var(--muted-foreground); font-size: 12px; line-height: 1.3 }
+
 .form-card > .note { margin: 12px 0 4px; color: var(--muted-foreground); font-size: 13px }
 .flights :global(thead th) { white-space: normal }
 .stray { padding: 1px 6px; border-radius: 8px; background: var(--night); color: var(--cream); font-size: 11.5px; font-weight: 600; white-space: nowrap }

@@ -4,14 +4,16 @@ import icons { Icon }
 import extra/data_table { Query }
 import widgets/dialog
 import ../rules/bird { Bird }
-import ../rules/form { FormLine, form_of }
+import ../rules/form { FormLine, form_of, homing_in }
 import ../rules/logbook { Outing }
+import ../rules/sky { Weather }
 import ../rules/trust { Cue, Degrees, Trust, misleading_error }
 import ../state/playback
 import ../state/session
 import ./bird_parts { Medallion, Portrait, TrustBar }
 import ./flight_log { WeatherNote }
 import ./past_flight { FlightLink }
+import ./trust_chart { TrustChart }
 import ./words { lineage_words }
 
 var open_id: Int? = none
@@ -45,6 +47,7 @@ view FormCard(bird: Bird, on.close) {
       </button>
     </header>
     if not @lines.is_empty() {
+      <div class="overview"><TrustChart lines={@lines}/><WeatherRecord lines={@lines}/></div>
       <FormTable
         lines={@lines}
         on.open={
@@ -64,6 +67,22 @@ view FormCard(bird: Bird, on.close) {
 fn may_have_lost_flights(bird: Bird) -> Bool {
   first = session.game.launches().first()?.date else return false
   (bird.first_season, 1) < (first.season, first.day)
+}
+
+view WeatherRecord(lines: [FormLine]) {
+  <section class="weather-record">
+    <h3>"Home from the basket"</h3>
+    <dl>
+      for weather in Weather.all {
+        homing = homing_in(weather, lines)
+        <div class.untried={homing.basketed == 0}>
+          <dt><WeatherNote weather={weather}/></dt>
+          <dd>"{homing.home} of {homing.basketed}"</dd>
+        </div>
+      }
+    </dl>
+    <p>"It has to be home that same day. Flights as a stray don’t count."</p>
+  </section>
 }
 
 // `index` is the line's place among the bird's own.

@@ -109,3 +109,13 @@ test "nothing on a full card is cut off, at any width" {
     }
   }
 }
+
+test "a card counts the days that a bird got home from the basket, in each weather" {
+  tab = open_game(played_by_default(4, 5))
+  show_card(tab, "Needle")
+  expect text_of(tab, ".weather-record :is(dt, dd)")
+    == "Clear | 15 of 16 | Broken cloud | 1 of 1 | Overcast | 1 of 1"
+  tab.click("Close")
+  show_card(tab, "Admiral")
+  expect text_of(tab, ".weather-record dd") == "17 of 17 | 1 of 1 | 1 of 2"
+}
