@@ -1,5 +1,5 @@
 // A bird's form, which is its own part of the log.
-import ./calendar { Date }
+import ./calendar { Date, Day, Season, tosses_per_season }
 import ./game { Game }
 import ./logbook { Outing, Summary, trust_after }
 import ./sky { Weather }
@@ -65,4 +65,28 @@ pub fn homing_in(weather: Weather, lines: [FormLine]) -> Homing {
 pub fn trust_history(lines: [FormLine]) -> List<Trust> {
   first = lines.first() else return []
   [first.outing.bird.trust] + lines.map(line => line.trust_after)
+}
+
+// How a day went for a bird. One that isn't in the log was flown before there was a log.
+pub table Mark | label: Str {
+  home         | "Home"
+  flying       | "Still flying"
+  boarding     | "Boarding"
+  not_flown    | "Not flown"
+  not_kept     | "Not kept"
+}
+
+// A mark for each of the flights of a season that's over.
+pub fn marks_of(log: [Summary], season: Season, id: Int) -> List<Mark> {
+  List.filled_by(tosses_per_season + 1, i => mark_of(log, Date { season, day: Day(i + 1) }, id))
+}
+
+fn mark_of(log: [Summary], date: Date, id: Int) -> Mark {
+  summary = log.first_where(it => it.launch.date == date) else return :not_kept
+  outing = summary.outing_of(id) else return :not_flown
+  match outing.outcome {
+    :home => :home
+    :flying(_) => :flying
+    :boarding(_) => :boarding
+  }
 }

@@ -8,7 +8,7 @@ legend { margin-bottom: 3px; padding: 0; font-size: 13px; font-weight: 600 }
   grid-template-columns: auto minmax(0, 1fr) auto;
   align-items: center;
   gap: 0 5px;
-  padding: 4px 22px 6px 4px;
+  padding: 4px 22px 4px 4px;
   border: 1px solid var(--rule);
   border-radius: 6px;
   background: #fffdf6;
@@ -25,7 +25,9 @@ legend { margin-bottom: 3px; padding: 0; font-size: 13px; font-weight: 600 }
 .candidate :global(.compass-error) { grid-area: 2 / 2 }
 .candidate :global(.keenness) { position: relative; grid-area: 1 / 3 / 3 }
 .candidate :global(.trust-bar) { grid-area: 3 / 2 / 4 / 4; height: 5px; margin-top: 2px }
-.candidate button { position: absolute; top: 0; right: 0; width: 24px; min-width: 0; height: 26px; min-height: 0; padding: 0 5px }
+.candidate :global(.marks) { position: relative; grid-area: 4 / 1 / 5 / 4; height: 18px; margin: 5px 0 0 1px }
+.candidate .open-card { position: absolute; right: 1px; bottom: 2px; height: 24px; padding: 0 6px; color: var(--ink); font-size: 12px; text-decoration: underline #b3a381 }
+.candidate .retire { position: absolute; top: 0; right: 0; width: 24px; min-width: 0; height: 26px; min-height: 0; padding: 0 5px }
 
 .candidate :global(.pips i) { width: 6px; height: 6px }
 @media (max-width: 400px) { .candidate :global(.portrait) { width: 22px } }

@@ -3,13 +3,17 @@ import icons { Icon }
 import widgets/dialog
 import ../rules/bird { Bird, Sex }
 import ../rules/breeding { keenness_range, upbringing }
+import ../rules/calendar { Season }
+import ../rules/form { Mark, marks_of }
 import ../rules/game { perches }
 import ../rules/trust { Cue }
 import ../state/planner
 import ../state/session
 import ./bird_parts { CompassError, KeennessPips, Pips, Portrait, TrustBar }
+import ./form_card { open_card }
 import ./plan_panel { RaceNotice }
 import ./presses
+import ./season_marks { MarkKey, SeasonMarks }
 
 // The pair outlasts the panel, so that the player can look back at the race while choosing.
 var hen_id = 0
@@ -29,6 +33,12 @@ action ask_to_retire(id: Int, name: Text) {
   }
 }
 
+// A chick has had no season yet.
+fn last_season(bird: Bird) -> List<Mark> {
+  season = Season.of(session.game.date.season - 1) else return []
+  if session.game.is_chick(bird) { [] } else { marks_of(session.log, season, bird.id) }
+}
+
 pub view WinterPanel() {
   <div class="panel-body">
     <h2>"The winter before season {session.game.date.season}"</h2>
@@ -38,6 +48,7 @@ pub view WinterPanel() {
       <Candidates title="Cocks" sex={:cock} chosen_id={edit @cock_id}/>
     </div>
     <Nest hen={session.game.bird(@hen_id)} cock={session.game.bird(@cock_id)}/>
+    <MarkKey has_lost_flights={session.game.birds.any(bird => last_season(bird).has(:not_kept))}/>
   </div>
 }
 
@@ -66,10 +77,19 @@ view Candidates(title: Str, sex: Sex, edit chosen_id: Int) {
           }
           <KeennessPips keenness={bird.keenness}/>
           <TrustBar trust={bird.trust}/>
+          <SeasonMarks marks={last_season(bird)}/>
         </label>
+        <button
+          class="link open-card"
+          aria-label="Open {bird.name}’s card"
+          aria-haspopup="dialog"
+          on.click={open_card(bird.id)}
+        >
+          "Card"
+        </button>
         if session.game.can_retire(bird) {
           <button
-            class="ghost icon"
+            class="ghost icon retire"
             aria-label="Retire {bird.name}"
             data-tip="Retire {bird.name}"
             on.click={ask_to_retire(bird.id, bird.name)}

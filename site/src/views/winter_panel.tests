@@ -1,6 +1,9 @@
 import test_tabs { BrowserTab, css, role, wait }
 import ../helpers { open_game, text_of }
-import ../rules/game { first_winter }
+import ../rules/game { Plan, first_winter, played_by_default }
+import ../rules/geometry { Point }
+import ../rules/saves { without_log }
+import ./form_card { choose_line }
 
 with test_tabs
 
@@ -79,4 +82,47 @@ test "on a small phone, a bird's name doesn't run over its pips" {
   tab = open_game(first_winter())
   tab.resize(320, 600)
   expect not tab.overflows_horizontally(css(".candidate strong"))
+}
+
+fn marks_shown(tab: BrowserTab, name: Str) -> List<Text> {
+  marks = ".candidate:has([aria-label='Pair {name}']) .mark"
+  List.filled_by(tab.count(css(marks)), i => tab.name_of(css("{marks}:nth-child({i + 1})")))
+}
+
+test "each grown bird has last season's marks, and its card leads to a race and back to the pair" {
+  tab = open_game(played_by_default(4, 5))
+  out = "Still flying"
+  expect marks_shown(tab, "Needle") == ["Home", "Home", out, out, out]
+  expect marks_shown(tab, "Dandy") == ["Home", "Home", "Home", "Home", "Boarding"]
+  expect not tab.has_text(css(".mark-key"), "Not kept")
+
+  tab.click("Pair Dandy")
+  tab.click("Pair Needle")
+  tab.click("Open Needle’s card")
+  choose_line(tab, "Season 3, Scarth Pass race")
+  expect text_of(tab, ".panel h2") == "The Scarth Pass race" and tab.is_focused(css("#past-flight"))
+  expect tab.attribute("Follow Needle", "aria-pressed") == "true"
+  tab.click("Back to today")
+  expect tab.is_checked("Pair Needle") and tab.is_checked("Pair Dandy")
+
+  tab.click("Hatch a chick")
+  expect text_of(tab, ".chick strong") == "Ember" and marks_shown(tab, "Ember").is_empty()
+  tab.click("Open Ember’s card")
+  expect text_of(tab, ".form-card .note") == "Ember hasn’t flown yet."
+  tab.press("escape")
+  expect tab.is_focused("Open Ember’s card")
+}
+
+test "a flight that a bird sat out isn't marked like one that an older save didn't keep" {
+  var game = played_by_default(1, 4)
+  game.release(Plan { origin: Point(0.0, 0.0), weather: :clear, basket: [1] })
+  game.land()
+  game.move_on()
+  tab = open_game(game)
+  expect marks_shown(tab, "Tansy") == List<Text>.filled(4, "Home") + ["Not flown"]
+
+  tab.store(:local, "game", without_log(game))
+  expect marks_shown(tab, "Tansy") == List<Text>.filled(4, "Not kept") + ["Not flown"]
+  expect marks_shown(tab, "Needle") == List<Text>.filled(4, "Not kept") + ["Home"]
+  expect tab.has_text(css(".mark-key"), "Not kept")
 }
