@@ -45,6 +45,8 @@ pub type Game {
   // The launches before the last, oldest first. A game that was saved without them starts from
   // none.
   pub readonly earlier_launches: List<Launch> = [],
+  // These are only on record. They take no perch, and can't fly or breed.
+  pub readonly retired: List<Bird> = [],
 }
   // No two birds share a ring number.
   // allow(slow-guard): A loft has only eight perches.
@@ -52,6 +54,13 @@ pub type Game {
     every earlier in 0..later { @birds[earlier].id < @birds[later].id }
   }
   claim every bird in @birds { bird.id < @next_id }
+  // That goes for the retired ones too, so none of them is ever in the loft again.
+  // allow(slow-guard): A game has at most 21 birds.
+  claim every later, bird in @retired {
+    bird.id < @next_id
+      and (every earlier in 0..later { @retired[earlier].id != bird.id })
+      and (every other in @birds { other.id != bird.id })
+  }
   // No bird is in a launch twice, so none can be in its roll call twice.
   claim if @last_launch is some(launch) { is_in_ring_order(launch.birds) }
   claim every launch in @earlier_launches { is_in_ring_order(launch.birds) }
@@ -115,6 +124,8 @@ pub type Game {
       any was in old @birds { was.id == now.id }
     }
   }
+  // A retired bird stays on record just as it was.
+  claim every method except [retire] { identical(@retired, old @retired) }
   // No bird is lost.
   claim every method except [retire] {
     every was in old @birds {
@@ -149,6 +160,22 @@ pub fn Game.points(self) -> Int { @results.sum(result => result.points()) }
 
 pub fn Game.bird(self, id: Int) -> read Bird? { @birds.first_where(bird => bird.id == id) }
 
+pub fn Game.ever_kept(self) -> List<Bird> { @birds + @retired }
+
+// The top scorer, retired or not. Birds are ringed as they hatch, so a tie goes to the lower ring.
+pub fn Game.pride(self) -> Bird? {
+  claim (result is none) == (every bird in @birds + @retired { bird.points <= 0 })
+  claim if result is some(best) {
+    (any bird in @birds + @retired { identical(bird, best) })
+      and (every bird in @birds + @retired {
+        bird.points < best.points or (bird.points == best.points and bird.id >= best.id)
+      })
+  }
+
+  scorers = @ever_kept().filter(bird => bird.points > 0)
+  scorers.min_by(bird => (-bird.points, bird.id))
+}
+
 // Every launch that has been kept, oldest first, including one that's in the air.
 pub fn Game.launches(self) -> List<Launch> {
   if @last_launch is some(launch) { @earlier_launches + [launch] } else { @earlier_launches }
@@ -162,7 +189,7 @@ pub fn Game.log(self) -> List<Launch> {
 // A bird as it was at its first release after the one at a position, or else as it is now.
 pub fn Game.next_seen(self, position: Size, id: Int) -> Bird? {
   later = @launches()[position + 1..].flat_map(launch => launch.birds)
-  (later + @birds).first_where(bird => bird.id == id)
+  (later + @ever_kept()).first_where(bird => bird.id == id)
 }
 
 // A game that was saved before there was a log has lost all but its last flight.
@@ -392,11 +419,15 @@ pub fn Game.retire(edit self, id: Int) {
 
   claim if is_allowed {
     identical(@birds, old @birds.filter(bird => bird.id != id))
+      and (any bird in old @birds { bird.id == id and identical(@retired, old @retired + [bird]) })
   } else {
     identical(self, old self)
   }
 
-  if @can_retire(@bird(id) else return) { @birds.retain(bird => bird.id != id) }
+  leaving = @bird(id) else return
+  if not @can_retire(leaving) { return }
+  @retired.push(leaving)
+  @birds.retain(bird => bird.id != id)
 }
 
 pub fn Game.open_season(edit self) {

@@ -43,6 +43,18 @@ pub fn played_by_default(season: Int, day: Int) -> Game {
   game
 }
 
+// The same game at its finale, with Admiral, Marigold and Tansy retired before season 4.
+pub fn finished_after_retiring() -> Game {
+  var game = played_by_default(3, 5)
+  for id in [5, 2, 3] { game.retire(id) }
+  while game.stage != :finished {
+    game.open_season()
+    game.fly_day(loft.toward(race_of(game.date.season).place(), 0.6), :clear)
+  }
+
+  game
+}
+
 pub fn first_winter() -> Game {
   var game = game_on(1, 5)
   game.fly_day(Point(0.0, 0.0), :clear)
@@ -166,6 +178,26 @@ test "the last grown hen can't be retired, and nor can anyone during a season" {
   game.open_season()
   game.retire(2)
   expect game.birds.size == 5
+}
+
+test "a retired bird stays on record, and can't fly, breed or be retired again" {
+  var game = first_winter()
+  needle = game.birds[0]
+  for _ in 0..2 { game.retire(1) }
+  game.breed(1, 2)
+  expect game.retired == [needle] and everyone(game) == [2, 3, 4, 5, 6]
+  game.open_season()
+  expect game.launch(Plan { origin: south, weather: :clear, basket: [1] }).birds.is_empty()
+}
+
+test "the pride of the loft is the top scorer, retired or not, and the elder on a tie" {
+  expect Game(2).pride() is none
+  expect finished_after_retiring().pride()?.name == "Marigold"
+
+  // All six have three points.
+  var game = played_by_default(1, 5)
+  game.retire(each(1, 2))
+  expect game.birds.all(bird => bird.points == 3) and game.pride()?.name == "Needle"
 }
 
 type Move =

@@ -12,7 +12,9 @@ pub fn Outing.is_stray(self) -> Bool { @bird.whereabouts != :home }
 
 pub data Summary { launch: Launch, outings: List<Outing> }
 
-pub fn Summary.outing_of(self, id: Int) -> read Outing? { @outings.first_where(it => it.bird.id == id) }
+pub fn Summary.outing_of(self, id: Int) -> read Outing? {
+  @outings.first_where(it => it.bird.id == id)
+}
 
 pub fn sum_up(launch: Launch) -> Summary {
   claim identical(result.launch, launch)
@@ -41,9 +43,9 @@ pub fn sum_up(launch: Launch) -> Summary {
   Summary { launch, outings }
 }
 
-// A bird's trust after the flight at a position in the log. Only flights change it, so it's what the
-// bird is next seen with. That's right even for a flight that landed under an earlier rule. A bird
-// that's never seen again was retired before the game kept those.
+// A bird's trust after the flight at a position in the log. Only flights change it, so it's what
+// the bird is next seen with. That's right even for a flight that landed under an earlier rule. A
+// bird that's never seen again was retired before the game kept those.
 pub fn trust_after(game: Game, position: Size, bird: Bird, errors: Errors) -> Trust {
   game.next_seen(position, bird.id)?.trust else learn(bird.trust, errors)
 }

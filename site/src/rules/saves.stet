@@ -16,7 +16,7 @@ pub fn read_game(text: Str) -> Game? {
 }
 
 fn has_believable_places(game: Game) -> Bool {
-  are_believable(game.birds)
+  are_believable(game.ever_kept())
     and game.launches().all(launch => is_believable(launch.origin) and are_believable(launch.birds))
 }
 

@@ -71,3 +71,14 @@ test "a save isn't read if a logged flight has a bird twice" {
   twice = json.encode([first.birds[0]] + first.birds)
   expect read_game(json.encode(game).replace(json.encode(first.birds), twice)) is none
 }
+
+test "a save isn't read if a retired bird is too far out, listed twice or still in the loft" {
+  var game = played_by_default(1, 5)
+  game.retire(1)
+  needle = game.retired[0]
+  far = Bird { ..needle, whereabouts: :flying(Point(5105.0, 72.0)) }
+  damaged: List<Bird> = each([far], [needle, needle], [game.birds[0]], [Bird { ..needle, id: 7 }])
+  saved = json.encode(game)
+  expect read_game(saved) == game
+  expect read_game(saved.replace(json.encode(game.retired), json.encode(damaged))) is none
+}

@@ -22,7 +22,7 @@ pub view Finale() {
       <h2>{title}</h2>
     </hgroup>
     <p class="advice">"“{remark}”"</p>
-    if game.birds.max_by(bird => bird.points) is some(best) and best.points > 0 {
+    if game.pride() is some(best) {
       <p class="best">
         <Portrait plumage={best.plumage}/>
         <span>

@@ -17,7 +17,7 @@ import ./trust_chart { TrustChart }
 import ./words { lineage_words }
 
 var open_id: Int? = none
-live open_bird: Bird? = if @open_id is some(id) { session.game.bird(id) } else { none }
+live open_bird: Bird? = session.game.ever_kept().first_where(bird => bird.id == @open_id)
 
 pub fn open_card(id: Int) { @open_id = id }
 
@@ -40,7 +40,11 @@ view FormCard(bird: Bird, on.close) {
       <Portrait plumage={bird.plumage}/>
       <hgroup>
         <h2 tabindex="-1" autofocus>{bird.name}</h2>
-        <p>"{lineage_words(bird)}, with {bird.points.with_noun("point", "points")}"</p>
+        <p>
+          "{lineage_words(bird)}, "
+          if session.game.bird(bird.id) is none { "retired " }
+          "with {bird.points.with_noun("point", "points")}"
+        </p>
       </hgroup>
       <button class="ghost icon" aria-label="Close" on.click={on.close()}>
         <Icon name={icons.x}/>

@@ -11,3 +11,10 @@ p { margin: 0 0 8px; color: var(--muted-foreground); font-size: 13px }
 .identity { display: inline-grid; grid-template-columns: auto auto; gap: 0 8px; line-height: 1.2; text-align: left }
 .identity :global(.portrait) { grid-row: span 2 }
 .identity small { font-size: 11.5px; font-weight: 400 }
+
+h3 { margin: 14px 0 6px; font-family: var(--font-heading); font-size: 17px }
+.retired { display: grid; grid-template-columns: repeat(auto-fill, minmax(min(100%, 19rem), 1fr)); gap: 6px; margin: 0; padding: 0; list-style: none }
+.retired li { position: relative; display: flex; align-items: center; justify-content: space-between; gap: 8px; margin: 0; padding: 6px 10px; border: 1px dashed #cbbd98; border-radius: 6px }
+.retired li:hover { background: #fffdf6 }
+.retired button::after { content: ""; position: absolute; inset: 0 }
+.score { white-space: nowrap }

@@ -86,6 +86,7 @@ pub view LoftBook() {
           }
         }
       </data_table.Table>
+      if not session.game.retired.is_empty() { <Retired/> }
     </section>
     <section class="races">
       <h2>"The club’s races"</h2>
@@ -96,6 +97,17 @@ pub view LoftBook() {
       <FlightLog/>
     </section>
   </div>
+}
+
+view Retired() {
+  <h3>"Retired"</h3>
+  <ul class="retired" aria-label="Retired birds">
+    for bird in session.game.retired.sorted_by(bird => bird.id) {
+      <li>
+        <Identity bird={bird}/><span class="score">{bird.points.with_noun("point", "points")}</span>
+      </li>
+    }
+  </ul>
 }
 
 view Identity(bird: Bird) {

@@ -25,7 +25,13 @@ pub view Panel() {
         on.select={playback.review(value)}
       >
         view label(position) {
-          if position is none { "Today" } else if position == newest { "Last flight" } else { "Older flight" }
+          if position is none {
+            "Today"
+          } else if position == newest {
+            "Last flight"
+          } else {
+            "Older flight"
+          }
         }
       </tabs.Tabs>
       <tabs.Panel id="panel"><Contents/></tabs.Panel>

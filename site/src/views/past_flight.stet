@@ -21,7 +21,12 @@ pub view FlightLink(position: Size, date: Date, on.open) {
     class.race={date.is_race_day()}
     disabled={not playback.can_review}
     aria-current={if playback.reviewed == position { some("true") } else { none }}
-    on.click={if presses.accept(event) { open(position); on.open() }}
+    on.click={
+      if presses.accept(event) {
+        open(position)
+        on.open()
+      }
+    }
   >
     {flight_words(date)}
   </button>

@@ -22,7 +22,7 @@ var cock_id = 0
 action ask_to_retire(id: Int, name: Text) {
   skip if running
 
-  detail = "That frees a perch for a chick. {name} won’t fly or breed again."
+  detail = "That frees a perch for a chick. {name} won’t fly or breed again, but stays in the book."
   if await dialog.confirm(
     "Retire {name}?",
     detail: detail,

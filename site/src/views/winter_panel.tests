@@ -7,7 +7,7 @@ import ./form_card { choose_line }
 
 with test_tabs
 
-fn retire(tab: BrowserTab, name: Str) {
+pub fn retire(tab: BrowserTab, name: Str) {
   tab.click("Retire {name}")
   tab.click("Retire")
 }
