@@ -6,6 +6,9 @@ p { margin: 0 0 8px; color: var(--muted-foreground); font-size: 13px }
 .book { --row-background: var(--cream); --background: var(--cream) }
 .races :global(.record) { display: grid; grid-template-columns: repeat(auto-fill, minmax(min(100%, 20rem), 1fr)); gap: 0 32px }
 
+/* A bird's name covers its whole row, and would hide these from the pointer. */
+.birds :global([data-tip]) { position: relative; z-index: 1 }
+
 .cue b { min-width: 2.2em; font-weight: 400 }
 .cue { display: inline-flex; align-items: center; gap: 6px; font-variant-numeric: tabular-nums }
 .identity { display: inline-grid; grid-template-columns: auto auto; gap: 0 8px; line-height: 1.2; text-align: left }

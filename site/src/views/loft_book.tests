@@ -1,5 +1,5 @@
-import test_tabs { BrowserTab, css }
-import ../helpers { open_game }
+import test_tabs { BrowserTab, css, role, wait }
+import ../helpers { open_game, text_of }
 import ../rules/game { Game, game_on }
 import ../rules/geometry { Point }
 import ./flight_panel { released }
@@ -43,4 +43,17 @@ test "the book agrees with the roll call about strays, and with the masthead abo
     == tab.count(css("#flying li"))
   expect column(tab, 5) == List.filled(6, "65° off")
   expect ["{column(tab, 7).sum(it => it.to_int() else 0)}"] == tab.texts(css("#points"))
+}
+
+test "a click in a bird's row opens its card, and the pips still say what they are" {
+  tab = open_game(Game(2))
+  tab.resize(1366, 1400)
+  row = ".birds tbody tr:nth-child(5)"
+  tab.point_at(css("{row} .pips.cue-landmarks"), 10.0, 3.0)
+  wait(1s)
+  expect tab.texts(role(:tooltip)) == ["Landmarks keenness 4"]
+  tab.point_at(css(row), 1200.0, 20.0)
+  tab.pointer_down()
+  tab.pointer_up()
+  expect text_of(tab, ".form-card h2") == "Tansy"
 }
