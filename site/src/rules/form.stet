@@ -2,6 +2,7 @@
 import ./calendar { Date, Day, Season, tosses_per_season }
 import ./game { Game }
 import ./logbook { Outing, Summary, trust_after }
+import ./promises { next_trust }
 import ./sky { Weather }
 import ./trust { Trust }
 
@@ -23,6 +24,10 @@ pub fn form_of(game: Game, log: [Summary], id: Int) -> List<FormLine> {
       and line.date == log[line.position].launch.date
       and line.weather == log[line.position].launch.weather
       and (any outing in log[line.position].outings { identical(outing, line.outing) })
+  }
+
+  claim every line in result {
+    if next_trust(game, line.position, id) is some(trust) { line.trust_after == trust }
   }
 
   // No flight of the bird's is left out, or has two lines.
@@ -55,7 +60,13 @@ pub fn form_of(game: Game, log: [Summary], id: Int) -> List<FormLine> {
 pub data Homing { home: Size, basketed: Size }
 
 pub fn homing_in(weather: Weather, lines: [FormLine]) -> Homing {
-  claim result.home <= result.basketed
+  claim result.basketed
+    == lines.count(line => line.weather == weather and line.outing.bird.whereabouts is :home)
+  claim result.home == lines.count(
+    line => line.weather == weather
+      and line.outing.bird.whereabouts is :home
+      and line.outing.outcome is :home
+  )
 
   basketed = lines.filter(line => line.weather == weather and not line.outing.is_stray())
   Homing { home: basketed.count(line => line.outing.outcome == :home), basketed: basketed.size }

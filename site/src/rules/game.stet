@@ -9,7 +9,7 @@ import ./flight { Flight, Launch, times_listed }
 import ./geometry { Point, whole }
 import ./promises {
   has_grown, has_hatched, has_landed, has_only_grown, is_among, is_in_ring_order, is_result_of,
-  is_where_it_ended_up, knows_only_what_it_flew_past,
+  is_where_it_ended_up, keeps_past_trust, knows_only_what_it_flew_past, later_fliers, next_trust,
 }
 import ./races { Medal, race_of }
 import ./sky { Weather }
@@ -114,6 +114,8 @@ pub type Game {
   claim every method except [release] { identical(@last_launch, old @last_launch) }
   // A flight enters the log only by landing, and nothing changes it or takes it out.
   claim every method except [land] { identical(@log(), old @log()) }
+  // Nor does anything change the trust that a logged flight is shown to have left a bird with.
+  claim every method { keeps_past_trust(old self, self) }
   // Only a release uses petrol, and the van is filled just as winter comes.
   claim every method except [release] {
     @petrol == if old @stage != :winter and @stage == :winter { 200 } else { old @petrol }
@@ -188,6 +190,8 @@ pub fn Game.log(self) -> List<Launch> {
 
 // A bird as it was at its first release after the one at a position, or else as it is now.
 pub fn Game.next_seen(self, position: Size, id: Int) -> Bird? {
+  claim result?.trust == next_trust(self, position, id)
+
   later = @launches()[position + 1..].flat_map(launch => launch.birds)
   (later + @ever_kept()).first_where(bird => bird.id == id)
 }
@@ -267,9 +271,17 @@ pub fn Game.release(edit self, plan: Plan) {
     @petrol -= whole(launch.origin.distance_to(loft))
   }
 
+  spec fliers = launch.birds
   if @last_launch is some(previous) { @earlier_launches.push(previous) }
   @last_launch = launch
   @stage = :flying
+
+  // The birds set off as they are in the loft, so it's the same trust that they're next seen with.
+  prove every position: Size {
+    if old @last_launch is not none and position <= old @earlier_launches.size {
+      identical(later_fliers(self, position), later_fliers(old self, position) + fliers)
+    }
+  }
 }
 
 // Ends the flight that's in the air. Its birds learn from it, and a race is scored.

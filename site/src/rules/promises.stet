@@ -5,6 +5,7 @@ import ./breeding { takes_after }
 import ./county { Landmark }
 import ./flight { Flight }
 import ./game { Game, RaceResult }
+import ./trust { Trust }
 
 pub spec fn is_in_ring_order(birds: [Bird]) -> Bool {
   every later in 0..birds.size {
@@ -103,4 +104,32 @@ pub spec fn has_hatched(before: Game, after: Game, hen_id: Int, cock_id: Int) ->
 pub spec fn is_result_of(race: RaceResult, flight: Flight) -> Bool {
   race.entered == flight.launch.birds.count(bird => bird.whereabouts == :home)
     and race.medals == flight.journeys.filter_map(journey => flight.medal_for(journey))
+}
+
+// A bird's trust at its first release after the one at a position, or else its trust now.
+pub spec fn next_trust(game: Game, position: Int, id: Int) -> Trust? {
+  (later_fliers(game, position) + game.birds + game.retired).first_where(
+    bird => bird.id == id
+  )?.trust
+}
+
+pub spec fn later_fliers(game: Game, position: Int) -> [Bird] {
+  earlier = game.earlier_launches
+  if not (0 <= position < earlier.size) { return [] }
+  fliers = earlier[position + 1..].flat_map(launch => launch.birds)
+  if game.last_launch is some(last) { fliers + last.birds } else { fliers }
+}
+
+pub spec fn keeps_past_trust(before: Game, after: Game) -> Bool {
+  every position: Size {
+    is_logged = position < before.earlier_launches.size
+      or (position == before.earlier_launches.size
+        and before.stage != :flying
+        and before.last_launch is not none)
+    every id: Int {
+      if is_logged and next_trust(before, position, id) is some(trust) {
+        next_trust(after, position, id) == trust
+      }
+    }
+  }
 }
