@@ -6,6 +6,7 @@ import ./rules/game { Game, first_winter, game_on, played_by_default }
 import ./rules/geometry { Point }
 import ./rules/saves { read_game, with_needle_at }
 import ./views/flight_panel { released }
+import ./views/form_card { line_count, show_card }
 
 with test_tabs
 
@@ -172,9 +173,20 @@ fn with_number(saved: Str, start: Size, field: Str, number: Int) -> Text {
   "{saved[..start]}{([Text(parts[0])] + rests).join("\"{field}\":")}"
 }
 
+fn winter_with_one_retired() -> Game {
+  var game = first_winter()
+  game.retire(2)
+  game
+}
+
 test "whichever number in a save is made absurd, it's refused or the whole page is shown" {
   set_time_limit(300s)
-  game = each(game_on(2, 2), released(game_on(2, 5), Point(0.0, 0.0), :clear), first_winter())
+  game = each(
+    game_on(2, 2),
+    released(game_on(2, 5), Point(0.0, 0.0), :clear),
+    first_winter(),
+    winter_with_one_retired(),
+  )
   saved = json.encode(game)
   tab = open_game(game)
   var believed = 0
@@ -191,6 +203,10 @@ test "whichever number in a save is made absurd, it's refused or the whole page 
       if tab.is_visible("Last flight") { tab.click("Last flight") }
       expect tab.count(css(".roll-call li")) == 6
       if tab.is_visible("Back to today") { tab.click("Back to today") }
+      expect tab.count(css(".log tbody tr")) == game.log().size
+      show_card(tab, "Admiral")
+      expect line_count(tab) == game.log().size and tab.count(css("polyline")) == 3
+      tab.press("escape")
     }
   }
 

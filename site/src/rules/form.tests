@@ -1,4 +1,6 @@
-import ./game { Plan, played_by_default }
+import random
+import ./bird { Whereabouts }
+import ./game { Plan, play_at_random, played_by_default }
 import ./geometry { Point }
 import ./logbook { sum_up }
 
@@ -38,4 +40,77 @@ test "a stray that comes home doesn't add to its record from the basket" {
   expect strays.any(it => it.outing.outcome == :home)
   expect Weather.all.all(it => homing_in(it, strays) == Homing { home: 0, basketed: 0 })
   expect Weather.all.sum(it => homing_in(it, lines).basketed) == basketed.size
+}
+
+// What a fancier would have written down about one bird, from the loft, as a flight landed.
+data Note {
+  id: Int,
+  date: Date,
+  weather: Weather,
+  was_stray: Bool,
+  place: Whereabouts,
+  points: Int,
+  before: Trust,
+  after: Trust,
+}
+
+fn notes_on(before: Game, after: Game) -> List<Note> {
+  launch = before.last_launch else panic("nothing was released")
+  launch.birds.map(flier => {
+    (some(was), some(now)) =
+      (before.bird(flier.id), after.bird(flier.id)) else panic("a bird was lost")
+    Note {
+      id: flier.id,
+      date: before.date,
+      weather: launch.weather,
+      was_stray: was.whereabouts != :home,
+      place: now.whereabouts,
+      points: now.points - was.points,
+      before: was.trust,
+      after: now.trust,
+    }
+  })
+}
+
+fn note_from(line: FormLine) -> Note {
+  Note {
+    id: line.outing.bird.id,
+    date: line.date,
+    weather: line.weather,
+    was_stray: line.outing.is_stray(),
+    place: line.outing.outcome,
+    points: line.outing.medal?.points else 0,
+    before: line.outing.bird.trust,
+    after: line.trust_after,
+  }
+}
+
+test "at the end of any game, every card and mark agrees with notes that were made on the day" (
+  seed: u32,
+) {
+  set_time_limit(120s)
+  var game = Game(seed), rng = random.new(seed), notes = List<Note>()
+  while game.stage != :finished {
+    before = game
+    play_at_random(edit game, edit rng)
+    if before.stage == :flying { notes += notes_on(before, game) }
+  }
+
+  log = game.log().map(sum_up)
+  expect game.ever_kept().sum(bird => bird.points) == game.points()
+  for bird in game.ever_kept() {
+    own = notes.filter(note => note.id == bird.id)
+    expect form_of(game, log, bird.id).map(note_from) == own
+    for season in 1..=6 {
+      for i, mark in marks_of(log, Season(season), bird.id) {
+        expect mark
+          == match own.first_where(it => (it.date.season, it.date.day) == (season, i + 1))?.place {
+            none => Mark.not_flown
+            some(:home) => :home
+            some(:flying(_)) => :flying
+            some(:boarding(_)) => :boarding
+          }
+      }
+    }
+  }
 }
