@@ -51,6 +51,12 @@ pub view Help(on.close) {
       "A chick takes the keenness of each sense from one parent, and sometimes outdoes it. It "
       "starts with trust halfway between its parents’, a true compass and no landmarks."
     </p>
+    <h3>"Look back before you choose"</h3>
+    <p>
+      "The flight log, at the foot of the page, can replay any flight as it was flown. Each bird in "
+      "the loft book has a form card, with its flights and how its trust has moved. A retired "
+      "bird keeps its card and its points."
+    </p>
     <footer><button class="primary" on.click={on.close()}>"Back to the loft"</button></footer>
   </dialog.Dialog>
 }
