@@ -89,10 +89,11 @@ html, body { background: var(--night) }
 .medal-bronze { background: #dba273; box-shadow: inset 0 0 0 1px #a36a3c }
 
 button.row-link { color: var(--ink); font-weight: 600; text-align: left; text-decoration: underline #b3a381; text-underline-offset: 3px; white-space: normal }
+button.row-link:focus-visible::after { inset-inline: -6px }
 button.row-link:disabled { opacity: 1; text-decoration: none }
 
 /* A table with a row for each flight. There can be thirty, so its cards have three cells to a line. */
-.flights tr:has(.race) { --row-background: #f9eec9 }
+.flights tr:has(.race:not([aria-current])):not(:hover) { --row-background: #f9eec9 }
 @container (width <= 48rem) {
   .flights tbody tr { display: grid; grid-template-columns: 1.8fr 1.35fr 1fr; align-items: start; gap: 3px 6px; padding: 8px 6px }
   .flights tbody tr::before, .flights tbody tr::after { display: none }
