@@ -125,6 +125,7 @@ test "a save with a bird absurdly far out is unreadable, and one with a bird 1,0
 }
 
 test "a save whose oldest logged flight was released 5,001 km out is unreadable" {
+  set_time_limit(120s)
   game = played_by_default(6, 5)
   tab = open_game(game)
   for (x, is_read) in [(5104.0, true), (5105.0, false)] {

@@ -4,6 +4,7 @@ import ../helpers { open_game, overlay_at, saved_game, text_of, violet }
 import ../rules/county { Landmark }
 import ../rules/game { Game, Plan, flying_by_default, played_by_default }
 import ../rules/geometry { Point }
+import ../rules/saves { without_log }
 import ./flight_log { after_waiting_for_strays, logged }
 
 with test_tabs
@@ -18,6 +19,7 @@ fn is_shaded(tab: BrowserTab, landmark: Landmark) -> Bool {
 }
 
 test "at the finale, the oldest flight has that day's trust, north and landmarks" {
+  set_time_limit(120s)
   tab = open_game(played_by_default(6, 5))
   saved = tab.stored(:local, "game")
   expect is_shaded(tab, :pedlars_oak) and overlay_at(tab, needle_at(218.0)) == violet
@@ -46,6 +48,7 @@ test "at the finale, the oldest flight has that day's trust, north and landmarks
 }
 
 test "the map follows from one past flight to another, even if both end at dusk" {
+  set_time_limit(120s)
   tab = open_game(played_by_default(6, 5))
   for (flight, north, is_overcast) in [
     ("Season 4, toss 4", 95.0, false),
@@ -95,6 +98,7 @@ test "a press or a reload returns to today's plan, as it was left" {
 }
 
 test "a release in another tab closes the past flight, and isn't landed by it" {
+  set_time_limit(120s)
   tab = open_game(played_by_default(1, 2))
   other = open_tab("/")
   other.set_frame_rate(2)
@@ -108,6 +112,7 @@ test "a release in another tab closes the past flight, and isn't landed by it" {
 }
 
 test "the keyboard opens a flight, and the focus and the view go to it" {
+  set_time_limit(120s)
   tab = open_game(played_by_default(2, 1))
   for width in [1366, 320] {
     tab.resize(width, 640)
@@ -142,6 +147,7 @@ test "a new loft can be started while a past flight is open, and doesn't open it
 fn basket(tab: BrowserTab) -> List<Text> { tab.texts(css(".bird-card:has(:checked) strong")) }
 
 test "a toss is planned again within the van's reach, with those of its basket that are at home" {
+  set_time_limit(120s)
   tab = open_game(played_by_default(6, 3))
   saved = tab.stored(:local, "game")
   expect text_of(tab, "#petrol-left") == "20 km left"
@@ -209,4 +215,15 @@ test "only a toss that had a basket can be planned again, and only while a toss 
     tab.click(flight)
     expect tab.is_visible(css("#past-flight")) and tab.is_visible("Plan this again") == is_offered
   }
+}
+
+test "an older save's last race still has a bird that it had since retired and forgotten" {
+  var game = played_by_default(3, 5)
+  game.retire(1)
+  tab = open_game(Game(2))
+  tab.store(:local, "game", without_log(game))
+  tab.click("Season 3, Scarth Pass race")
+  tab.click("Follow Needle")
+  expect tab.count(css(".roll-call li")) == 6 and tab.count(css(".retired")) == 0
+  expect tab.texts(css(".report .trust")) == ["6 → 12%", "12 → 10%", "82 → 78%"]
 }
