@@ -113,6 +113,17 @@ The rules are in site/src/rules, which has no vars or views.
   skips a day or brings one back. A race adds one result, with a medal by the clock for just the
   entrants that got home. Petrol is used only to take a basket to a toss, and the van is filled each
   winter.
+- **Every flight that lands is logged exactly once,** just as it was released. No other move adds a
+  flight to the log, changes one or takes one out. A logged flight is flown again from that record
+  alone, and no move changes the trust that it shows a bird to have had afterward, so long as the
+  game still has that bird. That this is the trust the bird learned that day is only tested.
+- **Each card agrees with the log.** Given the log, a card has one line, in order, for each flight
+  that the bird flew and for no other. The line's ending, minutes, medal and errors are the replay's.
+  Its record in each weather counts just the lines that began in the basket. The chart, the winter
+  marks and which of the log's three counts a bird goes in are only tested.
+- **A retired bird stays on record,** just as it was, and is never in the loft again, so it can't fly
+  or breed. The pride of the loft has the most points, retired or not, and the lowest ring number on
+  a tie. There's none only if no bird has scored.
 - **The room that's found for a name on the map** never touches an obstacle or another name's. That
   a needed name gets some is checked on every call. Measuring the names and the buttons, saying
   which names are needed, keeping them in the frame and drawing them in that room are only tested.
@@ -137,10 +148,11 @@ The rules are in site/src/rules, which has no vars or views.
 
 ### Checked when a save is read
 
-No two birds share a ring number, no bird is in a flight twice, and each bird's trust adds up to
-100. A flight that's in the air is today's, has all the strays, and has the loft's own birds, though
-where they start from isn't compared. The moves are proved to keep these rules. No bird or release
-point may be over 5,000 km from the loft, and that real play keeps to this is only tested.
+No two birds share a ring number, retired or not, no bird is in a flight twice, and each bird's trust
+adds up to 100. A flight that's in the air is today's, has all the strays, and has the loft's own
+birds, though where they start from isn't compared. The moves are proved to keep these rules. No bird
+or release point, today's or a logged one, may be over 5,000 km from the loft, and that real play
+keeps to this is only tested. The log's flights aren't compared with the calendar or each other.
 
 A save that fails gives a new loft with a warning, and the first move sets the old text aside under
 "game.unread". One that's been edited with care, say to add a landmark, is believed. A saved plan
@@ -154,7 +166,10 @@ whose pin is over 5,000 km out gives way to a new plan, as any unreadable plan d
   compared with a slow model. That a bird with no cue holds its course, and may set off any way.
 - Where the van can reach, that its petrol lasts, and adding up the points.
 - Whole games. Random ones are played to the end, and read back from a save after every move.
-  Scripted ones check that training and breeding each pay.
+  Their cards and marks are compared with notes made as each flight landed. Scripted ones check that
+  training and breeding each pay.
+- That the page shows the past flight that was chosen, opens none while one is in the air, and leaves
+  the save alone. What "Plan this again" copies, and when it's offered. That older saves open.
 - All that the page shows. Page tests follow the place, the weather and the basket from their
   controls to the saved flight. They read back the lists, the figures, the chart and the canvas's
   pixels, and try double clicks and taps, held keys, reloads, two tabs, damaged saves and screens
@@ -166,8 +181,8 @@ whose pin is over 5,000 km out gives way to a new plan, as any unreadable plan d
 
 | In site/src | |
 |-|-|
-| rules/ | The county, the birds, their flights and the game, as plain functions. promises.stet has the definitions that the game's claims use |
-| state/ | The saved game, the plan for the next flight, and the playback of the last |
+| rules/ | The county, the birds, their flights, the game, its log and the birds' form, as plain functions. promises.stet has the definitions that the game's claims use |
+| state/ | The saved game, the plan for the next flight, and the playback of today's or a logged one |
 | paint/ | What's drawn on the map's canvases, how far it draws back, and where its names go |
 | views/ | The panels, each with its styles and its page tests |
 
@@ -175,10 +190,14 @@ The map's names and its scale bar are SVG between the canvases, so that they sta
 and tests can measure them. views/viewport.stet finds the zoom buttons by zoomable's class names.
 
 A flight is worked out in full at the release. Only what decides it is saved, so a reload flies the
-same flight again. The saved types are recorded in saved/, so run `stet accept` after changing one.
+same flight again. The log is a list of those launches, so a change to how birds fly would change
+the flights in old logs too. The saved types are recorded in saved/, so run `stet accept` after
+changing one.
 
 The page uses Stet's look, icons, tabs, dialogs, tooltips, data_table and zoomable. It leaves out
 combobox, since a plain select does for two dozen places, and shortcuts, since one button that keeps
 the focus moves the game on. It leaves out toasts, since retiring a bird and starting over ask first
-and have no Undo, and panes, since the map's shape sets the layout. A bird's three cues and the six
-races are short lists in a fixed order, so they aren't data tables.
+and have no Undo, and panes, since the map's shape sets the layout. A bird's three cues, the three
+weathers, the six races and the retired birds are short lists in a fixed order, so they aren't data
+tables. Stet has no part for charts here. style.css packs the cards of the log and of a bird's lines
+more tightly than data_table does, at the same width of 48rem.

@@ -259,7 +259,9 @@ fn random_move(stage: Stage, edit rng: Rng) -> Move {
   }
 }
 
-pub fn play_at_random(edit game: Game, edit rng: Rng) { game.play(random_move(game.stage, edit rng)) }
+pub fn play_at_random(edit game: Game, edit rng: Rng) {
+  game.play(random_move(game.stage, edit rng))
+}
 
 // The claims say nothing of a move that panics, or of a game that can't be read back or finished.
 test "any game can be played to its end, and reloaded after every move" (seed: u32) {
