@@ -30,6 +30,11 @@ There are six seasons, each with four training flights, called tosses, and a rac
    offers "Plan this again". Choose a bird in the loft book for its form card, which has a line for
    each of its flights, a chart of its trust and its record in each weather.
 
+At dusk, a bird that's still in the air looks for a roof. It's home if your loft is within 15 km, or
+else boarding if a neighbor's is, and otherwise still flying. Exactly 15 km counts, in any weather,
+and only where it is at dusk matters. One that comes down in this way is like any other that's home
+or boarding. Its time is 180 minutes, and it learns from those minutes alone.
+
 Retired birds stay in the book, with their points and cards. The pride of the loft is the top scorer,
 retired or not, and the elder on a tie.
 
@@ -46,6 +51,11 @@ flight.
   misleading cue loses goes to the cues that helped, and to a silent one only if none did. A bird
   that all three cues misled learns nothing.
 - Dusk is three hours after the release. After two, a bird drops in at any loft that it passes.
+- The trace of a bird that finds a roof at dusk runs on from where it was then, in the color of its
+  last minute. That stretch isn't drawn before dusk, and teaches it no landmark.
+- A flight keeps the dusk rule that it was released under. So in a game that was saved before birds
+  looked for a roof, the logged flights end as they did, and so does one that was in the air. The
+  rule begins with the next release.
 - No bird is lost. A stray carries on at the next release, though it can't win a race, and all are
   sent home in winter.
 - The pin and the basket last through a season's tosses, and are reset for the race.
