@@ -2,7 +2,7 @@
 import ./bird { Bird, Whereabouts }
 import ./county { Host, Landmark, loft }
 import ./geometry { Point, turn_between, whole }
-import ./senses { Conditions, Reading, draw_luck, is_faithful, sense, steer }
+import ./senses { Conditions, Reading, draw_luck, is_faithful, sense, sight_range, steer }
 import ./trust { ByCue, Cue, Degrees, Errors, learn }
 
 // A pigeon flies a kilometer a minute, and has three hours until dusk.
@@ -113,6 +113,18 @@ fn landing(place: Point, minute: Int) -> Whereabouts? {
   if minute < tired_after { return none }
   if place.distance_to(loft) <= tired_range { return :home }
   :boarding(try Host.all.first_where(host => place.distance_to(host.place()) <= tired_range))
+}
+
+// At dusk, a bird that's still in the air comes down at a loft that's in sight, if there is one.
+pub fn Journey.look_for_roof(take self) -> Journey {
+  :flying(place) = @outcome else return self
+  roof = roof_in_sight(place) else return self
+  Journey { ..self, outcome: roof }
+}
+
+fn roof_in_sight(place: Point) -> Whereabouts? {
+  if place.distance_to(loft) <= sight_range { return :home }
+  :boarding(try Host.all.first_where(host => place.distance_to(host.place()) <= sight_range))
 }
 
 pub fn Journey.minutes(self) -> Size { @steps.size }

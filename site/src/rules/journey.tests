@@ -111,6 +111,39 @@ test "only a tired bird drops in at another loft" {
   expect landing(saltby, 180) is none
 }
 
+// Needle after a whole day in the air, as if it had ended at this place.
+fn out_at_dusk(place: Point, weather: Weather = :clear) -> Journey {
+  Journey { ..fly(needle(), Point(104.0, 400.0), day(weather), 1), outcome: :flying(place) }
+}
+
+test "at dusk a bird comes down at a loft that's just 15 km away or nearer, in any weather" {
+  weather = each(Weather.clear, :broken, :overcast)
+  for roof in [Whereabouts.home] + Host.all.map(host => Whereabouts.boarding(host)) {
+    (x, y) = (roof.place().x, roof.place().y)
+    for near in [Point(x, y + 8.5), Point(x + 15.0, y), Point(x - 9.0, y - 12.0)] {
+      journey = out_at_dusk(near, weather: weather).look_for_roof()
+      expect journey.outcome == roof and journey.minutes() == 180
+    }
+
+    for far in [Point(x + 15.000001, y), Point(x - 11.0, y - 11.0)] {
+      journey = out_at_dusk(far, weather: weather)
+      expect journey.look_for_roof() == journey
+    }
+  }
+}
+
+test "a bird that has come down doesn't look for another roof" {
+  outcome = each(Whereabouts.home, :boarding(:marsh))
+  journey = Journey { ..out_at_dusk(saltby), outcome }
+  expect journey.look_for_roof() == journey
+}
+
+test "a bird that finds a roof learns nothing from the way to it" {
+  // St Columba's is right on the line from here to the loft.
+  journey = out_at_dusk(Point(115.0, 62.4))
+  expect journey.look_for_roof().bird_after() == Bird { ..journey.bird_after(), whereabouts: :home }
+}
+
 test "a track grows smoothly, and stops where the bird lands" {
   journey = fly(needle(), saltby, day(:clear), 1)
   expect journey.track(0.0) == [saltby]
