@@ -43,12 +43,15 @@ fn paint_starts(pen: Pen, scope: Scope, launch: Launch) {
   }
 }
 
-// Each stretch has the color of the cue that the bird was leaning on most.
+// Each stretch has the color of the cue that the bird was leaning on most. The way to a roof at
+// dusk has no steps, and carries on in the color of the last.
 fn paint_trace(pen: Pen, scope: Scope, journey: Journey, time: F64, thickness: F64) {
   track = journey.track(time).map(place => scope.on_sheet(place))
-  leaders = journey.steps[..track.size - 1].map(
-    step => leading_cue(journey.bird.trust, step.reading.advice)
-  )
+  leaders = List.filled_by(track.size - 1, i => {
+    step = journey.steps[min(i, journey.steps.size - 1)]
+    leading_cue(journey.bird.trust, step.reading.advice)
+  })
+
   var start = 0
   for end in 1..=leaders.size {
     if end < leaders.size and leaders[end] == leaders[start] { continue }

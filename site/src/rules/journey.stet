@@ -22,7 +22,13 @@ pub const passing_range = 8.0
 pub data Step { place: Point, reading: Reading, heading: F64 }
 
 // `bird` is as it was when it set off. There's a step for each minute that it was in the air.
-pub data Journey { bird: Bird, steps: List<Step>, outcome: Whereabouts }
+// `saw_roof_from` is where it was at dusk, if it then came down at a loft that was in sight.
+pub data Journey {
+  bird: Bird,
+  steps: List<Step>,
+  outcome: Whereabouts,
+  saw_roof_from: Point? = none,
+}
 
 pub fn fly(bird: Bird, start: Point, conditions: Conditions, seed: Int) -> Journey {
   claim identical(result.bird, bird)
@@ -119,7 +125,7 @@ fn landing(place: Point, minute: Int) -> Whereabouts? {
 pub fn Journey.look_for_roof(take self) -> Journey {
   :flying(place) = @outcome else return self
   roof = roof_in_sight(place) else return self
-  Journey { ..self, outcome: roof }
+  Journey { ..self, outcome: roof, saw_roof_from: place }
 }
 
 fn roof_in_sight(place: Point) -> Whereabouts? {
@@ -144,12 +150,26 @@ pub fn Journey.step_at(self, time: F64) -> Step? { @steps.get(whole(time.floor()
 
 pub fn Journey.place_at(self, time: F64) -> Point {
   step = @step_at(time) else return @outcome.place()
-  step.place.toward(@step_at(time + 1.0)?.place else @outcome.place(), time - time.floor())
+
+  // A bird doesn't make for a roof that it sees until its last minute is over.
+  end = @saw_roof_from else @outcome.place()
+  step.place.toward(@step_at(time + 1.0)?.place else end, time - time.floor())
 }
 
-// Where each step that it has begun by this time started, and then where it is now.
+// Where each step that it has begun by this time started, any way that it then went to a roof, and
+// where it is now.
 pub fn Journey.track(self, time: F64) -> List<Point> {
-  @steps[..min(whole(time.ceil()), @steps.size)].map(step => step.place) + [@place_at(time)]
+  var places = @steps[..min(whole(time.ceil()), @steps.size)].map(step => step.place)
+  if @step_at(time) is none { places += @way_to_roof() }
+  places.push(@place_at(time))
+  places
+}
+
+// These places are no further apart than steps are, since a click finds a trace by its places.
+fn Journey.way_to_roof(self) -> List<Point> {
+  start = @saw_roof_from else return []
+  count = whole(sight_range / speed)
+  List.filled_by(count, i => start.toward(@outcome.place(), F64(i) / F64(count)))
 }
 
 // How far to the right of home a cue pointed, in degrees, if it was speaking.

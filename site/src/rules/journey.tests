@@ -151,3 +151,16 @@ test "a track grows smoothly, and stops where the bird lands" {
   expect journey.place_at(2.5).distance_to(journey.steps[3].place).is_near(0.5, 1e-9)
   expect journey.track(500.0).last() == loft
 }
+
+test "a track is the same until dusk, and then runs on from there to the roof" {
+  (place, roof) = each((Point(104.0, 86.0), loft), (Point(185.0, 118.0), Host.bassi.place()))
+  before = out_at_dusk(place)
+  after = before.look_for_roof()
+  for time in [0.0, 90.5, 179.0, 179.5, 179.999] { expect after.track(time) == before.track(time) }
+
+  track = after.track(180.0)
+  expect track[..181] == before.track(180.0) and track.last() == roof
+  for i in 181..track.size {
+    expect track[i].x == roof.x and 0.0 < track[i - 1].y - track[i].y < 1.001
+  }
+}
