@@ -19,6 +19,8 @@ pub data Launch {
   declination: Int,
   seed: Int,
   birds: List<Bird>,
+  // A flight that was saved before birds looked for a roof at dusk has to end as it did then.
+  has_roof_rule: Bool = false,
 }
 
 pub Launch is Json
@@ -51,7 +53,8 @@ pub fn Launch.fly(self) -> Flight {
     }
 
     conditions = Conditions { sky: Sky(@weather, @seed), declination: @declination }
-    identical(result.journeys[i], fly(bird, start, conditions, @seed))
+    flown = fly(bird, start, conditions, @seed)
+    identical(result.journeys[i], if @has_roof_rule { flown.look_for_roof() } else { flown })
   }
 
   // The weather that was chosen is the weather that the birds get.
@@ -63,7 +66,11 @@ pub fn Launch.fly(self) -> Flight {
   }
 
   conditions = @conditions()
-  journeys = @birds.map(bird => fly(bird, @start_of(bird), conditions, @seed))
+  journeys = @birds.map(bird => {
+    journey = fly(bird, @start_of(bird), conditions, @seed)
+    if @has_roof_rule { journey.look_for_roof() } else { journey }
+  })
+
   Flight { launch: self, journeys }
 }
 

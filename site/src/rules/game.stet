@@ -217,6 +217,7 @@ pub fn Game.within_reach(self, wanted: Point) -> Point {
 // Today's flight, if it were flown to this plan. On race day the club picks the place and weather.
 pub fn Game.launch(self, plan: Plan) -> Launch {
   claim result.date == @date and result.declination == @drift.declination(@date)
+  claim result.has_roof_rule
   claim if @date.is_race_day() {
     result.weather == race_of(@date.season).weather
       and identical(result.origin, race_of(@date.season).place())
@@ -237,6 +238,7 @@ pub fn Game.launch(self, plan: Plan) -> Launch {
     declination: @declination(),
     seed: Int(@seed) * 100 + @date.season * 10 + @date.day,
     birds: @birds.filter(bird => bird.whereabouts != :home or plan.basket.has(bird.id)),
+    has_roof_rule: true,
   }
 }
 

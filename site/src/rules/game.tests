@@ -22,12 +22,16 @@ pub fn game_on(season: Int, day: Int) -> Game {
   game
 }
 
+pub fn default_plan(game: Game) -> Plan {
+  origin = loft.toward(race_of(game.date.season).place(), 0.6)
+  Plan { origin, weather: :clear, basket: everyone(game) }
+}
+
 // Takes every move that the page offers by default, until the given day's birds are in the air.
 pub fn flying_by_default(seed: u32, season: Int, day: Int) -> Game {
   var game = Game(seed)
   loop {
-    origin = loft.toward(race_of(game.date.season).place(), 0.6)
-    game.release(Plan { origin, weather: :clear, basket: everyone(game) })
+    game.release(default_plan(game))
     if (game.date.season, game.date.day) == (season, day) { return game }
     game.land()
     game.move_on()

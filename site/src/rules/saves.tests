@@ -1,4 +1,4 @@
-import ./game { Plan, everyone, flying_by_default, game_on, played_by_default }
+import ./game { Plan, default_plan, everyone, flying_by_default, game_on, played_by_default }
 
 // The game's save, edited so that its first bird is still flying.
 pub fn with_needle_at(game: Game, place: Point) -> Text {
@@ -10,6 +10,46 @@ pub fn with_needle_at(game: Game, place: Point) -> Text {
 pub fn without_log(game: Game) -> Text {
   (kept, some(_)) = json.encode(game).cut_text(`,"earlier_launches"`) else panic("it has no log")
   "{kept}}"
+}
+
+// The game as it would have been saved before birds looked for a roof at dusk.
+pub fn without_roof_rule(game: Game) -> Text {
+  json.encode(game).replace(`,"has_roof_rule":true`, "").replace(`,"has_roof_rule":false`, "")
+}
+
+// Seed 2 by default, as it was played before that rule, until the given day's birds are in the air.
+// Needle is a stray from the third toss of season 4 until the winter.
+pub fn flying_before_roofs(season: Int, day: Int) -> Game {
+  var game = Game(2)
+  loop {
+    game.release(default_plan(game))
+    game = read_game(without_roof_rule(game)) else panic("it can't be read")
+    if (game.date.season, game.date.day) == (season, day) { return game }
+    game.land()
+    game.move_on()
+    game.open_season()
+  }
+}
+
+pub fn played_before_roofs(season: Int, day: Int) -> Game {
+  var game = flying_before_roofs(season, day)
+  game.land()
+  game.move_on()
+  game
+}
+
+test "an older save's flights end as they did, and birds look for a roof from its next release" {
+  var game = flying_before_roofs(4, 3)
+  game.land()
+  game.move_on()
+  stray = game.birds[0].whereabouts
+  expect stray is :flying(_) and stray.place().distance_to(loft).is_near(10.5, 0.05)
+
+  game.release(default_plan(game))
+  game.land()
+  reloaded = read_game(json.encode(game)) else panic("it can't be read")
+  expect reloaded.log().map(it => it.has_roof_rule) == List.filled(18, false) + [true]
+  expect reloaded.log()[17].fly().journeys[0].outcome == stray
 }
 
 test "a save is refused if any of its places is over 5,000 km from the loft" (bearing: u16) {

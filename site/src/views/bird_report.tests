@@ -127,7 +127,7 @@ test "the report has the trust that the loft has, even in a game that was saved 
 test "a stray is sent home after a race, and flies on after a toss" {
   tab = open_game(flying_by_default(2, 4, 5))
   tab.click("Skip to the end")
-  for (list, name) in [("#flying", "Needle"), ("#boarding", "Dandy")] {
+  for (list, name) in [("#flying", "Admiral"), ("#boarding", "Dandy")] {
     expect tab.texts(css("{list} strong")).has(name)
     tab.click("Follow {name}")
     expect text_of(tab, ".report p") == "It’s sent home for the winter."

@@ -2,7 +2,7 @@ import test_tabs { BrowserTab, css, wait }
 import ../helpers { open_game, text_of }
 import ../rules/game { Game, Plan, flying_by_default, played_by_default }
 import ../rules/geometry { Point }
-import ../rules/saves { without_log }
+import ../rules/saves { played_before_roofs, without_log }
 
 with test_tabs
 
@@ -39,7 +39,7 @@ test "the log has the newest flight first, and a new loft empties it" {
   tab = open_game(played_by_default(4, 5))
   expect logged(tab) == 20
   expect row(tab, 1)
-    == "Season 4, Saltby Sands race | 73 km south-west | Overcast | 105° east | 0 | 5 | 1"
+    == "Season 4, Saltby Sands race | 73 km south-west | Overcast | 105° east | 0 | 4 | 2"
   expect row(tab, 20).starts_with("Season 1, toss 1 | ")
   tab.click("New loft")
   tab.click("Start over")
@@ -48,7 +48,7 @@ test "the log has the newest flight first, and a new loft empties it" {
 
 // Nothing was in the basket for the last of its flights.
 pub fn after_waiting_for_strays() -> Game {
-  var game = played_by_default(4, 3)
+  var game = played_before_roofs(4, 3)
   game.release(Plan { origin: Point(60.0, 110.0), weather: :broken, basket: [] })
   game.land()
   game

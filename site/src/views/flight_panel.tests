@@ -111,7 +111,7 @@ test "a bird that comes down in the very last minute isn't left among those stil
 }
 
 fn lands_at_dusk(journey: Journey) -> Bool {
-  journey.minutes() == 180 and journey.outcome is not :flying(_)
+  journey.minutes() == 180 and journey.outcome is not :flying(_) and journey.saw_roof_from is none
 }
 
 test "a trace has the color of the leading cue, and goes only as far as the clock" {

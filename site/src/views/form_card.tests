@@ -40,10 +40,10 @@ test "no card has a line until the first flight's end has been shown" {
 test "a card has a line for each flight, and marks those that began as a stray" {
   tab = open_game(played_by_default(4, 5))
   show_card(tab, "Needle")
-  expect line_count(tab) == 20 and tab.count(css(".form-card .stray")) == 2
+  expect line_count(tab) == 20 and tab.count(css(".form-card .stray")) == 1
   expect card_line(tab, 1)
-    == "Season 4, Saltby Sands race As a stray | Overcast | Still flying | 26/25/49 | silent | 45° | 109°"
-  expect card_line(tab, 2).starts_with("Season 4, toss 4 As a stray | Clear | Still flying | ")
+    == "Season 4, Saltby Sands race As a stray | Overcast | Boarding at Old Finch’s | 24/28/48 | silent | 40° | 109°"
+  expect card_line(tab, 2).starts_with("Season 4, toss 4 | Clear | Still flying | ")
   expect card_line(tab, 6)
     == "Season 3, Scarth Pass race | Broken cloud | Home, 124 min 1 Bronze | 12/10/78 | 32° | 40° | 55°"
   tab.click("Close")
@@ -114,7 +114,7 @@ test "a card counts the days that a bird got home from the basket, in each weath
   tab = open_game(played_by_default(4, 5))
   show_card(tab, "Needle")
   expect text_of(tab, ".weather-record :is(dt, dd)")
-    == "Clear | 15 of 16 | Broken cloud | 1 of 1 | Overcast | 1 of 1"
+    == "Clear | 16 of 17 | Broken cloud | 1 of 1 | Overcast | 1 of 1"
   tab.click("Close")
   show_card(tab, "Admiral")
   expect text_of(tab, ".weather-record dd") == "17 of 17 | 1 of 1 | 1 of 2"

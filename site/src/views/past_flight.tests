@@ -4,7 +4,7 @@ import ../helpers { open_game, overlay_at, saved_game, text_of, violet }
 import ../rules/county { Landmark }
 import ../rules/game { Game, Plan, flying_by_default, played_by_default }
 import ../rules/geometry { Point }
-import ../rules/saves { without_log }
+import ../rules/saves { played_before_roofs, without_log }
 import ./flight_log { after_waiting_for_strays, logged }
 
 with test_tabs
@@ -168,7 +168,7 @@ test "a toss is planned again within the van's reach, with those of its basket t
 
 test "planning a toss again leaves out its strays, those that sat it out and later chicks" {
   // Needle is a stray on this day, and Admiral stays at home.
-  var game = played_by_default(4, 3)
+  var game = played_before_roofs(4, 3)
   origin = Point(130.0, 90.0)
   game.release(Plan { origin, weather: :broken, basket: [3, 4, 5, 6] })
   game.land()

@@ -15,11 +15,11 @@ fn plotted(tab: BrowserTab, cue: Cue) -> List<Int> {
 test "the chart runs from before a bird's first flight to after its last" {
   tab = open_game(played_by_default(4, 5))
   show_card(tab, "Needle")
-  expect text_of(tab, ".trust-chart li") == "Sun 25 → 26% | Landmarks 12 → 25% | Compass 63 → 49%"
+  expect text_of(tab, ".trust-chart li") == "Sun 25 → 24% | Landmarks 12 → 28% | Compass 63 → 48%"
   lines = Cue.all.map(cue => plotted(tab, cue))
   expect lines.all(line => line.size == 21) and lines.map(line => line[0]) == [25, 12, 63]
   drawn = List.filled_by(20, i => lines.map(line => "{line[20 - i]}").join("/"))
-  expect drawn == tab.texts(css(".shares")) and drawn[0] == "26/25/49"
+  expect drawn == tab.texts(css(".shares")) and drawn[0] == "24/28/48"
   expect text_of(tab, ".seasons b") == "1 | 2 | 3 | 4"
 }
 

@@ -91,8 +91,7 @@ fn marks_shown(tab: BrowserTab, name: Str) -> List<Text> {
 
 test "each grown bird has last season's marks, and its card leads to a race and back to the pair" {
   tab = open_game(played_by_default(4, 5))
-  out = "Still flying"
-  expect marks_shown(tab, "Needle") == ["Home", "Home", out, out, out]
+  expect marks_shown(tab, "Needle") == ["Home", "Home", "Home", "Still flying", "Boarding"]
   expect marks_shown(tab, "Dandy") == ["Home", "Home", "Home", "Home", "Boarding"]
   expect not tab.has_text(css(".mark-key"), "Not kept")
 
