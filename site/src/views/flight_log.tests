@@ -11,7 +11,7 @@ const slider = "Minutes since the release"
 pub fn logged(tab: BrowserTab) -> Int { tab.count(css(".log tbody tr")) }
 
 // The rows are numbered from 1, which is the newest.
-fn row(tab: BrowserTab, number: Int) -> Text {
+pub fn row(tab: BrowserTab, number: Int) -> Text {
   text_of(tab, ".log tbody tr:nth-child({number}) > *")
 }
 

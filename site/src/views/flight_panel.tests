@@ -7,7 +7,7 @@ import ../rules/sky { Weather }
 
 with test_tabs
 
-fn listed(tab: BrowserTab, list: Str) -> List<Text> { tab.texts(css("{list} li strong")) }
+pub fn listed(tab: BrowserTab, list: Str) -> List<Text> { tab.texts(css("{list} li strong")) }
 
 pub fn released(take game: Game, origin: Point, weather: Weather) -> Game {
   game.release(Plan { origin, weather, basket: everyone(game) })
