@@ -2,7 +2,7 @@ import widgets/dialog
 import ../rules/calendar { season_count, tosses_per_season }
 import ../rules/game { petrol_per_season }
 import ../rules/geometry { whole }
-import ../rules/journey { passing_range }
+import ../rules/journey { dusk, passing_range }
 import ../rules/senses { sight_range }
 
 pub view Help(on.close) {
@@ -42,9 +42,11 @@ pub view Help(on.close) {
     </p>
     <h3>"No bird is lost for good"</h3>
     <p>
-      "One that isn’t home by dusk is still flying, or boarding at another loft. It carries on "
-      "at your next release, under that day’s sky, but can’t be entered for a race. In winter, "
-      "everyone is sent home."
+      "At dusk, {dusk} minutes after the release, a bird that’s still in the air looks for a roof. "
+      "In any weather, it’s home if your loft is within {whole(sight_range)} km, or else boarding "
+      "if a neighbor’s is. Otherwise it’s still flying. "
+      "One that’s still flying or boarding carries on at your next release, under that day’s sky, "
+      "but can’t be entered for a race. In winter, everyone is sent home."
     </p>
     <h3>"Chicks start fresh"</h3>
     <p>

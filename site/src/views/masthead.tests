@@ -73,6 +73,7 @@ test "the help opens and closes" {
   tab = open_game(game_on(1, 1))
   tab.click(role(:button, "How to play"))
   expect tab.is_visible("A pigeon steers by three cues")
+  expect tab.has_text(role(:dialog), "it’s home if your loft is within 15 km, or else boarding")
   tab.click("Back to the loft")
   expect not tab.is_visible("A pigeon steers by three cues")
 }
