@@ -74,6 +74,19 @@ pub fn Launch.fly(self) -> Flight {
   Flight { launch: self, journeys }
 }
 
+// Until dusk, each bird flies and comes down just as it would have without looking for a roof.
+pub proof fn same_until_dusk(launch: Launch, minute: Size) {
+  require minute < 180
+
+  spec ruled = Launch { ..launch, has_roof_rule: true }.fly().journeys
+  spec unruled = Launch { ..launch, has_roof_rule: false }.fly().journeys
+  claim ruled.size == unruled.size
+  claim every i, journey in ruled {
+    identical(journey.steps, unruled[i].steps)
+      and identical(journey.whereabouts_at(minute), unruled[i].whereabouts_at(minute))
+  }
+}
+
 // The flight lasts until the last bird is down, or until dusk.
 pub fn Flight.minutes(self) -> Size {
   // So the last roll call that's shown has every bird's outcome.

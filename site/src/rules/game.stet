@@ -7,6 +7,7 @@ import ./calendar { Date, Drift, season_count, tosses_per_season }
 import ./county { loft }
 import ./flight { Flight, Launch, times_listed }
 import ./geometry { Point, whole }
+import ./journey { is_near_a_loft }
 import ./promises {
   has_grown, has_hatched, has_landed, has_only_grown, is_among, is_in_ring_order, is_result_of,
   is_where_it_ended_up, keeps_past_trust, knows_only_what_it_flew_past, later_fliers, next_trust,
@@ -248,6 +249,13 @@ pub proof fn listed_exactly_once(game: Game, plan: Plan, minute: Size, bird: Bir
   require game.birds.has(bird)
   claim times_listed(game.launch(plan).fly().roll_call(minute), bird.id)
     == (if plan.basket.has(bird.id) or bird.whereabouts != :home { 1 } else { 0 })
+}
+
+// No bird that's released today, stray or not, ends its day still flying within 15 km of a loft.
+pub proof fn never_left_out_near_a_loft(game: Game, plan: Plan) {
+  claim every journey in game.launch(plan).fly().journeys {
+    if journey.outcome is :flying(place) { not is_near_a_loft(place) }
+  }
 }
 
 pub fn Game.release(edit self, plan: Plan) {

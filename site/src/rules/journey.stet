@@ -123,9 +123,26 @@ fn landing(place: Point, minute: Int) -> Whereabouts? {
 
 // At dusk, a bird that's still in the air comes down at a loft that's in sight, if there is one.
 pub fn Journey.look_for_roof(take self) -> Journey {
+  // It flew just as it did, and one that had already come down stays there.
+  claim identical(result.bird, @bird) and identical(result.steps, @steps)
+  claim if @outcome is :flying(end) {
+    match result.outcome {
+      :home => end.distance_to(loft) <= 15.0
+      :boarding(host) =>
+        end.distance_to(host.place()) <= 15.0 and not (end.distance_to(loft) <= 15.0)
+      :flying(place) => identical(place, end) and not is_near_a_loft(end)
+    }
+  } else {
+    identical(result, self)
+  }
+
   :flying(place) = @outcome else return self
   roof = roof_in_sight(place) else return self
   Journey { ..self, outcome: roof, saw_roof_from: place }
+}
+
+pub spec fn is_near_a_loft(place: Point) -> Bool {
+  place.distance_to(loft) <= 15.0 or (any host: Host { place.distance_to(host.place()) <= 15.0 })
 }
 
 fn roof_in_sight(place: Point) -> Whereabouts? {
