@@ -105,6 +105,11 @@ The rules are in site/src/rules, which has no vars or views.
   elsewhere. That includes the strays of earlier days, and no bird that stayed at home is listed. A
   bird is home or boarding just when it has come near enough to that loft, and once the flight has
   landed, the game has each bird where the last roll call put it.
+- **No bird that you release ends its day still flying within 15 km of a loft,** stray or not. One
+  that's still in the air at dusk is home just if your loft is that near, and boards only at a loft
+  that is. Its steps, and where it is at each minute before dusk, are what they'd have been without
+  this rule. How it's drawn between minutes and on the way to the roof is only tested, and so is that
+  an older save's flights are read as having no such rule.
 - **It trusts the helpful cues more.** The cue that pointed nearest to home on average, if it was
   less than 35° off, never loses trust, and gains if a worse one has 6% or more. Any other that was
   under 35° loses at most six points for each that did better. One that was over 35° off never
@@ -201,8 +206,8 @@ and tests can measure them. views/viewport.stet finds the zoom buttons by zoomab
 
 A flight is worked out in full at the release. Only what decides it is saved, so a reload flies the
 same flight again. The log is a list of those launches, so a change to how birds fly would change
-the flights in old logs too. The saved types are recorded in saved/, so run `stet accept` after
-changing one.
+the flights in old logs too, unless each launch says whether it applies, as `has_roof_rule` does. The
+saved types are recorded in saved/, so run `stet accept` after changing one.
 
 The page uses Stet's look, icons, tabs, dialogs, tooltips, data_table and zoomable. It leaves out
 combobox, since a plain select does for two dozen places, and shortcuts, since one button that keeps
