@@ -90,11 +90,10 @@ The rules are in site/src/rules, which has no vars or views.
 
 ### Proved
 
-- **A pigeon steers only by the cues where it is.** At every minute of a journey, it has the sun
-  just where the sky shows it, its compass just off the moor, and a landmark just when one that it
-  knows is within 15 km. It sets off from the release point, or from where it spent the night,
-  facing a way that's drawn without regard to where it is. Every heading, including the first, comes
-  from the one before, its trust and those cues alone, and its trust in a silent cue makes no
+- **A pigeon steers only by the cues where it is.** At every minute, it has the sun unless cloud
+  hides it, its compass unless it's over the moor, and a landmark just when one that it knows is
+  within 15 km. It sets off from the release point, or from where it spent the night, facing a random
+  way. Only those cues and its trust in them turn it, so its trust in a silent cue makes no
   difference.
 - **An overcast sky hides the sun completely,** for every bird and every minute of the flight. A
   toss is flown in the weather of its plan, and a race in the club's.
@@ -102,23 +101,25 @@ The rules are in site/src/rules, which has no vars or views.
   know none. A flight teaches a bird just those that it was within 8 km of at the start of some
   minute, and only if it got home. No other move teaches it one, and none makes it forget one.
 - **Every released bird is listed exactly once,** at every minute, as home, still flying or boarding
-  elsewhere. That includes the strays of earlier days, and no bird that stayed at home is listed. A
-  bird is home or boarding just when it has come near enough to that loft, and once the flight has
-  landed, the game has each bird where the last roll call put it.
+  elsewhere. That includes the strays of earlier days, and no bird that stayed at home is listed.
+  Before dusk, a bird comes down just when it's within 4 km of your loft, or, after two hours, within
+  8 km of any loft. Once the flight has landed, the game has each bird where the last roll call put
+  it.
 - **No bird that you release ends its day still flying within 15 km of a loft,** stray or not. One
   that's still in the air at dusk is home just if your loft is that near, and boards only at a loft
-  that is. Its steps, and where it is at each minute before dusk, are what they'd have been without
-  this rule. How it's drawn between minutes and on the way to the roof is only tested, and so is that
-  an older save's flights are read as having no such rule.
-- **It trusts the helpful cues more.** The cue that pointed nearest to home on average, if it was
-  less than 35° off, never loses trust, and gains if a worse one has 6% or more. Any other that was
-  under 35° loses at most six points for each that did better. One that was over 35° off never
-  gains, and loses if it has 6% or more, unless all three were. A silent cue gains only if another
-  was over 35° off, and never if one was under 35°. Working out those averages, and just how many
-  points move, is only tested. The new trust reaches the loft, a bird that stayed at home is
-  unchanged, and no other move changes a bird's trust.
+  that is. Until dusk, it flies just as it would have without this rule. The rule doesn't cover a
+  flight that was released before there was one, even if its birds are still in the air.
+- **A bird trusts the helpful cues more.** A cue helped if it pointed less than 35° from home on
+  average, and misled if it was more than 35° off. Working out those averages, and just how many
+  points move, is only tested.
+  - The cue that helped most never loses trust, and gains if a worse one has 6% or more.
+  - Any other that helped loses at most six points for each cue that did better.
+  - One that misled never gains. It loses if it has 6% or more, unless all three misled.
+  - A silent cue gains only if another misled and none helped.
+  - A bird keeps what it learned, and nothing but its own flights changes its trust.
 - **The pole turns only the compass.** A bird's compass is true on the day that it joins the loft,
-  and is never reset. Each flight is flown in that day's field.
+  and is never reset. Each flight is flown in that day's field. That the compass is then off by as
+  much as the pole has swung is only tested.
 - **Breeding.** A grown hen and cock have a chick just when it's winter, fewer than three have
   hatched and one of the eight perches is free. Each of its senses is as keen as one parent's, or
   one better, and its trust is halfway between theirs. No bird joins in any other way. One leaves
@@ -130,18 +131,21 @@ The rules are in site/src/rules, which has no vars or views.
   winter.
 - **Every flight that lands is logged exactly once,** just as it was released. No other move adds a
   flight to the log, changes one or takes one out. A logged flight is flown again from that record
-  alone, and no move changes the trust that it shows a bird to have had afterward, so long as the
-  game still has that bird. That this is the trust the bird learned that day is only tested.
-- **Each card agrees with the log.** Given the log, a card has one line, in order, for each flight
-  that the bird flew and for no other. The line's ending, minutes, medal and errors are the replay's.
-  Its record in each weather counts just the lines that began in the basket. The chart, the winter
-  marks and which of the log's three counts a bird goes in are only tested.
+  alone. No later move changes the trust that it shows for a bird, unless an older save has forgotten
+  that bird. That this is the trust the bird learned that day is only tested.
+- **Each card agrees with the log.** A card has one line, in order, for each logged flight that the
+  bird flew and for no other. The line's ending, minutes, medal and errors are the replay's.
+  Its record in each weather counts just the lines that began in the basket. Handing the right log
+  to the card, the chart, the winter marks and which of the log's three counts a bird goes in are
+  only tested.
 - **A retired bird stays on record,** just as it was, and is never in the loft again, so it can't fly
   or breed. The pride of the loft has the most points, retired or not, and the lowest ring number on
   a tie. There's none only if no bird has scored.
-- **The room that's found for a name on the map** never touches an obstacle or another name's. That
-  a needed name gets some is checked on every call. Measuring the names and the buttons, saying
-  which names are needed, keeping them in the frame and drawing them in that room are only tested.
+- **Names that are placed on the map together get rooms that don't touch** each other, or anything
+  that they're told to avoid. That a needed name gets a room is checked on every call. That no names
+  touch on the screen is only tested, since they're placed in two batches, and nothing proves that
+  the second is told to avoid the first, or either to avoid the scale bar and the buttons. Measuring
+  them, saying which are needed and keeping them in the frame are only tested too.
 - **Retiring a bird and starting over** are done only after the player has pressed Retire or Start
   over in a dialog.
 - **Releasing, moving on, hatching and beginning a season** are done only after the check for a
@@ -151,8 +155,11 @@ The rules are in site/src/rules, which has no vars or views.
 
 - They're about calls that return. That no move panics is only tested.
 - They begin with the plan that the game is given, and end with the game and the roll call as
-  values. Getting the player's choices into that plan, saving the game and drawing it are only
-  tested.
+  values. Getting the player's choices into that plan, saving the game, reading older saves and
+  drawing it all are only tested.
+- They're about this version of the page. A move in a tab that still runs one from before the dusk
+  rule takes that rule off every logged flight. Points that were won are kept, but the log and the
+  cards then show each bird that found a roof as still flying.
 - What's proved of every move holds for each method that changes a `Game`, including any that's
   added later. It wouldn't cover code in game.stet that built or changed one in some other way.
 - They take distances, bearings and the random numbers as they come, along with where the moor and
