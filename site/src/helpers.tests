@@ -22,7 +22,7 @@ pub fn saved_game(tab: BrowserTab) -> Game {
 pub fn text_of(tab: BrowserTab, selector: Str) -> Text { tab.texts(css(selector)).join(" | ") }
 
 // Where a place is on the overlay, in pixels. This goes by where the county's land is drawn.
-fn pixel_of(tab: BrowserTab, place: Point) -> (F64, F64) {
+pub fn pixel_of(tab: BrowserTab, place: Point) -> (F64, F64) {
   (land, sheet) = (tab.bounding_box(css("#county")), tab.bounding_box(css("#overlay")))
   (
     land.x - sheet.x + place.x / 200.0 * land.width,
