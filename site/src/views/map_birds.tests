@@ -1,12 +1,18 @@
 // Clicking the birds on the map. These tests find a bird by its paint, as a player would.
+import json
+import random { Rng }
 import test_tabs { BoundingBox, BrowserTab, TestColor, css, wait }
 import ../helpers { open_game, pixel_of, text_of }
-import ../rules/game { Game, flying_by_default }
+import ../rules/game { Game, flying_by_default, game_on }
 import ../rules/geometry { Point }
-import ./flight_panel { flight_of }
+import ../rules/bird { Bird }
+import ../rules/county { loft }
+import ../rules/journey { Journey }
+import ./flight_panel { flight_of, released }
 
 with test_tabs
 
+const slider = "Minutes since the release"
 const slate = TestColor { r: 107, g: 122, b: 146, a: 255 }
 
 fn is_body(tab: BrowserTab, x: F64, y: F64) -> Bool { tab.color_at(css("#overlay"), x, y) == slate }
@@ -102,4 +108,108 @@ test "birds with no trace in view can be followed, today or from the log, and no
   }
 
   expect tab.stored(:local, "game") == saved
+}
+
+// The birds are spread all round the loft, near and far, and one is beyond the zoom buttons.
+fn scattered_flight(edit rng: Rng) -> Game {
+  game = game_on(5, 2)
+  strays = game.birds.map(bird => {
+    place = if bird.name == "Parson" {
+      Point(180.0 + rng.float() * 30.0, 400.0)
+    } else {
+      loft.moved(rng.float() * 360.0, 30.0 + rng.float() * 200.0)
+    }
+
+    Bird { ..bird, whereabouts: :flying(place) }
+  })
+
+  text = json.encode(game).replace(json.encode(game.birds), json.encode(strays))
+  released(json.decode<Game>(text), loft, :overcast)
+}
+
+// Zooms in, and uses the arrow keys to bring a point into view. It's given as shares of the map.
+fn zoom_toward(tab: BrowserTab, share: Point, times: Int) {
+  tab.press_in(css(".zoomable-frame"), "0")
+  for _ in 0..times { tab.press("+") }
+  for _ in 0..30 {
+    (frame, sheet) = (tab.bounding_box(css(".zoomable-frame")), tab.bounding_box(css("#overlay")))
+    across = (sheet.x + share.x * sheet.width - frame.x) / frame.width
+    down = (sheet.y + share.y * sheet.height - frame.y) / frame.height
+    if across < 0.3 { tab.press("left") } else if across > 0.7 { tab.press("right") }
+    if down < 0.3 { tab.press("up") } else if down > 0.7 { tab.press("down") }
+    if tab.bounding_box(css("#overlay")) == sheet { return }
+  }
+}
+
+fn is_drawn(journey: Journey, minute: Int) -> Bool {
+  minute < journey.minutes() or journey.outcome != :home
+}
+
+test "at any minute, on any screen and at any zoom, a click on a bird that's drawn follows it" {
+  set_time_limit(240s)
+  (width, is_by_touch) = each((1366, false), (390, true), (320, false))
+  var rng = random.new(width), at_edge = 0, inside = 0
+  tab = open_game(Game(2), has_touch_screen: is_by_touch)
+  tab.resize(width, 800)
+  for zooms in 0..3 {
+    game = scattered_flight(edit rng)
+    tab.store(:local, "game", json.encode(game))
+    tab.click("Skip to the end")
+    minute = rng.below(181)
+    tab.type(slider, "{minute}")
+    drawn = flight_of(game).journeys.filter(it => is_drawn(it, minute))
+    for journey in drawn[1..] {
+      tab.click("Follow {drawn[0].bird.name}")
+      place = journey.place_at(F64(minute))
+      (whole, spot) = (tab.bounding_box(css("#overlay")), pixel_on_map(tab, place))
+      zoom_toward(tab, Point(spot.x / whole.width, spot.y / whole.height), zooms)
+
+      (x, y) = pixel_of(tab, place)
+      start = pixel_on_map(tab, place)
+      bird = body_from(tab, start)
+      if start == Point(x, y) {
+        // One that's really there may be passing under the buttons.
+        if not is_clear_of_buttons(tab, bird) { continue }
+        inside += 1
+      } else {
+        expect is_clear_of_buttons(tab, bird)
+        at_edge += 1
+      }
+
+      // Two that are held in one corner are a tie.
+      tied = drawn.filter(it => pixel_on_map(tab, it.place_at(F64(minute))) == start)
+      press_map(tab, bird, is_by_touch: is_by_touch)
+      expect tied.any(it => it.bird.name == followed(tab))
+    }
+  }
+
+  expect at_edge >= 4 and inside >= 2
+}
+
+test "a bird comes before a trace that passes under it, and the nearer of two birds wins" {
+  set_time_limit(120s)
+  game = flying_by_default(2, 1, 5)
+  journeys = flight_of(game).journeys
+  tab = open_game(game)
+  var under = 0, overlapping = 0
+  for minute in 4..40 by 4 {
+    tab.type(slider, "{minute}")
+    birds = journeys.map(it => (it.bird.name, it.place_at(F64(minute))))
+    for journey in journeys {
+      for step in journey.steps[..minute] {
+        // This is a point of one bird's trace that's under another bird.
+        nearest = birds.map(((name, place)) => (place.distance_to(step.place), name)).sorted()
+        ((gap, name), (next_gap, _)) = (nearest[0], nearest[1])
+        if name == journey.bird.name or gap > 2.0 or next_gap - gap < 0.4 { continue }
+        (x, y) = pixel_of(tab, step.place)
+        press_map(tab, Point(x, y))
+        expect followed(tab) == name
+        under += 1
+        if next_gap < 2.5 { overlapping += 1 }
+        break
+      }
+    }
+  }
+
+  expect under >= 5 and overlapping >= 2
 }
