@@ -20,7 +20,8 @@ There are six seasons, each with four training flights, called tosses, and a rac
    least 20 km.
 2. **Read the traces.** A trace has the color of the cue that the bird was leaning on most. Click a
    bird or its trace to see where each cue was pointing, and how its trust changed. If that bird
-   leaves the county, the map draws back to hold its trace so far.
+   leaves the county, the map draws back to hold its trace so far. Any other bird that's off the map
+   is held at its edge, clear of the zoom buttons, and can be clicked there.
 3. **Race.** The club picks the place and the weather. Each entrant that's home by dusk wins 3, 2 or
    1 points, by its time.
 4. **Breed.** Each winter you can hatch three chicks, in a loft of eight perches. A chick has a
@@ -68,6 +69,11 @@ flight.
 - Until a flight's end has been shown, nothing on the page gives it away. The slider and the chart
   span 180 minutes, and the chart's height fits the errors so far. A drag past the end lands the
   flight, and the slider shrinks to its length when it's let go.
+- A click on a bird comes before a trace that passes under it. Where birds overlap, the nearest wins,
+  and on a tie, the one that's drawn on top. A click that just misses goes to a trace that's near, or
+  else to the bird.
+- A bird that's held at the edge goes just above the zoom buttons if they'd cover it. One that's on
+  the map is drawn where it really is, even as it passes under them.
 - The player's own zoom is kept as the map draws back, and works on top of it.
 - The map's names are in type of at least 10 pixels, and touch neither each other, the scale bar nor
   the zoom buttons. One with no room is left out, and places give way to birds. The loft, the race
@@ -197,6 +203,8 @@ whose pin is over 5,000 km out gives way to a new plan, as any unreadable plan d
   pixels, and try double clicks and taps, held keys, reloads, two tabs, damaged saves and screens
   down to 320 pixels wide. They measure the map's names and its scale bar on several screens and
   zooms, and compare flights that begin alike to see that the end isn't given away.
+- That a click follows the bird that's painted there, at several minutes, screens and zooms, and that
+  one at the edge is clear of the zoom buttons.
 - That no save blanks the page. Each number in one is tried at both ends of its range.
 
 ## The code

@@ -26,7 +26,7 @@ pub fn Area.moved_into(self, bounds: Area) -> Area {
   )
 }
 
-fn Area.is_clear_of(self, others: [Area]) -> Bool {
+pub fn Area.is_clear_of(self, others: [Area]) -> Bool {
   others.all(it => @right < it.left or it.right < @left or @bottom < it.top or it.bottom < @top)
 }
 

@@ -59,16 +59,18 @@ pub fn review(position: Size?) {
 
 pub fn follow(id: Int) { @followed_id = id }
 
-// Follows the bird whose trace so far passes nearest to a place, if any passes within `range` km.
-pub fn follow_trace_near(place: Point, range: F64) {
-  var nearest = range
-  for journey in (@flight else return).journeys {
+// The bird whose trace so far passes nearest to a place, if any passes within `range` km.
+pub fn trace_near(place: Point, range: F64) -> Int? {
+  var nearest = range, id: Int? = none
+  for journey in (try @flight).journeys {
     for point in journey.track(@time) {
       if point.distance_to(place) >= nearest { continue }
       nearest = point.distance_to(place)
-      @followed_id = journey.bird.id
+      id = journey.bird.id
     }
   }
+
+  id
 }
 
 pub fn seek(to: F64) {

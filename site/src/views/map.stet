@@ -12,7 +12,8 @@ import ../paint/planning {
 import ../paint/scope { Scope }
 import ../paint/terrain { paint_terrain, terrain_names }
 import ../paint/traces {
-  Figure, bird_names, flight_figures, paint_birds, paint_flight, stray_figures,
+  Figure, bird_names, bird_near, bird_radius, flight_figures, paint_birds, paint_flight,
+  stray_figures,
 }
 import ../rules/county
 import ../rules/geometry { Point }
@@ -28,9 +29,13 @@ import ./scale_bar { ScaleBar, scale_bar_area, scale_name }
 import ./viewport { Viewport }
 
 live figures: List<Figure> = if not playback.is_showing {
-  if session.game.stage == :planning { stray_figures(session.game.birds) } else { [] }
+  if session.game.stage == :planning {
+    stray_figures(viewport.screen, session.game.birds)
+  } else {
+    []
+  }
 } else if playback.flight is some(flight) and playback.followed is some(followed) {
-  flight_figures(viewport.scope, flight, followed, playback.time)
+  flight_figures(viewport.screen, flight, followed, playback.time)
 } else {
   []
 }
@@ -89,6 +94,17 @@ live is_choosing = planner.is_choosing_place and not playback.is_showing
 var zoom_at_press = Zoom()
 var pin_before_click: Point? = none
 
+// How far a click may miss by, on the sheet.
+const leeway = 5.0
+
+// A bird comes before a trace that passes under it. One that's off the map may have no trace in
+// view, so a near miss counts for birds too.
+fn bird_clicked(point: Point) -> Int? {
+  bird_near(@figures, point, bird_radius)
+    else playback.trace_near(viewport.scope.place_under(point), leeway * viewport.scope.stretch)
+    else bird_near(@figures, point, leeway)
+}
+
 fn click_map(event: PointerEvent) {
   // Only the second half of a double click zooms, and by then the first has moved the pin.
   if viewport.zoom != @zoom_at_press {
@@ -97,12 +113,11 @@ fn click_map(event: PointerEvent) {
   }
 
   point = Point(event.x / event.width * county.width, event.y / event.height * county.height)
-  place = viewport.scope.place_under(point)
   if playback.is_showing {
-    playback.follow_trace_near(place, 5.0 * viewport.scope.stretch)
+    playback.follow(bird_clicked(point) else return)
   } else if @is_choosing {
     @pin_before_click = planner.pin
-    planner.move_pin(place)
+    planner.move_pin(viewport.scope.place_under(point))
   }
 }
 
@@ -163,7 +178,8 @@ pub view CountyMap() {
       playback.launch,
       playback.time,
       playback.followed?.bird.id,
-      viewport.scope
+      viewport.scope,
+      @figures
 
     await next_draw()
     pen = fresh_pen(document.element("canvas#overlay")) else return

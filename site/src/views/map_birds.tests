@@ -127,17 +127,18 @@ fn scattered_flight(edit rng: Rng) -> Game {
   released(json.decode<Game>(text), loft, :overcast)
 }
 
-// Zooms in, and uses the arrow keys to bring a point into view. It's given as shares of the map.
+// Zooms in, and drags a point as near to the middle as it will go. It's given as shares of the map.
 fn zoom_toward(tab: BrowserTab, share: Point, times: Int) {
+  if times == 0 { return }
   tab.press_in(css(".zoomable-frame"), "0")
   for _ in 0..times { tab.press("+") }
-  for _ in 0..30 {
-    (frame, sheet) = (tab.bounding_box(css(".zoomable-frame")), tab.bounding_box(css("#overlay")))
-    across = (sheet.x + share.x * sheet.width - frame.x) / frame.width
-    down = (sheet.y + share.y * sheet.height - frame.y) / frame.height
-    if across < 0.3 { tab.press("left") } else if across > 0.7 { tab.press("right") }
-    if down < 0.3 { tab.press("up") } else if down > 0.7 { tab.press("down") }
-    if tab.bounding_box(css("#overlay")) == sheet { return }
+  frame = tab.bounding_box(css(".zoomable-frame"))
+  for _ in 0..2.pow(times) {
+    tab.point_at(css("#map"), frame.width / 2.0, frame.height / 2.0)
+    tab.pointer_down()
+    tab.point_at(css("#map"), (1.0 - share.x) * frame.width, (1.0 - share.y) * frame.height)
+    wait(1s)
+    tab.pointer_up()
   }
 }
 
@@ -192,7 +193,7 @@ test "a bird comes before a trace that passes under it, and the nearer of two bi
   journeys = flight_of(game).journeys
   tab = open_game(game)
   var under = 0, overlapping = 0
-  for minute in 4..40 by 4 {
+  for minute in 2..40 by 2 {
     tab.type(slider, "{minute}")
     birds = journeys.map(it => (it.bird.name, it.place_at(F64(minute))))
     for journey in journeys {
