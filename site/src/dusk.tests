@@ -147,3 +147,44 @@ test "an older save's log and cards still have the night that a bird spent out, 
     == "Season 4, Saltby Sands race As a stray | Overcast | Still flying | 26/25/49 | silent | 45° | 109°"
   expect card_line(tab, 4).starts_with("Season 4, toss 3 | Clear | Still flying | 20/17/63 | ")
 }
+
+test "a bird that's just out of sight of the loft at dusk is shown in tenths, even from the log" {
+  set_time_limit(120s)
+  game = flying_by_default(198, 3, 5)
+  expect place_at_dusk(journey_of(game, "Tansy")).distance_to(loft).to_fixed(3) == "15.096"
+  tab = open_at_dusk(game, "Tansy")
+  expect followed_entry(tab, "#flying") == "15.1 km out"
+  for step in ["On to the winter", "Season 3, Scarth Pass race"] { tab.click(step) }
+  expect tab.is_visible("A past flight") and followed_entry(tab, "#flying") == "15.1 km out"
+}
+
+// What the basket and the loft book say of a bird that's away.
+fn whereabouts_shown(tab: BrowserTab, name: Str) -> List<Text> {
+  [
+    text_of(tab, ".bird-card:has([aria-label='Basket {name}']) small"),
+    text_of(tab, ".birds tr:has([aria-label='{name}’s form card']) > :last-child"),
+  ]
+}
+
+test "the tenths are rounded up, in the basket and the book too, but not in the next day's flight" {
+  set_time_limit(120s)
+  game = flying_by_default(667, 6, 2)
+  expect place_at_dusk(journey_of(game, "Tansy")).distance_to(loft).to_fixed(3) == "15.005"
+  tab = open_at_dusk(game, "Tansy")
+  expect text_of(tab, "#flying :is(strong, small)") == "Tansy | 15.1 km out | Parson | 76 km out"
+  tab.click("Plan the next toss")
+  expect whereabouts_shown(tab, "Tansy") == List.filled(2, "Still flying, 15.1 km north")
+
+  tab.click("Release 4 birds")
+  tab.type(slider, "0")
+  expect followed_entry(tab, "#flying") == "15 km out"
+}
+
+test "a stray that would be rounded down to 15 km can be shown as 15.5" {
+  set_time_limit(120s)
+  game = flying_by_default(461, 4, 1)
+  expect place_at_dusk(journey_of(game, "Tansy")).distance_to(loft).to_fixed(3) == "15.415"
+  tab = open_at_dusk(game, "Tansy")
+  tab.click("Plan the next toss")
+  expect whereabouts_shown(tab, "Tansy") == List.filled(2, "Still flying, 15.5 km north-east")
+}
