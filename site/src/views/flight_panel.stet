@@ -2,11 +2,12 @@
 import ../rules/county { loft }
 import ../rules/flight { Entry, Flight }
 import ../rules/geometry { whole }
+import ../rules/journey { dusk }
 import ../state/playback
 import ./bird_parts { Medallion, Portrait }
 import ./bird_report { BirdReport }
 import ./past_flight { PastNotice }
-import ./words { day_words, place_words }
+import ./words { day_words, place_words, stray_distance_words }
 
 pub view FlightPanel(flight: Flight) {
   live roll = flight.roll_call(playback.minute)
@@ -57,6 +58,7 @@ view RollEntry(entry: Entry, flight: Flight) {
       match entry.whereabouts {
         :home if journey.bird.whereabouts != :home => "Stray, back"
         :home => "{entry.minutes} min"
+        :flying(place) if entry.minutes == dusk => "{stray_distance_words(place)} out"
         :flying(place) => "{whole(place.distance_to(loft))} km out"
         :boarding(host) => "{host.label}"
       }

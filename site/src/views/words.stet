@@ -10,10 +10,14 @@ pub fn place_words(place: Point) -> Text {
   "{whole(place.distance_to(loft))} km {wind_name(loft.bearing_to(place))}"
 }
 
+// How far out a bird is that's still flying once its day is over.
+pub fn stray_distance_words(place: Point) -> Text { "{whole(place.distance_to(loft))} km" }
+
 pub fn whereabouts_words(whereabouts: Whereabouts) -> Text {
   match whereabouts {
     :home => "Home"
-    :flying(place) => "Still flying, {place_words(place)}"
+    :flying(place) =>
+      "Still flying, {stray_distance_words(place)} {wind_name(loft.bearing_to(place))}"
     :boarding(host) => "Boarding at {host.label}"
   }
 }
