@@ -34,7 +34,8 @@ There are six seasons, each with four training flights, called tosses, and a rac
 At dusk, a bird that's still in the air looks for a roof. It's home if your loft is within 15 km, or
 else boarding if a neighbor's is, and otherwise still flying. Exactly 15 km counts, in any weather,
 and only where it is at dusk matters. One that comes down in this way is like any other that's home
-or boarding. Its time is 180 minutes, and it learns from those minutes alone.
+or boarding. Its time is 180 minutes, and it learns from those minutes alone. Once its day is over, a
+bird that's over 15 km out, and would be rounded to 15, is shown in tenths, rounded up.
 
 Retired birds stay in the book, with their points and cards. The pride of the loft is the top scorer,
 retired or not, and the elder on a tie.
@@ -205,6 +206,7 @@ whose pin is over 5,000 km out gives way to a new plan, as any unreadable plan d
   zooms, and compare flights that begin alike to see that the end isn't given away.
 - That a click follows the bird that's painted there, at several minutes, screens and zooms, and that
   one at the edge is clear of the zoom buttons.
+- That a stray's distance reads as over 15 km just when it is, once its day is over.
 - That no save blanks the page. Each number in one is tried at both ends of its range.
 
 ## The code

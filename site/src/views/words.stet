@@ -5,13 +5,22 @@ import ../rules/county { loft }
 import ../rules/flight { Launch }
 import ../rules/geometry { Point, whole, wind_name }
 import ../rules/races { race_of }
+import ../rules/senses { sight_range }
 
 pub fn place_words(place: Point) -> Text {
   "{whole(place.distance_to(loft))} km {wind_name(loft.bearing_to(place))}"
 }
 
-// How far out a bird is that's still flying once its day is over.
-pub fn stray_distance_words(place: Point) -> Text { "{whole(place.distance_to(loft))} km" }
+// How far out a bird is that's still flying once its day is over. One that's just out of sight
+// of the loft mustn't be rounded down to a distance from which it would have come home.
+pub fn stray_distance_words(place: Point) -> Text {
+  distance = place.distance_to(loft)
+  if distance.round() <= sight_range < distance {
+    "{((distance * 10.0).ceil() / 10.0).to_fixed(1)} km"
+  } else {
+    "{whole(distance)} km"
+  }
+}
 
 pub fn whereabouts_words(whereabouts: Whereabouts) -> Text {
   match whereabouts {
