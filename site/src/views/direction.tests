@@ -1,7 +1,11 @@
 // Turning the Direction slider, past the parts of the map where the edge is near.
-import test_tabs { BrowserTab, css }
-import ../helpers { open_game, saved_game, text_of }
+import random { Rng }
+import test_tabs { BrowserTab, css, open_tab, wait }
+import ../helpers { click_map, open_game, point_at_map, saved_game, text_of }
+import ../rules/county { Landmark, distance_to_edge, loft }
 import ../rules/game { Game }
+import ../rules/geometry { Point, whole }
+import ./flight_panel { released }
 
 with test_tabs
 
@@ -50,4 +54,93 @@ test "the keys keep the distance too, until Distance is moved" {
   tab.press_in("Distance", "left")
   tab.type("Direction", "90")
   expect text_of(tab, "#distance") == "71 km east"
+}
+
+// Each of the panel's three figures for the toss's length, if they agree.
+fn length_shown(tab: BrowserTab) -> Text {
+  length = tab.value("Distance")
+  expect text_of(tab, "#distance").starts_with("{length} km")
+  expect tab.texts(css(".place-picker span"))[1] == "{length} km"
+  length
+}
+
+type Way = map | name | slider | plan_again | other_tab
+
+// Chooses a distance in one of the ways that a player can, and returns it.
+fn choose(tab: BrowserTab, way: Way, edit rng: Rng) -> F64 {
+  match way {
+    :map => {
+      // That's a whole number of kilometers, so a pixel either way makes no difference.
+      distance = F64(70 + rng.below(25))
+      click_map(tab, loft.moved(250.0 + rng.float() * 40.0, distance))
+      distance
+    }
+    :name => {
+      place = [Landmark.gannet_light, :fen_pump, :brickworks][rng.below(3)]
+      tab.type("Release from", place.label)
+      place.place().distance_to(loft)
+    }
+    :slider => {
+      // It's moved away and back, so it may end just where the pin had stopped.
+      distance = length_shown(tab).to_int() else panic("no length")
+      for it in [distance - 1, distance] { tab.type("Distance", "{it}") }
+      F64(distance)
+    }
+    :plan_again => {
+      for step in ["Season 1, toss 1", "Plan this again"] { tab.click(step) }
+      68.0
+    }
+    :other_tab => {
+      other = open_tab("/")
+      other.type("Release from", "Hermit’s Oak")
+      other.close()
+      Landmark.hermits_oak.place().distance_to(loft)
+    }
+  }
+}
+
+test "however it turns, a toss is as long as was last chosen, if the map and the petrol allow" {
+  set_time_limit(120s)
+
+  // The first toss went to the map's southern edge, and has left the van a reach of 92 km.
+  var game = released(Game(2), loft.moved(180.0, 68.0), :clear)
+  game.land()
+  game.move_on()
+  tab = open_game(game)
+  var rng = random.new(1)
+  for way in Way.all {
+    tab.type("Release from", "Gannet Light")
+    tab.type("Direction", "180")
+    chosen = choose(tab, way, edit rng)
+    for degrees in [rng.below(360), 180, rng.below(360), 0, 270] {
+      tab.type("Direction", "{degrees}")
+      expect length_shown(tab) == "{whole(min(min(chosen, 92.0), distance_to_edge(F64(degrees))))}"
+    }
+  }
+}
+
+// The slider has only whole degrees, and half of one can move the edge by a kilometer.
+test "turning away and back leaves a toss as long as it was, even at the map's very edge" {
+  set_time_limit(120s)
+  tab = open_game(Game(2))
+  var rng = random.new(1)
+  for _ in 0..12 {
+    click_map(tab, Point(5.0 + rng.float() * 40.0, [0.3, 139.7][rng.below(2)]))
+    (degrees, length) = (tab.value("Direction"), length_shown(tab))
+    for it in ["{rng.below(360)}", "180", degrees] { tab.type("Direction", it) }
+    expect length_shown(tab) == length
+    wait(1s)
+  }
+}
+
+test "a double click that zooms the map doesn't choose a distance" {
+  tab = open_game(Game(2))
+  tab.type("Release from", "Gannet Light")
+  tab.type("Direction", "180")
+  point_at_map(tab, Point(63.0, 49.0))
+  tab.double_click(css("#overlay"))
+  wait(1s)
+  expect text_of(tab, "#distance") == "68 km south"
+  tab.type("Direction", "90")
+  expect text_of(tab, "#distance") == "91 km east"
 }
