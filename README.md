@@ -61,6 +61,10 @@ flight.
 - No bird is lost. A stray carries on at the next release, though it can't win a race, and all are
   sent home in winter.
 - The pin and the basket last through a season's tosses, and are reset for the race.
+- Turning Direction keeps the distance that was last chosen, by the map, a named place, Distance or
+  "Plan this again". The pin stops at the map's edge, and goes back out where there's room. Back at
+  the direction that it began from, it's just where it was. The panel, the release and the petrol go
+  by where the pin really is, and the longer distance is forgotten at a reload.
 - On the buttons that make a move, two taps within half a second count as one.
 - A double click or tap that zooms the map leaves the pin where it was.
 - A save that's been edited is believed, unless it would blank the page or has a place over 5,000 km
@@ -207,6 +211,7 @@ whose pin is over 5,000 km out gives way to a new plan, as any unreadable plan d
 - That a click follows the bird that's painted there, at several minutes, screens and zooms, and that
   one at the edge is clear of the zoom buttons.
 - That a stray's distance reads as over 15 km just when it is, once its day is over.
+- That turning Direction keeps the distance, in each way that one can be chosen.
 - That no save blanks the page. Each number in one is tried at both ends of its range.
 
 ## The code

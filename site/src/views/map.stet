@@ -92,7 +92,7 @@ fn paint_marks(pen: Pen) {
 live is_choosing = planner.is_choosing_place and not playback.is_showing
 
 var zoom_at_press = Zoom()
-var pin_before_click: Point? = none
+var pin_before_click = planner.Pin {}
 
 // How far a click may miss by, on the sheet.
 const leeway = 5.0
@@ -108,7 +108,7 @@ fn bird_clicked(point: Point) -> Int? {
 fn click_map(event: PointerEvent) {
   // Only the second half of a double click zooms, and by then the first has moved the pin.
   if viewport.zoom != @zoom_at_press {
-    if @is_choosing { planner.move_pin(@pin_before_click) }
+    if @is_choosing { planner.put_pin(@pin_before_click) }
     return
   }
 

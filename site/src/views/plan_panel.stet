@@ -73,7 +73,7 @@ view PlacePicker() {
 // With these, a keyboard can put the pin anywhere that a click can.
 view PinSliders(origin: Point) {
   (bearing, distance) = (loft.bearing_to(origin), origin.distance_to(loft))
-  degrees = whole(bearing).floor_mod(360)
+  degrees = planner.direction_of(origin)
 
   <label for="direction">"Direction"</label>
   <input
@@ -82,7 +82,7 @@ view PinSliders(origin: Point) {
     min="0"
     max="359"
     value={degrees}
-    on.input={planner.aim_pin(F64(value), distance)}
+    on.input={planner.turn_pin(value)}
   />
   <span>"{degrees}°"</span>
   <label for="how-far">"Distance"</label>
@@ -92,7 +92,7 @@ view PinSliders(origin: Point) {
     min={shortest_toss}
     max={min(session.game.reach(), whole(distance_to_edge(bearing)))}
     value={whole(distance)}
-    on.input={planner.aim_pin(bearing, F64(value))}
+    on.input={planner.choose_distance(F64(value))}
   />
   <span>"{whole(distance)} km"</span>
 }
