@@ -156,8 +156,9 @@ class Page {
     return this.run((it) => [...document.querySelectorAll(it)].map((element) => element.getBoundingClientRect().toJSON()), selector);
   }
 
-  async picture() {
-    const { data } = await this.send("Page.captureScreenshot", { optimizeForSpeed: true });
+  // The whole window, or just the part that `clip` gives.
+  async picture(clip) {
+    const { data } = await this.send("Page.captureScreenshot", { optimizeForSpeed: true, clip: clip && { ...clip, scale: 1 } });
     return new Picture(Buffer.from(data, "base64"));
   }
 }
