@@ -9,6 +9,7 @@ Chromium.
 
     stet run --watch    # serves it at http://127.0.0.1:8080 (needs Node 22.15 or later)
     stet test           # the page tests need Chromium
+    stet test --scripts # also checks forced colors
     stet prove
 
 ## How to play
@@ -85,6 +86,9 @@ flight.
   point and the followed bird are never left out, and that bird is named at the frame's edge if the
   player has zoomed in elsewhere. The race point isn't marked during a toss, and its name is written
   over the traces.
+- In forced colors, such as Windows' high contrast, the map, the cues and the medals keep their own
+  colors. The followed bird, the picked pair and today take the system's highlight. An empty pip is
+  a speck, and an error or a loss that would be red is bold, with a wavy line under it.
 - "Plan this again" is beside the name of the past flight, once that's been opened. It takes every
   bird that wasn't in that day's basket out of today's, and that lasts like any other basket.
 - A card can be read while birds are in the air, though its lines don't open until they're down.
@@ -213,6 +217,12 @@ whose pin is over 5,000 km out gives way to a new plan, as any unreadable plan d
 - That a stray's distance reads as over 15 km just when it is, once its day is over.
 - That turning Direction keeps the distance, in each way that one can be chosen.
 - That no save blanks the page. Each number in one is tried at both ends of its range.
+- Forced colors. Stet's page tests can't turn them on, so two scripts in test/ drive Chromium, with
+  its light and its dark forced palette, and read its screenshots. One counts the pips and finds the
+  picked pair, the followed bird, today and the cues' colors. The other compares eight screens with
+  the ordinary look: all text must have a contrast of 4.5, each cue must keep its color, the map must
+  be the same, and a state that's shown by color alone must still show. Both use a window 1,366
+  pixels wide. No real Windows theme, and no other browser, has been tried.
 
 ## The code
 

@@ -108,3 +108,12 @@ button.row-link:disabled { opacity: 1; text-decoration: none }
   .game { padding-inline: 8px }
   .game > main { grid-template-columns: minmax(0, 1fr) }
 }
+
+/* Forced colors take away backgrounds and shadows. The map, the cues and the medals keep theirs. */
+@media (forced-colors: active) {
+  .sheet, .trust-bar, .pips, .medal { forced-color-adjust: none }
+  .pips i:not(.sure, .possible) { background: CanvasText; scale: 0.3 }
+  .pips .possible { background: none }
+  span.danger { font-weight: 700; text-decoration: underline wavy; text-underline-offset: 2px }
+  button.row-link[aria-current] { outline-color: CanvasText; color: HighlightText; text-decoration-color: currentColor }
+}

@@ -1,5 +1,5 @@
 #!/usr/bin/env node
-// Reads the winter and a race off the screen, in forced colors, as a player of seed 2 would.
+// Reads the winter, a race and a card off the screen, in forced colors, as a player of seed 2 would.
 import { check, withPage } from "./support/page.mjs";
 import { contrast, cueColors } from "./support/picture.mjs";
 
@@ -50,6 +50,14 @@ async function readRace(page, colors) {
   check(days.slice(0, 4).every((it) => it !== days[4]), `${colors}: today looks like the days that have passed`);
 }
 
+// The ordinary look tells the seasons apart by their stripes.
+async function readCard(page, colors) {
+  const picture = await page.picture();
+  const [, second] = await page.boxes(".seasons div");
+  const line = picture.at(Math.round(second.left), second.bottom - 5);
+  check(contrast(line, picture.groundOf(second)) >= 3, `${colors}: the trust chart's seasons run together`);
+}
+
 await withPage(async (page) => {
   async function inForcedColors(read) {
     for (const colors of ["light", "dark"]) {
@@ -69,4 +77,6 @@ await withPage(async (page) => {
   await page.playUntil("On to the winter");
   await page.press("Follow Needle");
   await inForcedColors(readRace);
+  await page.press("Needle’s form card");
+  await inForcedColors(readCard);
 });

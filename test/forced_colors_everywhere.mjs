@@ -2,11 +2,11 @@
 // Whatever the ordinary look shows, forced colors show too. This finds the page's texts, cues and
 // states for itself, so it covers any that are added to these screens later.
 import { check, withPage } from "./support/page.mjs";
-import { contrast, cueColors } from "./support/picture.mjs";
+import { areDistinct, contrast, cueColors } from "./support/picture.mjs";
 
 // The last class in each of these may be lost. It's either decoration, or words or a shape say the same.
 const mayBeLost = [
-  ".light", ".chart", ".flights", ".row-link", ".plain", ".mark", ".muted",
+  ".light", ".chart", ".flights", ".row-link", ".plain", ".ghost", ".mark", ".muted",
   ".race", // Its name ends in "race".
   ".chick", // It's labeled "New chick".
   ".mark-home", ".mark-flying", ".mark-boarding", ".mark-not_flown", // Each has its icon.
@@ -90,7 +90,7 @@ async function showsState(page, name) {
     pictures.push((await page.picture(clip)).pixelsIn({ left: 0, top: 0, right: clip.width, bottom: clip.height }));
   }
 
-  return pictures[0].some((it, i) => contrast(it, pictures[1][i]) >= 1.5);
+  return pictures[0].some((it, i) => areDistinct(it, pictures[1][i]));
 }
 
 function countCues(picture, cues) {

@@ -56,9 +56,14 @@ export class Picture {
   }
 }
 
+function channelsOf(color) { return [1, 3, 5].map((at) => parseInt(color.slice(at, at + 2), 16) / 255); }
+
+export function areDistinct(one, other) {
+  return channelsOf(one).some((it, i) => Math.abs(it - channelsOf(other)[i]) >= 0.25);
+}
+
 function luminance(color) {
-  const [r, g, b] = [1, 3, 5].map((at) => parseInt(color.slice(at, at + 2), 16) / 255)
-    .map((it) => (it <= 0.04045 ? it / 12.92 : ((it + 0.055) / 1.055) ** 2.4));
+  const [r, g, b] = channelsOf(color).map((it) => (it <= 0.04045 ? it / 12.92 : ((it + 0.055) / 1.055) ** 2.4));
   return 0.2126 * r + 0.7152 * g + 0.0722 * b;
 }
 

@@ -6,3 +6,5 @@ li { display: grid; grid-template-columns: 6.6em minmax(0, 1fr) auto; gap: 6px; 
 strong::before { content: ""; display: inline-block; width: 9px; height: 9px; margin-right: 5px; border-radius: 50%; background: var(--cue) }
 .trust { font-variant-numeric: tabular-nums; font-weight: 600 }
 p { margin: 0; line-height: 1.3 }
+
+@media (forced-colors: active) { strong::before { forced-color-adjust: none } }

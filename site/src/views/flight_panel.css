@@ -29,3 +29,8 @@ li button[aria-pressed="true"] { border-color: var(--ink); box-shadow: 0 0 0 1px
 li small { font-size: 11.5px }
 li :global(.portrait) { grid-row: span 2; width: 30px; height: 28px }
 li :global(.medal) { position: absolute; right: 3px; bottom: 2px }
+
+@media (forced-colors: active) {
+  li button[aria-pressed="true"] { forced-color-adjust: none; border-color: Highlight; outline-color: CanvasText; background: Highlight; box-shadow: none; color: HighlightText }
+  li button[aria-pressed="true"] small { color: inherit }
+}

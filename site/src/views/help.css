@@ -5,3 +5,5 @@ h3 { font-size: 18px }
 p, ul { margin: 0 }
 ul { padding: 0; list-style: none }
 li { margin: 5px 0; padding-left: 10px; border-left: 4px solid var(--cue) }
+
+@media (forced-colors: active) { li { forced-color-adjust: none; color: CanvasText } }

@@ -11,3 +11,5 @@ input { flex: 1 1 10rem; width: auto }
   .key { column-gap: 10px }
   .key li::before { width: 10px }
 }
+
+@media (forced-colors: active) { .key li::before { forced-color-adjust: none } }

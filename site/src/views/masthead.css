@@ -26,3 +26,8 @@ button:hover { background: #31404a }
   dl { order: 1; justify-content: space-between; gap: 12px; width: 100% }
   dd { font-size: 17px }
 }
+
+@media (forced-colors: active) {
+  .days .past { background: CanvasText }
+  .days .today { outline: 1.5px solid; outline-offset: 1px; background: Highlight }
+}

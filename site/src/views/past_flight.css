@@ -5,3 +5,8 @@
 p { flex: 1 1 10rem; margin: 0 }
 span { white-space: nowrap }
 strong { display: block; color: #f0c233 }
+
+@media (forced-colors: active) {
+  #past-flight, #past-flight button { border: 1px solid }
+  #past-flight > :global(svg) { color: CanvasText }
+}

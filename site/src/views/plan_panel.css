@@ -40,3 +40,5 @@
   .place-picker span { min-width: 0 }
   .bird-card :global(.portrait) { width: 28px }
 }
+
+@media (forced-colors: active) { meter { outline: 1px solid } }

@@ -21,3 +21,8 @@ polyline { stroke: var(--cue); stroke-width: 2.5; stroke-linecap: round; stroke-
 ul { display: flex; flex-wrap: wrap; gap: 0 16px; padding: 0; list-style: none; font-size: 13px }
 li { margin: 0; white-space: nowrap }
 li::before { content: ""; display: inline-block; width: 16px; height: 5px; margin-right: 5px; border-radius: 3px; background: var(--cue); vertical-align: middle }
+
+@media (forced-colors: active) {
+  li::before { forced-color-adjust: none }
+  .seasons div + div { border-left: 1px solid }
+}

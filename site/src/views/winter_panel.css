@@ -42,3 +42,10 @@ legend { margin-bottom: 3px; padding: 0; font-size: 13px; font-weight: 600 }
 .nest p { width: 100%; margin: 0; line-height: 1.35 }
 .prospects { margin: 0; padding: 0; list-style: none; font-size: 12px; line-height: 1.35 }
 .prospects li { display: grid; grid-template-columns: 5.4em auto auto; justify-content: start; align-items: center; gap: 6px; margin: 0 }
+
+@media (forced-colors: active) {
+  .candidate label:has(:checked) { padding: 1px 19px 1px 1px; border: 4px solid Highlight }
+
+  /* These are given a border, which would lie on the last pip. */
+  .candidate button { border: 0 }
+}
