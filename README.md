@@ -161,6 +161,9 @@ The rules are in site/src/rules, which has no vars or views.
   touch on the screen is only tested, since they're placed in two batches, and nothing proves that
   the second is told to avoid the first, or either to avoid the scale bar and the buttons. Measuring
   them, saying which are needed and keeping them in the frame are only tested too.
+- **Of the birds that are within reach of a click, the nearest is the one that's found,** and one is
+  found if there's any. Where the birds are drawn, where the click fell and trying the birds before
+  the traces are only tested.
 - **Retiring a bird and starting over** are done only after the player has pressed Retire or Start
   over in a dialog.
 - **Releasing, moving on, hatching and beginning a season** are done only after the check for a
@@ -232,6 +235,8 @@ whose pin is over 5,000 km out gives way to a new plan, as any unreadable plan d
 | state/ | The saved game, the plan for the next flight, and the playback of today's or a logged one |
 | paint/ | What's drawn on the map's canvases, how far it draws back, and where its names go |
 | views/ | The panels, each with its styles and its page tests |
+
+The scripts in test/ check forced colors, and need Node and Chromium.
 
 The map's names and its scale bar are SVG between the canvases, so that they stay sharp at any zoom
 and tests can measure them. views/viewport.stet finds the zoom buttons by zoomable's class names.

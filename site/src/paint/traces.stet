@@ -85,7 +85,12 @@ pub fn stray_figures(screen: Screen, birds: [Bird]) -> List<Figure> {
 }
 
 // The followed bird comes first.
-pub fn flight_figures(screen: Screen, flight: Flight, followed: Journey, time: F64) -> List<Figure> {
+pub fn flight_figures(
+  screen: Screen,
+  flight: Flight,
+  followed: Journey,
+  time: F64,
+) -> List<Figure> {
   others = flight.journeys.filter(journey => journey.bird.id != followed.bird.id)
   figures = ([followed] + others).filter_map(
     journey => figure_of(screen.scope, journey, time, journey.bird.id == followed.bird.id)
@@ -116,6 +121,17 @@ fn on_map(screen: Screen, figure: Figure) -> Figure {
 
 // The ring number of the bird that's drawn nearest to a point, if any is within `range` of it.
 pub fn bird_near(figures: [Figure], point: Point, range: F64) -> Int? {
+  claim (result is none) == (every it in figures { not (it.place.distance_to(point) <= range) })
+  claim if result is some(id) {
+    any found in figures {
+      found.id == id
+        and found.place.distance_to(point) <= range
+        and (every it in figures {
+          not (it.place.distance_to(point) < found.place.distance_to(point))
+        })
+    }
+  }
+
   near = figures.filter(figure => figure.place.distance_to(point) <= range)
   near.min_by(figure => figure.place.distance_to(point))?.id
 }
@@ -129,10 +145,16 @@ fn paint_bird(pen: Pen, figure: Figure) {
   span = figure.span
   wings = "M1 -3Q{span * 0.6} -7 {span} 2Q6 0 1 3H-1Q-6 0 {-span} 2Q{-span * 0.6} -7 -1 -3Z"
   body = "M0 -9Q2.6 -7 2.2 -2L1.4 4L3.4 10H-3.4L-1.4 4L-2.2 -2Q-2.6 -7 0 -9Z"
-  at(pen, figure.place, () => {
-    shape(pen, wings, "#eef1f6", width: 0.9)
-    shape(pen, body, "#6b7a92", width: 0.9)
-  }, bearing: figure.heading, size: bird_size)
+  at(
+    pen,
+    figure.place,
+    () => {
+      shape(pen, wings, "#eef1f6", width: 0.9)
+      shape(pen, body, "#6b7a92", width: 0.9)
+    },
+    bearing: figure.heading,
+    size: bird_size,
+  )
 }
 
 // The followed bird is named even if the player has zoomed in on somewhere else.
@@ -140,13 +162,7 @@ pub fn bird_names(figures: [Figure], screen: Screen) -> List<Name> {
   figures.filter_map(figure => {
     is_seen = screen.window.has(screen.pixel_of(figure.place))
     if not (is_seen or figure.is_followed) { return none }
-    note = if figure.is_off_map {
-      ", off the map"
-    } else if is_seen {
-      ""
-    } else {
-      ", out of view"
-    }
+    note = if figure.is_off_map { ", off the map" } else if is_seen { "" } else { ", out of view" }
 
     Name {
       text: "{figure.name}{note}",
