@@ -1,12 +1,13 @@
 import json
 import random { Rng }
 import test_tabs { css, open_tab, role, wait }
-import ./helpers { open_game, text_of }
-import ./rules/game { Game, first_winter, game_on, played_by_default }
+import ./helpers/edits { with_needle_at }
+import ./helpers/games { first_winter, game_on, played_by_default, released }
+import ./helpers/page { open_game, text_of }
+import ./helpers/panels { line_count, show_card }
+import ./rules/game { Game }
 import ./rules/geometry { Point }
-import ./rules/saves { read_game, with_needle_at }
-import ./views/flight_panel { released }
-import ./views/form_card { line_count, show_card }
+import ./rules/saves { read_game }
 
 with test_tabs
 

@@ -1,14 +1,14 @@
 // Birds that are still in the air at dusk, in games that take every default move.
 import test_tabs { BrowserTab, css }
-import ./helpers { click_map, open_game, overlay_at, saved_game, text_of }
+import ./helpers/edits { without_roof_rule }
+import ./helpers/games { flight_of, flying_by_default, played_before_roofs }
+import ./helpers/map { click_map, overlay_at }
+import ./helpers/page { open_game, saved_game, text_of }
+import ./helpers/panels { card_line, listed, row, show_card }
 import ./rules/county { Host, loft }
-import ./rules/game { Game, flying_by_default }
+import ./rules/game { Game }
 import ./rules/geometry { Point }
 import ./rules/journey { Journey }
-import ./rules/saves { played_before_roofs, without_roof_rule }
-import ./views/flight_log { row }
-import ./views/flight_panel { flight_of, listed }
-import ./views/form_card { card_line, show_card }
 
 with test_tabs
 

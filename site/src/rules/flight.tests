@@ -1,16 +1,5 @@
-import ./bird { plain_bird }
+import ../helpers/birds { launch_of, plain_bird, scripted }
 import ./county { Host }
-
-fn launch_of(birds: List<Bird>) -> Launch {
-  Launch {
-    date: Date {},
-    origin: Point(60.0, 105.0),
-    weather: :clear,
-    declination: 0,
-    seed: 7,
-    birds,
-  }
-}
 
 test "a stray starts from where it spent the night, and the rest from the release point" {
   stray = Bird { ..plain_bird(2), whereabouts: :flying(Point(10.0, 20.0)) }
@@ -24,12 +13,6 @@ test "a bird flies the same way whoever else is in the basket" {
   together = launch_of([plain_bird(1), plain_bird(2)]).fly()
   expect alone.journeys[0] == together.journeys[1]
   expect together.journeys[0].steps != together.journeys[1].steps
-}
-
-// A journey that lasts for `minutes`, and ends as it's told to.
-pub fn scripted(id: Int, minutes: Size, outcome: Whereabouts) -> Journey {
-  real = launch_of([plain_bird(id)]).fly().journeys[0]
-  Journey { ..real, steps: List.filled(minutes, real.steps[0]), outcome }
 }
 
 fn ids(roll: RollCall) -> List<List<Int>> {

@@ -1,6 +1,8 @@
 import random
+import ../helpers/games { played_by_default }
+import ../helpers/random_play { play_at_random }
 import ./bird { Whereabouts }
-import ./game { Plan, play_at_random, played_by_default }
+import ./game { Plan }
 import ./geometry { Point }
 import ./logbook { sum_up }
 

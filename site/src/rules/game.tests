@@ -1,69 +1,12 @@
 import json
-import random { Rng }
+import random
+import ../helpers/games {
+  everyone, finished_after_retiring, first_winter, fly_day, flying_by_default, game_on,
+  played_by_default,
+}
+import ../helpers/random_play { Move, play, play_at_random }
 import ./county { Landmark }
 import ./saves { read_game }
-
-pub fn everyone(game: Game) -> List<Int> { game.birds.map(bird => bird.id) }
-
-fn Game.fly_day(edit self, origin: Point, weather: Weather) {
-  @release(Plan { origin, weather, basket: everyone(self) })
-  @land()
-  @move_on()
-}
-
-// Plays on, with easy tosses and no breeding, until the given day is being planned.
-pub fn game_on(season: Int, day: Int) -> Game {
-  var game = Game(2)
-  while (game.date.season, game.date.day) != (season, day) {
-    game.fly_day(Point(104.0, 100.0), :clear)
-    game.open_season()
-  }
-
-  game
-}
-
-pub fn default_plan(game: Game) -> Plan {
-  origin = loft.toward(race_of(game.date.season).place(), 0.6)
-  Plan { origin, weather: :clear, basket: everyone(game) }
-}
-
-// Takes every move that the page offers by default, until the given day's birds are in the air.
-pub fn flying_by_default(seed: u32, season: Int, day: Int) -> Game {
-  var game = Game(seed)
-  loop {
-    game.release(default_plan(game))
-    if (game.date.season, game.date.day) == (season, day) { return game }
-    game.land()
-    game.move_on()
-    game.open_season()
-  }
-}
-
-// The game whose seed is 2, once it has moved on from the given day.
-pub fn played_by_default(season: Int, day: Int) -> Game {
-  var game = flying_by_default(2, season, day)
-  game.land()
-  game.move_on()
-  game
-}
-
-// The same game at its finale, with Admiral, Marigold and Tansy retired before season 4.
-pub fn finished_after_retiring() -> Game {
-  var game = played_by_default(3, 5)
-  for id in [5, 2, 3] { game.retire(id) }
-  while game.stage != :finished {
-    game.open_season()
-    game.fly_day(loft.toward(race_of(game.date.season).place(), 0.6), :clear)
-  }
-
-  game
-}
-
-pub fn first_winter() -> Game {
-  var game = game_on(1, 5)
-  game.fly_day(Point(0.0, 0.0), :clear)
-  game
-}
 
 const south = Point(108.0, 120.0)
 
@@ -98,20 +41,20 @@ test "the van keeps enough petrol for the season's last tosses, and is filled in
   var game = Game(2)
   far = Point(4.0, 72.0)
   expect game.reach() == 140 and game.within_reach(far) == far
-  game.fly_day(far, :clear)
+  fly_day(edit game, far, :clear)
   expect (game.petrol, game.reach()) == (100, 60)
   expect game.within_reach(far).distance_to(Point(44.0, 72.0)) < 1e-9
-  for _ in 0..3 { game.fly_day(far, :clear) }
+  for _ in 0..3 { fly_day(edit game, far, :clear) }
   expect game.petrol == 0
-  game.fly_day(far, :clear)
+  fly_day(edit game, far, :clear)
   expect game.stage == :winter and game.petrol == 200
 }
 
 test "a toss that's too near or too far is charged for where it really starts" {
   var game = Game(2)
-  game.fly_day(Point(105.0, 72.0), :clear)
+  fly_day(edit game, Point(105.0, 72.0), :clear)
   expect game.petrol == 180
-  game.fly_day(Point(900.0, 72.0), :clear)
+  fly_day(edit game, Point(900.0, 72.0), :clear)
   expect game.petrol == 40
 }
 
@@ -163,14 +106,14 @@ test "a winter has three eggs, and each needs a perch and a grown pair" {
 
 test "a chick's compass is true when its first season opens, and goes off as the pole moves" {
   var game = game_on(3, 5)
-  game.fly_day(south, :clear)
+  fly_day(edit game, south, :clear)
   game.breed(1, 2)
   game.open_season()
   errors = game.birds.map(bird => bird.compass_error(game.declination()))
   expect errors == [65, 65, 65, 65, 65, 65, 0]
 
   // The pole moves 50° in the five days of the fourth season.
-  game.fly_day(south, :clear)
+  fly_day(edit game, south, :clear)
   expect game.birds[6].compass_error(game.declination()) == 10
 }
 
@@ -204,29 +147,6 @@ test "the pride of the loft is the top scorer, retired or not, and the elder on 
   expect game.birds.all(bird => bird.points == 3) and game.pride()?.name == "Needle"
 }
 
-type Move =
-  | toss(x: u8, y: u8, weather: Weather, basket: u8)
-  | land
-  | move_on
-  | breed(u8, u8)
-  | retire(u8)
-  | open_season
-
-fn Game.play(edit self, move: Move) {
-  ids = everyone(self)
-  match move {
-    :toss(x, y, weather, bits) => {
-      basket = ids.filter(id => (bits >> (id % 8)) & 1 == 1)
-      @release(Plan { origin: Point(F64(x), F64(y)), weather, basket })
-    }
-    :land => @land()
-    :move_on => @move_on()
-    :breed(hen, cock) => @breed(ids[hen % ids.size], ids[cock % ids.size])
-    :retire(index) => @retire(ids[index % ids.size])
-    :open_season => @open_season()
-  }
-}
-
 const late_starts = [game_on(1, 1), first_winter(), game_on(4, 3), game_on(6, 4)]
 
 test "whatever is played, the loft agrees with the roll call, and can be saved" (
@@ -235,7 +155,7 @@ test "whatever is played, the loft agrees with the roll call, and can be saved" 
 ) {
   var game = late_starts[start % 4]
   for move in moves {
-    game.play(move)
+    play(edit game, move)
     expect 2 <= game.birds.size <= perches and game.petrol >= 0
     if game.stage is :winter | :finished {
       expect game.birds.all(bird => bird.whereabouts == :home)
@@ -252,27 +172,12 @@ test "whatever is played, the loft agrees with the roll call, and can be saved" 
   expect read_game(json.encode(game)) == game
 }
 
-// A move that suits the stage, so that the game gets on. Some tosses are from off the map.
-fn random_move(stage: Stage, edit rng: Rng) -> Move {
-  [a, b, c] = List.filled_by(3, _ => u8(rng.below(256))) else panic("three were drawn")
-  match stage {
-    :planning => :toss(a, b, Weather.all[rng.below(3)], c)
-    :flying => :land
-    :landed | :finished => :move_on
-    :winter => if c < 20 { :open_season } else if c < 80 { :retire(a) } else { :breed(a, b) }
-  }
-}
-
-pub fn play_at_random(edit game: Game, edit rng: Rng) {
-  game.play(random_move(game.stage, edit rng))
-}
-
 // The claims say nothing of a move that panics, or of a game that can't be read back or finished.
 test "any game can be played to its end, and reloaded after every move" (seed: u32) {
   set_time_limit(120s)
   var game = Game(seed), rng = random.new(seed), days_luck = Set<Int>()
   for _ in 0..1000 {
-    game.play(random_move(game.stage, edit rng))
+    play_at_random(edit game, edit rng)
     expect read_game(json.encode(game)) == game
     expect 0 <= game.petrol <= 200
     expect Set.of(game.birds.map(bird => bird.name)).size == game.birds.size
@@ -325,10 +230,14 @@ fn Game.breed_for_landmarks(edit self) {
   }
 }
 
-pub fn play_through(seed: u32, teaches_course: Bool, breeds: Bool) -> Game {
+fn play_through(seed: u32, teaches_course: Bool, breeds: Bool) -> Game {
   var game = Game(seed)
   while game.stage != :finished {
-    game.fly_day(if teaches_course { race_of(game.date.season).place() } else { south }, :clear)
+    fly_day(
+      edit game,
+      if teaches_course { race_of(game.date.season).place() } else { south },
+      :clear,
+    )
     if breeds and game.stage == :winter { game.breed_for_landmarks() }
     game.open_season()
   }

@@ -1,4 +1,4 @@
-import ./bird { plain_bird }
+import ../helpers/birds { plain_bird }
 import ./senses { Advice }
 import ./sky { Sky, Weather }
 

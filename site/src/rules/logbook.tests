@@ -1,4 +1,4 @@
-import ./game { played_by_default }
+import ../helpers/games { played_by_default }
 
 test "each flight's tally is its last roll call's" {
   for launch in played_by_default(6, 5).log() {

@@ -1,4 +1,4 @@
-import ./flight { scripted }
+import ../helpers/birds { scripted }
 
 test "medals go by the clock, and a bird that's on the mark gets the better one" {
   // Eastmere is 76 km east of the loft, and 12 km south.

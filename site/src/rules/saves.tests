@@ -1,42 +1,8 @@
-import ./game { Plan, default_plan, everyone, flying_by_default, game_on, played_by_default }
-
-// The game's save, edited so that its first bird is still flying.
-pub fn with_needle_at(game: Game, place: Point) -> Text {
-  stray = Bird { ..game.birds[0], whereabouts: :flying(place) }
-  json.encode(game).replace(json.encode(game.birds), json.encode([stray] + game.birds[1..]))
+import ../helpers/edits { with_needle_at, without_log }
+import ../helpers/games {
+  default_plan, everyone, flying_before_roofs, flying_by_default, game_on, played_by_default,
 }
-
-// The game as it would have been saved before there was a log.
-pub fn without_log(game: Game) -> Text {
-  (kept, some(_)) = json.encode(game).cut_text(`,"earlier_launches"`) else panic("it has no log")
-  "{kept}}"
-}
-
-// The game as it would have been saved before birds looked for a roof at dusk.
-pub fn without_roof_rule(game: Game) -> Text {
-  json.encode(game).replace(`,"has_roof_rule":true`, "").replace(`,"has_roof_rule":false`, "")
-}
-
-// Seed 2 by default, as it was played before that rule, until the given day's birds are in the air.
-// Needle is a stray from the third toss of season 4 until the winter.
-pub fn flying_before_roofs(season: Int, day: Int) -> Game {
-  var game = Game(2)
-  loop {
-    game.release(default_plan(game))
-    game = read_game(without_roof_rule(game)) else panic("it can't be read")
-    if (game.date.season, game.date.day) == (season, day) { return game }
-    game.land()
-    game.move_on()
-    game.open_season()
-  }
-}
-
-pub fn played_before_roofs(season: Int, day: Int) -> Game {
-  var game = flying_before_roofs(season, day)
-  game.land()
-  game.move_on()
-  game
-}
+import ./game { Plan }
 
 test "an older save's flights end as they did, and birds look for a roof from its next release" {
   var game = flying_before_roofs(4, 3)

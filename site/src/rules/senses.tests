@@ -1,7 +1,6 @@
-import ./bird { plain_bird }
+import ../helpers/birds { any_trust, plain_bird }
 import ./geometry { whole }
 import ./sky { Weather }
-import ./trust { any_trust }
 
 const steady = ByCue { sun: Wobble {}, landmarks: Wobble {}, compass: Wobble {} }
 

@@ -1,3 +1,5 @@
+import ../helpers/birds { any_trust }
+
 const even: Trust = ByCue { sun: 33, landmarks: 33, compass: 34 }
 
 test "trust flows from the worse cues to the better ones" {
@@ -62,13 +64,6 @@ fn learn_slowly(trust: Trust, errors: Errors) -> List<Int> {
   }
 
   after
-}
-
-// Any two numbers give a trust, and every trust comes from some two.
-pub fn any_trust(sun: u8, landmarks: u8) -> Trust {
-  first = 4 + Int(sun) % 89
-  second = 4 + Int(landmarks) % (93 - first)
-  shares(first, second, 100 - first - second)
 }
 
 test "learning agrees with a slow model, on both sides of every limit" (sun: u8, landmarks: u8) {

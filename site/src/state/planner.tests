@@ -1,7 +1,7 @@
 import random { Rng }
 import test_tabs { BrowserTab, css, open_tab }
-import ../helpers { open_game, text_of }
-import ../rules/game { game_on }
+import ../helpers/games { game_on }
+import ../helpers/page { open_game, text_of }
 
 with test_tabs
 

@@ -1,11 +1,11 @@
 import json
 import test_tabs { BrowserTab, css }
-import ../helpers { open_game, saved_game, text_of }
+import ../helpers/games { flight_of, game_on, released }
+import ../helpers/page { open_game, saved_game, text_of }
 import ../rules/bird { Bird }
 import ../rules/county { Landmark, loft }
-import ../rules/game { Game, Plan, game_on }
+import ../rules/game { Game, Plan }
 import ../rules/trust { Cue }
-import ../views/flight_panel { flight_of, released }
 
 with test_tabs
 

@@ -1,7 +1,7 @@
 import test_tabs
-import ../helpers { open_game, text_of }
+import ../helpers/games { game_on }
+import ../helpers/page { open_game, text_of }
 import ../rules/calendar { Day, Drift, Season }
-import ../rules/game { game_on }
 
 test "the neighbor's compass moves on season 2's second toss, and not its first" with test_tabs {
   (day, pole) = each((1, "Steady"), (2, "Swung 5° east"))

@@ -1,10 +1,11 @@
 import json
 import test_tabs { BrowserTab, css }
-import ../helpers { click_map, open_game, overlay_at, text_of, violet }
+import ../helpers/games { flight_of, flying_by_default, game_on, released }
+import ../helpers/map { click_map, overlay_at, violet }
+import ../helpers/page { open_game, text_of }
 import ../rules/county { loft }
-import ../rules/game { Game, Plan, flying_by_default, game_on }
+import ../rules/game { Game, Plan }
 import ../rules/geometry { Point, turn_between }
-import ./flight_panel { flight_of, released }
 
 with test_tabs
 

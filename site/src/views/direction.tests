@@ -1,11 +1,12 @@
 // Turning the Direction slider, past the parts of the map where the edge is near.
 import random { Rng }
 import test_tabs { BrowserTab, css, open_tab, wait }
-import ../helpers { click_map, open_game, point_at_map, saved_game, text_of }
+import ../helpers/games { released }
+import ../helpers/map { click_map, point_at_map }
+import ../helpers/page { open_game, saved_game, text_of }
 import ../rules/county { Landmark, distance_to_edge, loft }
 import ../rules/game { Game }
 import ../rules/geometry { Point, whole }
-import ./flight_panel { released }
 
 with test_tabs
 

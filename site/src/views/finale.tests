@@ -1,10 +1,8 @@
 import json
 import test_tabs { css }
-import ../helpers { open_game, text_of }
-import ../rules/game { finished_after_retiring, game_on, played_by_default }
-import ./flight_log { logged }
-import ./form_card { card_line, choose_line, line_count, show_card }
-import ./winter_panel { retire }
+import ../helpers/games { finished_after_retiring, game_on, played_by_default }
+import ../helpers/page { open_game, text_of }
+import ../helpers/panels { card_line, choose_line, line_count, logged, retire, show_card }
 
 expect [49, 50, 104, 105].map(points => title_for(points).0.words().list()[0])
   == ["Keeper", "Weekend", "Club", "Master"]

@@ -1,19 +1,13 @@
 import test_tabs { BrowserTab, css, wait }
-import ../helpers { open_game, text_of }
-import ../rules/game { Game, Plan, flying_by_default, played_by_default }
-import ../rules/geometry { Point }
-import ../rules/saves { played_before_roofs, without_log }
+import ../helpers/edits { without_log }
+import ../helpers/games { after_waiting_for_strays, flying_by_default, played_by_default }
+import ../helpers/page { open_game }
+import ../helpers/panels { logged, row }
+import ../rules/game { Game }
 
 with test_tabs
 
 const slider = "Minutes since the release"
-
-pub fn logged(tab: BrowserTab) -> Int { tab.count(css(".log tbody tr")) }
-
-// The rows are numbered from 1, which is the newest.
-pub fn row(tab: BrowserTab, number: Int) -> Text {
-  text_of(tab, ".log tbody tr:nth-child({number}) > *")
-}
 
 test "a flight is logged when its end is first shown, and only then" {
   set_time_limit(120s)
@@ -44,14 +38,6 @@ test "the log has the newest flight first, and a new loft empties it" {
   tab.click("New loft")
   tab.click("Start over")
   expect logged(tab) == 0
-}
-
-// Nothing was in the basket for the last of its flights.
-pub fn after_waiting_for_strays() -> Game {
-  var game = played_before_roofs(4, 3)
-  game.release(Plan { origin: Point(60.0, 110.0), weather: :broken, basket: [] })
-  game.land()
-  game
 }
 
 test "a flight with no basket has no release point" {

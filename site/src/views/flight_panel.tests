@@ -1,22 +1,14 @@
 import test_tabs { BrowserTab, TestColor, css, open_tab, wait }
-import ../helpers { open_game, overlay_at, saved_game, text_of, violet }
-import ../rules/game { Game, Plan, everyone, game_on }
+import ../helpers/games { flight_of, game_on, released }
+import ../helpers/map { overlay_at, violet }
+import ../helpers/page { open_game, saved_game, text_of }
+import ../helpers/panels { listed }
+import ../rules/game { Game, Plan }
 import ../rules/geometry { Point }
 import ../rules/journey { Journey }
 import ../rules/sky { Weather }
 
 with test_tabs
-
-pub fn listed(tab: BrowserTab, list: Str) -> List<Text> { tab.texts(css("{list} li strong")) }
-
-pub fn released(take game: Game, origin: Point, weather: Weather) -> Game {
-  game.release(Plan { origin, weather, basket: everyone(game) })
-  game
-}
-
-pub fn flight_of(game: Game) -> Flight {
-  (game.last_launch else panic("nothing was released")).fly()
-}
 
 test "the birds in the basket are each listed once, all through their flight" {
   set_time_limit(120s)

@@ -1,23 +1,12 @@
 import json
 import test_tabs { BrowserTab, css, role, wait }
-import ../helpers { open_game, text_of }
-import ../rules/game { Game, flying_by_default, played_by_default }
-import ../rules/saves { without_log }
+import ../helpers/edits { without_log }
+import ../helpers/games { flying_by_default, played_by_default }
+import ../helpers/page { open_game, text_of }
+import ../helpers/panels { card_line, line_count, show_card }
+import ../rules/game { Game }
 
 with test_tabs
-
-pub fn show_card(tab: BrowserTab, name: Str) { tab.click(css(".identity button", text: name)) }
-
-pub fn line_count(tab: BrowserTab) -> Int { tab.count(css(".form-card tbody tr")) }
-
-// The lines are numbered from 1, which is the newest.
-pub fn card_line(tab: BrowserTab, number: Int) -> Text {
-  text_of(tab, ".form-card tbody tr:nth-child({number}) > *")
-}
-
-pub fn choose_line(tab: BrowserTab, flight: Str) {
-  tab.click(css(".form-card button", text: flight))
-}
 
 test "no card has a line until the first flight's end has been shown" {
   set_time_limit(120s)

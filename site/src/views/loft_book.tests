@@ -1,8 +1,8 @@
 import test_tabs { BrowserTab, css, role, wait }
-import ../helpers { open_game, text_of }
-import ../rules/game { Game, game_on }
+import ../helpers/games { game_on, released }
+import ../helpers/page { open_game, text_of }
+import ../rules/game { Game }
 import ../rules/geometry { Point }
-import ./flight_panel { released }
 
 with test_tabs
 

@@ -1,11 +1,11 @@
 import json
 import random
 import test_tabs { BoundingBox, BrowserTab, css, wait }
-import ../helpers { open_game, overlay_at, text_of }
-import ../rules/game { Game, flying_by_default, game_on }
-import ../rules/saves { with_needle_at }
-import ./flight_panel { flight_of, released }
-import ./map_names { are_birds_clear, holds, is_named, type_sizes }
+import ../helpers/edits { with_needle_at }
+import ../helpers/games { flight_of, flying_by_default, game_on, released }
+import ../helpers/map { are_birds_clear, holds, is_named, overlay_at, type_sizes }
+import ../helpers/page { open_game, text_of }
+import ../rules/game { Game }
 
 with test_tabs
 
@@ -99,7 +99,7 @@ test "on a map that has drawn back, a click on a trace or just beside it follows
     wait(1s)
     tab.click("Follow {followed.bird.name}")
     expect not does_county_fill_the_map(tab)
-    helpers.click_map(tab, step.place.moved(step.heading + 90.0, gap))
+    map.click_map(tab, step.place.moved(step.heading + 90.0, gap))
     expect tab.attribute("Follow {other.bird.name}", "aria-pressed") == "true"
     expect is_in_view(tab, other.track(180.0))
   }

@@ -1,6 +1,6 @@
 import test_tabs { css }
-import ../helpers { open_game }
-import ../rules/game { flying_by_default }
+import ../helpers/games { flying_by_default }
+import ../helpers/page { open_game }
 
 test "on a small phone, the key to the colors is on one line" with test_tabs {
   tab = open_game(flying_by_default(2, 1, 1))

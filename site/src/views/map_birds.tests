@@ -2,13 +2,14 @@
 import json
 import random { Rng }
 import test_tabs { BoundingBox, BrowserTab, TestColor, css, wait }
-import ../helpers { open_game, pixel_of, text_of }
-import ../rules/game { Game, flying_by_default, game_on }
-import ../rules/geometry { Point }
+import ../helpers/games { flight_of, flying_by_default, game_on, released }
+import ../helpers/map { pixel_of }
+import ../helpers/page { open_game, text_of }
 import ../rules/bird { Bird }
 import ../rules/county { loft }
+import ../rules/game { Game }
+import ../rules/geometry { Point }
 import ../rules/journey { Journey }
-import ./flight_panel { flight_of, released }
 
 with test_tabs
 

@@ -1,15 +1,16 @@
 import json
 import random { Rng }
 import test_tabs { BoundingBox, BrowserTab, css }
-import ../helpers { open_game, text_of }
+import ../helpers/edits { with_needle_at }
+import ../helpers/games { flight_of, flying_by_default, game_on, released }
+import ../helpers/map { are_birds_clear, boxes_of, holds, is_named, type_sizes }
+import ../helpers/page { open_game, text_of }
 import ../rules/bird { Bird }
 import ../rules/calendar { Season }
 import ../rules/county { Host, Landmark }
-import ../rules/game { Game, flying_by_default, game_on }
+import ../rules/game { Game }
 import ../rules/geometry { Point }
 import ../rules/races { race_of }
-import ../rules/saves { with_needle_at }
-import ./flight_panel { flight_of, released }
 
 with test_tabs
 
@@ -39,21 +40,6 @@ test "on a large screen, no race's name crowds out another" {
   }
 }
 
-fn boxes_of(tab: BrowserTab, selector: Str) -> List<BoundingBox> {
-  if tab.count(css(selector)) == 0 { [] } else { tab.bounding_boxes(css(selector)) }
-}
-
-// No bird's name touches another, the scale bar or the zoom buttons.
-pub fn are_birds_clear(tab: BrowserTab) -> Bool {
-  var taken = boxes_of(tab, "#scale-bar, .name-scale, .zoomable button")
-  for box in boxes_of(tab, ".name-bird") {
-    if taken.any(other => other.overlaps(box)) { return false }
-    taken.push(box)
-  }
-
-  true
-}
-
 test "at dusk in race 4, the birds' names keep clear of the scale bar and the zoom buttons" {
   tab = open_game(flying_by_default(2, 4, 5))
   tab.click("Skip to the end")
@@ -61,19 +47,6 @@ test "at dusk in race 4, the birds' names keep clear of the scale bar and the zo
     tab.resize(width, 800)
     expect tab.count(css(".name-bird")) >= 3 and are_birds_clear(tab)
   }
-}
-
-pub fn holds(outer: BoundingBox, inner: BoundingBox) -> Bool {
-  outer.x - 0.5 <= inner.x
-    and inner.x + inner.width <= outer.x + outer.width + 0.5
-    and outer.y - 0.5 <= inner.y
-    and inner.y + inner.height <= outer.y + outer.height + 0.5
-}
-
-// Whether a bird's name can be seen whole.
-pub fn is_named(tab: BrowserTab, name: Str) -> Bool {
-  index = tab.texts(css(".name-bird")).find_where(it => it.cut(',').0 == name) else return false
-  holds(tab.bounding_box(css(".zoomable-frame")), boxes_of(tab, ".name-bird")[index])
 }
 
 // Picks a screen, and a part of the map to look at.
@@ -117,18 +90,6 @@ test "on any screen and at any zoom, birds' names are clear, and the followed bi
       expect are_birds_clear(tab) and is_named(tab, journey.bird.name)
     }
   }
-}
-
-// The size of each name's type on the screen, in pixels.
-pub fn type_sizes(tab: BrowserTab) -> List<F64> {
-  [".names:has(~ #overlay)", "#overlay ~ .names"].flat_map(layer => {
-    units = (tab.attribute(css(layer), "viewBox") else "").words().list()[2].to_float() else 0.0
-    pixels = tab.bounding_box(css(layer)).width
-    List.filled_by(tab.count(css("{layer} text")), i => {
-      size = tab.attribute(css("{layer} text:nth-of-type({i + 1})"), "font-size") else ""
-      (size.to_float() else 0.0) * pixels / units
-    })
-  })
 }
 
 test "on a phone, no name is under 9 pixels, and those that don't fit come as the map is zoomed" {

@@ -1,9 +1,9 @@
 import json
 import test_tabs { css, role }
-import ../helpers { open_game, text_of }
-import ../rules/game { Game, game_on }
+import ../helpers/games { game_on, released }
+import ../helpers/page { open_game, text_of }
+import ../rules/game { Game }
 import ../rules/geometry { Point }
-import ./flight_panel { released }
 
 with test_tabs
 

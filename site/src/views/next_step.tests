@@ -1,9 +1,9 @@
 import test_tabs { BrowserTab, css, wait }
-import ../helpers { open_game, saved_game, text_of }
-import ../rules/game { Game, first_winter, game_on }
+import ../helpers/games { first_winter, game_on, released }
+import ../helpers/page { open_game, saved_game, text_of }
+import ../rules/game { Game }
 import ../rules/geometry { Point }
 import ../rules/races { race_of }
-import ./flight_panel { released }
 
 with test_tabs
 

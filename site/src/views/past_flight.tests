@@ -1,11 +1,15 @@
 import json
 import test_tabs { BrowserTab, css, open_tab, role, wait }
-import ../helpers { open_game, overlay_at, saved_game, text_of, violet }
+import ../helpers/edits { without_log }
+import ../helpers/games {
+  after_waiting_for_strays, flying_by_default, played_before_roofs, played_by_default,
+}
+import ../helpers/map { overlay_at, violet }
+import ../helpers/page { open_game, saved_game, text_of }
+import ../helpers/panels { logged }
 import ../rules/county { Landmark }
-import ../rules/game { Game, Plan, flying_by_default, played_by_default }
+import ../rules/game { Game, Plan }
 import ../rules/geometry { Point }
-import ../rules/saves { played_before_roofs, without_log }
-import ./flight_log { after_waiting_for_strays, logged }
 
 with test_tabs
 

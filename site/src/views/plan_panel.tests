@@ -1,13 +1,12 @@
 import json
 import random
 import test_tabs { BrowserTab, TestColor, css, wait }
-import ../helpers {
-  click_map, crimson, open_game, overlay_at, point_at_map, saved_game, text_of, violet,
-}
+import ../helpers/games { everyone, game_on, released }
+import ../helpers/map { click_map, crimson, overlay_at, point_at_map, violet }
+import ../helpers/page { open_game, saved_game, text_of }
 import ../rules/county { loft }
-import ../rules/game { Game, Plan, everyone, game_on }
+import ../rules/game { Game, Plan }
 import ../rules/geometry { whole }
-import ./flight_panel { released }
 
 with test_tabs
 

@@ -1,8 +1,9 @@
 import test_tabs { BrowserTab, css }
-import ../helpers { open_game, text_of }
-import ../rules/game { Game, played_by_default }
-import ../rules/saves { without_log }
-import ./form_card { show_card }
+import ../helpers/edits { without_log }
+import ../helpers/games { played_by_default }
+import ../helpers/page { open_game, text_of }
+import ../helpers/panels { show_card }
+import ../rules/game { Game }
 
 with test_tabs
 

@@ -1,16 +1,12 @@
 import test_tabs { BrowserTab, css, role, wait }
-import ../helpers { open_game, text_of }
-import ../rules/game { Plan, first_winter, played_by_default }
+import ../helpers/edits { without_log }
+import ../helpers/games { first_winter, played_by_default }
+import ../helpers/page { open_game, text_of }
+import ../helpers/panels { choose_line, retire }
+import ../rules/game { Plan }
 import ../rules/geometry { Point }
-import ../rules/saves { without_log }
-import ./form_card { choose_line }
 
 with test_tabs
-
-pub fn retire(tab: BrowserTab, name: Str) {
-  tab.click("Retire {name}")
-  tab.click("Retire")
-}
 
 test "a pair's prospects are shown, and their chick flies the next season" {
   game = first_winter()
