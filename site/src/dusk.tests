@@ -1,7 +1,7 @@
 // Birds that are still in the air at dusk, in games that take every default move.
 import test_tabs { BrowserTab, css }
 import ./helpers/edits { without_roof_rule }
-import ./helpers/games { flight_of, flying_by_default, played_before_roofs }
+import ./helpers/games { flying_by_default, journey_of, played_by_default }
 import ./helpers/map { click_map, overlay_at }
 import ./helpers/page { open_game, saved_game, text_of }
 import ./helpers/panels { card_line, listed, row, show_card }
@@ -13,10 +13,6 @@ import ./rules/journey { Journey }
 with test_tabs
 
 const slider = "Minutes since the release"
-
-fn journey_of(game: Game, name: Str) -> Journey {
-  flight_of(game).journeys.first_where(it => it.bird.name == name) else panic("it didn't fly")
-}
 
 fn place_at_dusk(journey: Journey) -> Point {
   journey.steps[179].place.moved(journey.steps[179].heading, 1.0)
@@ -134,7 +130,7 @@ test "the trace to a roof is drawn only at dusk, and a click on it follows that 
 test "an older save's log and cards still have the night that a bird spent out, within sight" {
   set_time_limit(120s)
   tab = open_game(Game(2))
-  tab.store(:local, "game", without_roof_rule(played_before_roofs(4, 5)))
+  tab.store(:local, "game", without_roof_rule(played_by_default(4, 5, has_roof_rule: false)))
   tab.reload()
   for step in ["Begin season 5", "Release 6 birds", "Skip to the end"] { tab.click(step) }
   expect row(tab, 2).ends_with(" | 0 | 5 | 1") and row(tab, 4).ends_with(" | 5 | 1 | 0")

@@ -3,6 +3,7 @@ import ../rules/county { loft }
 import ../rules/flight { Flight }
 import ../rules/game { Game, Plan }
 import ../rules/geometry { Point }
+import ../rules/journey { Journey }
 import ../rules/races { race_of }
 import ../rules/saves { read_game }
 import ../rules/sky { Weather }
@@ -10,91 +11,90 @@ import ./edits { without_roof_rule }
 
 pub fn everyone(game: Game) -> List<Int> { game.birds.map(bird => bird.id) }
 
-pub fn released(take game: Game, origin: Point, weather: Weather) -> Game {
-  game.release(Plan { origin, weather, basket: everyone(game) })
+// Every bird goes, unless there's a `basket`.
+pub fn released(
+  take game: Game,
+  origin: Point,
+  weather: Weather,
+  basket: List<Int>? = none,
+) -> Game {
+  game.release(Plan { origin, weather, basket: basket else everyone(game) })
   game
+}
+
+pub fn landed(take game: Game) -> Game {
+  game.land()
+  game
+}
+
+// Lands the flight that's in the air, and goes on to the next day or the winter.
+pub fn moved_on(take game: Game) -> Game {
+  game.land()
+  game.move_on()
+  game
+}
+
+// Plays a whole day, from the release to moving on.
+pub fn flown(take game: Game, origin: Point, weather: Weather, basket: List<Int>? = none) -> Game {
+  moved_on(released(game, origin, weather, basket: basket))
 }
 
 pub fn flight_of(game: Game) -> Flight {
   (game.last_launch else panic("nothing was released")).fly()
 }
 
-pub fn fly_day(edit game: Game, origin: Point, weather: Weather) {
-  game.release(Plan { origin, weather, basket: everyone(game) })
-  game.land()
-  game.move_on()
+pub fn journey_of(game: Game, name: Str) -> Journey {
+  flight_of(game).journeys.first_where(it => it.bird.name == name) else panic("it didn't fly")
 }
 
-// Plays on, with easy tosses and no breeding, until the given day is being planned.
-pub fn game_on(season: Int, day: Int) -> Game {
-  var game = Game(2)
+// Each toss is from 28 km south, in clear weather, until the given day is being planned.
+pub fn game_on(season: Int, day: Int, seed: u32 = 2) -> Game {
+  var game = Game(seed)
   while (game.date.season, game.date.day) != (season, day) {
-    fly_day(edit game, Point(104.0, 100.0), :clear)
+    game = flown(game, Point(104.0, 100.0), :clear)
     game.open_season()
   }
 
   game
 }
 
-pub fn first_winter() -> Game {
-  var game = game_on(1, 5)
-  fly_day(edit game, Point(0.0, 0.0), :clear)
-  game
-}
+pub fn first_winter() -> Game { flown(game_on(1, 5), loft, :clear) }
 
-pub fn default_plan(game: Game) -> Plan {
+// The page's own plan is a toss from three fifths of the way to the race point, in clear weather.
+pub fn released_by_default(take game: Game) -> Game {
   origin = loft.toward(race_of(game.date.season).place(), 0.6)
-  Plan { origin, weather: :clear, basket: everyone(game) }
+  released(game, origin, :clear)
 }
 
 // Takes every move that the page offers by default, until the given day's birds are in the air.
-pub fn flying_by_default(seed: u32, season: Int, day: Int) -> Game {
+// Without the roof rule, it's played as it was before birds looked for a roof at dusk. In seed 2,
+// Needle is then a stray from the third toss of season 4 until the winter.
+pub fn flying_by_default(seed: u32, season: Int, day: Int, has_roof_rule: Bool = true) -> Game {
   var game = Game(seed)
   loop {
-    game.release(default_plan(game))
+    game = released_by_default(game)
+    if not has_roof_rule {
+      game = read_game(without_roof_rule(game)) else panic("it can't be read")
+    }
+
     if (game.date.season, game.date.day) == (season, day) { return game }
-    game.land()
-    game.move_on()
+    game = moved_on(game)
     game.open_season()
   }
 }
 
-// The game whose seed is 2, once it has moved on from the given day.
-pub fn played_by_default(season: Int, day: Int) -> Game {
-  var game = flying_by_default(2, season, day)
-  game.land()
-  game.move_on()
-  game
+// The same game with seed 2, once it has moved on from the given day.
+pub fn played_by_default(season: Int, day: Int, has_roof_rule: Bool = true) -> Game {
+  moved_on(flying_by_default(2, season, day, has_roof_rule: has_roof_rule))
 }
 
-// Seed 2 by default, before birds looked for a roof, until the given day's birds are in the air.
-// Needle is a stray from the third toss of season 4 until the winter.
-pub fn flying_before_roofs(season: Int, day: Int) -> Game {
-  var game = Game(2)
-  loop {
-    game.release(default_plan(game))
-    game = read_game(without_roof_rule(game)) else panic("it can't be read")
-    if (game.date.season, game.date.day) == (season, day) { return game }
-    game.land()
-    game.move_on()
-    game.open_season()
-  }
-}
-
-pub fn played_before_roofs(season: Int, day: Int) -> Game {
-  var game = flying_before_roofs(season, day)
-  game.land()
-  game.move_on()
-  game
-}
-
-// The same game at its finale, with Admiral, Marigold and Tansy retired before season 4.
+// That game at its finale, with Admiral, Marigold and Tansy retired before season 4.
 pub fn finished_after_retiring() -> Game {
   var game = played_by_default(3, 5)
   for id in [5, 2, 3] { game.retire(id) }
   while game.stage != :finished {
     game.open_season()
-    fly_day(edit game, loft.toward(race_of(game.date.season).place(), 0.6), :clear)
+    game = moved_on(released_by_default(game))
   }
 
   game
@@ -102,8 +102,6 @@ pub fn finished_after_retiring() -> Game {
 
 // Nothing was in the basket for the last of its flights.
 pub fn after_waiting_for_strays() -> Game {
-  var game = played_before_roofs(4, 3)
-  game.release(Plan { origin: Point(60.0, 110.0), weather: :broken, basket: [] })
-  game.land()
-  game
+  game = played_by_default(4, 3, has_roof_rule: false)
+  landed(released(game, Point(60.0, 110.0), :broken, basket: []))
 }

@@ -1,8 +1,7 @@
 import random
-import ../helpers/games { played_by_default }
+import ../helpers/games { flown, played_by_default }
 import ../helpers/random_play { play_at_random }
 import ./bird { Whereabouts }
-import ./game { Plan }
 import ./geometry { Point }
 import ./logbook { sum_up }
 
@@ -10,9 +9,7 @@ test "a bird's form has just the flights that it flew, with the trust that each 
   var game = played_by_default(1, 1)
   after_first = game.birds[0].trust
   for basket in [[2], [1]] {
-    game.release(Plan { origin: game.log()[0].origin, weather: :overcast, basket })
-    game.land()
-    game.move_on()
+    game = flown(game, game.log()[0].origin, :overcast, basket: basket)
   }
 
   lines = form_of(game, game.log().map(sum_up), 1)
@@ -26,14 +23,7 @@ test "a stray that comes home doesn't add to its record from the basket" {
   var game = played_by_default(1, 5)
   while game.date.season < 6 {
     game.open_season()
-    game.release(Plan {
-      origin: Point(60.0, 110.0),
-      weather: Weather.all[game.date.day % 2 * 2],
-      basket: [1],
-    })
-
-    game.land()
-    game.move_on()
+    game = flown(game, Point(60.0, 110.0), Weather.all[game.date.day % 2 * 2], basket: [1])
   }
 
   lines = form_of(game, game.log().map(sum_up), 1)

@@ -1,7 +1,7 @@
 import json
 import random
 import ../helpers/games {
-  everyone, finished_after_retiring, first_winter, fly_day, flying_by_default, game_on,
+  everyone, finished_after_retiring, first_winter, flown, flying_by_default, game_on, landed,
   played_by_default,
 }
 import ../helpers/random_play { Move, play, play_at_random }
@@ -16,10 +16,7 @@ test "only the birds in the basket fly and learn, and they learn just once" {
   expect game.stage == :flying and game.birds == founders()
   game.land()
   expect game.birds[0].known == [:pedlars_oak, :harrow_mill] and game.birds[1..] == founders()[1..]
-
-  landed = game
-  game.land()
-  expect game == landed
+  expect landed(game) == game
 }
 
 test "a flight is logged as it lands, and only once" {
@@ -41,20 +38,19 @@ test "the van keeps enough petrol for the season's last tosses, and is filled in
   var game = Game(2)
   far = Point(4.0, 72.0)
   expect game.reach() == 140 and game.within_reach(far) == far
-  fly_day(edit game, far, :clear)
+  game = flown(game, far, :clear)
   expect (game.petrol, game.reach()) == (100, 60)
   expect game.within_reach(far).distance_to(Point(44.0, 72.0)) < 1e-9
-  for _ in 0..3 { fly_day(edit game, far, :clear) }
+  for _ in 0..3 { game = flown(game, far, :clear) }
   expect game.petrol == 0
-  fly_day(edit game, far, :clear)
+  game = flown(game, far, :clear)
   expect game.stage == :winter and game.petrol == 200
 }
 
 test "a toss that's too near or too far is charged for where it really starts" {
-  var game = Game(2)
-  fly_day(edit game, Point(105.0, 72.0), :clear)
+  var game = flown(Game(2), Point(105.0, 72.0), :clear)
   expect game.petrol == 180
-  fly_day(edit game, Point(900.0, 72.0), :clear)
+  game = flown(game, Point(900.0, 72.0), :clear)
   expect game.petrol == 40
 }
 
@@ -66,10 +62,7 @@ test "a toss can't start on the loft's own roof" {
 }
 
 test "a stray flies on the next day without being basketed" {
-  var game = game_on(5, 1)
-  game.release(Plan { origin: Point(10.0, 130.0), weather: :overcast, basket: [1] })
-  game.land()
-  game.move_on()
+  game = flown(game_on(5, 1), Point(10.0, 130.0), :overcast, basket: [1])
   expect game.birds[0].whereabouts != :home
   expect game.launch(Plan { origin: south, weather: :clear, basket: [] }).birds == [game.birds[0]]
 }
@@ -105,15 +98,14 @@ test "a winter has three eggs, and each needs a perch and a grown pair" {
 }
 
 test "a chick's compass is true when its first season opens, and goes off as the pole moves" {
-  var game = game_on(3, 5)
-  fly_day(edit game, south, :clear)
+  var game = flown(game_on(3, 5), south, :clear)
   game.breed(1, 2)
   game.open_season()
   errors = game.birds.map(bird => bird.compass_error(game.declination()))
   expect errors == [65, 65, 65, 65, 65, 65, 0]
 
   // The pole moves 50° in the five days of the fourth season.
-  fly_day(edit game, south, :clear)
+  game = flown(game, south, :clear)
   expect game.birds[6].compass_error(game.declination()) == 10
 }
 
@@ -196,10 +188,7 @@ test "any game can be played to its end, and reloaded after every move" (seed: u
 }
 
 test "a saved flight isn't read unless its birds are the loft's own, once each, strays and all" {
-  var game = game_on(5, 1)
-  game.release(Plan { origin: Point(10.0, 130.0), weather: :overcast, basket: [1] })
-  game.land()
-  game.move_on()
+  var game = flown(game_on(5, 1), Point(10.0, 130.0), :overcast, basket: [1])
   game.release(Plan { origin: south, weather: :clear, basket: [2] })
   launch = game.last_launch else panic("nothing was released")
   [stray, flier] = launch.birds else panic("there should be a stray and one other")
@@ -233,11 +222,8 @@ fn Game.breed_for_landmarks(edit self) {
 fn play_through(seed: u32, teaches_course: Bool, breeds: Bool) -> Game {
   var game = Game(seed)
   while game.stage != :finished {
-    fly_day(
-      edit game,
-      if teaches_course { race_of(game.date.season).place() } else { south },
-      :clear,
-    )
+    game =
+      flown(game, if teaches_course { race_of(game.date.season).place() } else { south }, :clear)
     if breeds and game.stage == :winter { game.breed_for_landmarks() }
     game.open_season()
   }

@@ -1,37 +1,29 @@
 import ../helpers/edits { with_needle_at, without_log }
 import ../helpers/games {
-  default_plan, everyone, flying_before_roofs, flying_by_default, game_on, played_by_default,
+  flown, flying_by_default, game_on, landed, moved_on, played_by_default, released,
+  released_by_default,
 }
-import ./game { Plan }
 
 test "an older save's flights end as they did, and birds look for a roof from its next release" {
-  var game = flying_before_roofs(4, 3)
-  game.land()
-  game.move_on()
+  var game = played_by_default(4, 3, has_roof_rule: false)
   stray = game.birds[0].whereabouts
   expect stray is :flying(_) and stray.place().distance_to(loft).is_near(10.5, 0.05)
 
-  game.release(default_plan(game))
-  game.land()
+  game = landed(released_by_default(game))
   reloaded = read_game(json.encode(game)) else panic("it can't be read")
   expect reloaded.log().map(it => it.has_roof_rule) == List.filled(18, false) + [true]
   expect reloaded.log()[17].fly().journeys[0].outcome == stray
 }
 
 test "a save is refused if any of its places is over 5,000 km from the loft" (bearing: u16) {
-  var game = game_on(5, 1)
-  game.release(Plan { origin: Point(10.0, 130.0), weather: :overcast, basket: [1] })
-  game.land()
-  game.move_on()
-  game.release(Plan { origin: Point(108.0, 120.0), weather: :clear, basket: everyone(game) })
-  game.land()
+  var game = flown(game_on(5, 1), Point(10.0, 130.0), :overcast, basket: [1])
+  game = landed(released(game, Point(108.0, 120.0), :clear))
   launch = game.last_launch else panic("nothing was released")
 
   // A later flight puts that one back in the log, where the limit still holds.
   if each(false, true) {
     game.move_on()
-    game.release(Plan { origin: Point(110.0, 110.0), weather: :overcast, basket: [] })
-    game.land()
+    game = landed(released(game, Point(110.0, 110.0), :overcast, basket: []))
     expect game.log().last() != launch
   }
 
@@ -56,13 +48,11 @@ test "an older save has just its last flight logged, once that has landed, and l
   flying = flying_by_default(2, 3, 1)
   var game = read_game(without_log(flying)) else panic("it can't be read")
   expect game.log().is_empty() and game.has_lost_flights()
-  game.land()
-  game.move_on()
+  game = moved_on(game)
   expect game.log().map(it => some(it)) == [flying.last_launch]
   expect read_game(without_log(played_by_default(3, 1))) == game
 
-  game.release(Plan { origin: Point(108.0, 120.0), weather: :clear, basket: [1] })
-  game.land()
+  game = landed(released(game, Point(108.0, 120.0), :clear, basket: [1]))
   expect game.log().map(it => it.date.day) == [1, 2] and game.has_lost_flights()
 }
 

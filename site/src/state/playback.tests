@@ -33,16 +33,16 @@ test "at minute 10, a short flight has the same slider and chart as one that las
 }
 
 test "a slider that's moved past the end lands the flight, and then spans just its length" {
-  flown = flight_of(short_flight())
+  short = flight_of(short_flight())
   tab = open_game(short_flight())
   tab.type(slider, "100")
   expect saved_game(tab).stage == :landed
-  expect slider_shown(tab) == "{flown.minutes()} of {flown.minutes()}"
+  expect slider_shown(tab) == "{short.minutes()} of {short.minutes()}"
 
   // From then on, the chart spans just the bird's own journey.
   tab.type(slider, "10")
-  expect slider_shown(tab) == "10 of {flown.minutes()}"
-  expect line_end(tab) == (3000.0 / F64(flown.journeys[0].minutes())).to_fixed(1)
+  expect slider_shown(tab) == "10 of {short.minutes()}"
+  expect line_end(tab) == (3000.0 / F64(short.journeys[0].minutes())).to_fixed(1)
 }
 
 test "a real drag past the end stays at the end, by mouse or by touch" {

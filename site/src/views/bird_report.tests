@@ -1,10 +1,10 @@
 import json
 import test_tabs { BrowserTab, css }
-import ../helpers/games { flight_of, flying_by_default, game_on, released }
+import ../helpers/games { flight_of, flown, flying_by_default, game_on, landed, released }
 import ../helpers/map { click_map, overlay_at, violet }
 import ../helpers/page { open_game, text_of }
 import ../rules/county { loft }
-import ../rules/game { Game, Plan }
+import ../rules/game { Game }
 import ../rules/geometry { Point, turn_between }
 
 with test_tabs
@@ -80,10 +80,7 @@ test "a barb points where its cue said, even if the bird went another way" {
 
 test "a landmark speaks, and is shaded, only for the bird that has flown past it" {
   set_time_limit(120s)
-  var game = Game(2)
-  game.release(Plan { origin: Point(108.0, 120.0), weather: :clear, basket: [1] })
-  game.land()
-  game.move_on()
+  game = flown(Game(2), Point(108.0, 120.0), :clear, basket: [1])
   tab = open_game(released(game, Point(110.0, 118.0), :clear))
   tab.type("Minutes since the release", "1")
   near_harrow_mill = Point(100.0, 119.0)
@@ -97,15 +94,7 @@ test "a landmark speaks, and is shaded, only for the bird that has flown past it
 }
 
 test "a compass that has swung west points to the left of home" {
-  var game = Game(3)
-  while game.date.season < 4 {
-    game = released(game, Point(104.0, 100.0), :clear)
-    game.land()
-    game.move_on()
-    game.open_season()
-  }
-
-  tab = open_game(released(game, Point(40.0, 125.0), :overcast))
+  tab = open_game(released(game_on(4, 1, seed: 3), Point(40.0, 125.0), :overcast))
   tab.type("Minutes since the release", "20")
   tab.click("Follow Admiral")
   (degrees, side) = text_of(tab, ".cue-compass .says").cut_text("° ")
@@ -113,8 +102,7 @@ test "a compass that has swung west points to the left of home" {
 }
 
 test "the report has the trust that the loft has, even in a game that was saved under the old rule" {
-  var game = released(game_on(4, 1), Point(60.0, 110.0), :overcast)
-  game.land()
+  game = landed(released(game_on(4, 1), Point(60.0, 110.0), :overcast))
   tab = open_game(game)
   expect tab.texts(css(".report .trust")) == ["21 → 20%", "6 → 20%", "73 → 60%"]
 

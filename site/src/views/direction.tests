@@ -1,7 +1,7 @@
 // Turning the Direction slider, past the parts of the map where the edge is near.
 import random { Rng }
 import test_tabs { BrowserTab, css, open_tab, wait }
-import ../helpers/games { released }
+import ../helpers/games { flown }
 import ../helpers/map { click_map, point_at_map }
 import ../helpers/page { open_game, saved_game, text_of }
 import ../rules/county { Landmark, distance_to_edge, loft }
@@ -104,9 +104,7 @@ test "however it turns, a toss is as long as was last chosen, if the map and the
   set_time_limit(120s)
 
   // The first toss went to the map's southern edge, and has left the van a reach of 92 km.
-  var game = released(Game(2), loft.moved(180.0, 68.0), :clear)
-  game.land()
-  game.move_on()
+  var game = flown(Game(2), loft.moved(180.0, 68.0), :clear)
   tab = open_game(game)
   var rng = random.new(1)
   for way in Way.all {

@@ -1,5 +1,5 @@
 import test_tabs { BrowserTab, TestColor, css, open_tab, wait }
-import ../helpers/games { flight_of, game_on, released }
+import ../helpers/games { flight_of, flown, game_on, landed, released }
 import ../helpers/map { overlay_at, violet }
 import ../helpers/page { open_game, saved_game, text_of }
 import ../helpers/panels { listed }
@@ -171,8 +171,7 @@ test "two tabs that watch the same flight land it once" {
   wait(10s)
   expect other.is_visible("Plan the next toss")
 
-  var expected = released(Game(2), loft.toward(Point(112.0, 130.0), 0.6), :clear)
-  expected.land()
+  expected = landed(released(Game(2), loft.toward(Point(112.0, 130.0), 0.6), :clear))
   expect saved_game(tab).birds == expected.birds
 }
 
@@ -184,9 +183,7 @@ test "someone who prefers no motion gets the finished traces at once" {
 }
 
 test "waiting for strays costs no petrol, and they're marked as strays when they come in" {
-  var game = released(game_on(4, 1), Point(60.0, 110.0), :overcast)
-  game.land()
-  game.move_on()
+  game = flown(game_on(4, 1), Point(60.0, 110.0), :overcast)
   tab = open_game(game)
   for bird in game.birds {
     if bird.whereabouts == :home { tab.click("Basket {bird.name}") }

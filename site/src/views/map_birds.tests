@@ -2,7 +2,7 @@
 import json
 import random { Rng }
 import test_tabs { BoundingBox, BrowserTab, TestColor, css, wait }
-import ../helpers/games { flight_of, flying_by_default, game_on, released }
+import ../helpers/games { flight_of, flying_by_default, game_on, journey_of, released }
 import ../helpers/map { pixel_of }
 import ../helpers/page { open_game, text_of }
 import ../rules/bird { Bird }
@@ -42,8 +42,7 @@ fn body_from(tab: BrowserTab, start: Point) -> Point {
 }
 
 fn find_at_dusk(tab: BrowserTab, game: Game, name: Str) -> Point {
-  journey = flight_of(game).journeys.first_where(it => it.bird.name == name) else panic("no flier")
-  body_from(tab, pixel_on_map(tab, journey.outcome.place()))
+  body_from(tab, pixel_on_map(tab, journey_of(game, name).outcome.place()))
 }
 
 // A bird is about a fortieth as wide as the map.

@@ -1,6 +1,6 @@
 import json
 import test_tabs { css, role }
-import ../helpers/games { game_on, released }
+import ../helpers/games { flown, game_on }
 import ../helpers/page { open_game, text_of }
 import ../rules/game { Game }
 import ../rules/geometry { Point }
@@ -36,9 +36,7 @@ test "on every day, whichever way the pole swings, the masthead has the founders
       .ends_with(if error == 0 { "Steady" } else { " {error.abs()}° {side}" })
     expect text_of(tab, "#pole").count("°") == (game.declination().abs() + 179) / 180
 
-    game = released(game, Point(104.0, 100.0), :clear)
-    game.land()
-    game.move_on()
+    game = flown(game, Point(104.0, 100.0), :clear)
     game.open_season()
   }
 }

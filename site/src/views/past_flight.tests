@@ -2,7 +2,7 @@ import json
 import test_tabs { BrowserTab, css, open_tab, role, wait }
 import ../helpers/edits { without_log }
 import ../helpers/games {
-  after_waiting_for_strays, flying_by_default, played_before_roofs, played_by_default,
+  after_waiting_for_strays, flown, flying_by_default, landed, played_by_default,
 }
 import ../helpers/map { overlay_at, violet }
 import ../helpers/page { open_game, saved_game, text_of }
@@ -172,14 +172,10 @@ test "a toss is planned again within the van's reach, with those of its basket t
 
 test "planning a toss again leaves out its strays, those that sat it out and later chicks" {
   // Needle is a stray on this day, and Admiral stays at home.
-  var game = played_before_roofs(4, 3)
+  var game = played_by_default(4, 3, has_roof_rule: false)
   origin = Point(130.0, 90.0)
-  game.release(Plan { origin, weather: :broken, basket: [3, 4, 5, 6] })
-  game.land()
-  game.move_on()
-  game.release(Plan { origin, weather: :clear, basket: [2] })
-  game.land()
-  game.move_on()
+  game = flown(game, origin, :broken, basket: [3, 4, 5, 6])
+  game = flown(game, origin, :clear, basket: [2])
   game.breed(1, 2)
   game.retire(3)
   game.open_season()
@@ -198,19 +194,15 @@ test "only a toss that had a basket can be planned again, and only while a toss 
   set_time_limit(120s)
   var later = after_waiting_for_strays()
   later.move_on()
-  later.release(Plan { origin: Point(0.0, 0.0), weather: :clear, basket: [2] })
-  later.land()
-  later.move_on()
+  later = flown(later, Point(0.0, 0.0), :clear, basket: [2])
   later.open_season()
-  var landed = flying_by_default(2, 1, 2)
-  landed.land()
 
   tab = open_game(Game(2))
   for (game, flight, is_offered) in [
     (later, "Season 4, toss 3", true),
     (later, "Season 4, toss 4", false),
     (later, "Season 1, Harrow Cross race", false),
-    (landed, "Season 1, toss 1", false),
+    (landed(flying_by_default(2, 1, 2)), "Season 1, toss 1", false),
     (played_by_default(1, 4), "Season 1, toss 1", false),
     (played_by_default(1, 5), "Season 1, toss 1", false),
     (played_by_default(6, 5), "Season 1, toss 1", false),

@@ -1,11 +1,11 @@
 import json
 import random
 import test_tabs { BrowserTab, TestColor, css, wait }
-import ../helpers/games { everyone, game_on, released }
+import ../helpers/games { flown, game_on, released }
 import ../helpers/map { click_map, crimson, overlay_at, point_at_map, violet }
 import ../helpers/page { open_game, saved_game, text_of }
 import ../rules/county { loft }
-import ../rules/game { Game, Plan }
+import ../rules/game { Game }
 import ../rules/geometry { whole }
 
 with test_tabs
@@ -94,12 +94,7 @@ test "a place can be picked by name, if the van can reach it" {
 }
 
 // The second toss of a game, after a first that went this far.
-fn after_a_toss_of(kilometers: F64) -> Game {
-  var game = released(Game(2), loft.moved(90.0, kilometers), :clear)
-  game.land()
-  game.move_on()
-  game
-}
+fn after_a_toss_of(kilometers: F64) -> Game { flown(Game(2), loft.moved(90.0, kilometers), :clear) }
 
 test "the keyboard can move the pin when the van can't reach any named place" {
   tab = open_game(after_a_toss_of(140.0))
@@ -171,10 +166,7 @@ test "on race day the club has chosen the place and the weather" {
 }
 
 test "a stray is shown where it spent the night, and the rest wheel round the loft" {
-  var game = game_on(4, 1)
-  game.release(Plan { origin: Point(60.0, 110.0), weather: :overcast, basket: everyone(game) })
-  game.land()
-  game.move_on()
+  game = flown(game_on(4, 1), Point(60.0, 110.0), :overcast)
   boarder =
     game.birds.first_where(bird => bird.whereabouts is :boarding(_)) else panic("no boarder")
   tab = open_game(game)
@@ -190,10 +182,7 @@ test "a bird's bar is divided as its trust is" {
 }
 
 test "the map shades the country that the birds in the basket know" {
-  var game = Game(2)
-  game.release(Plan { origin: Point(108.0, 120.0), weather: :clear, basket: [1] })
-  game.land()
-  game.move_on()
+  game = flown(Game(2), Point(108.0, 120.0), :clear, basket: [1])
   tab = open_game(game)
   near_harrow_mill = Point(120.0, 116.0)
   shade = overlay_at(tab, near_harrow_mill)

@@ -1,9 +1,8 @@
 import test_tabs { BrowserTab, css, role, wait }
 import ../helpers/edits { without_log }
-import ../helpers/games { first_winter, played_by_default }
+import ../helpers/games { first_winter, flown, played_by_default }
 import ../helpers/page { open_game, text_of }
 import ../helpers/panels { choose_line, retire }
-import ../rules/game { Plan }
 import ../rules/geometry { Point }
 
 with test_tabs
@@ -109,10 +108,7 @@ test "each grown bird has last season's marks, and its card leads to a race and 
 }
 
 test "a flight that a bird sat out isn't marked like one that an older save didn't keep" {
-  var game = played_by_default(1, 4)
-  game.release(Plan { origin: Point(0.0, 0.0), weather: :clear, basket: [1] })
-  game.land()
-  game.move_on()
+  game = flown(played_by_default(1, 4), Point(0.0, 0.0), :clear, basket: [1])
   tab = open_game(game)
   expect marks_shown(tab, "Tansy") == List<Text>.filled(4, "Home") + ["Not flown"]
 
