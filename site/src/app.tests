@@ -1,9 +1,9 @@
 import json
 import random { Rng }
 import test_tabs { css, open_tab, role, wait }
-import ./helpers/edits { with_needle_at }
+import ./helpers/edits { with_strays_at }
 import ./helpers/games { first_winter, game_on, played_by_default, released }
-import ./helpers/page { open_game, text_of }
+import ./helpers/page { open_game, put_save, reload_with, saved_text, text_of }
 import ./helpers/panels { line_count, show_card }
 import ./rules/game { Game }
 import ./rules/geometry { Point }
@@ -62,20 +62,18 @@ test "a whole season can be played from the keyboard, and a held key takes just 
 
 test "a save that's damaged, or that has a bird twice, gives a new loft" {
   tab = open_game(game_on(2, 1))
-  saved = tab.stored(:local, "game") else panic("nothing was saved")
+  saved = saved_text(tab)
   expect text_of(tab, "#season") == "2 of 6"
   for damaged in [saved[..saved.size / 2], saved.replace(`"id":2`, `"id":1`)] {
-    tab.store(:local, "game", damaged)
-    tab.reload()
+    reload_with(tab, damaged)
     expect text_of(tab, "#season") == "1 of 6" and tab.is_visible("Release 6 birds")
   }
 }
 
 test "the player is told when their saved game can't be read" {
   tab = open_game(game_on(5, 1))
-  saved = tab.stored(:local, "game") else panic("nothing was saved")
-  tab.store(:local, "game", saved[..saved.size - 1])
-  tab.reload()
+  saved = saved_text(tab)
+  reload_with(tab, saved[..saved.size - 1])
   expect tab.has_text(role(:alert), "saved game couldn’t be read")
 }
 
@@ -95,12 +93,11 @@ test "however a save is damaged, the page shows that game or says why not, and k
 
   tab = open_game(game)
   for damaged in readable[..4] + unreadable[..12] {
-    tab.store(:local, "game", damaged)
-    tab.reload()
+    reload_with(tab, damaged)
     found = json.try_decode<Game>(damaged)
     expect text_of(tab, "#season") == "{found?.date.season else 1} of 6"
     expect tab.is_visible(role(:alert)) == (found is none)
-    expect tab.stored(:local, "game") == damaged
+    expect saved_text(tab) == damaged
   }
 
   // The first move in the new loft ends the warning, and the old text is set aside.
@@ -110,17 +107,15 @@ test "however a save is damaged, the page shows that game or says why not, and k
 
 test "a save with a bird absurdly far out is unreadable, and one with a bird 1,000 km out opens" {
   tab = open_game(game_on(2, 2))
-  absurd = with_needle_at(game_on(2, 2), Point(1e300, 5.0))
-  tab.store(:local, "game", absurd)
-  tab.reload()
+  absurd = json.encode(with_strays_at(game_on(2, 2), [Point(1e300, 5.0)]))
+  reload_with(tab, absurd)
   expect text_of(tab, "#season") == "1 of 6" and tab.has_text(role(:alert), "couldn’t be read")
   tab.click("Overcast")
-  expect tab.stored(:local, "game") == absurd
+  expect saved_text(tab) == absurd
   tab.click("Release 6 birds")
   expect not tab.is_visible(role(:alert)) and tab.stored(:local, "game.unread") == absurd
 
-  tab.store(:local, "game", with_needle_at(game_on(2, 2), Point(104.0, -928.0)))
-  tab.reload()
+  reload_with(tab, json.encode(with_strays_at(game_on(2, 2), [Point(104.0, -928.0)])))
   expect text_of(tab, "#season") == "2 of 6" and not tab.is_visible(role(:alert))
   expect text_of(tab, ".bird-card.away small") == "Still flying, 1000 km north"
 }
@@ -133,22 +128,19 @@ test "a save whose oldest logged flight was released 5,001 km out is unreadable"
     origin = json.encode(game.log()[0].origin)
     (before, some(after)) = json.encode(game).cut_text(origin) else panic("it wasn't saved")
     edited = "{before}{json.encode(Point(x, 72.0))}{after}"
-    tab.store(:local, "game", edited)
-    tab.reload()
+    reload_with(tab, edited)
     expect text_of(tab, "#season") == if is_read { "6 of 6" } else { "1 of 6" }
     expect tab.count(css(".log tbody tr")) == if is_read { 30 } else { 0 }
-    expect tab.is_visible(role(:alert)) != is_read and tab.stored(:local, "game") == edited
+    expect tab.is_visible(role(:alert)) != is_read and saved_text(tab) == edited
   }
 }
 
 test "a save with an absurd amount of petrol doesn't blank the page" {
   tab = open_game(game_on(1, 1))
-  tab.store(
-    :local,
-    "game",
+  reload_with(
+    tab,
     json.encode(game_on(1, 1)).replace(`"petrol":200`, `"petrol":-9223372036854775808`),
   )
-  tab.reload()
   expect text_of(tab, "#distance") == "20 km south"
 }
 
@@ -199,7 +191,7 @@ test "whichever number in a save is made absurd, it's refused or the whole page 
       edited = with_number(saved, start, field, number)
       if read_game(edited) is none { continue }
       believed += 1
-      tab.store(:local, "game", edited)
+      put_save(tab, edited)
       expect tab.count(css(".panel-body h2")) == 1 and tab.count(css(".identity")) == 6
       expect not tab.is_visible(role(:alert))
       if tab.is_visible("Last flight") { tab.click("Last flight") }

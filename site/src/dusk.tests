@@ -3,16 +3,14 @@ import test_tabs { BrowserTab, css }
 import ./helpers/edits { without_roof_rule }
 import ./helpers/games { flying_by_default, journey_of, played_by_default }
 import ./helpers/map { click_map, overlay_at }
-import ./helpers/page { open_game, saved_game, text_of }
-import ./helpers/panels { card_line, listed, row, show_card }
+import ./helpers/page { open_game, reload_with, saved_game, text_of }
+import ./helpers/panels { card_line, listed, row, seek_minute, show_card }
 import ./rules/county { Host, loft }
 import ./rules/game { Game }
 import ./rules/geometry { Point }
 import ./rules/journey { Journey }
 
 with test_tabs
-
-const slider = "Minutes since the release"
 
 fn place_at_dusk(journey: Journey) -> Point {
   journey.steps[179].place.moved(journey.steps[179].heading, 1.0)
@@ -39,7 +37,7 @@ test "a bird that's in sight of the loft at dusk is home, and can go in the next
   game = flying_by_default(2, 4, 3)
   expect place_at_dusk(journey_of(game, "Needle")).distance_to(loft).to_fixed(1) == "10.5"
   tab = open_game(game)
-  tab.type(slider, "179")
+  seek_minute(tab, 179)
   expect listed(tab, "#home").size == 5 and listed(tab, "#flying") == ["Needle"]
 
   tab.click("Skip to the end")
@@ -118,10 +116,10 @@ test "the trace to a roof is drawn only at dusk, and a click on it follows that 
   halfway = place_at_dusk(journey_of(game, "Marigold")).toward(loft, 0.5)
   tab = open_at_dusk(game, "Marigold")
   expect overlay_at(tab, halfway).a == 255
-  tab.type(slider, "179")
+  seek_minute(tab, 179)
   expect overlay_at(tab, halfway).a < 255
 
-  tab.type(slider, "180")
+  seek_minute(tab, 180)
   tab.click("Follow Needle")
   click_map(tab, halfway)
   expect tab.attribute("Follow Marigold", "aria-pressed") == "true"
@@ -130,8 +128,7 @@ test "the trace to a roof is drawn only at dusk, and a click on it follows that 
 test "an older save's log and cards still have the night that a bird spent out, within sight" {
   set_time_limit(120s)
   tab = open_game(Game(2))
-  tab.store(:local, "game", without_roof_rule(played_by_default(4, 5, has_roof_rule: false)))
-  tab.reload()
+  reload_with(tab, without_roof_rule(played_by_default(4, 5, has_roof_rule: false)))
   for step in ["Begin season 5", "Release 6 birds", "Skip to the end"] { tab.click(step) }
   expect row(tab, 2).ends_with(" | 0 | 5 | 1") and row(tab, 4).ends_with(" | 5 | 1 | 0")
 
@@ -172,7 +169,7 @@ test "the tenths are rounded up, in the basket and the book too, but not in the 
   expect whereabouts_shown(tab, "Tansy") == List.filled(2, "Still flying, 15.1 km north")
 
   tab.click("Release 4 birds")
-  tab.type(slider, "0")
+  seek_minute(tab, 0)
   expect followed_entry(tab, "#flying") == "15 km out"
 }
 

@@ -4,10 +4,16 @@ import ../rules/bird { Bird }
 import ../rules/game { Game }
 import ../rules/geometry { Point }
 
-// The game's save, edited so that its first bird is still flying.
-pub fn with_needle_at(game: Game, place: Point) -> Text {
-  stray = Bird { ..game.birds[0], whereabouts: :flying(place) }
-  json.encode(game).replace(json.encode(game.birds), json.encode([stray] + game.birds[1..]))
+// The game, once its save has been edited to have these birds.
+pub fn with_birds(game: Game, birds: List<Bird>) -> Game {
+  json.decode<Game>(json.encode(game).replace(json.encode(game.birds), json.encode(birds)))
+}
+
+// Its first birds are still flying, one at each place. Needle is the first of the founders.
+pub fn with_strays_at(game: Game, places: [Point]) -> Game {
+  var birds = game.birds
+  for i, place in places { birds[i].whereabouts = :flying(place) }
+  with_birds(game, birds)
 }
 
 // The game as it would have been saved before there was a log.

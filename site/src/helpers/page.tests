@@ -10,13 +10,24 @@ pub fn open_game(game: Game, has_touch_screen: Bool = false) -> BrowserTab {
   tab.resize(1366, 768)
   tab.set_frame_rate(2)
   tab.visit("/")
-  tab.store(:local, "game", json.encode(game))
-  tab.reload()
+  reload_with(tab, json.encode(game))
   tab
 }
 
-pub fn saved_game(tab: BrowserTab) -> Game {
-  json.decode<Game>(tab.stored(:local, "game") else panic("nothing was saved"))
+// The page hears of these two as it would of another tab's move.
+pub fn put_save(tab: BrowserTab, text: Str) { tab.store(:local, "game", text) }
+
+pub fn put_game(tab: BrowserTab, game: Game) { put_save(tab, json.encode(game)) }
+
+pub fn reload_with(tab: BrowserTab, save: Str) {
+  put_save(tab, save)
+  tab.reload()
 }
+
+pub fn saved_text(tab: BrowserTab) -> Text {
+  tab.stored(:local, "game") else panic("nothing was saved")
+}
+
+pub fn saved_game(tab: BrowserTab) -> Game { json.decode<Game>(saved_text(tab)) }
 
 pub fn text_of(tab: BrowserTab, selector: Str) -> Text { tab.texts(css(selector)).join(" | ") }

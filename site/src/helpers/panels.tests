@@ -2,6 +2,10 @@
 import test_tabs { BrowserTab, css }
 import ./page { text_of }
 
+pub const minute_slider = "Minutes since the release"
+
+pub fn seek_minute(tab: BrowserTab, minute: Int) { tab.type(minute_slider, "{minute}") }
+
 pub fn listed(tab: BrowserTab, list: Str) -> List<Text> { tab.texts(css("{list} li strong")) }
 
 pub fn logged(tab: BrowserTab) -> Int { tab.count(css(".log tbody tr")) }

@@ -1,4 +1,4 @@
-import ../helpers/edits { with_needle_at, without_log }
+import ../helpers/edits { with_strays_at, without_log }
 import ../helpers/games {
   flown, flying_by_default, game_on, landed, moved_on, played_by_default, released,
   released_by_default,
@@ -40,7 +40,7 @@ test "a save is refused if any of its places is over 5,000 km from the loft" (be
 }
 
 test "a save with a place just 5,000 km out is believed" {
-  saved = with_needle_at(game_on(2, 2), Point(5104.0, 72.0))
+  saved = json.encode(with_strays_at(game_on(2, 2), [Point(5104.0, 72.0)]))
   expect read_game(saved)?.birds[0].whereabouts == :flying(Point(5104.0, 72.0))
 }
 

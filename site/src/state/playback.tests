@@ -1,18 +1,17 @@
-import json
 import test_tabs { BrowserTab, css }
+import ../helpers/edits { with_birds }
 import ../helpers/games { flight_of, game_on, released }
-import ../helpers/page { open_game, saved_game, text_of }
+import ../helpers/page { open_game, put_game, saved_game, text_of }
+import ../helpers/panels { minute_slider, seek_minute }
 import ../rules/bird { Bird }
 import ../rules/county { Landmark, loft }
-import ../rules/game { Game, Plan }
+import ../rules/game { Game }
 import ../rules/trust { Cue }
 
 with test_tabs
 
-const slider = "Minutes since the release"
-
 fn slider_shown(tab: BrowserTab) -> Text {
-  "{tab.value(slider)} of {tab.attribute(slider, "max") else "?"}"
+  "{tab.value(minute_slider)} of {tab.attribute(minute_slider, "max") else "?"}"
 }
 
 // How far across the chart the compass's line ends, out of 300.
@@ -28,19 +27,19 @@ fn long_flight() -> Game { released(game_on(4, 1), Point(60.0, 110.0), :overcast
 test "at minute 10, a short flight has the same slider and chart as one that lasts until dusk" {
   expect flight_of(short_flight()).minutes() < 60 and flight_of(long_flight()).minutes() == 180
   tab = open_game(each(short_flight(), long_flight()))
-  tab.type(slider, "10")
+  seek_minute(tab, 10)
   expect slider_shown(tab) == "10 of 180" and line_end(tab) == "16.7"
 }
 
 test "a slider that's moved past the end lands the flight, and then spans just its length" {
   short = flight_of(short_flight())
   tab = open_game(short_flight())
-  tab.type(slider, "100")
+  seek_minute(tab, 100)
   expect saved_game(tab).stage == :landed
   expect slider_shown(tab) == "{short.minutes()} of {short.minutes()}"
 
   // From then on, the chart spans just the bird's own journey.
-  tab.type(slider, "10")
+  seek_minute(tab, 10)
   expect slider_shown(tab) == "10 of {short.minutes()}"
   expect line_end(tab) == (3000.0 / F64(short.journeys[0].minutes())).to_fixed(1)
 }
@@ -48,17 +47,17 @@ test "a slider that's moved past the end lands the flight, and then spans just i
 test "a real drag past the end stays at the end, by mouse or by touch" {
   is_by_touch = each(false, true)
   tab = open_game(short_flight(), has_touch_screen: is_by_touch)
-  tab.type(slider, "10")
-  box = tab.bounding_box(slider)
+  seek_minute(tab, 10)
+  box = tab.bounding_box(minute_slider)
   (start, y) = (box.width / 18.0 + 8.0, box.height / 2.0)
   if is_by_touch {
-    tab.finger_down(slider, start, y)
-    for share in [0.2, 0.4, 0.55] { tab.finger_move(slider, box.width * share, y) }
+    tab.finger_down(minute_slider, start, y)
+    for share in [0.2, 0.4, 0.55] { tab.finger_move(minute_slider, box.width * share, y) }
     tab.finger_up()
   } else {
-    tab.point_at(slider, start, y)
+    tab.point_at(minute_slider, start, y)
     tab.pointer_down()
-    for share in [0.2, 0.4, 0.55] { tab.point_at(slider, box.width * share, y) }
+    for share in [0.2, 0.4, 0.55] { tab.point_at(minute_slider, box.width * share, y) }
     tab.pointer_up()
   }
 
@@ -76,10 +75,10 @@ test "the chart's height fits the errors so far, and the whole journey's once it
   }) else panic("no errors grew")
 
   tab = open_game(game)
-  tab.type(slider, "5")
+  seek_minute(tab, 5)
   expect tab.texts(css(".cue-chart text"))[0] == "45° left"
   tab.click("Skip to the end")
-  tab.type(slider, "5")
+  seek_minute(tab, 5)
   expect tab.texts(css(".cue-chart text"))[0] != "45° left"
 }
 
@@ -93,10 +92,7 @@ test "a new flight isn't shown, even for a frame, at the minute where the last o
 fn tansy_knowing(known: List<Landmark>, origin: Point) -> Game {
   before = game_on(5, 1)
   taught = before.birds.map(bird => Bird { ..bird, known })
-  var game =
-    json.decode<Game>(json.encode(before).replace(json.encode(before.birds), json.encode(taught)))
-  game.release(Plan { origin, weather: :broken, basket: [5] })
-  game
+  released(with_birds(before, taught), origin, :broken, basket: [5])
 }
 
 // The page's words, and the sizes of all that's scaled.
@@ -127,9 +123,9 @@ test "two flights that begin alike look alike until they part, however each will
   tab = open_game(Game(2))
   for (one, other, parting) in pairs[..4] {
     pages = [one, other].map(game => {
-      tab.store(:local, "game", json.encode(game))
+      put_game(tab, game)
       at_release = all_shown(tab)
-      tab.type(slider, "{parting - 1}")
+      seek_minute(tab, parting - 1)
       at_release + all_shown(tab)
     })
 

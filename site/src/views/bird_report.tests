@@ -2,7 +2,8 @@ import json
 import test_tabs { BrowserTab, css }
 import ../helpers/games { flight_of, flown, flying_by_default, game_on, landed, released }
 import ../helpers/map { click_map, overlay_at, violet }
-import ../helpers/page { open_game, text_of }
+import ../helpers/page { open_game, put_game, reload_with, text_of }
+import ../helpers/panels { seek_minute }
 import ../rules/county { loft }
 import ../rules/game { Game }
 import ../rules/geometry { Point, turn_between }
@@ -15,7 +16,7 @@ fn line(tab: BrowserTab, cue: Cue) -> Text {
 
 test "over the moor under cloud, the report says why each cue is silent" {
   tab = open_game(released(Game(2), Point(149.0, 36.0), :overcast))
-  tab.type("Minutes since the release", "2")
+  seek_minute(tab, 2)
   expect tab.texts(css(".says"))
     == ["hidden by cloud", "none that it knows in sight", "drowned by ironstone"]
   expect tab.texts(css(".report .trust")) == ["25%", "12%", "63%"]
@@ -30,7 +31,7 @@ test "a swung compass points to the right of home in words, on the chart and on 
   expect 55 <= error <= 75
 
   tab = open_game(game)
-  tab.type("Minutes since the release", "20")
+  seek_minute(tab, 20)
   tab.click("Follow Admiral")
   expect text_of(tab, ".cue-compass .says") == "{error}° right"
   expect line(tab, :compass).count("L") == 20 and not line(tab, :compass).has('-')
@@ -73,7 +74,7 @@ test "a barb points where its cue said, even if the bird went another way" {
   expect turn_between(step.heading, bearing).abs() > 30.0
 
   tab = open_game(game)
-  tab.type("Minutes since the release", "60")
+  seek_minute(tab, 60)
   tab.click("Follow Marigold")
   expect overlay_at(tab, step.place.moved(bearing, 3.8)) == violet
 }
@@ -82,7 +83,7 @@ test "a landmark speaks, and is shaded, only for the bird that has flown past it
   set_time_limit(120s)
   game = flown(Game(2), Point(108.0, 120.0), :clear, basket: [1])
   tab = open_game(released(game, Point(110.0, 118.0), :clear))
-  tab.type("Minutes since the release", "1")
+  seek_minute(tab, 1)
   near_harrow_mill = Point(100.0, 119.0)
 
   tab.click("Follow Needle")
@@ -95,7 +96,7 @@ test "a landmark speaks, and is shaded, only for the bird that has flown past it
 
 test "a compass that has swung west points to the left of home" {
   tab = open_game(released(game_on(4, 1, seed: 3), Point(40.0, 125.0), :overcast))
-  tab.type("Minutes since the release", "20")
+  seek_minute(tab, 20)
   tab.click("Follow Admiral")
   (degrees, side) = text_of(tab, ".cue-compass .says").cut_text("° ")
   expect side == "left" and 55 <= (degrees.to_int() else 0) <= 75
@@ -108,8 +109,7 @@ test "the report has the trust that the loft has, even in a game that was saved 
 
   // The silent sun used to take six of the points that the compass lost.
   old_trust = `{"sun":26,"landmarks":14,"compass":60}`
-  tab.store(:local, "game", json.encode(game).replace(json.encode(game.birds[0].trust), old_trust))
-  tab.reload()
+  reload_with(tab, json.encode(game).replace(json.encode(game.birds[0].trust), old_trust))
   expect tab.texts(css(".report .trust")) == ["21 → 26%", "6 → 14%", "73 → 60%"]
 }
 
@@ -122,7 +122,7 @@ test "a stray is sent home after a race, and flies on after a toss" {
     expect text_of(tab, ".report p") == "It’s sent home for the winter."
   }
 
-  tab.store(:local, "game", json.encode(flying_by_default(2, 4, 4)))
+  put_game(tab, flying_by_default(2, 4, 4))
   tab.click("Skip to the end")
   tab.click("Follow Needle")
   expect text_of(tab, ".report p").starts_with("It will fly on at the next release")

@@ -1,7 +1,6 @@
-import json
 import test_tabs { css }
 import ../helpers/games { finished_after_retiring, game_on, played_by_default }
-import ../helpers/page { open_game, text_of }
+import ../helpers/page { open_game, put_game, text_of }
 import ../helpers/panels { card_line, choose_line, line_count, logged, retire, show_card }
 
 expect [49, 50, 104, 105].map(points => title_for(points).0.words().list()[0])
@@ -39,7 +38,7 @@ test "retired birds keep their points and cards, and one can be the pride of the
   expect text_of(tab, ".retired :is(strong, .score)")
     == "Admiral | 6 points | Marigold | 8 points | Tansy | 8 points"
 
-  tab.store(:local, "game", json.encode(finished_after_retiring()))
+  put_game(tab, finished_after_retiring())
   expect text_of(tab, ".best") == "Marigold is the pride of the loft, with 8 points."
   tab.resize(320, 640)
   expect not tab.overflows_horizontally(css("html, .retired li"))

@@ -1,25 +1,23 @@
 import test_tabs { BrowserTab, css, wait }
 import ../helpers/edits { without_log }
 import ../helpers/games { after_waiting_for_strays, flying_by_default, played_by_default }
-import ../helpers/page { open_game }
-import ../helpers/panels { logged, row }
+import ../helpers/page { open_game, reload_with }
+import ../helpers/panels { logged, row, seek_minute }
 import ../rules/game { Game }
 
 with test_tabs
-
-const slider = "Minutes since the release"
 
 test "a flight is logged when its end is first shown, and only then" {
   set_time_limit(120s)
   tab = open_game(Game(2))
   expect logged(tab) == 0 and tab.has_text(css(".log"), "No flight is logged yet")
   tab.click("Release 6 birds")
-  for minute in ["40", "43"] {
-    tab.type(slider, minute)
+  for minute in [40, 43] {
+    seek_minute(tab, minute)
     expect tab.count(css("#home li")) >= 4 and logged(tab) == 0
   }
 
-  tab.type(slider, "44")
+  seek_minute(tab, 44)
   expect logged(tab) == 1
   expect row(tab, 1) == "Season 1, toss 1 | 35 km south | Clear | Steady | 6 | 0 | 0"
   tab.click("Replay")
@@ -48,13 +46,11 @@ test "a flight with no basket has no release point" {
 test "an older save has its last flight logged once it has landed, and says that it lost others" {
   tab = open_game(Game(2))
   toss = "Season 3, toss 1 | 49 km north-east | Clear | 25° east | 6 | 0 | 0"
-  tab.store(:local, "game", without_log(played_by_default(3, 1)))
-  tab.reload()
+  reload_with(tab, without_log(played_by_default(3, 1)))
   expect logged(tab) == 1 and row(tab, 1) == toss
   expect tab.has_text(css(".log"), "Earlier flights weren’t kept")
 
-  tab.store(:local, "game", without_log(flying_by_default(2, 3, 1)))
-  tab.reload()
+  reload_with(tab, without_log(flying_by_default(2, 3, 1)))
   expect logged(tab) == 0 and tab.has_text(css(".log"), "Earlier flights weren’t kept")
   tab.click("Skip to the end")
   expect logged(tab) == 1 and row(tab, 1) == toss

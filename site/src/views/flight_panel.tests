@@ -1,8 +1,8 @@
 import test_tabs { BrowserTab, TestColor, css, open_tab, wait }
 import ../helpers/games { flight_of, flown, game_on, landed, released }
 import ../helpers/map { overlay_at, violet }
-import ../helpers/page { open_game, saved_game, text_of }
-import ../helpers/panels { listed }
+import ../helpers/page { open_game, saved_game, saved_text, text_of }
+import ../helpers/panels { listed, seek_minute }
 import ../rules/game { Game, Plan }
 import ../rules/geometry { Point }
 import ../rules/journey { Journey }
@@ -95,7 +95,7 @@ test "a bird that comes down in the very last minute isn't left among those stil
   late = flight_of(toss).journeys.first_where(lands_at_dusk)?.bird.name else ""
 
   tab = open_game(toss)
-  tab.type("Minutes since the release", "179")
+  seek_minute(tab, 179)
   expect listed(tab, "#flying").has(late)
   tab.click("Skip to the end")
   expect not listed(tab, "#flying").has(late)
@@ -110,7 +110,7 @@ test "a trace has the color of the leading cue, and goes only as far as the cloc
   game = released(Game(2), Point(160.0, 110.0), :overcast)
   needle = flight_of(game).journeys[0]
   tab = open_game(game)
-  tab.type("Minutes since the release", "40")
+  seek_minute(tab, 40)
   expect overlay_at(tab, needle.steps[22].place) == violet
   expect overlay_at(tab, needle.steps[55].place) != violet
 }
@@ -125,11 +125,11 @@ test "a flight can be paused and replayed, and counts only once" {
   wait(2s)
   expect text_of(tab, "#clock") == paused_at and paused_at != "0 min"
   tab.click("Skip to the end")
-  saved = tab.stored(:local, "game")
+  saved = saved_text(tab)
   tab.click("Replay")
   expect listed(tab, "#flying").size == 6
   wait(10s)
-  expect listed(tab, "#home").size == 6 and tab.stored(:local, "game") == saved
+  expect listed(tab, "#home").size == 6 and saved_text(tab) == saved
 }
 
 test "a reload in mid-air flies the same flight again" {
@@ -208,7 +208,7 @@ test "a trace changes color where the bird runs out of cues, and the roll call h
   game = released(Game(2), Point(149.0, 36.0), :overcast)
   steps = flight_of(game).journeys[0].steps
   tab = open_game(game)
-  tab.type("Minutes since the release", "50")
+  seek_minute(tab, 50)
   expect overlay_at(tab, steps[8].place) == TestColor { r: 123, g: 123, b: 128, a: 255 }
   expect overlay_at(tab, steps[30].place) == violet
 
@@ -221,7 +221,7 @@ test "the clouds are drawn over just the places where the sun is hidden, as they
   game = released(Game(2), Point(10.0, 135.0), :broken)
   sky = flight_of(game).launch.conditions().sky
   tab = open_game(game)
-  tab.type("Minutes since the release", "100")
+  seek_minute(tab, 100)
 
   // A cloud's rim is puffy, so only places that are well inside or well outside are compared.
   var compared = 0

@@ -1,9 +1,8 @@
-import json
 import test_tabs { BrowserTab, css, role, wait }
 import ../helpers/edits { without_log }
 import ../helpers/games { flying_by_default, played_by_default }
-import ../helpers/page { open_game, text_of }
-import ../helpers/panels { card_line, line_count, show_card }
+import ../helpers/page { open_game, put_game, put_save, text_of }
+import ../helpers/panels { card_line, line_count, seek_minute, show_card }
 import ../rules/game { Game }
 
 with test_tabs
@@ -15,8 +14,8 @@ test "no card has a line until the first flight's end has been shown" {
   expect text_of(tab, ".form-card .note") == "Needle hasn’t flown yet."
   tab.click("Close")
   tab.click("Release 6 birds")
-  for (minute, home, lines) in [("40", 4, 0), ("44", 6, 1)] {
-    tab.type("Minutes since the release", minute)
+  for (minute, home, lines) in [(40, 4, 0), (44, 6, 1)] {
+    seek_minute(tab, minute)
     expect tab.count(css("#home li")) == home
     for bird in Game(2).birds {
       show_card(tab, bird.name)
@@ -62,13 +61,13 @@ test "a card's lines can't be opened while a flight is in the air" {
 
 test "in an older save, a card has the last flight, and doesn't say that a bird never flew" {
   tab = open_game(Game(2))
-  tab.store(:local, "game", without_log(played_by_default(3, 1)))
+  put_save(tab, without_log(played_by_default(3, 1)))
   show_card(tab, "Tansy")
   expect text_of(tab, ".form-card hgroup p") == "Founding hen, with 6 points"
   expect line_count(tab) == 1
   expect card_line(tab, 1) == "Season 3, toss 1 | Clear | Home, 120 min | 9/75/16 | 27° | 7° | 51°"
 
-  tab.store(:local, "game", without_log(flying_by_default(2, 3, 1)))
+  put_save(tab, without_log(flying_by_default(2, 3, 1)))
   expect line_count(tab) == 0
   expect text_of(tab, ".form-card .note")
     == "Any flights that Tansy flew before the log began weren’t kept."
@@ -81,7 +80,7 @@ test "a card closes for good if another tab's new loft hasn't that bird" {
   show_card(tab, "Ember")
   expect tab.is_visible(role(:dialog))
   for later in [Game(2), game] {
-    tab.store(:local, "game", json.encode(later))
+    put_game(tab, later)
     expect not tab.is_visible(role(:dialog))
   }
 }

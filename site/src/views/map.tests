@@ -1,15 +1,13 @@
-import json
 import random
 import test_tabs { BoundingBox, BrowserTab, css, wait }
-import ../helpers/edits { with_needle_at }
+import ../helpers/edits { with_strays_at }
 import ../helpers/games { flight_of, flying_by_default, game_on, released }
 import ../helpers/map { are_birds_clear, holds, is_named, overlay_at, type_sizes }
-import ../helpers/page { open_game, text_of }
+import ../helpers/page { open_game, put_game, text_of }
+import ../helpers/panels { seek_minute }
 import ../rules/game { Game }
 
 with test_tabs
-
-const slider = "Minutes since the release"
 
 fn is_in_county(place: Point) -> Bool { 0.0 <= place.x <= 200.0 and 0.0 <= place.y <= 140.0 }
 
@@ -46,11 +44,11 @@ test "at dusk in race 4, the map holds the county and the whole trace of a bird 
   tab.click("Follow {stray.bird.name}")
   for width in [1280, 390] {
     tab.resize(width, 800)
-    tab.type(slider, "180")
+    seek_minute(tab, 180)
     expect is_in_view(tab, stray.track(180.0)) and is_named(tab, stray.bird.name)
     expect tab.texts(css(".name-bird")).has(stray.bird.name)
     expect are_birds_clear(tab) and type_sizes(tab).all(size => size >= 9.0)
-    tab.type(slider, "0")
+    seek_minute(tab, 0)
     expect does_county_fill_the_map(tab)
   }
 }
@@ -67,16 +65,16 @@ test "wherever the followed bird is, the map holds its trace so far, and the sca
   tab = open_game(Game(2))
   for distance in [30.0, 90.0, 130.0, 400.0, 1000.0, 4800.0] {
     start = Point(104.0, 72.0).moved(rng.float() * 360.0, distance)
-    planning = json.decode<Game>(with_needle_at(game_on(5, 2), start))
+    planning = with_strays_at(game_on(5, 2), [start])
     tab.resize([320, 390, 1280][rng.below(3)], 800)
-    tab.store(:local, "game", json.encode(planning))
+    put_game(tab, planning)
     expect does_county_fill_the_map(tab) and text_of(tab, ".name-scale") == "20 km"
 
     flying = released(planning, Point(60.0, 110.0), :overcast)
     needle = flight_of(flying).journeys[0]
-    tab.store(:local, "game", json.encode(flying))
+    put_game(tab, flying)
     for minute in [1 + rng.below(needle.minutes() - 1), needle.minutes()] {
-      tab.type(slider, "{minute}")
+      seek_minute(tab, minute)
       track = needle.track(F64(minute))
       expect is_in_view(tab, track) and scale_bar_ratio(tab).is_near(1.0, 0.02)
       if track.all(is_in_county) { expect does_county_fill_the_map(tab) }
@@ -106,7 +104,7 @@ test "on a map that has drawn back, a click on a trace or just beside it follows
 }
 
 test "the weather stops at the county's edge, and the next day's plan has the county alone" {
-  planning = json.decode<Game>(with_needle_at(game_on(2, 2), Point(104.0, -300.0)))
+  planning = with_strays_at(game_on(2, 2), [Point(104.0, -300.0)])
   tab = open_game(released(planning, Point(60.0, 110.0), :overcast))
   tab.click("Skip to the end")
   expect tab.bounding_box(css("#air")) == tab.bounding_box(css("#county"))

@@ -2,10 +2,11 @@
 import json
 import random { Rng }
 import test_tabs { BoundingBox, BrowserTab, TestColor, css, wait }
+import ../helpers/edits { with_strays_at }
 import ../helpers/games { flight_of, flying_by_default, game_on, journey_of, released }
 import ../helpers/map { pixel_of }
-import ../helpers/page { open_game, text_of }
-import ../rules/bird { Bird }
+import ../helpers/page { open_game, put_game, saved_text, text_of }
+import ../helpers/panels { seek_minute }
 import ../rules/county { loft }
 import ../rules/game { Game }
 import ../rules/geometry { Point }
@@ -13,7 +14,6 @@ import ../rules/journey { Journey }
 
 with test_tabs
 
-const slider = "Minutes since the release"
 const slate = TestColor { r: 107, g: 122, b: 146, a: 255 }
 
 fn is_body(tab: BrowserTab, x: F64, y: F64) -> Bool { tab.color_at(css("#overlay"), x, y) == slate }
@@ -100,31 +100,28 @@ test "birds with no trace in view can be followed, today or from the log, and no
 
   tab.click("Follow Needle")
   expect text_of(tab, "#flying :is(strong, small)") == "Tansy | 308 km out | Parson | 303 km out"
-  saved = tab.stored(:local, "game")
+  saved = saved_text(tab)
   for name in ["Tansy", "Parson"] {
     expect tab.texts(css(".name-bird")).has("{name}, off the map")
     press_map(tab, find_at_dusk(tab, game, name))
     expect followed(tab) == name
   }
 
-  expect tab.stored(:local, "game") == saved
+  expect saved_text(tab) == saved
 }
 
 // The birds are spread all round the loft, near and far, and one is beyond the zoom buttons.
 fn scattered_flight(edit rng: Rng) -> Game {
   game = game_on(5, 2)
-  strays = game.birds.map(bird => {
-    place = if bird.name == "Parson" {
+  places = game.birds.map(bird => {
+    if bird.name == "Parson" {
       Point(180.0 + rng.float() * 30.0, 400.0)
     } else {
       loft.moved(rng.float() * 360.0, 30.0 + rng.float() * 200.0)
     }
-
-    Bird { ..bird, whereabouts: :flying(place) }
   })
 
-  text = json.encode(game).replace(json.encode(game.birds), json.encode(strays))
-  released(json.decode<Game>(text), loft, :overcast)
+  released(with_strays_at(game, places), loft, :overcast)
 }
 
 // Zooms in, and drags a point as near to the middle as it will go. It's given as shares of the map.
@@ -154,10 +151,10 @@ test "at any minute, on any screen and at any zoom, a click on a bird that's dra
   tab.resize(width, 800)
   for zooms in 0..3 {
     game = scattered_flight(edit rng)
-    tab.store(:local, "game", json.encode(game))
+    put_game(tab, game)
     tab.click("Skip to the end")
     minute = rng.below(181)
-    tab.type(slider, "{minute}")
+    seek_minute(tab, minute)
     drawn = flight_of(game).journeys.filter(it => is_drawn(it, minute))
     for journey in drawn[1..] {
       tab.click("Follow {drawn[0].bird.name}")
@@ -194,7 +191,7 @@ test "a bird comes before a trace that passes under it, and the nearer of two bi
   tab = open_game(game)
   var under = 0, overlapping = 0
   for minute in 2..40 by 2 {
-    tab.type(slider, "{minute}")
+    seek_minute(tab, minute)
     birds = journeys.map(it => (it.bird.name, it.place_at(F64(minute))))
     for journey in journeys {
       for step in journey.steps[..minute] {

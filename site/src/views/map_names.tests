@@ -1,11 +1,10 @@
-import json
 import random { Rng }
 import test_tabs { BoundingBox, BrowserTab, css }
-import ../helpers/edits { with_needle_at }
+import ../helpers/edits { with_strays_at }
 import ../helpers/games { flight_of, flying_by_default, game_on, released }
 import ../helpers/map { are_birds_clear, boxes_of, holds, is_named, type_sizes }
-import ../helpers/page { open_game, text_of }
-import ../rules/bird { Bird }
+import ../helpers/page { open_game, put_game, text_of }
+import ../helpers/panels { seek_minute }
 import ../rules/calendar { Season }
 import ../rules/county { Host, Landmark }
 import ../rules/game { Game }
@@ -34,7 +33,7 @@ test "on a large screen, no race's name crowds out another" {
   tab = open_game(Game(2))
   tab.resize(1280, 800)
   for season in 2..=6 {
-    tab.store(:local, "game", json.encode(game_on(season, 1)))
+    put_game(tab, game_on(season, 1))
     expect text_of(tab, ".name-race") == race_of(season).label
       and tab.count(css(".names text")) == 39
   }
@@ -59,15 +58,10 @@ fn look_anywhere(tab: BrowserTab, edit rng: Rng) {
 }
 
 // All the birds are out, near one of the places where names have least room.
-fn with_strays_about(game: Game, edit rng: Rng) -> Game {
+fn with_crowded_strays(game: Game, edit rng: Rng) -> Game {
   crowded = [Point(16.0, 136.0), Point(188.0, 136.0), Point(104.0, 80.0), Point(200.0, 0.0)]
   middle = crowded[rng.below(4)]
-  strays = game.birds.map(bird => Bird {
-    ..bird,
-    whereabouts: :flying(middle.moved(rng.float() * 360.0, rng.float() * 14.0)),
-  })
-
-  json.decode<Game>(json.encode(game).replace(json.encode(game.birds), json.encode(strays)))
+  with_strays_at(game, game.birds.map(_ => middle.moved(rng.float() * 360.0, rng.float() * 14.0)))
 }
 
 test "on any screen and at any zoom, birds' names are clear, and the followed bird is named" {
@@ -75,18 +69,18 @@ test "on any screen and at any zoom, birds' names are clear, and the followed bi
   var rng = random.new(each(1, 2))
   tab = open_game(Game(2))
   for _ in 0..8 {
-    planning = with_strays_about(game_on(5, 2), edit rng)
-    tab.store(:local, "game", json.encode(planning))
+    planning = with_crowded_strays(game_on(5, 2), edit rng)
+    put_game(tab, planning)
     look_anywhere(tab, edit rng)
     expect are_birds_clear(tab)
 
     flying = released(planning, Point(60.0, 110.0), :overcast)
     journey =
       flight_of(flying).journeys.filter(it => it.minutes() > 0).last() else panic("no flier")
-    tab.store(:local, "game", json.encode(flying))
+    put_game(tab, flying)
     tab.click("Follow {journey.bird.name}")
     for minute in [0, rng.below(journey.minutes())] {
-      tab.type("Minutes since the release", "{minute}")
+      seek_minute(tab, minute)
       expect are_birds_clear(tab) and is_named(tab, journey.bird.name)
     }
   }
@@ -107,10 +101,10 @@ test "on any screen and at any zoom, names are legible and apart, and the two th
   set_time_limit(180s)
   season = each(1..=6)
   var rng = random.new(season)
-  planning = with_strays_about(game_on(season, 5), edit rng)
+  planning = with_crowded_strays(game_on(season, 5), edit rng)
   tab = open_game(planning)
   for game in [planning, released(planning, Point(0.0, 0.0), :clear)] {
-    tab.store(:local, "game", json.encode(game))
+    put_game(tab, game)
     for is_smallest in [true, false] {
       look_anywhere(tab, edit rng)
       if is_smallest {
@@ -135,7 +129,7 @@ test "a stray that's behind the scale bar or the buttons is named just above the
   tab = open_game(Game(2))
   tab.resize(390, 800)
   for x in [16.0, 180.0] {
-    tab.store(:local, "game", with_needle_at(game_on(2, 2), Point(x, 200.0)))
+    put_game(tab, with_strays_at(game_on(2, 2), [Point(x, 200.0)]))
     expect text_of(tab, ".name-bird") == "Needle, off the map" and are_birds_clear(tab)
   }
 }

@@ -1,7 +1,6 @@
-import json
 import test_tabs { css, role }
 import ../helpers/games { flown, game_on }
-import ../helpers/page { open_game, text_of }
+import ../helpers/page { open_game, put_game, text_of }
 import ../rules/game { Game }
 import ../rules/geometry { Point }
 
@@ -29,7 +28,7 @@ test "on every day, whichever way the pole swings, the masthead has the founders
   var game = Game(each(2, 3))
   tab = open_game(game)
   while game.stage != :finished {
-    tab.store(:local, "game", json.encode(game))
+    put_game(tab, game)
     error = game.birds[0].compass_error(game.declination())
     side = if error > 0 { "east" } else { "west" }
     expect text_of(tab, "#pole")

@@ -5,7 +5,7 @@ import ../helpers/games {
   after_waiting_for_strays, flown, flying_by_default, landed, played_by_default,
 }
 import ../helpers/map { overlay_at, violet }
-import ../helpers/page { open_game, saved_game, text_of }
+import ../helpers/page { open_game, put_game, put_save, saved_game, saved_text, text_of }
 import ../helpers/panels { logged }
 import ../rules/county { Landmark }
 import ../rules/game { Game, Plan }
@@ -25,7 +25,7 @@ fn is_shaded(tab: BrowserTab, landmark: Landmark) -> Bool {
 test "at the finale, the oldest flight has that day's trust, north and landmarks" {
   set_time_limit(120s)
   tab = open_game(played_by_default(6, 5))
-  saved = tab.stored(:local, "game")
+  saved = saved_text(tab)
   expect is_shaded(tab, :pedlars_oak) and overlay_at(tab, needle_at(218.0)) == violet
   expect logged(tab) == 30
   tab.click("Season 1, toss 1")
@@ -48,7 +48,7 @@ test "at the finale, the oldest flight has that day's trust, north and landmarks
   wait(6s)
   expect tab.count(css("#home li")) == 6
   tab.click("Back to today")
-  expect tab.is_visible("Start a new loft") and tab.stored(:local, "game") == saved
+  expect tab.is_visible("Start a new loft") and saved_text(tab) == saved
 }
 
 test "the map follows from one past flight to another, even if both end at dusk" {
@@ -76,13 +76,13 @@ test "no past flight can be opened while one is in the air" {
   expect tab.count(css(".log button:enabled")) == 3
 
   // Today's flight is still to be moved on from.
-  saved = tab.stored(:local, "game")
+  saved = saved_text(tab)
   tab.click("Season 1, toss 1")
   expect text_of(tab, ".panel h2") == "Toss 1 of 4" and tab.is_visible(css("#past-flight"))
   tab.click("Back to today")
   expect text_of(tab, ".panel h2") == "Toss 3 of 4" and not tab.is_visible(css("#past-flight"))
   expect tab.count(css("#home li")) == 6 and tab.is_visible("Plan the next toss")
-  expect tab.stored(:local, "game") == saved
+  expect saved_text(tab) == saved
 }
 
 test "a press or a reload returns to today's plan, as it was left" {
@@ -134,7 +134,7 @@ test "a flight that landed under the old rule keeps the trust that it gave, afte
   game = played_by_default(1, 1)
   old_trust = `{"sun":30,"landmarks":10,"compass":60}`
   tab = open_game(game)
-  tab.store(:local, "game", json.encode(game).replace(json.encode(game.birds[0].trust), old_trust))
+  put_save(tab, json.encode(game).replace(json.encode(game.birds[0].trust), old_trust))
   tab.click("Release 6 birds")
   tab.click("Skip to the end")
   tab.click("Season 1, toss 1")
@@ -153,7 +153,7 @@ fn basket(tab: BrowserTab) -> List<Text> { tab.texts(css(".bird-card:has(:checke
 test "a toss is planned again within the van's reach, with those of its basket that are at home" {
   set_time_limit(120s)
   tab = open_game(played_by_default(6, 3))
-  saved = tab.stored(:local, "game")
+  saved = saved_text(tab)
   expect text_of(tab, "#petrol-left") == "20 km left"
   expect tab.texts(css(".bird-card.away strong")) == ["Tansy", "Parson"]
   tab.click("Overcast")
@@ -165,7 +165,7 @@ test "a toss is planned again within the van's reach, with those of its basket t
     expect (tab.value("Distance"), tab.value("Direction")) == ("20", "172")
     expect text_of(tab, ".weather [aria-pressed=true]") == "Clear"
     expect basket(tab) == ["Needle", "Admiral", "Marigold", "Dandy"]
-    expect tab.stored(:local, "game") == saved
+    expect saved_text(tab) == saved
     tab.reload()
   }
 }
@@ -207,7 +207,7 @@ test "only a toss that had a basket can be planned again, and only while a toss 
     (played_by_default(1, 5), "Season 1, toss 1", false),
     (played_by_default(6, 5), "Season 1, toss 1", false),
   ] {
-    tab.store(:local, "game", json.encode(game))
+    put_game(tab, game)
     tab.click(flight)
     expect tab.is_visible(css("#past-flight")) and tab.is_visible("Plan this again") == is_offered
   }
@@ -217,7 +217,7 @@ test "an older save's last race still has a bird that it had since retired and f
   var game = played_by_default(3, 5)
   game.retire(1)
   tab = open_game(Game(2))
-  tab.store(:local, "game", without_log(game))
+  put_save(tab, without_log(game))
   tab.click("Season 3, Scarth Pass race")
   tab.click("Follow Needle")
   expect tab.count(css(".roll-call li")) == 6 and tab.count(css(".retired")) == 0

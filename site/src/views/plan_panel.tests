@@ -1,9 +1,8 @@
-import json
 import random
 import test_tabs { BrowserTab, TestColor, css, wait }
 import ../helpers/games { flown, game_on, released }
 import ../helpers/map { click_map, crimson, overlay_at, point_at_map, violet }
-import ../helpers/page { open_game, saved_game, text_of }
+import ../helpers/page { open_game, put_game, saved_game, text_of }
 import ../rules/county { loft }
 import ../rules/game { Game }
 import ../rules/geometry { whole }
@@ -108,7 +107,7 @@ test "the keyboard can move the pin when the van can't reach any named place" {
 fn try_release(tab: BrowserTab, game: Game) -> Point {
   tab.click("Release 6 birds")
   origin = saved_game(tab).last_launch?.origin else panic("nothing was released")
-  tab.store(:local, "game", json.encode(game))
+  put_game(tab, game)
   origin
 }
 

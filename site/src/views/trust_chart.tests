@@ -1,7 +1,7 @@
 import test_tabs { BrowserTab, css }
 import ../helpers/edits { without_log }
 import ../helpers/games { played_by_default }
-import ../helpers/page { open_game, text_of }
+import ../helpers/page { open_game, put_save, text_of }
 import ../helpers/panels { show_card }
 import ../rules/game { Game }
 
@@ -26,7 +26,7 @@ test "the chart runs from before a bird's first flight to after its last" {
 
 test "each season is marked over just its own flights" {
   tab = open_game(Game(2))
-  tab.store(:local, "game", without_log(played_by_default(3, 4)))
+  put_save(tab, without_log(played_by_default(3, 4)))
   for _ in 0..4 { tab.click(css("#next-step")) }
   tab.click("Release 6 birds")
   tab.click("Skip to the end")

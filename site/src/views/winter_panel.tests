@@ -1,7 +1,7 @@
 import test_tabs { BrowserTab, css, role, wait }
 import ../helpers/edits { without_log }
 import ../helpers/games { first_winter, flown, played_by_default }
-import ../helpers/page { open_game, text_of }
+import ../helpers/page { open_game, put_save, text_of }
 import ../helpers/panels { choose_line, retire }
 import ../rules/geometry { Point }
 
@@ -112,7 +112,7 @@ test "a flight that a bird sat out isn't marked like one that an older save didn
   tab = open_game(game)
   expect marks_shown(tab, "Tansy") == List<Text>.filled(4, "Home") + ["Not flown"]
 
-  tab.store(:local, "game", without_log(game))
+  put_save(tab, without_log(game))
   expect marks_shown(tab, "Tansy") == List<Text>.filled(4, "Not kept") + ["Not flown"]
   expect marks_shown(tab, "Needle") == List<Text>.filled(4, "Not kept") + ["Home"]
   expect tab.has_text(css(".mark-key"), "Not kept")
