@@ -2,7 +2,9 @@ import json
 import random { Rng }
 import test_tabs { css, open_tab, role, wait }
 import ./helpers/edits { with_strays_at }
-import ./helpers/games { first_winter, game_on, played_by_default, released }
+import ./helpers/games {
+  played_by_default, released, short_tosses_until, winter_after_short_tosses,
+}
 import ./helpers/page { open_game, put_save, reload_with, saved_text, text_of }
 import ./helpers/panels { line_count, show_card }
 import ./rules/game { Game }
@@ -20,7 +22,7 @@ test "the map has the sea to the west, and land to the east" {
 }
 
 test "every stage fits a phone, and a release brings the map into view" {
-  tab = open_game(game_on(1, 5))
+  tab = open_game(short_tosses_until(1, 5))
   tab.resize(360, 640)
   for step in ["Race 6 birds", "Skip to the end", "On to the winter", "Begin season 2"] {
     expect not tab.overflows_horizontally(css("html"))
@@ -36,7 +38,7 @@ test "every stage fits a phone, and a release brings the map into view" {
 
 test "no name, figure or button in the panel spills out of its place, at any stage or width" {
   set_time_limit(120s)
-  tab = open_game(game_on(5, 5))
+  tab = open_game(short_tosses_until(5, 5))
   for _ in 0..5 {
     for width in [320, 340, 360, 401, 861] {
       tab.resize(width, 640)
@@ -50,7 +52,7 @@ test "no name, figure or button in the panel spills out of its place, at any sta
 
 test "a whole season can be played from the keyboard, and a held key takes just one step" {
   set_time_limit(120s)
-  tab = open_game(game_on(1, 1))
+  tab = open_game(short_tosses_until(1, 1))
   tab.focus("Release 6 birds")
   tab.key_down("enter")
   tab.key_repeat("enter")
@@ -61,7 +63,7 @@ test "a whole season can be played from the keyboard, and a held key takes just 
 }
 
 test "a save that's damaged, or that has a bird twice, gives a new loft" {
-  tab = open_game(game_on(2, 1))
+  tab = open_game(short_tosses_until(2, 1))
   saved = saved_text(tab)
   expect text_of(tab, "#season") == "2 of 6"
   for damaged in [saved[..saved.size / 2], saved.replace(`"id":2`, `"id":1`)] {
@@ -71,7 +73,7 @@ test "a save that's damaged, or that has a bird twice, gives a new loft" {
 }
 
 test "the player is told when their saved game can't be read" {
-  tab = open_game(game_on(5, 1))
+  tab = open_game(short_tosses_until(5, 1))
   saved = saved_text(tab)
   reload_with(tab, saved[..saved.size - 1])
   expect tab.has_text(role(:alert), "saved game couldn’t be read")
@@ -85,7 +87,7 @@ fn damage(saved: Str, edit rng: Rng) -> Text {
 
 test "however a save is damaged, the page shows that game or says why not, and keeps the text" {
   set_time_limit(120s)
-  game = game_on(3, 2)
+  game = short_tosses_until(3, 2)
   var rng = random.new(1)
   saves = List.filled_by(200, _ => damage(json.encode(game), edit rng))
   readable = saves.filter(it => json.try_decode<Game>(it) is not none)
@@ -106,8 +108,8 @@ test "however a save is damaged, the page shows that game or says why not, and k
 }
 
 test "a save with a bird absurdly far out is unreadable, and one with a bird 1,000 km out opens" {
-  tab = open_game(game_on(2, 2))
-  absurd = json.encode(with_strays_at(game_on(2, 2), [Point(1e300, 5.0)]))
+  tab = open_game(short_tosses_until(2, 2))
+  absurd = json.encode(with_strays_at(short_tosses_until(2, 2), [Point(1e300, 5.0)]))
   reload_with(tab, absurd)
   expect text_of(tab, "#season") == "1 of 6" and tab.has_text(role(:alert), "couldn’t be read")
   tab.click("Overcast")
@@ -115,7 +117,7 @@ test "a save with a bird absurdly far out is unreadable, and one with a bird 1,0
   tab.click("Release 6 birds")
   expect not tab.is_visible(role(:alert)) and tab.stored(:local, "game.unread") == absurd
 
-  reload_with(tab, json.encode(with_strays_at(game_on(2, 2), [Point(104.0, -928.0)])))
+  reload_with(tab, json.encode(with_strays_at(short_tosses_until(2, 2), [Point(104.0, -928.0)])))
   expect text_of(tab, "#season") == "2 of 6" and not tab.is_visible(role(:alert))
   expect text_of(tab, ".bird-card.away small") == "Still flying, 1000 km north"
 }
@@ -136,10 +138,10 @@ test "a save whose oldest logged flight was released 5,001 km out is unreadable"
 }
 
 test "a save with an absurd amount of petrol doesn't blank the page" {
-  tab = open_game(game_on(1, 1))
+  tab = open_game(short_tosses_until(1, 1))
   reload_with(
     tab,
-    json.encode(game_on(1, 1)).replace(`"petrol":200`, `"petrol":-9223372036854775808`),
+    json.encode(short_tosses_until(1, 1)).replace(`"petrol":200`, `"petrol":-9223372036854775808`),
   )
   expect text_of(tab, "#distance") == "20 km south"
 }
@@ -168,7 +170,7 @@ fn with_number(saved: Str, start: Size, field: Str, number: Int) -> Text {
 }
 
 fn winter_with_one_retired() -> Game {
-  var game = first_winter()
+  var game = winter_after_short_tosses()
   game.retire(2)
   game
 }
@@ -176,9 +178,9 @@ fn winter_with_one_retired() -> Game {
 test "whichever number in a save is made absurd, it's refused or the whole page is shown" {
   set_time_limit(300s)
   game = each(
-    game_on(2, 2),
-    released(game_on(2, 5), Point(0.0, 0.0), :clear),
-    first_winter(),
+    short_tosses_until(2, 2),
+    released(short_tosses_until(2, 5), Point(0.0, 0.0), :clear),
+    winter_after_short_tosses(),
     winter_with_one_retired(),
   )
   saved = json.encode(game)
@@ -209,7 +211,7 @@ test "whichever number in a save is made absurd, it's refused or the whole page 
 
 test "random clicking breaks nothing" {
   set_time_limit(180s)
-  tab = open_game(each(game_on(4, 4), first_winter()))
+  tab = open_game(each(short_tosses_until(4, 4), winter_after_short_tosses()))
   tab.run_random_steps(40)
 }
 

@@ -2,9 +2,9 @@
 import test_tabs { BrowserTab, css }
 import ./helpers/edits { without_roof_rule }
 import ./helpers/games { flying_by_default, journey_of, played_by_default }
-import ./helpers/map { click_map, overlay_at }
+import ./helpers/map { click_map, overlay_or_air_at }
 import ./helpers/page { open_game, reload_with, saved_game, text_of }
-import ./helpers/panels { card_line, listed, row, seek_minute, show_card }
+import ./helpers/panels { card_line, listed, log_row, seek_minute, show_card }
 import ./rules/county { Host, loft }
 import ./rules/game { Game }
 import ./rules/geometry { Point }
@@ -46,7 +46,7 @@ test "a bird that's in sight of the loft at dusk is home, and can go in the next
   expect tab.texts(css(".says")).map(it => Text(it.cut(' ').0)) == ["47°", "43°", "88°"]
   expect text_of(tab, ".report .trust") == "20 → 20% | 17 → 17% | 63 → 63%"
   expect text_of(tab, ".report p") == "It now knows Nine Maidens."
-  expect row(tab, 1).ends_with(" | 6 | 0 | 0")
+  expect log_row(tab, 1).ends_with(" | 6 | 0 | 0")
   tab.click("Plan the next toss")
   expect tab.is_checked("Basket Needle") and tab.is_visible("Release 6 birds")
 }
@@ -89,7 +89,7 @@ test "a bird that's in sight of a neighbor's loft at dusk boards there, and sets
   expect followed_entry(tab, "#boarding") == "Mr Bassi’s"
   expect text_of(tab, ".report .trust") == "5 → 7% | 90 → 88% | 5 → 5%"
   expect saved_game(tab).bird(tansy.bird.id)?.known == tansy.bird.known
-  expect row(tab, 1).ends_with(" | 5 | 0 | 1")
+  expect log_row(tab, 1).ends_with(" | 5 | 0 | 1")
   tab.click("Plan the next toss")
   tab.click("Release 5 birds")
   expect journey_of(saved_game(tab), "Tansy").steps[0].place == Host.bassi.place()
@@ -115,9 +115,9 @@ test "the trace to a roof is drawn only at dusk, and a click on it follows that 
   game = flying_by_default(23, 4, 5)
   halfway = place_at_dusk(journey_of(game, "Marigold")).toward(loft, 0.5)
   tab = open_at_dusk(game, "Marigold")
-  expect overlay_at(tab, halfway).a == 255
+  expect overlay_or_air_at(tab, halfway).a == 255
   seek_minute(tab, 179)
-  expect overlay_at(tab, halfway).a < 255
+  expect overlay_or_air_at(tab, halfway).a < 255
 
   seek_minute(tab, 180)
   tab.click("Follow Needle")
@@ -130,7 +130,7 @@ test "an older save's log and cards still have the night that a bird spent out, 
   tab = open_game(Game(2))
   reload_with(tab, without_roof_rule(played_by_default(4, 5, has_roof_rule: false)))
   for step in ["Begin season 5", "Release 6 birds", "Skip to the end"] { tab.click(step) }
-  expect row(tab, 2).ends_with(" | 0 | 5 | 1") and row(tab, 4).ends_with(" | 5 | 1 | 0")
+  expect log_row(tab, 2).ends_with(" | 0 | 5 | 1") and log_row(tab, 4).ends_with(" | 5 | 1 | 0")
 
   tab.click("Season 4, toss 3")
   expect text_of(tab, "#flying :is(strong, small)") == "Needle | 11 km out"

@@ -48,7 +48,7 @@ pub fn journey_of(game: Game, name: Str) -> Journey {
 }
 
 // Each toss is from 28 km south, in clear weather, until the given day is being planned.
-pub fn game_on(season: Int, day: Int, seed: u32 = 2) -> Game {
+pub fn short_tosses_until(season: Int, day: Int, seed: u32 = 2) -> Game {
   var game = Game(seed)
   while (game.date.season, game.date.day) != (season, day) {
     game = flown(game, Point(104.0, 100.0), :clear)
@@ -58,7 +58,7 @@ pub fn game_on(season: Int, day: Int, seed: u32 = 2) -> Game {
   game
 }
 
-pub fn first_winter() -> Game { flown(game_on(1, 5), loft, :clear) }
+pub fn winter_after_short_tosses() -> Game { flown(short_tosses_until(1, 5), loft, :clear) }
 
 // The page's own plan is a toss from three fifths of the way to the race point, in clear weather.
 pub fn released_by_default(take game: Game) -> Game {

@@ -1,6 +1,9 @@
 // Pointing at the map, and reading back its paint and its names.
 import test_tabs { BoundingBox, BrowserTab, TestColor, css }
 import ../rules/geometry { Point }
+import ./page { press_at }
+
+pub fn is_in_county(place: Point) -> Bool { 0.0 <= place.x <= 200.0 and 0.0 <= place.y <= 140.0 }
 
 // Where a place is on the overlay, in pixels. This goes by where the county's land is drawn.
 pub fn pixel_of(tab: BrowserTab, place: Point) -> (F64, F64) {
@@ -17,23 +20,25 @@ pub fn point_at_map(tab: BrowserTab, place: Point) {
 }
 
 pub fn click_map(tab: BrowserTab, place: Point) {
-  point_at_map(tab, place)
-  tab.pointer_down()
-  tab.pointer_up()
+  (x, y) = pixel_of(tab, place)
+  press_at(tab, "#overlay", x, y)
 }
 
-// The color of the topmost paint that lies over the county at a place.
-pub fn overlay_at(tab: BrowserTab, place: Point) -> TestColor {
-  (x, y) = pixel_of(tab, place)
-  top = tab.color_at(css("#overlay"), x, y)
-  if top.a > 0 or not (0.0 <= place.x <= 200.0 and 0.0 <= place.y <= 140.0) { return top }
+pub fn air_at(tab: BrowserTab, place: Point) -> TestColor {
   air = tab.bounding_box(css("#air"))
   tab.color_at(css("#air"), place.x / 200.0 * air.width, place.y / 140.0 * air.height)
 }
 
-pub const crimson = TestColor { r: 184, g: 56, b: 44, a: 255 }
+// The overlay's color at a place, or the air's if the overlay is clear there.
+pub fn overlay_or_air_at(tab: BrowserTab, place: Point) -> TestColor {
+  (x, y) = pixel_of(tab, place)
+  top = tab.color_at(css("#overlay"), x, y)
+  if top.a > 0 or not is_in_county(place) { top } else { air_at(tab, place) }
+}
 
+pub const crimson = TestColor { r: 184, g: 56, b: 44, a: 255 }
 pub const violet = TestColor { r: 116, g: 66, b: 200, a: 255 }
+pub const slate = TestColor { r: 107, g: 122, b: 146, a: 255 }
 
 pub fn boxes_of(tab: BrowserTab, selector: Str) -> List<BoundingBox> {
   if tab.count(css(selector)) == 0 { [] } else { tab.bounding_boxes(css(selector)) }

@@ -1,4 +1,4 @@
-// Opening the page on a game, and reading what it has saved.
+// Opening the page on a game, changing and reading its save, and what works on any element.
 import json
 import test_tabs { BrowserTab, css, open_blank_tab }
 import ../rules/game { Game }
@@ -31,3 +31,15 @@ pub fn saved_text(tab: BrowserTab) -> Text {
 pub fn saved_game(tab: BrowserTab) -> Game { json.decode<Game>(saved_text(tab)) }
 
 pub fn text_of(tab: BrowserTab, selector: Str) -> Text { tab.texts(css(selector)).join(" | ") }
+
+// A click or a tap, in pixels from an element's top left corner.
+pub fn press_at(tab: BrowserTab, selector: Str, x: F64, y: F64, is_by_touch: Bool = false) {
+  if is_by_touch {
+    tab.finger_down(css(selector), x, y)
+    tab.finger_up()
+  } else {
+    tab.point_at(css(selector), x, y)
+    tab.pointer_down()
+    tab.pointer_up()
+  }
+}

@@ -11,7 +11,7 @@ pub fn listed(tab: BrowserTab, list: Str) -> List<Text> { tab.texts(css("{list} 
 pub fn logged(tab: BrowserTab) -> Int { tab.count(css(".log tbody tr")) }
 
 // The rows are numbered from 1, which is the newest.
-pub fn row(tab: BrowserTab, number: Int) -> Text {
+pub fn log_row(tab: BrowserTab, number: Int) -> Text {
   text_of(tab, ".log tbody tr:nth-child({number}) > *")
 }
 

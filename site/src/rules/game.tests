@@ -1,8 +1,8 @@
 import json
 import random
 import ../helpers/games {
-  everyone, finished_after_retiring, first_winter, flown, flying_by_default, game_on, landed,
-  played_by_default,
+  everyone, finished_after_retiring, flown, flying_by_default, landed, played_by_default,
+  short_tosses_until, winter_after_short_tosses,
 }
 import ../helpers/random_play { Move, play, play_at_random }
 import ./county { Landmark }
@@ -62,13 +62,13 @@ test "a toss can't start on the loft's own roof" {
 }
 
 test "a stray flies on the next day without being basketed" {
-  game = flown(game_on(5, 1), Point(10.0, 130.0), :overcast, basket: [1])
+  game = flown(short_tosses_until(5, 1), Point(10.0, 130.0), :overcast, basket: [1])
   expect game.birds[0].whereabouts != :home
   expect game.launch(Plan { origin: south, weather: :clear, basket: [] }).birds == [game.birds[0]]
 }
 
 test "a race is flown from the club's place in the club's weather, and it alone scores" {
-  var game = game_on(2, 5)
+  var game = short_tosses_until(2, 5)
   before = game.points()
   expect game.results.size == 1
   game.release(Plan { origin: south, weather: :clear, basket: [1, 2] })
@@ -79,7 +79,7 @@ test "a race is flown from the club's place in the club's weather, and it alone 
 }
 
 test "a winter has three eggs, and each needs a perch and a grown pair" {
-  var game = first_winter()
+  var game = winter_after_short_tosses()
   game.breed(2, 1)
   game.breed(1, 3)
   expect game.birds.size == 6
@@ -98,7 +98,7 @@ test "a winter has three eggs, and each needs a perch and a grown pair" {
 }
 
 test "a chick's compass is true when its first season opens, and goes off as the pole moves" {
-  var game = flown(game_on(3, 5), south, :clear)
+  var game = flown(short_tosses_until(3, 5), south, :clear)
   game.breed(1, 2)
   game.open_season()
   errors = game.birds.map(bird => bird.compass_error(game.declination()))
@@ -110,7 +110,7 @@ test "a chick's compass is true when its first season opens, and goes off as the
 }
 
 test "the last grown hen can't be retired, and nor can anyone during a season" {
-  var game = first_winter()
+  var game = winter_after_short_tosses()
   game.breed(1, 2)
   for id in [1, 3, 5, 7] { game.retire(id) }
   expect everyone(game) == [2, 4, 5, 6, 7]
@@ -120,7 +120,7 @@ test "the last grown hen can't be retired, and nor can anyone during a season" {
 }
 
 test "a retired bird stays on record, and can't fly, breed or be retired again" {
-  var game = first_winter()
+  var game = winter_after_short_tosses()
   needle = game.birds[0]
   for _ in 0..2 { game.retire(1) }
   game.breed(1, 2)
@@ -139,7 +139,10 @@ test "the pride of the loft is the top scorer, retired or not, and the elder on 
   expect game.birds.all(bird => bird.points == 3) and game.pride()?.name == "Needle"
 }
 
-const late_starts = [game_on(1, 1), first_winter(), game_on(4, 3), game_on(6, 4)]
+const late_starts = [
+  short_tosses_until(1, 1), winter_after_short_tosses(), short_tosses_until(4, 3),
+  short_tosses_until(6, 4),
+]
 
 test "whatever is played, the loft agrees with the roll call, and can be saved" (
   start: u8,
@@ -188,7 +191,7 @@ test "any game can be played to its end, and reloaded after every move" (seed: u
 }
 
 test "a saved flight isn't read unless its birds are the loft's own, once each, strays and all" {
-  var game = flown(game_on(5, 1), Point(10.0, 130.0), :overcast, basket: [1])
+  var game = flown(short_tosses_until(5, 1), Point(10.0, 130.0), :overcast, basket: [1])
   game.release(Plan { origin: south, weather: :clear, basket: [2] })
   launch = game.last_launch else panic("nothing was released")
   [stray, flier] = launch.birds else panic("there should be a stray and one other")

@@ -1,7 +1,7 @@
 import ../helpers/edits { with_strays_at, without_log }
 import ../helpers/games {
-  flown, flying_by_default, game_on, landed, moved_on, played_by_default, released,
-  released_by_default,
+  flown, flying_by_default, landed, moved_on, played_by_default, released, released_by_default,
+  short_tosses_until,
 }
 
 test "an older save's flights end as they did, and birds look for a roof from its next release" {
@@ -16,7 +16,7 @@ test "an older save's flights end as they did, and birds look for a roof from it
 }
 
 test "a save is refused if any of its places is over 5,000 km from the loft" (bearing: u16) {
-  var game = flown(game_on(5, 1), Point(10.0, 130.0), :overcast, basket: [1])
+  var game = flown(short_tosses_until(5, 1), Point(10.0, 130.0), :overcast, basket: [1])
   game = landed(released(game, Point(108.0, 120.0), :clear))
   launch = game.last_launch else panic("nothing was released")
 
@@ -40,7 +40,7 @@ test "a save is refused if any of its places is over 5,000 km from the loft" (be
 }
 
 test "a save with a place just 5,000 km out is believed" {
-  saved = json.encode(with_strays_at(game_on(2, 2), [Point(5104.0, 72.0)]))
+  saved = json.encode(with_strays_at(short_tosses_until(2, 2), [Point(5104.0, 72.0)]))
   expect read_game(saved)?.birds[0].whereabouts == :flying(Point(5104.0, 72.0))
 }
 
@@ -62,7 +62,7 @@ test "an older save has lost nothing if it had flown no more than once" {
 }
 
 test "a save isn't read if a logged flight has a bird twice" {
-  game = game_on(1, 3)
+  game = short_tosses_until(1, 3)
   first = game.log()[0]
   twice = json.encode([first.birds[0]] + first.birds)
   expect read_game(json.encode(game).replace(json.encode(first.birds), twice)) is none

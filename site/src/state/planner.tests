@@ -1,6 +1,6 @@
 import random { Rng }
 import test_tabs { BrowserTab, css, open_tab }
-import ../helpers/games { game_on }
+import ../helpers/games { short_tosses_until }
 import ../helpers/page { open_game, text_of }
 
 with test_tabs
@@ -26,7 +26,7 @@ fn change_the_plan(tab: BrowserTab, edit rng: Rng) {
 test "a reload changes nothing about the plan, on any day" {
   set_time_limit(120s)
   day = each(0, 2, 5)
-  tab = if day == 0 { open_tab("/") } else { open_game(game_on(2, day)) }
+  tab = if day == 0 { open_tab("/") } else { open_game(short_tosses_until(2, day)) }
   var rng = random.new(day)
   for _ in 0..2 {
     before = plan_shown(tab)
@@ -51,7 +51,7 @@ test "the pin and the basket last through a season's tosses, and the weather for
 }
 
 test "a new loft has a new plan, and another tab shows the same one" {
-  tab = open_game(game_on(1, 1))
+  tab = open_game(short_tosses_until(1, 1))
   fresh = plan_shown(tab)
   other = open_tab("/")
   var rng = random.new(1)
@@ -63,7 +63,7 @@ test "a new loft has a new plan, and another tab shows the same one" {
 }
 
 test "a flight can be planned even if the browser won't save anything" {
-  tab = open_game(game_on(2, 1))
+  tab = open_game(short_tosses_until(2, 1))
   tab.set_storage_full(true)
   tab.click("Basket Dandy")
   tab.click("Overcast")
@@ -72,7 +72,7 @@ test "a flight can be planned even if the browser won't save anything" {
 }
 
 test "a saved plan whose pin is over 5,000 km out gives way to a new one" {
-  tab = open_game(game_on(1, 1))
+  tab = open_game(short_tosses_until(1, 1))
   for (x, shown) in [(5104.0, "140 km east"), (5105.0, "35 km south")] {
     tab.store(:local, "plan", json.encode(Choices { pin: Point(x, 72.0) }))
     tab.reload()

@@ -1,6 +1,6 @@
 import test_tabs { BrowserTab, css }
 import ../helpers/edits { with_birds }
-import ../helpers/games { flight_of, game_on, released }
+import ../helpers/games { flight_of, released, short_tosses_until }
 import ../helpers/page { open_game, put_game, saved_game, text_of }
 import ../helpers/panels { minute_slider, seek_minute }
 import ../rules/bird { Bird }
@@ -22,7 +22,9 @@ fn line_end(tab: BrowserTab) -> Text {
 
 fn short_flight() -> Game { released(Game(2), Point(104.0, 110.0), :clear) }
 
-fn long_flight() -> Game { released(game_on(4, 1), Point(60.0, 110.0), :overcast) }
+fn long_flight() -> Game {
+  released(short_tosses_until(4, 1), Point(60.0, 110.0), :overcast)
+}
 
 test "at minute 10, a short flight has the same slider and chart as one that lasts until dusk" {
   expect flight_of(short_flight()).minutes() < 60 and flight_of(long_flight()).minutes() == 180
@@ -66,8 +68,10 @@ test "a real drag past the end stays at the end, by mouse or by touch" {
 
 test "the chart's height fits the errors so far, and the whole journey's once it has been seen" {
   // Needle's first cues point within 45° of home, and later ones don't.
-  flights =
-    List.filled_by(24, i => released(game_on(2, 4), loft.moved(F64(i) * 15.0, 70.0), :overcast))
+  flights = List.filled_by(
+    24,
+    i => released(short_tosses_until(2, 4), loft.moved(F64(i) * 15.0, 70.0), :overcast),
+  )
   game = flights.first_where(it => {
     errors = flight_of(it).journeys[0].steps.map(step => Cue.all.filter_map(cue => step.error(cue)))
     errors[..6].all(all => all.all(e => e.abs() <= 45.0))
@@ -83,14 +87,14 @@ test "the chart's height fits the errors so far, and the whole journey's once it
 }
 
 test "a new flight isn't shown, even for a frame, at the minute where the last one ended" {
-  tab = open_game(game_on(1, 2))
+  tab = open_game(short_tosses_until(1, 2))
   always(() => ["", "0 min"].has(text_of(tab, "#clock")), () => tab.click("Release 6 birds"))
   expect slider_shown(tab) == "0 of 180"
 }
 
 // Tansy is tossed alone, and knows just these landmarks.
 fn tansy_knowing(known: List<Landmark>, origin: Point) -> Game {
-  before = game_on(5, 1)
+  before = short_tosses_until(5, 1)
   taught = before.birds.map(bird => Bird { ..bird, known })
   released(with_birds(before, taught), origin, :broken, basket: [5])
 }

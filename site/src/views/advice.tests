@@ -1,11 +1,11 @@
 import test_tabs
-import ../helpers/games { game_on }
+import ../helpers/games { short_tosses_until }
 import ../helpers/page { open_game, text_of }
 import ../rules/calendar { Day, Drift, Season }
 
 test "the neighbor's compass moves on season 2's second toss, and not its first" with test_tabs {
   (day, pole) = each((1, "Steady"), (2, "Swung 5° east"))
-  tab = open_game(game_on(2, day))
+  tab = open_game(short_tosses_until(2, day))
   expect text_of(tab, "#pole") == pole
   expect text_of(tab, ".advice").contains("my compass has begun to fall out") == (day == 2)
 }

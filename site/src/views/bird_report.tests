@@ -1,7 +1,9 @@
 import json
 import test_tabs { BrowserTab, css }
-import ../helpers/games { flight_of, flown, flying_by_default, game_on, landed, released }
-import ../helpers/map { click_map, overlay_at, violet }
+import ../helpers/games {
+  flight_of, flown, flying_by_default, landed, released, short_tosses_until,
+}
+import ../helpers/map { click_map, overlay_or_air_at, violet }
 import ../helpers/page { open_game, put_game, reload_with, text_of }
 import ../helpers/panels { seek_minute }
 import ../rules/county { loft }
@@ -24,7 +26,7 @@ test "over the moor under cloud, the report says why each cue is silent" {
 }
 
 test "a swung compass points to the right of home in words, on the chart and on the map" {
-  game = released(game_on(4, 1), Point(40.0, 125.0), :overcast)
+  game = released(short_tosses_until(4, 1), Point(40.0, 125.0), :overcast)
   step = flight_of(game).journeys[1].steps[20]
   bearing = step.reading.advice.compass else panic("the compass was silent")
   error = whole(turn_between(step.place.bearing_to(loft), bearing))
@@ -36,7 +38,7 @@ test "a swung compass points to the right of home in words, on the chart and on 
   expect text_of(tab, ".cue-compass .says") == "{error}° right"
   expect line(tab, :compass).count("L") == 20 and not line(tab, :compass).has('-')
   expect line(tab, :sun) == ""
-  expect overlay_at(tab, step.place.moved(bearing, 9.0)) == violet
+  expect overlay_or_air_at(tab, step.place.moved(bearing, 9.0)) == violet
 }
 
 test "after the flight, the report has the errors, the new trust and the new landmarks" {
@@ -54,7 +56,7 @@ test "after the flight, the report has the errors, the new trust and the new lan
 }
 
 test "a click on a trace follows that bird" {
-  game = released(game_on(4, 1), Point(60.0, 110.0), :overcast)
+  game = released(short_tosses_until(4, 1), Point(60.0, 110.0), :overcast)
   farthest = flight_of(game).journeys.max_by(it => it.steps[40].place.distance_to(loft)) else return
   expect farthest.bird.name != "Needle"
   tab = open_game(game)
@@ -65,7 +67,7 @@ test "a click on a trace follows that bird" {
 
 test "a barb points where its cue said, even if the bird went another way" {
   // Marigold goes by the sun, and pays little heed to her compass.
-  game = released(game_on(4, 1), Point(40.0, 125.0), :clear)
+  game = released(short_tosses_until(4, 1), Point(40.0, 125.0), :clear)
   steps = flight_of(game).journeys[2].steps
   barbed = [17, 24, 31, 38].map(minute => steps[minute])
   step = barbed.max_by(it => turn_between(it.heading, it.reading.advice.compass else 0.0).abs())
@@ -76,7 +78,7 @@ test "a barb points where its cue said, even if the bird went another way" {
   tab = open_game(game)
   seek_minute(tab, 60)
   tab.click("Follow Marigold")
-  expect overlay_at(tab, step.place.moved(bearing, 3.8)) == violet
+  expect overlay_or_air_at(tab, step.place.moved(bearing, 3.8)) == violet
 }
 
 test "a landmark speaks, and is shaded, only for the bird that has flown past it" {
@@ -88,14 +90,14 @@ test "a landmark speaks, and is shaded, only for the bird that has flown past it
 
   tab.click("Follow Needle")
   expect text_of(tab, ".cue-landmarks .says").ends_with(", by Harrow Mill")
-  expect overlay_at(tab, near_harrow_mill).a > 0
+  expect overlay_or_air_at(tab, near_harrow_mill).a > 0
   tab.click("Follow Tansy")
   expect text_of(tab, ".cue-landmarks .says") == "none that it knows in sight"
-  expect overlay_at(tab, near_harrow_mill).a == 0
+  expect overlay_or_air_at(tab, near_harrow_mill).a == 0
 }
 
 test "a compass that has swung west points to the left of home" {
-  tab = open_game(released(game_on(4, 1, seed: 3), Point(40.0, 125.0), :overcast))
+  tab = open_game(released(short_tosses_until(4, 1, seed: 3), Point(40.0, 125.0), :overcast))
   seek_minute(tab, 20)
   tab.click("Follow Admiral")
   (degrees, side) = text_of(tab, ".cue-compass .says").cut_text("° ")
@@ -103,7 +105,7 @@ test "a compass that has swung west points to the left of home" {
 }
 
 test "the report has the trust that the loft has, even in a game that was saved under the old rule" {
-  game = landed(released(game_on(4, 1), Point(60.0, 110.0), :overcast))
+  game = landed(released(short_tosses_until(4, 1), Point(60.0, 110.0), :overcast))
   tab = open_game(game)
   expect tab.texts(css(".report .trust")) == ["21 → 20%", "6 → 20%", "73 → 60%"]
 

@@ -1,5 +1,5 @@
 import test_tabs { css }
-import ../helpers/games { finished_after_retiring, game_on, played_by_default }
+import ../helpers/games { finished_after_retiring, played_by_default, short_tosses_until }
 import ../helpers/page { open_game, put_game, text_of }
 import ../helpers/panels { card_line, choose_line, line_count, logged, retire, show_card }
 
@@ -7,7 +7,7 @@ expect [49, 50, 104, 105].map(points => title_for(points).0.words().list()[0])
   == ["Keeper", "Weekend", "Club", "Master"]
 
 test "the last race leads to a record that adds up, and then to a new loft" with test_tabs {
-  game = game_on(6, 5)
+  game = short_tosses_until(6, 5)
   tab = open_game(game)
   tab.click(css("#next-step"))
   tab.click("Skip to the end")

@@ -2,7 +2,7 @@ import test_tabs { BrowserTab, css, wait }
 import ../helpers/edits { without_log }
 import ../helpers/games { after_waiting_for_strays, flying_by_default, played_by_default }
 import ../helpers/page { open_game, reload_with }
-import ../helpers/panels { logged, row, seek_minute }
+import ../helpers/panels { log_row, logged, seek_minute }
 import ../rules/game { Game }
 
 with test_tabs
@@ -19,7 +19,7 @@ test "a flight is logged when its end is first shown, and only then" {
 
   seek_minute(tab, 44)
   expect logged(tab) == 1
-  expect row(tab, 1) == "Season 1, toss 1 | 35 km south | Clear | Steady | 6 | 0 | 0"
+  expect log_row(tab, 1) == "Season 1, toss 1 | 35 km south | Clear | Steady | 6 | 0 | 0"
   tab.click("Replay")
   expect logged(tab) == 1
   wait(6s)
@@ -30,9 +30,9 @@ test "a flight is logged when its end is first shown, and only then" {
 test "the log has the newest flight first, and a new loft empties it" {
   tab = open_game(played_by_default(4, 5))
   expect logged(tab) == 20
-  expect row(tab, 1)
+  expect log_row(tab, 1)
     == "Season 4, Saltby Sands race | 73 km south-west | Overcast | 105° east | 0 | 4 | 2"
-  expect row(tab, 20).starts_with("Season 1, toss 1 | ")
+  expect log_row(tab, 20).starts_with("Season 1, toss 1 | ")
   tab.click("New loft")
   tab.click("Start over")
   expect logged(tab) == 0
@@ -40,20 +40,20 @@ test "the log has the newest flight first, and a new loft empties it" {
 
 test "a flight with no basket has no release point" {
   tab = open_game(after_waiting_for_strays())
-  expect row(tab, 1).starts_with("Season 4, toss 4 | Strays only | Broken cloud | 95° east | ")
+  expect log_row(tab, 1).starts_with("Season 4, toss 4 | Strays only | Broken cloud | 95° east | ")
 }
 
 test "an older save has its last flight logged once it has landed, and says that it lost others" {
   tab = open_game(Game(2))
   toss = "Season 3, toss 1 | 49 km north-east | Clear | 25° east | 6 | 0 | 0"
   reload_with(tab, without_log(played_by_default(3, 1)))
-  expect logged(tab) == 1 and row(tab, 1) == toss
+  expect logged(tab) == 1 and log_row(tab, 1) == toss
   expect tab.has_text(css(".log"), "Earlier flights weren’t kept")
 
   reload_with(tab, without_log(flying_by_default(2, 3, 1)))
   expect logged(tab) == 0 and tab.has_text(css(".log"), "Earlier flights weren’t kept")
   tab.click("Skip to the end")
-  expect logged(tab) == 1 and row(tab, 1) == toss
+  expect logged(tab) == 1 and log_row(tab, 1) == toss
   expect tab.has_text(css(".log"), "Earlier flights weren’t kept")
 }
 

@@ -1,6 +1,6 @@
 import test_tabs { BrowserTab, TestColor, css, open_tab, wait }
-import ../helpers/games { flight_of, flown, game_on, landed, released }
-import ../helpers/map { overlay_at, violet }
+import ../helpers/games { flight_of, flown, landed, released, short_tosses_until }
+import ../helpers/map { overlay_or_air_at, violet }
 import ../helpers/page { open_game, saved_game, saved_text, text_of }
 import ../helpers/panels { listed, seek_minute }
 import ../rules/game { Game, Plan }
@@ -51,7 +51,7 @@ test "a toss is flown from the place, in the weather and by the birds that the p
 
 test "a race is flown in the club's weather, whatever the player picked for the last toss" {
   set_time_limit(120s)
-  tab = open_game(game_on(1, 4))
+  tab = open_game(short_tosses_until(1, 4))
   tab.click("Overcast")
   for step in ["Release 6 birds", "Skip to the end", "On to race day", "Race 6 birds"] {
     tab.click(step)
@@ -62,7 +62,7 @@ test "a race is flown in the club's weather, whatever the player picked for the 
 }
 
 test "after a bad day, each bird is under the heading for where it ended up" {
-  game = released(game_on(4, 1), Point(60.0, 110.0), :overcast)
+  game = released(short_tosses_until(4, 1), Point(60.0, 110.0), :overcast)
   journeys = flight_of(game).journeys
   tab = open_game(game)
   tab.click("Skip to the end")
@@ -88,7 +88,7 @@ test "after a bad day, each bird is under the heading for where it ended up" {
 }
 
 test "a bird that comes down in the very last minute isn't left among those still flying" {
-  game = game_on(4, 1)
+  game = short_tosses_until(4, 1)
   tosses = List.filled_by(60, i => released(game, Point(40.0 + F64(i), 115.0), :overcast))
   toss = tosses.first_where(it => flight_of(it).journeys.any(lands_at_dusk))
     else panic("no bird lands at dusk")
@@ -111,8 +111,8 @@ test "a trace has the color of the leading cue, and goes only as far as the cloc
   needle = flight_of(game).journeys[0]
   tab = open_game(game)
   seek_minute(tab, 40)
-  expect overlay_at(tab, needle.steps[22].place) == violet
-  expect overlay_at(tab, needle.steps[55].place) != violet
+  expect overlay_or_air_at(tab, needle.steps[22].place) == violet
+  expect overlay_or_air_at(tab, needle.steps[55].place) != violet
 }
 
 test "a flight can be paused and replayed, and counts only once" {
@@ -154,7 +154,7 @@ test "an empty basket can't be released, and a double click takes just one step"
 }
 
 test "a bird that sat out the last toss is back in the basket for the race" {
-  tab = open_game(game_on(1, 4))
+  tab = open_game(short_tosses_until(1, 4))
   tab.click("Basket Dandy")
   tab.click("Release 5 birds")
   tab.click("Skip to the end")
@@ -183,7 +183,7 @@ test "someone who prefers no motion gets the finished traces at once" {
 }
 
 test "waiting for strays costs no petrol, and they're marked as strays when they come in" {
-  game = flown(game_on(4, 1), Point(60.0, 110.0), :overcast)
+  game = flown(short_tosses_until(4, 1), Point(60.0, 110.0), :overcast)
   tab = open_game(game)
   for bird in game.birds {
     if bird.whereabouts == :home { tab.click("Basket {bird.name}") }
@@ -209,8 +209,8 @@ test "a trace changes color where the bird runs out of cues, and the roll call h
   steps = flight_of(game).journeys[0].steps
   tab = open_game(game)
   seek_minute(tab, 50)
-  expect overlay_at(tab, steps[8].place) == TestColor { r: 123, g: 123, b: 128, a: 255 }
-  expect overlay_at(tab, steps[30].place) == violet
+  expect overlay_or_air_at(tab, steps[8].place) == TestColor { r: 123, g: 123, b: 128, a: 255 }
+  expect overlay_or_air_at(tab, steps[30].place) == violet
 
   (east, south) = (steps[50].place.x - 104.0, steps[50].place.y - 72.0)
   expect tab.texts(css("#flying small"))[0] == "{east.hypot(south).to_fixed(0)} km out"
@@ -231,7 +231,7 @@ test "the clouds are drawn over just the places where the sun is hidden, as they
     if shade != 0 and shade != 4 { continue }
 
     // The field's arrows are as opaque as a cloud, but they have little green in them.
-    color = overlay_at(tab, place)
+    color = overlay_or_air_at(tab, place)
     expect (color.a > 60 and color.g > 120) == (shade == 4)
     if sky.shows_sun(place, 0) != sky.shows_sun(place, 100) { compared += 1 }
   }
@@ -242,5 +242,5 @@ test "the clouds are drawn over just the places where the sun is hidden, as they
 test "a flight is drawn under the sky that it was flown in, even after a reload" {
   weather = each(Weather.clear, :overcast)
   tab = open_game(released(Game(2), Point(60.0, 110.0), weather))
-  expect (overlay_at(tab, Point(140.0, 110.0)).a > 60) == (weather == :overcast)
+  expect (overlay_or_air_at(tab, Point(140.0, 110.0)).a > 60) == (weather == :overcast)
 }

@@ -1,6 +1,6 @@
 import test_tabs { BrowserTab, css, role, wait }
-import ../helpers/games { game_on, released }
-import ../helpers/page { open_game, text_of }
+import ../helpers/games { released, short_tosses_until }
+import ../helpers/page { open_game, press_at, text_of }
 import ../rules/game { Game }
 import ../rules/geometry { Point }
 
@@ -35,7 +35,7 @@ test "the book keeps up with a flight, and gives nothing away before it's over" 
 }
 
 test "the book agrees with the roll call about strays, and with the masthead about points" {
-  tab = open_game(released(game_on(4, 1), Point(60.0, 110.0), :overcast))
+  tab = open_game(released(short_tosses_until(4, 1), Point(60.0, 110.0), :overcast))
   tab.click("Skip to the end")
   hosts = column(tab, 8).filter_map(it => it.strip_prefix("Boarding at ").map(host => Text(host)))
   expect hosts.size > 0 and hosts == tab.texts(css("#boarding small"))
@@ -52,8 +52,6 @@ test "a click in a bird's row opens its card, and the pips still say what they a
   tab.point_at(css("{row} .pips.cue-landmarks"), 10.0, 3.0)
   wait(1s)
   expect tab.texts(role(:tooltip)) == ["Landmarks keenness 4"]
-  tab.point_at(css(row), 1200.0, 20.0)
-  tab.pointer_down()
-  tab.pointer_up()
+  press_at(tab, row, 1200.0, 20.0)
   expect text_of(tab, ".form-card h2") == "Tansy"
 }

@@ -1,15 +1,15 @@
 import random
 import test_tabs { BoundingBox, BrowserTab, css, wait }
 import ../helpers/edits { with_strays_at }
-import ../helpers/games { flight_of, flying_by_default, game_on, released }
-import ../helpers/map { are_birds_clear, holds, is_named, overlay_at, type_sizes }
+import ../helpers/games { flight_of, flying_by_default, released, short_tosses_until }
+import ../helpers/map {
+  are_birds_clear, holds, is_in_county, is_named, overlay_or_air_at, type_sizes,
+}
 import ../helpers/page { open_game, put_game, text_of }
 import ../helpers/panels { seek_minute }
 import ../rules/game { Game }
 
 with test_tabs
-
-fn is_in_county(place: Point) -> Bool { 0.0 <= place.x <= 200.0 and 0.0 <= place.y <= 140.0 }
 
 fn does_county_fill_the_map(tab: BrowserTab) -> Bool {
   (frame, land) = (tab.bounding_box(css(".zoomable-frame")), tab.bounding_box(css("#county")))
@@ -29,7 +29,7 @@ fn is_in_view(tab: BrowserTab, track: [Point]) -> Bool {
 
   holds(frame, land)
     and dots.all(dot => holds(frame, dot))
-    and track.chunks(30).all(part => overlay_at(tab, part[part.size / 2]).a == 255)
+    and track.chunks(30).all(part => overlay_or_air_at(tab, part[part.size / 2]).a == 255)
 }
 
 test "at dusk in race 4, the map holds the county and the whole trace of a bird that has left it" {
@@ -65,7 +65,7 @@ test "wherever the followed bird is, the map holds its trace so far, and the sca
   tab = open_game(Game(2))
   for distance in [30.0, 90.0, 130.0, 400.0, 1000.0, 4800.0] {
     start = Point(104.0, 72.0).moved(rng.float() * 360.0, distance)
-    planning = with_strays_at(game_on(5, 2), [start])
+    planning = with_strays_at(short_tosses_until(5, 2), [start])
     tab.resize([320, 390, 1280][rng.below(3)], 800)
     put_game(tab, planning)
     expect does_county_fill_the_map(tab) and text_of(tab, ".name-scale") == "20 km"
@@ -104,11 +104,12 @@ test "on a map that has drawn back, a click on a trace or just beside it follows
 }
 
 test "the weather stops at the county's edge, and the next day's plan has the county alone" {
-  planning = with_strays_at(game_on(2, 2), [Point(104.0, -300.0)])
+  planning = with_strays_at(short_tosses_until(2, 2), [Point(104.0, -300.0)])
   tab = open_game(released(planning, Point(60.0, 110.0), :overcast))
   tab.click("Skip to the end")
   expect tab.bounding_box(css("#air")) == tab.bounding_box(css("#county"))
-  expect overlay_at(tab, Point(140.0, 110.0)).a > 60 and overlay_at(tab, Point(-40.0, 70.0)).a == 0
+  expect overlay_or_air_at(tab, Point(140.0, 110.0)).a > 60
+    and overlay_or_air_at(tab, Point(-40.0, 70.0)).a == 0
   tab.click("Plan the next toss")
   expect does_county_fill_the_map(tab)
     and text_of(tab, ".name-bird").contains("Needle, off the map")

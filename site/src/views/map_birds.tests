@@ -3,9 +3,9 @@ import json
 import random { Rng }
 import test_tabs { BoundingBox, BrowserTab, TestColor, css, wait }
 import ../helpers/edits { with_strays_at }
-import ../helpers/games { flight_of, flying_by_default, game_on, journey_of, released }
-import ../helpers/map { pixel_of }
-import ../helpers/page { open_game, put_game, saved_text, text_of }
+import ../helpers/games { flight_of, flying_by_default, journey_of, released, short_tosses_until }
+import ../helpers/map { pixel_of, slate }
+import ../helpers/page { open_game, press_at, put_game, saved_text, text_of }
 import ../helpers/panels { seek_minute }
 import ../rules/county { loft }
 import ../rules/game { Game }
@@ -13,8 +13,6 @@ import ../rules/geometry { Point }
 import ../rules/journey { Journey }
 
 with test_tabs
-
-const slate = TestColor { r: 107, g: 122, b: 146, a: 255 }
 
 fn is_body(tab: BrowserTab, x: F64, y: F64) -> Bool { tab.color_at(css("#overlay"), x, y) == slate }
 
@@ -55,14 +53,7 @@ fn is_clear_of_buttons(tab: BrowserTab, pixel: Point) -> Bool {
 }
 
 fn press_map(tab: BrowserTab, pixel: Point, is_by_touch: Bool = false) {
-  if is_by_touch {
-    tab.finger_down(css("#overlay"), pixel.x, pixel.y)
-    tab.finger_up()
-  } else {
-    tab.point_at(css("#overlay"), pixel.x, pixel.y)
-    tab.pointer_down()
-    tab.pointer_up()
-  }
+  press_at(tab, "#overlay", pixel.x, pixel.y, is_by_touch: is_by_touch)
 
   // Without a pause, the next press would be half of a double click.
   wait(1s)
@@ -112,7 +103,7 @@ test "birds with no trace in view can be followed, today or from the log, and no
 
 // The birds are spread all round the loft, near and far, and one is beyond the zoom buttons.
 fn scattered_flight(edit rng: Rng) -> Game {
-  game = game_on(5, 2)
+  game = short_tosses_until(5, 2)
   places = game.birds.map(bird => {
     if bird.name == "Parson" {
       Point(180.0 + rng.float() * 30.0, 400.0)

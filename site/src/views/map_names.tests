@@ -1,7 +1,7 @@
 import random { Rng }
 import test_tabs { BoundingBox, BrowserTab, css }
 import ../helpers/edits { with_strays_at }
-import ../helpers/games { flight_of, flying_by_default, game_on, released }
+import ../helpers/games { flight_of, flying_by_default, released, short_tosses_until }
 import ../helpers/map { are_birds_clear, boxes_of, holds, is_named, type_sizes }
 import ../helpers/page { open_game, put_game, text_of }
 import ../helpers/panels { seek_minute }
@@ -33,7 +33,7 @@ test "on a large screen, no race's name crowds out another" {
   tab = open_game(Game(2))
   tab.resize(1280, 800)
   for season in 2..=6 {
-    put_game(tab, game_on(season, 1))
+    put_game(tab, short_tosses_until(season, 1))
     expect text_of(tab, ".name-race") == race_of(season).label
       and tab.count(css(".names text")) == 39
   }
@@ -69,7 +69,7 @@ test "on any screen and at any zoom, birds' names are clear, and the followed bi
   var rng = random.new(each(1, 2))
   tab = open_game(Game(2))
   for _ in 0..8 {
-    planning = with_crowded_strays(game_on(5, 2), edit rng)
+    planning = with_crowded_strays(short_tosses_until(5, 2), edit rng)
     put_game(tab, planning)
     look_anywhere(tab, edit rng)
     expect are_birds_clear(tab)
@@ -101,7 +101,7 @@ test "on any screen and at any zoom, names are legible and apart, and the two th
   set_time_limit(180s)
   season = each(1..=6)
   var rng = random.new(season)
-  planning = with_crowded_strays(game_on(season, 5), edit rng)
+  planning = with_crowded_strays(short_tosses_until(season, 5), edit rng)
   tab = open_game(planning)
   for game in [planning, released(planning, Point(0.0, 0.0), :clear)] {
     put_game(tab, game)
@@ -129,7 +129,7 @@ test "a stray that's behind the scale bar or the buttons is named just above the
   tab = open_game(Game(2))
   tab.resize(390, 800)
   for x in [16.0, 180.0] {
-    put_game(tab, with_strays_at(game_on(2, 2), [Point(x, 200.0)]))
+    put_game(tab, with_strays_at(short_tosses_until(2, 2), [Point(x, 200.0)]))
     expect text_of(tab, ".name-bird") == "Needle, off the map" and are_birds_clear(tab)
   }
 }

@@ -1,5 +1,5 @@
 import test_tabs { css, role }
-import ../helpers/games { flown, game_on }
+import ../helpers/games { flown, short_tosses_until }
 import ../helpers/page { open_game, put_game, text_of }
 import ../rules/game { Game }
 import ../rules/geometry { Point }
@@ -7,7 +7,7 @@ import ../rules/geometry { Point }
 with test_tabs
 
 test "the masthead has the season, the day and the pole's swing" {
-  tab = open_game(game_on(3, 2))
+  tab = open_game(short_tosses_until(3, 2))
   expect text_of(tab, "#season") == "3 of 6" and text_of(tab, "#pole") == "Swung 33° east"
   expect tab.count(css(".days .past")) == 1
 }
@@ -15,7 +15,7 @@ test "the masthead has the season, the day and the pole's swing" {
 expect [0, -105].map(pole_words) == ["Steady", "Swung 105° west"]
 
 test "past 180°, the masthead also says where magnetic north lies, and still fits a phone" {
-  tab = open_game(game_on(6, 4))
+  tab = open_game(short_tosses_until(6, 4))
   expect text_of(tab, "#pole") == "Swung 206° east now lies 154° west"
   for width in [320, 390, 861, 1280] {
     tab.resize(width, 640)
@@ -41,7 +41,7 @@ test "on every day, whichever way the pole swings, the masthead has the founders
 }
 
 test "a race's points come only once it has been seen, and are those of its medals" {
-  tab = open_game(game_on(1, 5))
+  tab = open_game(short_tosses_until(1, 5))
   tab.click("Race 6 birds")
   expect text_of(tab, "#points") == "0" and tab.count(css(".medal")) == 0
   tab.click("Skip to the end")
@@ -54,7 +54,7 @@ test "a race's points come only once it has been seen, and are those of its meda
 }
 
 test "starting over asks first, and works in the middle of a flight" {
-  tab = open_game(game_on(3, 2))
+  tab = open_game(short_tosses_until(3, 2))
   tab.click("Basket Dandy")
   tab.click(css("#next-step"))
   tab.click("New loft")
@@ -67,7 +67,7 @@ test "starting over asks first, and works in the middle of a flight" {
 }
 
 test "the help opens and closes" {
-  tab = open_game(game_on(1, 1))
+  tab = open_game(short_tosses_until(1, 1))
   tab.click(role(:button, "How to play"))
   expect tab.is_visible("A pigeon steers by three cues")
   expect tab.has_text(role(:dialog), "it’s home if your loft is within 15 km, or else boarding")

@@ -1,5 +1,5 @@
 import test_tabs { BrowserTab, css, wait }
-import ../helpers/games { first_winter, game_on, released }
+import ../helpers/games { released, short_tosses_until, winter_after_short_tosses }
 import ../helpers/page { open_game, saved_game, text_of }
 import ../rules/game { Game }
 import ../rules/geometry { Point }
@@ -8,7 +8,7 @@ import ../rules/races { race_of }
 with test_tabs
 
 test "a double tap after the race doesn't skip the winter" {
-  tab = open_game(game_on(1, 5), has_touch_screen: true)
+  tab = open_game(short_tosses_until(1, 5), has_touch_screen: true)
   tab.click("Race 6 birds")
   tab.click("Skip to the end")
   tab.tap(css("#next-step"))
@@ -20,7 +20,7 @@ test "a double tap after the race doesn't skip the winter" {
 type Move = release | land | move_on | breed | open_season
 
 fn ready_for(move: Move) -> Game {
-  if move is :breed | :open_season { return first_winter() }
+  if move is :breed | :open_season { return winter_after_short_tosses() }
   if move == :release { return Game(2) }
   var game = released(Game(2), Point(160.0, 110.0), :clear)
   if move == :move_on { game.land() }

@@ -4,7 +4,7 @@ import ../helpers/edits { without_log }
 import ../helpers/games {
   after_waiting_for_strays, flown, flying_by_default, landed, played_by_default,
 }
-import ../helpers/map { overlay_at, violet }
+import ../helpers/map { air_at, overlay_or_air_at, violet }
 import ../helpers/page { open_game, put_game, put_save, saved_game, saved_text, text_of }
 import ../helpers/panels { logged }
 import ../rules/county { Landmark }
@@ -18,7 +18,7 @@ fn needle_at(bearing: F64) -> Point { Point(19.0, 101.0).moved(bearing, 5.0) }
 
 // The shading round a known landmark is green, and the field's lines are violet.
 fn is_shaded(tab: BrowserTab, landmark: Landmark) -> Bool {
-  color = overlay_at(tab, landmark.place().moved(250.0, 9.0))
+  color = overlay_or_air_at(tab, landmark.place().moved(250.0, 9.0))
   color.a > 0 and color.g > color.r
 }
 
@@ -26,7 +26,7 @@ test "at the finale, the oldest flight has that day's trust, north and landmarks
   set_time_limit(120s)
   tab = open_game(played_by_default(6, 5))
   saved = saved_text(tab)
-  expect is_shaded(tab, :pedlars_oak) and overlay_at(tab, needle_at(218.0)) == violet
+  expect is_shaded(tab, :pedlars_oak) and overlay_or_air_at(tab, needle_at(218.0)) == violet
   expect logged(tab) == 30
   tab.click("Season 1, toss 1")
   tab.click("Follow Admiral")
@@ -38,7 +38,8 @@ test "at the finale, the oldest flight has that day's trust, north and landmarks
   expect tab.texts(css(".report .trust")) == ["12 → 4%", "25 → 19%", "63 → 77%"]
   expect text_of(tab, ".birds tbody tr:nth-child(2) .cue b") == "7% | 88% | 5%"
 
-  expect overlay_at(tab, needle_at(0.0)) == violet and overlay_at(tab, needle_at(218.0)) != violet
+  expect overlay_or_air_at(tab, needle_at(0.0)) == violet
+    and overlay_or_air_at(tab, needle_at(218.0)) != violet
   expect not Landmark.all.any(landmark => landmark.x > 40.0 and is_shaded(tab, landmark))
   expect text_of(tab, "#season, #points") == "6 of 6 | 43"
   expect text_of(tab, "#pole").starts_with("Swung 218° east")
@@ -62,9 +63,7 @@ test "the map follows from one past flight to another, even if both end at dusk"
     tab.click(flight)
     expect text_of(tab, "#clock") == "Dusk"
     expect tab.attribute(flight, "aria-current") == "true"
-    (land, rose) = (tab.bounding_box(css("#air")), needle_at(north))
-    expect tab.color_at(css("#air"), rose.x / 200.0 * land.width, rose.y / 140.0 * land.height)
-      == violet
+    expect air_at(tab, needle_at(north)) == violet
     expect (text_of(tab, ".cue-sun .says") == "silent all the way") == is_overcast
   }
 }

@@ -1,8 +1,8 @@
 import random
 import test_tabs { BrowserTab, TestColor, css, wait }
-import ../helpers/games { flown, game_on, released }
-import ../helpers/map { click_map, crimson, overlay_at, point_at_map, violet }
-import ../helpers/page { open_game, put_game, saved_game, text_of }
+import ../helpers/games { flown, released, short_tosses_until }
+import ../helpers/map { click_map, crimson, overlay_or_air_at, point_at_map, slate, violet }
+import ../helpers/page { open_game, press_at, put_game, saved_game, text_of }
 import ../rules/county { loft }
 import ../rules/game { Game }
 import ../rules/geometry { whole }
@@ -13,12 +13,12 @@ test "a click on the map moves the pin, and the panel says where it is" {
   tab = open_game(Game(2))
   click_map(tab, Point(74.0, 112.0))
   expect text_of(tab, "#distance") == "50 km south-west"
-  expect overlay_at(tab, Point(74.0, 110.0)) == crimson
+  expect overlay_or_air_at(tab, Point(74.0, 110.0)) == crimson
 
   // That's too near for a toss.
   click_map(tab, Point(110.0, 72.0))
   expect text_of(tab, "#distance") == "20 km east"
-  expect overlay_at(tab, Point(74.0, 110.0)) != crimson
+  expect overlay_or_air_at(tab, Point(74.0, 110.0)) != crimson
 }
 
 test "a click lands in the right place on a zoomed map, and a drag leaves the pin alone" {
@@ -60,15 +60,7 @@ test "two presses move the pin just when they don't zoom, by mouse or by touch" 
     tab.type("Release from", "Brickworks")
     width = map_width(tab)
     for x in [200.0, 200.0 + gap] {
-      if is_by_touch {
-        tab.finger_down(css("#map"), x, 200.0)
-        tab.finger_up()
-      } else {
-        tab.point_at(css("#map"), x, 200.0)
-        tab.pointer_down()
-        tab.pointer_up()
-      }
-
+      press_at(tab, "#map", x, 200.0, is_by_touch: is_by_touch)
       wait(pause)
     }
 
@@ -84,7 +76,7 @@ test "two presses move the pin just when they don't zoom, by mouse or by touch" 
 
 test "a place can be picked by name, if the van can reach it" {
   // Three tosses of 28 km have left 116 km of petrol.
-  tab = open_game(game_on(1, 4))
+  tab = open_game(short_tosses_until(1, 4))
   expect text_of(tab, "#petrol-left") == "116 km left"
   expect text_of(tab, "#map-hint").contains("up to 116 km out")
   tab.type("Release from", "Brickworks")
@@ -143,34 +135,33 @@ test "the arrow keys move the pin a step at a time, and it stays on the map" {
 test "the map shows the weather that's chosen" {
   tab = open_game(Game(2))
   fields = Point(140.0, 110.0)
-  expect overlay_at(tab, fields).a == 0
+  expect overlay_or_air_at(tab, fields).a == 0
   tab.click("Overcast")
-  expect overlay_at(tab, fields).a > 60
+  expect overlay_or_air_at(tab, fields).a > 60
 }
 
 test "the rose's needle and each bird's card follow the pole" {
-  tab = open_game(game_on(4, 1))
+  tab = open_game(short_tosses_until(4, 1))
   expect tab.texts(css(".bird-card .compass-error")) == List.filled(6, "65° off")
-  expect overlay_at(tab, Point(19.0, 101.0).moved(65.0, 3.0)) == violet
-  expect overlay_at(tab, Point(19.0, 101.0).moved(-65.0, 3.0)) != violet
+  expect overlay_or_air_at(tab, Point(19.0, 101.0).moved(65.0, 3.0)) == violet
+  expect overlay_or_air_at(tab, Point(19.0, 101.0).moved(-65.0, 3.0)) != violet
 }
 
 test "on race day the club has chosen the place and the weather" {
-  tab = open_game(game_on(2, 5))
+  tab = open_game(short_tosses_until(2, 5))
   expect text_of(tab, ".race-notice")
     == "Race from Eastmere 77 km east, overcast. Gold within 79 min, silver within 96."
   expect tab.count(css(".panel select")) == 0 and tab.count(css(".weather")) == 0
   click_map(tab, Point(74.0, 112.0))
-  expect overlay_at(tab, Point(74.0, 110.0)) != crimson
+  expect overlay_or_air_at(tab, Point(74.0, 110.0)) != crimson
 }
 
 test "a stray is shown where it spent the night, and the rest wheel round the loft" {
-  game = flown(game_on(4, 1), Point(60.0, 110.0), :overcast)
+  game = flown(short_tosses_until(4, 1), Point(60.0, 110.0), :overcast)
   boarder =
     game.birds.first_where(bird => bird.whereabouts is :boarding(_)) else panic("no boarder")
   tab = open_game(game)
-  expect overlay_at(tab, boarder.whereabouts.place())
-    == TestColor { r: 107, g: 122, b: 146, a: 255 }
+  expect overlay_or_air_at(tab, boarder.whereabouts.place()) == slate
   expect tab.count(css(".flock .orbit")) == game.birds.count(bird => bird.whereabouts == :home)
 }
 
@@ -184,10 +175,10 @@ test "the map shades the country that the birds in the basket know" {
   game = flown(Game(2), Point(108.0, 120.0), :clear, basket: [1])
   tab = open_game(game)
   near_harrow_mill = Point(120.0, 116.0)
-  shade = overlay_at(tab, near_harrow_mill)
-  expect shade.a > 0 and shade.g > shade.r and overlay_at(tab, Point(140.0, 110.0)).a == 0
+  shade = overlay_or_air_at(tab, near_harrow_mill)
+  expect shade.a > 0 and shade.g > shade.r and overlay_or_air_at(tab, Point(140.0, 110.0)).a == 0
   tab.click("Basket Needle")
-  expect overlay_at(tab, near_harrow_mill).a == 0
+  expect overlay_or_air_at(tab, near_harrow_mill).a == 0
 }
 
 test "a bird that was taken out of the basket is still out after a reload" {

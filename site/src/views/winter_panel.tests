@@ -1,6 +1,6 @@
 import test_tabs { BrowserTab, css, role, wait }
 import ../helpers/edits { without_log }
-import ../helpers/games { first_winter, flown, played_by_default }
+import ../helpers/games { flown, played_by_default, winter_after_short_tosses }
 import ../helpers/page { open_game, put_save, text_of }
 import ../helpers/panels { choose_line, retire }
 import ../rules/geometry { Point }
@@ -8,7 +8,7 @@ import ../rules/geometry { Point }
 with test_tabs
 
 test "a pair's prospects are shown, and their chick flies the next season" {
-  game = first_winter()
+  game = winter_after_short_tosses()
   tab = open_game(game)
   expect not tab.is_visible("Hatch a chick")
   tab.click("Pair Needle")
@@ -32,7 +32,7 @@ test "a pair's prospects are shown, and their chick flies the next season" {
 }
 
 test "a full loft hatches nothing until a bird is retired, and retiring asks first" {
-  tab = open_game(first_winter())
+  tab = open_game(winter_after_short_tosses())
   tab.click("Pair Tansy")
   tab.click("Pair Parson")
   tab.click("Hatch a chick")
@@ -47,7 +47,7 @@ test "a full loft hatches nothing until a bird is retired, and retiring asks fir
 }
 
 test "retiring one of the pair breaks it up, and the last hen has to stay" {
-  tab = open_game(first_winter())
+  tab = open_game(winter_after_short_tosses())
   tab.click("Pair Needle")
   tab.click("Pair Parson")
   retire(tab, "Needle")
@@ -57,7 +57,7 @@ test "retiring one of the pair breaks it up, and the last hen has to stay" {
 }
 
 test "the last race can be studied in winter, without losing the pair" {
-  tab = open_game(first_winter())
+  tab = open_game(winter_after_short_tosses())
   tab.click("Pair Needle")
   tab.click("Pair Parson")
   tab.click("Last flight")
@@ -67,14 +67,14 @@ test "the last race can be studied in winter, without losing the pair" {
 }
 
 test "resting the pointer on a row of pips says what they are" {
-  tab = open_game(first_winter())
+  tab = open_game(winter_after_short_tosses())
   tab.hover(css(".candidate:has([aria-label='Pair Tansy']) .pips.cue-landmarks"))
   wait(1s)
   expect tab.texts(role(:tooltip)) == ["Landmarks keenness 4"]
 }
 
 test "on a small phone, a bird's name doesn't run over its pips" {
-  tab = open_game(first_winter())
+  tab = open_game(winter_after_short_tosses())
   tab.resize(320, 600)
   expect not tab.overflows_horizontally(css(".candidate strong"))
 }
