@@ -1,7 +1,7 @@
 // Birds that are still in the air at dusk, in games that take every default move.
 import test_tabs { BrowserTab, css }
 import ./helpers/edits { without_roof_rule }
-import ./helpers/games { flying_by_default, journey_of, played_by_default }
+import ./helpers/games { flying_by_default, journey_of, moved_on, played_by_default }
 import ./helpers/map { click_map, overlay_or_air_at }
 import ./helpers/page { open_game, reload_with, saved_game, text_of }
 import ./helpers/panels { card_line, listed, log_row, seek_minute, show_card }
@@ -180,4 +180,34 @@ test "a stray that would be rounded down to 15 km can be shown as 15.5" {
   tab = open_at_dusk(game, "Tansy")
   tab.click("Plan the next toss")
   expect whereabouts_shown(tab, "Tansy") == List.filled(2, "Still flying, 15.5 km north-east")
+}
+
+test "the next day's plan has a boarder at its host's, and a click on it there just moves the pin" {
+  set_time_limit(120s)
+  tab = open_at_dusk(flying_by_default(13, 6, 1), "Tansy")
+  expect text_of(tab, ".report p")
+    == "It will set off from Mr Bassi’s at the next release, unless winter comes first."
+  tab.click("Plan the next toss")
+  expect text_of(tab, ".advice").starts_with("“Strays set off again with the next release")
+  expect whereabouts_shown(tab, "Tansy") == List.filled(2, "Boarding at Mr Bassi’s")
+  click_map(tab, Host.bassi.place())
+  expect text_of(tab, "#distance") == "87 km east"
+
+  // A click on a past flight's map isn't part of the plan.
+  tab.click("Last flight")
+  click_map(tab, Point(74.0, 112.0))
+  tab.click("Back to today")
+  expect text_of(tab, "#distance") == "87 km east"
+}
+
+test "a day of waiting for a boarder has weather, but no release point" {
+  set_time_limit(120s)
+  tab = open_game(moved_on(flying_by_default(13, 6, 1)))
+  for name in ["Needle", "Admiral", "Marigold", "Dandy", "Parson"] { tab.click("Basket {name}") }
+  tab.click("Wait for the strays")
+  expect text_of(tab, ".heading > *") == "Toss 2 of 4 | clear"
+  tab.click("Skip to the end")
+  expect text_of(tab, "#clock") == "Dusk"
+  expect text_of(tab, "#flying :is(strong, small)") == "Tansy | 140 km out"
+  expect log_row(tab, 1) == "Season 6, toss 2 | Strays only | Clear | 182° west | 0 | 1 | 0"
 }

@@ -143,3 +143,22 @@ test "a double click that zooms the map doesn't choose a distance" {
   tab.type("Direction", "90")
   expect text_of(tab, "#distance") == "91 km east"
 }
+
+test "a turn keeps the distance through a change of weather or basket, but not through a reload" {
+  tab = open_game(Game(2))
+  tab.type("Release from", "Gannet Light")
+  tab.type("Direction", "180")
+  expect text_of(tab, "#place :checked") == "The red pin"
+  tab.type("Direction", "300")
+  expect text_of(tab, "#place :checked") == "Gannet Light"
+
+  tab.type("Direction", "180")
+  for step in ["Overcast", "Basket Dandy"] { tab.click(step) }
+  tab.type("Direction", "90")
+  expect text_of(tab, "#distance") == "91 km east"
+
+  tab.type("Direction", "180")
+  tab.reload()
+  tab.type("Direction", "90")
+  expect text_of(tab, "#distance") == "68 km east"
+}

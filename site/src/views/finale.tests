@@ -6,6 +6,8 @@ import ../helpers/panels { card_line, choose_line, line_count, logged, retire, s
 expect [49, 50, 104, 105].map(points => title_for(points).0.words().list()[0])
   == ["Keeper", "Weekend", "Club", "Master"]
 
+expect [74, 75].map(points => title_for(points).0) == ["Weekend Fancier", "Club Champion"]
+
 test "the last race leads to a record that adds up, and then to a new loft" with test_tabs {
   game = short_tosses_until(6, 5)
   tab = open_game(game)

@@ -1,5 +1,5 @@
 import test_tabs { BrowserTab, css, role, wait }
-import ../helpers/games { released, short_tosses_until }
+import ../helpers/games { played_by_default, released, short_tosses_until }
 import ../helpers/page { open_game, press_at, text_of }
 import ../rules/game { Game }
 import ../rules/geometry { Point }
@@ -54,4 +54,38 @@ test "a click in a bird's row opens its card, and the pips still say what they a
   expect tab.texts(role(:tooltip)) == ["Landmarks keenness 4"]
   press_at(tab, row, 1200.0, 20.0)
   expect text_of(tab, ".form-card h2") == "Tansy"
+}
+
+test "a compass is red once it's far enough off to mislead, in the basket and in the book" {
+  (day, error, red) = each((1, "33° off", 0), (2, "41° off", 6))
+  tab = open_game(played_by_default(3, day))
+  for part in [".basket", ".birds"] {
+    expect tab.texts(css("{part} .compass-error")) == List<Text>.filled(6, error)
+    expect tab.count(css("{part} .compass-error.danger")) == red
+  }
+}
+
+test "the book has each chick's parents, and sorts their true compasses first" {
+  tab = open_game(played_by_default(3, 5))
+  for step in ["Pair Tansy", "Pair Parson", "Hatch a chick", "Hatch a chick"] { tab.click(step) }
+  expect text_of(tab, ".nest p")
+    == "1 egg left, 0 perches free. Retire a bird with its × to make room."
+
+  tab.click(css(".birds th button", text: "Compass error"))
+  expect tab.texts(css(".identity :is(strong, small)"))[..4]
+    == ["Ember", "Daughter of Tansy and Parson", "Thistle", "Son of Tansy and Parson"]
+  expect column(tab, 5) == List<Text>.filled(2, "spot on") + List<Text>.filled(6, "65° off")
+}
+
+test "the club's races have the results so far, and the course and weather of those to come" {
+  tab = open_game(played_by_default(1, 5))
+  expect text_of(tab, ".races li:first-child :is(strong, small, .score)")
+    == "Harrow Cross | 6 of 6 home | 18 points"
+  expect tab.texts(css(".races small"))[1..] == [
+    "77 km, overcast",
+    "82 km, broken cloud",
+    "73 km, overcast",
+    "87 km, overcast",
+    "99 km, overcast",
+  ]
 }

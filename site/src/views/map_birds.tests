@@ -3,11 +3,13 @@ import json
 import random { Rng }
 import test_tabs { BoundingBox, BrowserTab, TestColor, css, wait }
 import ../helpers/edits { with_strays_at }
-import ../helpers/games { flight_of, flying_by_default, journey_of, released, short_tosses_until }
+import ../helpers/games {
+  flight_of, flying_by_default, journey_of, landed, released, short_tosses_until,
+}
 import ../helpers/map { pixel_of, slate }
 import ../helpers/page { open_game, press_at, put_game, saved_text, text_of }
 import ../helpers/panels { seek_minute }
-import ../rules/county { loft }
+import ../rules/county { Host, Landmark, loft }
 import ../rules/game { Game }
 import ../rules/geometry { Point }
 import ../rules/journey { Journey }
@@ -201,4 +203,21 @@ test "a bird comes before a trace that passes under it, and the nearer of two bi
   }
 
   expect under >= 5 and overlapping >= 2
+}
+
+test "of two birds at one loft, a click follows the top one, and a click on nothing does nothing" {
+  set_time_limit(120s)
+  tab = open_game(landed(flying_by_default(2, 4, 5)))
+  expect text_of(tab, "#boarding :is(strong, small)")
+    == "Needle | Old Finch’s | Dandy | Old Finch’s"
+  for (before, place, after) in [
+    ("Marigold", Host.finch.place(), "Needle"),
+    ("Dandy", Host.finch.place(), "Dandy"),
+    ("Dandy", Landmark.gannet_light.place(), "Dandy"),
+  ] {
+    tab.click("Follow {before}")
+    (x, y) = pixel_of(tab, place)
+    press_map(tab, Point(x, y))
+    expect followed(tab) == after
+  }
 }

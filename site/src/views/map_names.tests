@@ -1,7 +1,7 @@
 import random { Rng }
 import test_tabs { BoundingBox, BrowserTab, css }
 import ../helpers/edits { with_strays_at }
-import ../helpers/games { flight_of, flying_by_default, released, short_tosses_until }
+import ../helpers/games { flight_of, flying_by_default, landed, released, short_tosses_until }
 import ../helpers/map { are_birds_clear, boxes_of, holds, is_named, type_sizes }
 import ../helpers/page { open_game, put_game, text_of }
 import ../helpers/panels { seek_minute }
@@ -139,4 +139,10 @@ test "in race 4, the race point's name is written over the traces that cross it"
   tab.click("Skip to the end")
   expect text_of(tab, "#overlay ~ .names .name-race") == "Saltby Sands"
   expect tab.count(css(".name-race")) == 1
+}
+
+test "zoomed in on somewhere else, only the followed bird is named, as out of view" {
+  tab = open_game(landed(flying_by_default(2, 4, 5)))
+  for step in ["Follow Needle", "Zoom in", "Zoom in"] { tab.click(step) }
+  expect text_of(tab, ".name-bird") == "Needle, out of view"
 }
