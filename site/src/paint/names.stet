@@ -4,6 +4,7 @@ import ../rules/geometry { Point }
 import ./arranging { Area, Wish, arrange }
 import ./drawing { kilometers_per_dot }
 import ./scope { Scope }
+import ./screen { Screen }
 
 // A size is in dots.
 pub table Lettering | size: F64 | slant: Literal | weight: Literal | color: Literal
@@ -41,37 +42,15 @@ pub data Name {
   is_needed: Bool = false,
 }
 
-// The map as it's zoomed, in pixels from its top left corner. `window` is the part that's seen.
-pub data Screen { width: F64, window: Area, buttons: Area, scope: Scope }
-
-// These three take points on the sheet.
-pub fn Screen.pixel_of(self, point: Point) -> Point {
-  Point(point.x * @width / county.width, point.y * @width / county.width)
-}
-
-pub fn Screen.area_between(self, top_left: Point, bottom_right: Point) -> Area {
-  (start, end) = (@pixel_of(top_left), @pixel_of(bottom_right))
-  Area { left: start.x, top: start.y, right: end.x, bottom: end.y }
-}
-
-// Moves a point straight up or down, until the zoom buttons are further from it than `radius`.
-pub fn Screen.clear_of_buttons(self, point: Point, radius: F64) -> Point {
-  // The screen hasn't been measured yet.
-  if @width == 0.0 { return point }
-
-  scale = @width / county.width
-  area = Area.around(@pixel_of(point), 2.0 * radius * scale, 2.0 * radius * scale)
-  if area.is_clear_of([@buttons]) { return point }
-  Point(point.x, point.y + (area.moved_clear_of([@buttons], @window).top - area.top) / scale)
-}
-
 // A place's name draws back with the county. The birds and the scale bar are placed on the sheet.
-fn Screen.scope_of(self, name: Name) -> Scope {
-  if name.lettering is :bird | :scale { Scope {} } else { @scope }
+fn scope_of(name: Name, screen: Screen) -> Scope {
+  if name.lettering is :bird | :scale { Scope {} } else { screen.scope }
 }
 
 // The pixels in each kilometer of a name's size and drop.
-fn Screen.scale_of(self, name: Name) -> F64 { @width / county.width / @scope_of(name).stretch }
+fn scale_of(name: Name, screen: Screen) -> F64 {
+  screen.width / county.width / scope_of(name, screen).stretch
+}
 
 // A name as it's written on the screen.
 pub data Label { text: Text, lettering: Lettering, size: LegibleSize, area: Area }
@@ -119,7 +98,7 @@ fn labels_for(
 
 // The size that a name would be if it only grew and shrank with the map.
 fn natural_size(name: Name, screen: Screen) -> F64 {
-  name.lettering.size * kilometers_per_dot * screen.scale_of(name)
+  name.lettering.size * kilometers_per_dot * scale_of(name, screen)
 }
 
 fn size_of(name: Name, screen: Screen) -> LegibleSize {
@@ -129,11 +108,11 @@ fn size_of(name: Name, screen: Screen) -> LegibleSize {
 fn spots_for(name: Name, ems: F64, screen: Screen, obstacles: [Area]) -> List<Area> {
   size = size_of(name, screen)
   (width, height) = ((ems + halo_ems) * size + slack, line_ems * size + slack)
-  middle = Area.around(screen.pixel_of(screen.scope_of(name).on_sheet(name.place)), width, height)
+  middle = Area.around(screen.pixel_of(scope_of(name, screen).on_sheet(name.place)), width, height)
 
   // A name that's been enlarged grows away from its place.
   growth = (height - line_ems * natural_size(name, screen) - slack) / 2.0
-  drop = name.drop * screen.scale_of(name) + growth * name.drop.clamp(-1.0, 1.0)
+  drop = name.drop * scale_of(name, screen) + growth * name.drop.clamp(-1.0, 1.0)
   if name.lettering == :bird {
     bird_spots(middle.shifted(0.0, drop), middle.shifted(0.0, -drop), screen.window, obstacles)
   } else {

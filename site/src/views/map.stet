@@ -3,6 +3,9 @@
 import browser
 import extra/zoomable { Zoom }
 import ../paint/air { paint_air, paint_snow, rose_names }
+import ../paint/birds {
+  Figure, bird_names, bird_near, bird_radius, flight_figures, paint_birds, stray_figures,
+}
 import ../paint/buildings { building_names, loft_name, paint_buildings }
 import ../paint/drawing { Pen, fresh_pen }
 import ../paint/names { Label, Name, lay_out }
@@ -11,10 +14,7 @@ import ../paint/planning {
 }
 import ../paint/scope { Scope }
 import ../paint/terrain { paint_terrain, terrain_names }
-import ../paint/traces {
-  Figure, bird_names, bird_near, bird_radius, flight_figures, paint_birds, paint_flight,
-  stray_figures,
-}
+import ../paint/traces { paint_flight }
 import ../rules/county
 import ../rules/geometry { Point }
 import ../rules/races { race_of }

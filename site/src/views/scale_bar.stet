@@ -1,7 +1,8 @@
 // The scale bar, in the map's bottom left corner.
 import ../paint/arranging { Area }
-import ../paint/names { Name, Screen }
+import ../paint/names { Name }
 import ../paint/scope { Scope }
+import ../paint/screen { Screen }
 import ../rules/county { height, width }
 import ../rules/geometry { Point }
 

@@ -5,8 +5,8 @@ import page
 import extra/zoomable { Zoomable }
 import extra/zoomable/zoom { Extent, Zoom, drawn_at }
 import ../paint/arranging { Area }
-import ../paint/names { Screen }
 import ../paint/scope { Scope, scope_holding }
+import ../paint/screen { Screen }
 import ../state/playback
 
 pub var zoom = Zoom()
