@@ -8,7 +8,11 @@ import ./colors { crimson, cue_color }
 import ./drawing { Pen, circle, fill, ink, polyline, stroke }
 import ./scope { Scope }
 
-pub fn paint_flight(pen: Pen, scope: Scope, flight: Flight, followed: Journey, time: F64) {
+// A flight's traces as far as `time`, on a map that holds `scope`.
+pub data Traces { time: F64, scope: Scope, flight: Frozen<Flight>, followed: Frozen<Journey> }
+
+pub fn paint_traces(pen: Pen, traces: Traces) {
+  Traces { time, scope, flight, followed } = traces
   others = flight.journeys.filter(journey => journey.bird.id != followed.bird.id)
   pen.global_alpha = 0.6
   for journey in others { paint_trace(pen, scope, journey, time, 0.36) }

@@ -1,50 +1,34 @@
-// The map is three canvases. The land is painted once. The air has the weather, and the buildings
-// that show through it. The overlay has what goes over the places' names, such as the traces.
+// Draws the scene on three canvases, with its names between them. The land is painted once, and the
+// air and the overlay whenever their part of the scene changes.
 import browser
 import extra/zoomable { Zoom }
-import ../paint/air { paint_air, paint_snow, rose_names }
-import ../paint/birds {
-  Figure, bird_names, bird_near, bird_radius, flight_figures, paint_birds, stray_figures,
-}
-import ../paint/buildings { building_names, loft_name, paint_buildings }
-import ../paint/drawing { Pen, fresh_pen }
+import ../paint/air { rose_names }
+import ../paint/birds { bird_names, bird_near, bird_radius }
+import ../paint/buildings { building_names, loft_name }
+import ../paint/drawing { fresh_pen }
+import ../paint/layers { paint_air_layer, paint_overlay }
 import ../paint/names { Label, Name, lay_out }
-import ../paint/planning {
-  paint_known_country, paint_race_flag, paint_reach, paint_release_point, race_name,
-}
+import ../paint/planning { race_name }
 import ../paint/scope { Scope }
 import ../paint/terrain { paint_terrain, terrain_names }
-import ../paint/traces { paint_flight }
 import ../rules/county
 import ../rules/geometry { Point }
-import ../rules/races { race_of }
-import ../rules/senses { Conditions }
-import ../rules/sky { Sky }
 import ../state/planner
 import ../state/playback
-import ../state/session
 import ./loft_flock { LoftFlock }
 import ./map_names { MapNames, measure }
+import ./map_scene
 import ./scale_bar { ScaleBar, scale_bar_area, scale_name }
 import ./viewport { Viewport }
 
-live figures: List<Figure> = if not playback.is_showing {
-  if session.game.stage == :planning {
-    stray_figures(viewport.screen, session.game.birds)
-  } else {
-    []
-  }
-} else if playback.flight is some(flight) and playback.followed is some(followed) {
-  flight_figures(viewport.screen, flight, followed, playback.time)
-} else {
-  []
-}
+// The scene changes at every frame of a flight, so each part is followed by itself.
+live air = map_scene.scene.air
+live overlay = map_scene.scene.overlay
+live flock = map_scene.scene.flock
+live is_choosing = map_scene.scene.can_move_pin
 
-// The race point is named wherever it's marked: by its flag, or as the start of its race.
-live race_names: List<Name> = if not playback.is_showing {
-  [race_name(planner.race)]
-} else if playback.flight?.launch.date is some(date) and date.is_race_day() {
-  [race_name(race_of(date.season))]
+live race_names: List<Name> = if map_scene.scene.race is some(race) {
+  [race_name(race)]
 } else {
   []
 }
@@ -52,44 +36,12 @@ live race_names: List<Name> = if not playback.is_showing {
 // The earlier ones have the first choice of room.
 live names = [scale_name(viewport.scope), loft_name]
   + @race_names
-  + bird_names(@figures, viewport.screen)
+  + bird_names(@overlay.figures, viewport.screen)
   + terrain_names
   + rose_names
   + building_names
 
 fn paint_county(canvas: HTMLCanvasElement) { paint_terrain(fresh_pen(canvas) else return) }
-
-fn paint_weather(pen: Pen) {
-  if playback.is_showing {
-    (some(flight), some(followed)) = (playback.flight, playback.followed) else return
-    paint_air(pen, flight.launch.conditions(), F64(playback.minute))
-    paint_known_country(pen, [followed.bird])
-  } else if session.game.stage == :planning {
-    paint_air(pen, planner.launch.conditions(), 0.0)
-    paint_known_country(pen, planner.launch.birds)
-    if planner.is_choosing_place { paint_reach(pen, session.game.reach()) }
-  } else {
-    paint_snow(pen)
-    paint_air(
-      pen,
-      Conditions { sky: Sky { weather: :clear }, declination: session.game.declination() },
-      0.0,
-    )
-    paint_known_country(pen, session.game.birds)
-  }
-}
-
-fn paint_marks(pen: Pen) {
-  if playback.is_showing {
-    (some(flight), some(followed)) = (playback.flight, playback.followed) else return
-    paint_flight(pen, viewport.scope, flight, followed, playback.time)
-  } else {
-    paint_race_flag(pen, planner.race)
-    if session.game.stage == :planning { paint_release_point(pen, planner.launch.origin) }
-  }
-}
-
-live is_choosing = planner.is_choosing_place and not playback.is_showing
 
 var zoom_at_press = Zoom()
 var pin_before_click = planner.Pin {}
@@ -100,9 +52,9 @@ const leeway = 5.0
 // A bird comes before a trace that passes under it. One that's off the map may have no trace in
 // view, so a near miss counts for birds too.
 fn bird_clicked(point: Point) -> Int? {
-  bird_near(@figures, point, bird_radius)
+  bird_near(@overlay.figures, point, bird_radius)
     else playback.trace_near(viewport.scope.place_under(point), leeway * viewport.scope.stretch)
-    else bird_near(@figures, point, leeway)
+    else bird_near(@overlay.figures, point, leeway)
 }
 
 fn click_map(event: PointerEvent) {
@@ -123,19 +75,11 @@ fn click_map(event: PointerEvent) {
 
 // These two canvases shrink into their part of the sheet as the map draws back.
 view Land(scope: Scope) {
-  // The clouds are slow, so they move once a minute and not every frame.
   task repaint {
-    restart on planner.launch,
-      session.game.stage,
-      playback.is_showing,
-      playback.launch,
-      playback.minute,
-      playback.followed?.bird.id
+    restart on @air
 
     await next_draw()
-    pen = fresh_pen(document.element("canvas#air")) else return
-    paint_weather(pen)
-    paint_buildings(pen)
+    paint_air_layer(fresh_pen(document.element("canvas#air")) else return, @air)
   }
 
   corner = scope.on_sheet(Point(0.0, 0.0))
@@ -172,19 +116,10 @@ pub view CountyMap() {
   }
 
   task repaint {
-    restart on planner.launch,
-      session.game.stage,
-      playback.is_showing,
-      playback.launch,
-      playback.time,
-      playback.followed?.bird.id,
-      viewport.scope,
-      @figures
+    restart on @overlay
 
     await next_draw()
-    pen = fresh_pen(document.element("canvas#overlay")) else return
-    paint_marks(pen)
-    paint_birds(pen, @figures)
+    paint_overlay(fresh_pen(document.element("canvas#overlay")) else return, @overlay)
   }
 
   <Viewport>
@@ -201,8 +136,6 @@ pub view CountyMap() {
       on.click={click_map(event)}
     ></canvas>
     <MapNames labels={@labels.filter(is_over_traces)} width={viewport.screen.width}/>
-    if not playback.is_showing {
-      <LoftFlock count={session.game.birds.count(bird => bird.whereabouts == :home)}/>
-    }
+    if @flock is some(count) { <LoftFlock count={count}/> }
   </Viewport>
 }
