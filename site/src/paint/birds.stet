@@ -68,23 +68,6 @@ fn on_map(screen: Screen, figure: Figure) -> Figure {
   Figure { ..figure, place: screen.clear_of_buttons(edge, bird_radius), is_off_map: true }
 }
 
-// The ring number of the bird that's drawn nearest to a point, if any is within `range` of it.
-pub fn bird_near(figures: [Figure], point: Point, range: F64) -> Int? {
-  claim (result is none) == (every it in figures { not (it.place.distance_to(point) <= range) })
-  claim if result is some(id) {
-    any found in figures {
-      found.id == id
-        and found.place.distance_to(point) <= range
-        and (every it in figures {
-          not (it.place.distance_to(point) < found.place.distance_to(point))
-        })
-    }
-  }
-
-  near = figures.filter(figure => figure.place.distance_to(point) <= range)
-  near.min_by(figure => figure.place.distance_to(point))?.id
-}
-
 // The first of them goes on top.
 pub fn paint_birds(pen: Pen, figures: [Figure]) {
   for figure in reverse figures { paint_bird(pen, figure) }

@@ -1,7 +1,6 @@
 // Showing today's flight, or one from the log. It's worked out in full, and this is how far the
 // player has watched.
 import ../rules/flight { Flight }
-import ../rules/geometry { Point }
 import ../rules/journey { Journey, dusk }
 import ./session
 
@@ -58,20 +57,6 @@ pub fn review(position: Size?) {
 }
 
 pub fn follow(id: Int) { @followed_id = id }
-
-// The bird whose trace so far passes nearest to a place, if any passes within `range` km.
-pub fn trace_near(place: Point, range: F64) -> Int? {
-  var nearest = range, id: Int? = none
-  for journey in (try @flight).journeys {
-    for point in journey.track(@time) {
-      if point.distance_to(place) >= nearest { continue }
-      nearest = point.distance_to(place)
-      id = journey.bird.id
-    }
-  }
-
-  id
-}
 
 pub fn seek(to: F64) {
   @is_playing = false

@@ -7,6 +7,7 @@ import ../rules/bird { Bird }
 import ../rules/county { Landmark, loft }
 import ../rules/game { Game }
 import ../rules/trust { Cue }
+import ../rules/geometry { Point }
 
 with test_tabs
 

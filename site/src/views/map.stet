@@ -1,9 +1,8 @@
 // Draws the scene on three canvases, with its names between them. The land is painted once, and the
 // air and the overlay whenever their part of the scene changes.
 import browser
-import extra/zoomable { Zoom }
 import ../paint/air { rose_names }
-import ../paint/birds { bird_names, bird_near, bird_radius }
+import ../paint/birds { bird_names }
 import ../paint/buildings { building_names, loft_name }
 import ../paint/drawing { fresh_pen }
 import ../paint/layers { paint_air_layer, paint_overlay }
@@ -13,10 +12,9 @@ import ../paint/scope { Scope }
 import ../paint/terrain { paint_terrain, terrain_names }
 import ../rules/county
 import ../rules/geometry { Point }
-import ../state/planner
-import ../state/playback
 import ./loft_flock { LoftFlock }
 import ./map_names { MapNames, measure }
+import ./map_pointer
 import ./map_scene
 import ./scale_bar { ScaleBar, scale_bar_area, scale_name }
 import ./viewport { Viewport }
@@ -25,7 +23,7 @@ import ./viewport { Viewport }
 live air = map_scene.scene.air
 live overlay = map_scene.scene.overlay
 live flock = map_scene.scene.flock
-live is_choosing = map_scene.scene.can_move_pin
+live can_move_pin = map_scene.scene.can_move_pin
 
 live race_names: List<Name> = if map_scene.scene.race is some(race) {
   [race_name(race)]
@@ -42,36 +40,6 @@ live names = [scale_name(viewport.scope), loft_name]
   + building_names
 
 fn paint_county(canvas: HTMLCanvasElement) { paint_terrain(fresh_pen(canvas) else return) }
-
-var zoom_at_press = Zoom()
-var pin_before_click = planner.Pin {}
-
-// How far a click may miss by, on the sheet.
-const leeway = 5.0
-
-// A bird comes before a trace that passes under it. One that's off the map may have no trace in
-// view, so a near miss counts for birds too.
-fn bird_clicked(point: Point) -> Int? {
-  bird_near(@overlay.figures, point, bird_radius)
-    else playback.trace_near(viewport.scope.place_under(point), leeway * viewport.scope.stretch)
-    else bird_near(@overlay.figures, point, leeway)
-}
-
-fn click_map(event: PointerEvent) {
-  // Only the second half of a double click zooms, and by then the first has moved the pin.
-  if viewport.zoom != @zoom_at_press {
-    if @is_choosing { planner.put_pin(@pin_before_click) }
-    return
-  }
-
-  point = Point(event.x / event.width * county.width, event.y / event.height * county.height)
-  if playback.is_showing {
-    playback.follow(bird_clicked(point) else return)
-  } else if @is_choosing {
-    @pin_before_click = planner.pin
-    planner.move_pin(viewport.scope.place_under(point))
-  }
-}
 
 // These two canvases shrink into their part of the sheet as the map draws back.
 view Land(scope: Scope) {
@@ -131,9 +99,9 @@ pub view CountyMap() {
       width="2000"
       height="1400"
       role="presentation"
-      class.choosing={@is_choosing}
-      on.pointerdown={@zoom_at_press = viewport.zoom}
-      on.click={click_map(event)}
+      class.choosing={@can_move_pin}
+      on.pointerdown={map_pointer.press()}
+      on.click={map_pointer.click(event)}
     ></canvas>
     <MapNames labels={@labels.filter(is_over_traces)} width={viewport.screen.width}/>
     if @flock is some(count) { <LoftFlock count={count}/> }

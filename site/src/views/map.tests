@@ -3,7 +3,7 @@ import test_tabs { BoundingBox, BrowserTab, css, wait }
 import ../helpers/edits { with_strays_at }
 import ../helpers/games { flight_of, flying_by_default, released, short_tosses_until }
 import ../helpers/map {
-  are_birds_clear, holds, is_in_county, is_named, overlay_or_air_at, type_sizes,
+  are_birds_clear, click_map, holds, is_in_county, is_named, overlay_or_air_at, type_sizes,
 }
 import ../helpers/page { open_game, put_game, text_of }
 import ../helpers/panels { seek_minute }
@@ -97,7 +97,7 @@ test "on a map that has drawn back, a click on a trace or just beside it follows
     wait(1s)
     tab.click("Follow {followed.bird.name}")
     expect not does_county_fill_the_map(tab)
-    map.click_map(tab, step.place.moved(step.heading + 90.0, gap))
+    click_map(tab, step.place.moved(step.heading + 90.0, gap))
     expect tab.attribute("Follow {other.bird.name}", "aria-pressed") == "true"
     expect is_in_view(tab, other.track(180.0))
   }
