@@ -12,6 +12,7 @@ import ../rules/sky { Weather }
 import ./session
 
 // Birds are in the basket unless they're taken out, so `resting` has the ids of those that stay.
+// `pin` is none until the player has moved it.
 data Choices {
   date: Date = Date {},
   pin: Point? = none,
@@ -51,37 +52,60 @@ pub live plan = Plan {
 // The flight as it would be flown, after the club and the van have had their say.
 pub live launch = session.game.launch(@plan)
 
-// `place` is none until the player has moved the pin. If its direction has been turned since they
-// last chose a place or a distance, `turned_from` is where it was before that. Only `place` is
-// saved.
-pub data Pin { place: Point? = none, turned_from: Point? = none }
-
-var last_put = Pin {}
-
-// Another tab or a new day may have moved it since.
-pub live pin = if @last_put.place == @choices.pin { @last_put } else { Pin { place: @choices.pin } }
-
-pub fn put_pin(pin: Pin) {
-  @last_put = pin
-  @saved.set(Choices { ..@choices, pin: pin.place })
+pub fn can_repeat(past: Launch) -> Bool {
+  @is_choosing_place and not past.date.is_race_day() and past.entered() > 0
 }
 
-pub fn move_pin(place: Point) { put_pin(Pin { place }) }
+// The pin is `Choices.pin`. A turn of Direction may stop it short at the map's edge, so this tab
+// remembers the place that was chosen before the turn. That isn't saved.
+data Turn { chosen: Point, stopped_at: Point }
+
+var last_turn: Turn? = none
+
+// A turn is over once another tab or a new day has moved the pin.
+live turn = if @last_turn?.stopped_at == @choices.pin { @last_turn } else { none }
+
+// A click may turn out to be half of a double click, which leaves the pin and its turn alone.
+var before_click: (Point?, Turn?) = (none, none)
+
+// Saves choices that move the pin. If there's no turn, that chooses a new distance.
+fn save_pin(choices: Choices, turn: Turn?) {
+  @last_turn = turn
+  @saved.set(choices)
+}
 
 // The pin stops at the edge of the map, as it does for a click.
 fn place_on_map(bearing: F64, distance: F64) -> Point {
   loft.moved(bearing, min(distance, distance_to_edge(bearing)))
 }
 
-pub fn choose_distance(distance: F64) {
-  move_pin(place_on_map(loft.bearing_to(@launch.origin), distance))
-}
-
 pub fn direction_of(place: Point) -> Int { whole(loft.bearing_to(place)).floor_mod(360) }
 
-// Each turn starts from the place that was chosen, so an edge that stopped the last doesn't count.
+// The next four actions choose a distance.
+
+pub fn choose_place(place: Point) { save_pin(Choices { ..@choices, pin: place }, none) }
+
+pub fn choose_distance(distance: F64) {
+  choose_place(place_on_map(loft.bearing_to(@launch.origin), distance))
+}
+
+pub fn choose_by_click(place: Point) {
+  @before_click = (@choices.pin, @turn)
+  choose_place(place)
+}
+
+// The strays that flew that day weren't in its basket.
+pub fn repeat(past: Launch) {
+  basket = past.birds.filter(bird => bird.whereabouts == :home).map(bird => bird.id)
+  resting = session.game.birds.map(bird => bird.id).filter(id => not basket.has(id))
+  save_pin(Choices { ..@choices, pin: past.origin, weather: past.weather, resting }, none)
+}
+
+// The next four keep the distance that was chosen.
+
 pub fn turn_pin(degrees: Int) {
-  chosen = @pin.turned_from else @launch.origin
+  // Each turn starts from the chosen place, so an edge that stopped the last doesn't count.
+  chosen = @turn?.chosen else @launch.origin
 
   // The chosen place may lie between two degrees, and the edge may be nearer at either.
   place = if degrees == direction_of(chosen) {
@@ -90,7 +114,11 @@ pub fn turn_pin(degrees: Int) {
     place_on_map(F64(degrees), chosen.distance_to(loft))
   }
 
-  put_pin(Pin { place, turned_from: chosen })
+  save_pin(Choices { ..@choices, pin: place }, Turn { chosen, stopped_at: place })
+}
+
+pub fn take_back_click() {
+  save_pin(Choices { ..@choices, pin: @before_click.0 }, @before_click.1)
 }
 
 pub fn choose_weather(weather: Weather) { @saved.set(Choices { ..@choices, weather }) }
@@ -99,18 +127,6 @@ pub fn set_basketed(id: Int, is_basketed: Bool) {
   var resting = @choices.resting.filter(other => other != id)
   if not is_basketed { resting.push(id) }
   @saved.set(Choices { ..@choices, resting })
-}
-
-pub fn can_repeat(past: Launch) -> Bool {
-  @is_choosing_place and not past.date.is_race_day() and past.entered() > 0
-}
-
-// The strays that flew that day weren't in its basket.
-pub fn repeat(past: Launch) {
-  basket = past.birds.filter(bird => bird.whereabouts == :home).map(bird => bird.id)
-  resting = session.game.birds.map(bird => bird.id).filter(id => not basket.has(id))
-  @last_put = Pin { place: past.origin }
-  @saved.set(Choices { ..@choices, pin: past.origin, weather: past.weather, resting })
 }
 
 pub fn start_afresh() { @saved.set(Choices {}) }

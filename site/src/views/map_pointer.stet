@@ -9,7 +9,6 @@ import ./map_scene
 import ./viewport
 
 var zoom_at_press = Zoom()
-var pin_before_click = planner.Pin {}
 
 pub fn press() { @zoom_at_press = viewport.zoom }
 
@@ -18,7 +17,7 @@ pub fn click(event: PointerEvent) {
 
   // Only the second half of a double click zooms, and by then the first has moved the pin.
   if viewport.zoom != @zoom_at_press {
-    if scene.can_move_pin { planner.put_pin(@pin_before_click) }
+    if scene.can_move_pin { planner.take_back_click() }
     return
   }
 
@@ -26,7 +25,6 @@ pub fn click(event: PointerEvent) {
   if scene.overlay.traces is some(traces) {
     playback.follow(bird_clicked(scene.overlay.figures, traces, point) else return)
   } else if scene.can_move_pin {
-    @pin_before_click = planner.pin
-    planner.move_pin(viewport.scope.place_under(point))
+    planner.choose_by_click(viewport.scope.place_under(point))
   }
 }

@@ -53,7 +53,7 @@ view PlacePicker() {
   live chosen: Text = @places.first_where(it => it.place == planner.launch.origin)?.name else ""
 
   fn choose(name: Str) {
-    planner.move_pin(@places.first_where(it => it.name == name)?.place else return)
+    planner.choose_place(@places.first_where(it => it.name == name)?.place else return)
   }
 
   <div class="place-picker">
