@@ -6,8 +6,8 @@ import ../helpers/panels { minute_slider, seek_minute }
 import ../rules/bird { Bird }
 import ../rules/county { Landmark, loft }
 import ../rules/game { Game }
-import ../rules/trust { Cue }
 import ../rules/geometry { Point }
+import ../rules/trust { Cue }
 
 with test_tabs
 

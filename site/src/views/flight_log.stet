@@ -9,7 +9,7 @@ import ../state/playback
 import ../state/session
 import ./past_flight { FlightLink }
 import ./plan_panel { WeatherIcon }
-import ./words { angle_words, start_words }
+import ./words { start_words, swing_words }
 
 // `position` is the flight's place in the game's log.
 data Line {
@@ -42,7 +42,7 @@ fn line_of(position: Size, summary: Summary) -> Line {
     date: launch.date,
     start: start_words(launch),
     weather: launch.weather,
-    pole: if launch.declination == 0 { "Steady" } else { angle_words(launch.declination) },
+    pole: swing_words(launch.declination),
     home: tally.home,
     flying: tally.flying,
     boarding: tally.boarding,

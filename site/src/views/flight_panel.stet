@@ -1,13 +1,10 @@
 // The panel that follows a flight, with its roll call.
-import ../rules/county { loft }
 import ../rules/flight { Entry, Flight }
-import ../rules/geometry { whole }
-import ../rules/journey { dusk }
 import ../state/playback
 import ./bird_parts { Medallion, Portrait }
 import ./bird_report { BirdReport }
 import ./past_flight { PastNotice }
-import ./words { day_words, place_words, stray_distance_words }
+import ./words { day_words, entry_words, place_words }
 
 pub view FlightPanel(flight: Flight) {
   live roll = flight.roll_call(playback.minute)
@@ -54,15 +51,7 @@ view RollEntry(entry: Entry, flight: Flight) {
   >
     <Portrait plumage={journey.bird.plumage}/>
     <strong>{journey.bird.name}</strong>
-    <small>
-      match entry.whereabouts {
-        :home if journey.bird.whereabouts != :home => "Stray, back"
-        :home => "{entry.minutes} min"
-        :flying(place) if entry.minutes == dusk => "{stray_distance_words(place)} out"
-        :flying(place) => "{whole(place.distance_to(loft))} km out"
-        :boarding(host) => "{host.label}"
-      }
-    </small>
+    <small>{entry_words(entry, journey.bird)}</small>
     if entry.whereabouts == :home and flight.medal_for(journey) is some(medal) {
       <Medallion medal={medal}/>
     }

@@ -3,6 +3,7 @@ import ../helpers/games { flight_of, flown, landed, released, short_tosses_until
 import ../helpers/map { overlay_or_air_at, violet }
 import ../helpers/page { open_game, saved_game, saved_text, text_of }
 import ../helpers/panels { listed, seek_minute }
+import ../rules/county { loft }
 import ../rules/game { Game, Plan }
 import ../rules/geometry { Point }
 import ../rules/journey { Journey }

@@ -14,7 +14,7 @@ import ./bird_parts { Medallion, Portrait, TrustBar }
 import ./flight_log { WeatherNote }
 import ./past_flight { FlightLink }
 import ./trust_chart { TrustChart }
-import ./words { lineage_words }
+import ./words { lineage_words, outing_words }
 
 var open_id: Int? = none
 live open_bird: Bird? = session.game.ever_kept().first_where(bird => bird.id == @open_id)
@@ -136,10 +136,12 @@ view FormTable(lines: [FormLine], on.open) {
 }
 
 view Ending(outing: Outing) {
+  ending = outing_words(outing)
+
   match outing.outcome {
-    :home => "Home, {outing.minutes} min"
-    :flying(_) => <span class="danger">"Still flying"</span>
-    :boarding(host) => <span class="warning">"Boarding at {host.label}"</span>
+    :home => "{ending}"
+    :flying(_) => <span class="danger">{ending}</span>
+    :boarding(_) => <span class="warning">{ending}</span>
   }
   if outing.medal is some(medal) {
     " "

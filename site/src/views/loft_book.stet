@@ -1,7 +1,7 @@
 // The loft book, under the map: all that's known about each bird, and the flights so far.
 import fields
 import extra/data_table
-import ../rules/bird { Bird, Whereabouts }
+import ../rules/bird { Bird }
 import ../rules/trust { Cue }
 import ../state/playback
 import ../state/session
@@ -9,7 +9,7 @@ import ./bird_parts { CompassError, Pips, Portrait }
 import ./finale { RaceRecord }
 import ./flight_log { FlightLog }
 import ./form_card { open_card }
-import ./words { lineage_words, whereabouts_words }
+import ./words { lineage_words, status_words, whereabouts_words }
 
 // The values that the table sorts by. The three cues' are the bird's trust in them.
 data Line {
@@ -38,10 +38,10 @@ live columns = [
 ]
 
 // The game doesn't move a bird until its flight has landed, so until then the playback knows best.
-fn whereabouts_of(bird: Bird) -> Whereabouts {
-  if session.game.stage != :flying { return bird.whereabouts }
-  flight = playback.flight else return bird.whereabouts
-  flight.journey_of(bird.id)?.whereabouts_at(playback.minute) else bird.whereabouts
+fn where_now(bird: Bird) -> Text {
+  if session.game.stage != :flying { return whereabouts_words(bird.whereabouts) }
+  shown = playback.flight?.journey_of(bird.id)?.whereabouts_at(playback.minute)
+  status_words(shown else bird.whereabouts)
 }
 
 live lines = session.game.birds.map(bird => Line {
@@ -53,10 +53,7 @@ live lines = session.game.birds.map(bird => Line {
   error: bird.compass_error(session.game.declination()).abs(),
   known: bird.known.size,
   points: bird.points,
-  whereabouts: match whereabouts_of(bird) {
-    :flying(_) if session.game.stage == :flying => "Still flying"
-    settled => whereabouts_words(settled)
-  },
+  whereabouts: where_now(bird),
 })
 
 pub view LoftBook() {

@@ -1,7 +1,7 @@
 // A player reads this figure against the help's rule, that a bird within 15 km at dusk is home.
 fn check_figure_for(place: Point) {
   distance = place.distance_to(loft)
-  figure = stray_distance_words(place).strip_suffix(" km") else panic("it has no unit")
+  figure = distance_words(place, true).strip_suffix(" km") else panic("it has no unit")
   shown = figure.to_float() else panic("it isn't a number")
   expect (shown > 15.0) == (distance > 15.0)
   if 15.0 < distance < 15.5 {
