@@ -202,6 +202,12 @@ pub fn Game.has_lost_flights(self) -> Bool {
   (@earlier_launches.first()?.date else @last_launch?.date else Date {}) != Date {}
 }
 
+// Some of those may have been a bird's own, if it was in the loft before the first that's kept.
+pub fn Game.may_have_lost_flights_of(self, bird: Bird) -> Bool {
+  first = @launches().first()?.date else return false
+  (bird.first_season, 1) < (first.season, first.day)
+}
+
 // How far the van can go today, and still have enough for the season's other tosses.
 pub fn Game.reach(self) -> Int {
   reserve = shortest_toss * (tosses_per_season - @date.day)

@@ -4,9 +4,3 @@ hgroup p { margin: 0; color: #8a5b00; font-size: 13px; font-weight: 700; letter-
 
 .best { display: flex; align-items: center; gap: 12px; padding: 8px 14px; border-radius: 6px; background: #f7e7b4 }
 .best :global(.portrait) { width: 70px; height: 64px }
-
-.record { margin: 0; padding: 0; list-style: none }
-.record li { display: grid; grid-template-columns: minmax(0, 1fr) auto; margin: 0; padding: 5px 0; border-top: 1px solid var(--rule); line-height: 1.3 }
-.record small { grid-area: 2 / 1 }
-.medals { display: flex; align-items: center; justify-content: end; gap: 3px }
-.score { font-size: 12px; text-align: right }

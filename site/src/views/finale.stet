@@ -1,7 +1,7 @@
 // How the six seasons went.
-import ../rules/races { Race }
 import ../state/session
-import ./bird_parts { Medallion, Portrait }
+import ./bird_parts { Portrait }
+import ./race_parts { RaceRecord }
 
 // A loft that's left to itself gets about 40 points, and one that's well trained and bred
 // about 100.
@@ -33,25 +33,4 @@ pub view Finale() {
     }
     <RaceRecord/>
   </div>
-}
-
-pub view RaceRecord() {
-  <ol class="record" aria-label="Races">
-    for i, race in Race.all key i {
-      <li>
-        <strong>{race.label}</strong>
-        if session.game.results.get(i) is some(outcome) {
-          <span class="medals">
-            for k, medal in outcome.medals.sorted_by(medal => Int(medal)) key k {
-              <Medallion medal={medal}/>
-            }
-          </span>
-          <small>"{outcome.medals.size} of {outcome.entered} home"</small>
-          <span class="score">{outcome.points().with_noun("point", "points")}</span>
-        } else {
-          <small>"{race.kilometers()} km, {race.weather.label.lower_ascii()}"</small>
-        }
-      </li>
-    }
-  </ol>
 }

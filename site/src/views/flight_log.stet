@@ -8,7 +8,7 @@ import ../state/planner
 import ../state/playback
 import ../state/session
 import ./past_flight { FlightLink }
-import ./plan_panel { WeatherIcon }
+import ./weather_parts { WeatherNote }
 import ./words { start_words, swing_words }
 
 // `position` is the flight's place in the game's log.
@@ -84,10 +84,6 @@ pub view FlightLog() {
       "Earlier flights weren’t kept, since this game began before there was a log."
     </p>
   }
-}
-
-pub view WeatherNote(weather: Weather) {
-  <span class="sky"><WeatherIcon weather={weather}/>{weather.label}</span>
 }
 
 view Count(birds: Int, tone: Literal) {

@@ -11,9 +11,9 @@ import ../rules/trust { Cue, Degrees, Trust, misleading_error }
 import ../state/playback
 import ../state/session
 import ./bird_parts { Medallion, Portrait, TrustBar }
-import ./flight_log { WeatherNote }
 import ./past_flight { FlightLink }
 import ./trust_chart { TrustChart }
+import ./weather_parts { WeatherNote }
 import ./words { lineage_words, outing_words }
 
 var open_id: Int? = none
@@ -60,17 +60,12 @@ view FormCard(bird: Bird, on.close) {
         }
       />
     }
-    if may_have_lost_flights(bird) {
+    if session.game.may_have_lost_flights_of(bird) {
       <p class="note">"Any flights that {bird.name} flew before the log began weren’t kept."</p>
     } else if @lines.is_empty() {
       <p class="note">"{bird.name} hasn’t flown yet."</p>
     }
   </dialog.Dialog>
-}
-
-fn may_have_lost_flights(bird: Bird) -> Bool {
-  first = session.game.launches().first()?.date else return false
-  (bird.first_season, 1) < (first.season, first.day)
 }
 
 view WeatherRecord(lines: [FormLine]) {

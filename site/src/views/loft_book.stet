@@ -6,9 +6,9 @@ import ../rules/trust { Cue }
 import ../state/playback
 import ../state/session
 import ./bird_parts { CompassError, Pips, Portrait }
-import ./finale { RaceRecord }
 import ./flight_log { FlightLog }
 import ./form_card { open_card }
+import ./race_parts { RaceRecord }
 import ./words { lineage_words, status_words, whereabouts_words }
 
 // The values that the table sorts by. The three cues' are the bird's trust in them.

@@ -1,6 +1,3 @@
-.race-notice { display: flex; gap: 8px; padding: 7px 10px; border-radius: 6px; background: #f7e7b4; font-size: 13px; line-height: 1.35 }
-.race-notice :global(svg) { flex: none; margin-top: 2px }
-
 .place-picker { display: grid; grid-template-columns: auto minmax(0, 1fr) auto; align-items: center; gap: 4px 10px }
 .place-picker label, legend { font-size: 13px; font-weight: 600 }
 .place-picker output, .place-picker span { min-width: 7.5em; font-size: 13px; text-align: right }

@@ -1,15 +1,15 @@
 // The panel where the next flight is planned.
-import icons { Icon }
 import ../rules/bird { Bird }
 import ../rules/county { Landmark, distance_to_edge, loft }
 import ../rules/game { petrol_per_season, shortest_toss }
 import ../rules/geometry { Point, whole }
-import ../rules/races { Race }
 import ../rules/sky { Weather }
 import ../state/planner
 import ../state/session
 import ./advice { Advice }
 import ./bird_parts { CompassError, Portrait, TrustBar }
+import ./race_parts { RaceNotice }
+import ./weather_parts { WeatherIcon }
 import ./words { day_words, place_words, whereabouts_words }
 
 pub view PlanPanel() {
@@ -28,17 +28,6 @@ pub view PlanPanel() {
       for bird in game.birds { <BasketCard bird={bird}/> }
     </fieldset>
   </div>
-}
-
-pub view RaceNotice(race: Race) {
-  <p class="race-notice">
-    <Icon name={icons.flag}/>
-    <span>
-      <strong>"Race from {race.label}"</strong>
-      " {place_words(race.place())}, {race.weather.label.lower_ascii()}. "
-      "Gold within {race.gold_minutes()} min, silver within {race.silver_minutes()}."
-    </span>
-  </p>
 }
 
 data NamedPlace { key name: Text, place: Point }
@@ -109,14 +98,6 @@ view WeatherPicker() {
       </button>
     }
   </div>
-}
-
-pub view WeatherIcon(weather: Weather) {
-  match weather {
-    :clear => <Icon name={icons.sun}/>
-    :broken => <Icon name={icons.cloud_sun}/>
-    :overcast => <Icon name={icons.cloudy}/>
-  }
 }
 
 view BasketCard(bird: Bird) {

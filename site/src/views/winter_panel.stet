@@ -11,8 +11,8 @@ import ../state/planner
 import ../state/session
 import ./bird_parts { CompassError, KeennessPips, Pips, Portrait, TrustBar }
 import ./form_card { open_card }
-import ./plan_panel { RaceNotice }
 import ./presses
+import ./race_parts { RaceNotice }
 import ./season_marks { MarkKey, SeasonMarks }
 
 // The pair outlasts the panel, so that the player can look back at the race while choosing.
