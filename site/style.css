@@ -62,7 +62,7 @@ html, body { background: var(--night) }
 .panel h2 { font-family: var(--font-heading); font-size: 23px; line-height: 1.15 }
 
 .panel > footer { display: flex; gap: 8px; padding: 8px 16px; border-top: 1px solid var(--rule) }
-.advice { font-family: var(--font-heading); font-size: 14.5px; font-style: italic; line-height: 1.25 }
+.remark { font-family: var(--font-heading); font-size: 14.5px; font-style: italic; line-height: 1.25 }
 #next-step { flex: 1; min-height: 38px; font-size: 15px }
 
 .cue-sun { --cue: var(--sun) }

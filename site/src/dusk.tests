@@ -188,7 +188,7 @@ test "the next day's plan has a boarder at its host's, and a click on it there j
   expect text_of(tab, ".report p")
     == "It will set off from Mr Bassi’s at the next release, unless winter comes first."
   tab.click("Plan the next toss")
-  expect text_of(tab, ".advice").starts_with("“Strays set off again with the next release")
+  expect text_of(tab, ".remark").starts_with("“Strays set off again with the next release")
   expect whereabouts_shown(tab, "Tansy") == List.filled(2, "Boarding at Mr Bassi’s")
   click_map(tab, Host.bassi.place())
   expect text_of(tab, "#distance") == "87 km east"

@@ -16,14 +16,14 @@ pub data FormLine {
 }
 
 // A line for each logged flight that a bird flew, oldest first.
-pub fn form_of(game: Game, log: [Summary], id: Int) -> List<FormLine> {
+pub fn form_of(game: Game, summaries: [Summary], id: Int) -> List<FormLine> {
   // Each line is the log's own record of this bird.
   claim every line in result {
-    line.position < log.size
+    line.position < summaries.size
       and line.outing.bird.id == id
-      and line.date == log[line.position].launch.date
-      and line.weather == log[line.position].launch.weather
-      and (any outing in log[line.position].outings { identical(outing, line.outing) })
+      and line.date == summaries[line.position].launch.date
+      and line.weather == summaries[line.position].launch.weather
+      and (any outing in summaries[line.position].outings { identical(outing, line.outing) })
   }
 
   claim every line in result {
@@ -31,7 +31,7 @@ pub fn form_of(game: Game, log: [Summary], id: Int) -> List<FormLine> {
   }
 
   // No flight of the bird's is left out, or has two lines.
-  claim every position, summary in log {
+  claim every position, summary in summaries {
     every outing in summary.outings {
       if outing.bird.id == id {
         any line in result { line.position == position }
@@ -42,7 +42,7 @@ pub fn form_of(game: Game, log: [Summary], id: Int) -> List<FormLine> {
   claim every later in 1..result.size { result[later - 1].position < result[later].position }
 
   var lines = List<FormLine>()
-  for position, summary in log {
+  for position, summary in summaries {
     outing = summary.outing_of(id) else continue
     lines.push(FormLine {
       position,
@@ -88,12 +88,15 @@ pub table Mark | label: Str {
 }
 
 // A mark for each of the flights of a season that's over.
-pub fn marks_of(log: [Summary], season: Season, id: Int) -> List<Mark> {
-  List.filled_by(tosses_per_season + 1, i => mark_of(log, Date { season, day: Day(i + 1) }, id))
+pub fn marks_of(summaries: [Summary], season: Season, id: Int) -> List<Mark> {
+  List.filled_by(
+    tosses_per_season + 1,
+    i => mark_of(summaries, Date { season, day: Day(i + 1) }, id),
+  )
 }
 
-fn mark_of(log: [Summary], date: Date, id: Int) -> Mark {
-  summary = log.first_where(it => it.launch.date == date) else return :not_kept
+fn mark_of(summaries: [Summary], date: Date, id: Int) -> Mark {
+  summary = summaries.first_where(it => it.launch.date == date) else return :not_kept
   outing = summary.outing_of(id) else return :not_flown
   match outing.outcome {
     :home => :home

@@ -88,13 +88,13 @@ test "at the end of any game, every card and mark agrees with notes that were ma
     if before.stage == :flying { notes += notes_on(before, game) }
   }
 
-  log = game.log().map(sum_up)
+  summaries = game.log().map(sum_up)
   expect game.ever_kept().sum(bird => bird.points) == game.points()
   for bird in game.ever_kept() {
     own = notes.filter(note => note.id == bird.id)
-    expect form_of(game, log, bird.id).map(note_from) == own
+    expect form_of(game, summaries, bird.id).map(note_from) == own
     for season in 1..=6 {
-      for i, mark in marks_of(log, Season(season), bird.id) {
+      for i, mark in marks_of(summaries, Season(season), bird.id) {
         expect mark
           == match own.first_where(it => (it.date.season, it.date.day) == (season, i + 1))?.place {
             none => Mark.not_flown

@@ -111,7 +111,7 @@ pub type Game {
   claim every method except [move_on] { @date == old @date }
   // No other move can skip a day, or bring one back to be flown and scored again.
   claim every method except [release, land, move_on, open_season] { @stage == old @stage }
-  // The last flight can be studied until the next is released.
+  // Only a release changes which launch is the last.
   claim every method except [release] { identical(@last_launch, old @last_launch) }
   // A flight enters the log only by landing, and nothing changes it or takes it out.
   claim every method except [land] { identical(@log(), old @log()) }

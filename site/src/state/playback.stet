@@ -13,14 +13,14 @@ pub live can_review = session.game.stage != :flying
 
 pub live reviewed: Size? = if @can_review
     and @chosen is some(position)
-    and position < session.log.size {
+    and position < session.summaries.size {
   position
 } else {
   none
 }
 
 pub live launch = if @reviewed is some(position) {
-  some(session.log[position].launch)
+  some(session.summaries[position].launch)
 } else {
   session.game.last_launch
 }

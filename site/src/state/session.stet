@@ -14,9 +14,9 @@ fn first_game(seed: u32) -> Game { Game(seed) }
 
 pub live game: Game = @saved.value
 
-// The logged flights are flown again only when one is added.
+// There's a summary for each launch in the log. They're flown again only when one is added.
 live logged_launches = @game.log()
-pub live log: List<Summary> = @logged_launches.map(sum_up)
+pub live summaries: List<Summary> = @logged_launches.map(sum_up)
 
 // Something is saved that isn't a game. That lasts until the next move is saved in its place.
 pub live is_unreadable = @saved.is_unreadable

@@ -46,9 +46,12 @@ fn ending_words(journey: Journey, date: Date) -> Text {
   }
 }
 
+// A bird may come down while others are still in the air. The game doesn't have its new trust until
+// the whole flight has landed, so that's worked out. Afterward the game's own record is used, since
+// a flight in an older save may have landed under an earlier rule.
 fn learned_trust(journey: Journey) -> Trust {
   if not playback.has_shown_end { return journey.bird_after().trust }
-  position = playback.reviewed else Size(session.log.size - 1)
+  position = playback.reviewed else Size(session.summaries.size - 1)
   trust_after(session.game, position, journey.bird, journey.errors())
 }
 

@@ -21,7 +21,7 @@ pub view Finale() {
       <p>"{game.points().with_noun("point", "points")} in six seasons"</p>
       <h2>{title}</h2>
     </hgroup>
-    <p class="advice">"“{remark}”"</p>
+    <p class="remark">"“{remark}”"</p>
     if game.pride() is some(best) {
       <p class="best">
         <Portrait plumage={best.plumage}/>

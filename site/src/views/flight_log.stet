@@ -49,7 +49,8 @@ fn line_of(position: Size, summary: Summary) -> Line {
   }
 }
 
-live lines = List.filled_by(session.log.size, i => line_of(i, session.log[i])).reversed()
+live lines =
+  List.filled_by(session.summaries.size, i => line_of(i, session.summaries[i])).reversed()
 
 pub view FlightLog() {
   live table =

@@ -33,7 +33,7 @@ pub view OpenCard() {
 }
 
 view FormCard(bird: Bird, on.close) {
-  live lines = form_of(session.game, session.log, bird.id)
+  live lines = form_of(session.game, session.summaries, bird.id)
 
   <dialog.Dialog class="form-card" aria-label="{bird.name}’s form card" on.close={on.close()}>
     <header>

@@ -15,8 +15,8 @@ fn tabs_for(newest: Size, reviewed: Size?) -> List<Size?> {
 
 pub view Panel() {
   <section class="panel" aria-label={if playback.is_reviewing { "Past flight" } else { "Today" }}>
-    if not playback.has_flown_today and not session.log.is_empty() {
-      newest = Size(session.log.size - 1)
+    if not playback.has_flown_today and not session.summaries.is_empty() {
+      newest = Size(session.summaries.size - 1)
       <tabs.Tabs
         id="panel"
         aria-label="Show"

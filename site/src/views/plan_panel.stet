@@ -6,8 +6,8 @@ import ../rules/geometry { Point, whole }
 import ../rules/sky { Weather }
 import ../state/planner
 import ../state/session
-import ./advice { Advice }
 import ./bird_parts { CompassError, Portrait, TrustBar }
+import ./neighbor { NeighborTip }
 import ./race_parts { RaceNotice }
 import ./weather_parts { WeatherIcon }
 import ./words { day_words, place_words, whereabouts_words }
@@ -17,7 +17,7 @@ pub view PlanPanel() {
 
   <div class="panel-body">
     <h2>{day_words(game.date)}</h2>
-    <Advice date={game.date} strays={game.birds.count(bird => bird.whereabouts != :home)}/>
+    <NeighborTip date={game.date} strays={game.birds.count(bird => bird.whereabouts != :home)}/>
     <RaceNotice race={planner.race}/>
     if not game.date.is_race_day() {
       <PlacePicker/>

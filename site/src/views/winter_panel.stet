@@ -36,7 +36,7 @@ action ask_to_retire(id: Int, name: Text) {
 // A chick has had no season yet.
 fn last_season(bird: Bird) -> List<Mark> {
   season = Season.of(session.game.date.season - 1) else return []
-  if session.game.is_chick(bird) { [] } else { marks_of(session.log, season, bird.id) }
+  if session.game.is_chick(bird) { [] } else { marks_of(session.summaries, season, bird.id) }
 }
 
 pub view WinterPanel() {

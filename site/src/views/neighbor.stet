@@ -1,7 +1,7 @@
 // What the old fancier next door has to say.
 import ../rules/calendar { Date }
 
-table training_advice(date: Date) -> Str {
+table training_tip(date: Date) -> Str {
   Date { season: 1, day: 1 } => """
     Six young birds, and no two steer alike. Click the map to say where the van should take them,
     pick a sky, and watch them find the way home.
@@ -36,7 +36,7 @@ table training_advice(date: Date) -> Str {
     """
 }
 
-fn advice_for(date: Date, strays: Int) -> Str {
+fn tip_for(date: Date, strays: Int) -> Str {
   if date.is_race_day() {
     return """
       The club picks the place and the day. Every bird that’s home by dusk wins something, so send
@@ -51,7 +51,7 @@ fn advice_for(date: Date, strays: Int) -> Str {
       """
   }
 
-  training_advice(date)
+  training_tip(date)
 }
 
-pub view Advice(date: Date, strays: Int) { <p class="advice">"“{advice_for(date, strays)}”"</p> }
+pub view NeighborTip(date: Date, strays: Int) { <p class="remark">"“{tip_for(date, strays)}”"</p> }
