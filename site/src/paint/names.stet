@@ -1,5 +1,5 @@
 // The names on the map. They're laid out here, in pixels, and drawn as text between the canvases.
-import ../rules/county { Host, Landmark, loft }
+import ../rules/county { building_places }
 import ../rules/geometry { Point }
 import ./arranging { Area, Wish, arrange }
 import ./drawing { kilometers_per_dot }
@@ -23,7 +23,7 @@ pub table Lettering | size: F64 | slant: Literal | weight: Literal | color: Lite
 }
 
 // In pixels on the screen.
-pub type LegibleSize = F64 where it >= 9.0
+pub type LegibleSize = F64 where it >= 10.0
 const smallest_size = 10.0
 
 const halo_ems = 0.24
@@ -127,9 +127,6 @@ fn bird_spots(above: Area, below: Area, window: Area, obstacles: [Area]) -> List
     + [above.moved_into(window).moved_clear_of(obstacles, window)]
 }
 
-const buildings: List<Point> =
-  Landmark.all.map(it => it.place()) + Host.all.map(it => it.place()) + [loft]
-
 // A place's name can shift a little to either side. It doesn't fit if it would run off the county,
 // or lie on some other building.
 fn place_spots(name: Name, spot: Area, screen: Screen) -> List<Area> {
@@ -139,8 +136,9 @@ fn place_spots(name: Name, spot: Area, screen: Screen) -> List<Area> {
   }
 
   land = screen.area_between(screen.scope.on_sheet(origin), screen.scope.on_sheet(far_corner))
-  others =
-    buildings.filter(it => it != name.place).map(it => screen.pixel_of(screen.scope.on_sheet(it)))
+  others = building_places
+    .filter(it => it != name.place)
+    .map(it => screen.pixel_of(screen.scope.on_sheet(it)))
   spots = [0.0, -0.15, 0.15].map(share => spot.shifted((spot.right - spot.left) * share, 0.0))
   spots.filter(it => it.moved_into(land) == it and not others.any(other => it.has(other)))
 }

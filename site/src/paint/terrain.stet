@@ -1,7 +1,7 @@
 // The land and the sea. Apart from the moor, this is scenery, and makes no difference to a bird.
 import browser
 import random { Rng }
-import ../rules/county { Host, Landmark, height, ironstone, ironstone_radius, loft, width }
+import ../rules/county { building_places, height, ironstone, ironstone_radius, width }
 import ../rules/geometry { Point }
 import ./drawing { Pen, at, circle, fill, paper, shape, stroke }
 import ./names { Name }
@@ -116,12 +116,11 @@ fn paint_growth(pen: Pen, edit rng: Rng) {
 
 // Random places in the patches, from the back to the front, that keep clear of the buildings.
 fn scatter(patches: [(F64, F64, F64)], density: F64, edit rng: Rng) -> List<Point> {
-  buildings = Landmark.all.map(it => it.place()) + Host.all.map(it => it.place()) + [loft]
   var places = List<Point>()
   for (x, y, radius) in patches {
     for _ in 0..(radius * radius * density).to_int_clamped(0, 1000) {
       place = Point(x, y).moved(rng.float() * 360.0, radius * rng.float().sqrt())
-      if buildings.all(building => building.distance_to(place) > 5.0) { places.push(place) }
+      if building_places.all(building => building.distance_to(place) > 5.0) { places.push(place) }
     }
   }
 

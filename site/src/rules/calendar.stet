@@ -14,8 +14,6 @@ pub Date is Json
 
 pub fn Date.is_race_day(self) -> Bool { @day > tosses_per_season }
 
-pub fn Date.race_day(self) -> Date { Date { season: @season, day: tosses_per_season + 1 } }
-
 pub table Drift | sign: Int {
   east          | 1
   west          | -1

@@ -73,3 +73,7 @@ pub table Host | label: Str       | x: F64 | y: F64 {
 pub Host is Json
 
 pub fn Host.place(self) -> Point { Point(@x, @y) }
+
+// Every landmark and loft.
+pub const building_places: List<Point> =
+  Landmark.all.map(it => it.place()) + Host.all.map(it => it.place()) + [loft]

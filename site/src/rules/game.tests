@@ -203,7 +203,7 @@ test "a saved flight isn't read unless its birds are the loft's own, once each, 
     some(Launch { ..launch, birds: [stray, flier, flier] }),
     some(Launch { ..launch, birds: [flier] }),
     some(Launch { ..launch, birds: [stray, Bird { ..flier, known: Landmark.all }] }),
-    some(Launch { ..launch, date: launch.date.race_day() }),
+    some(Launch { ..launch, date: Date { ..launch.date, day: 5 } }),
   )
   expect json.try_decode<Game>(saved.replace(json.encode(launch), json.encode(damaged))) is none
 }

@@ -1,7 +1,7 @@
 // The small pieces that show a bird, wherever it appears.
 import ../rules/bird { Keenness, Plumage }
 import ../rules/races { Medal }
-import ../rules/trust { ByCue, Cue, Trust }
+import ../rules/trust { ByCue, Cue, Trust, misleading_error }
 
 // The colors of the body, the wing and the head.
 table feathers(plumage: Plumage) -> (Literal, Literal, Literal) {
@@ -56,7 +56,7 @@ pub view CompassError(degrees: Int) {
   <span
     class="compass-error"
     data-tip="How far its compass is from the truth"
-    class.danger={degrees.abs() > 35}
+    class.danger={degrees.abs() > misleading_error}
   >
     <svg viewBox="-10 -10 20 20" aria-hidden="true">
       <circle r="9"/>

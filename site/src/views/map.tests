@@ -47,7 +47,7 @@ test "at dusk in race 4, the map holds the county and the whole trace of a bird 
     seek_minute(tab, 180)
     expect is_in_view(tab, stray.track(180.0)) and is_named(tab, stray.bird.name)
     expect tab.texts(css(".name-bird")).has(stray.bird.name)
-    expect are_birds_clear(tab) and type_sizes(tab).all(size => size >= 9.0)
+    expect are_birds_clear(tab) and type_sizes(tab).all(size => size >= 10.0)
     seek_minute(tab, 0)
     expect does_county_fill_the_map(tab)
   }

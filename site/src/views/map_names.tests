@@ -86,15 +86,15 @@ test "on any screen and at any zoom, birds' names are clear, and the followed bi
   }
 }
 
-test "on a phone, no name is under 9 pixels, and those that don't fit come as the map is zoomed" {
+test "on a phone, no name is under 10 pixels, and those that don't fit come as the map is zoomed" {
   tab = open_game(Game(2))
   tab.resize(390, 800)
-  expect type_sizes(tab).all(size => size >= 9.0)
+  expect type_sizes(tab).all(size => size >= 10.0)
   expect text_of(tab, ".name-loft") == "Your loft" and text_of(tab, ".name-race") == "Harrow Cross"
   expect 8 <= tab.count(css(".name-landmark")) < 24
   tab.click("Zoom in")
   tab.click("Zoom in")
-  expect tab.count(css(".name-landmark")) == 24 and type_sizes(tab).all(size => size >= 9.0)
+  expect tab.count(css(".name-landmark")) == 24 and type_sizes(tab).all(size => size >= 10.0)
 }
 
 test "on any screen and at any zoom, names are legible and apart, and the two that matter are there" {
@@ -112,7 +112,7 @@ test "on any screen and at any zoom, names are legible and apart, and the two th
         tab.press("0")
       }
 
-      expect type_sizes(tab).all(size => size >= 9.0)
+      expect type_sizes(tab).all(size => size >= 10.0)
       expect text_of(tab, ".name-loft") == "Your loft"
       expect text_of(tab, ".name-race") == race_of(Season(season)).label
       sheet = tab.bounding_box(css("#overlay"))
