@@ -6,7 +6,7 @@ import ./helpers/games {
   played_by_default, released, short_tosses_until, winter_after_short_tosses,
 }
 import ./helpers/page { open_game, put_save, reload_with, saved_text, text_of }
-import ./helpers/panels { line_count, show_card }
+import ./helpers/panels { line_count, listed, show_card }
 import ./rules/game { Game }
 import ./rules/geometry { Point }
 import ./rules/saves { read_game }
@@ -19,6 +19,21 @@ test "the map has the sea to the west, and land to the east" {
   sea = tab.color_at(css("#county"), box.width * 0.02, box.height * 0.7)
   land = tab.color_at(css("#county"), box.width * 0.99, box.height * 0.45)
   expect sea.b > sea.r and land.r > land.b
+}
+
+// A first visit draws a seed of its own, and the other two swing the pole each way.
+test "the first toss in README.md goes as it says, whatever the seed" {
+  set_time_limit(120s)
+  seed: u32? = each(none, some(u32(0)), some(u32(999_999)))
+  tab = if seed is some(known) { open_game(Game(known)) } else { open_tab("/") }
+  expect text_of(tab, ".panel h2") == "Toss 1 of 4"
+  tab.type("Release from", "Harrow Mill")
+  expect text_of(tab, "#distance") == "41 km south"
+  for step in ["Overcast", "Release 6 birds", "Skip to the end", "Follow Tansy"] { tab.click(step) }
+  expect listed(tab, ".roll-call").size == 6
+  expect tab.texts(css(".says")).map(it => it == "silent all the way") == [true, true, false]
+  tab.click("Plan the next toss")
+  expect text_of(tab, ".panel h2, #petrol-left") == "Toss 2 of 4 | 159 km left"
 }
 
 test "every stage fits a phone, and a release brings the map into view" {
